@@ -1,0 +1,69 @@
+// A client's billing terms: how time is rounded, and what a description has to be like.
+import json { Json }
+import unicode
+
+pub type Increment = Int where 1 <= it <= 60
+pub type WordCount = Int where 1 <= it <= 100
+pub type Phrase = Text where it.size <= 200 and not words_of(it).is_empty(), "needs a word"
+pub type Phrases = List<Phrase> where it.size <= 100
+pub type ActivityCode = Text where 1 <= it.size <= 20
+pub type ActivityCodes = List<ActivityCode> where it.size <= 200
+
+// If there are activity codes, each entry needs one of them. If there are none, it can't have one.
+pub data Terms is Json {
+  increment_minutes: Increment,
+  min_words: WordCount = 1,
+  banned_phrases: Phrases = [],
+  activity_codes: ActivityCodes = [],
+}
+
+// Returns the minutes to add to a task's total, to bring it up to a whole number of increments.
+pub fn rounding_for(worked: Size, increment: Increment) -> Int {
+  claim (worked + result) % increment == 0
+
+  // The client never pays for a whole increment that wasn't begun, nor for less than was worked.
+  claim 0 <= result < increment
+  claim if worked % increment == 0 { result == 0 }
+
+  over = worked % increment
+  if over == 0 { 0 } else { increment - over }
+}
+
+// What the client reads about an entry.
+pub data Narrative { description: Text, activity_code: Text? }
+
+pub type Problem = too_few_words | banned_phrase(Text) | wrong_activity_code
+
+// Returns every requirement that the narrative misses.
+pub fn Terms.problems_with(self, narrative: Narrative) -> List<Problem> {
+  words = words_of(narrative.description)
+  var problems = List<Problem>()
+  if words.size < @min_words { problems.push(:too_few_words) }
+  for phrase in @banned_phrases {
+    if has_run(words, words_of(phrase)) { problems.push(:banned_phrase(phrase)) }
+  }
+
+  is_coded = match narrative.activity_code {
+    some(code) => @activity_codes.any(allowed => allowed == code)
+    none => @activity_codes.is_empty()
+  }
+
+  if not is_coded { problems.push(:wrong_activity_code) }
+  problems
+}
+
+// Splits text at spaces and at punctuation, apart from apostrophes, and drops its case. So
+// "Attention  to:" has the phrase "attention to".
+fn words_of(text: Str) -> List<Text> {
+  folded = unicode.name_key(text).replace("'", "").replace("’", "")
+  parts = unicode.split_where(folded, c => c.is_space() or unicode.is_punctuation_or_symbol(c))
+  parts.filter_map(part => if part.is_empty() { none } else { some(copy part) })
+}
+
+fn has_run(words: [Text], run: [Text]) -> Bool {
+  for end in run.size..=words.size {
+    if words[end - run.size..end] == run { return true }
+  }
+
+  false
+}

@@ -1,0 +1,42 @@
+expect rounding_for(1, 6) == 5
+expect rounding_for(12, 6) == 0
+expect rounding_for(16, 15) == 14
+expect rounding_for(7, 1) == 0
+
+const strict = Terms {
+  increment_minutes: 6,
+  min_words: 3,
+  banned_phrases: ["attention to", "misc"],
+}
+
+fn problems(description: Str) -> List<Problem> {
+  strict.problems_with(Narrative { description, activity_code: none })
+}
+
+test "a description needs enough words, and punctuation isn't one" {
+  expect problems("Drafted the lease").is_empty()
+  expect problems("Drafted lease") == [:too_few_words]
+  expect problems("Drafted - lease ...") == [:too_few_words]
+  expect problems("Drafted client's lease").is_empty()
+  expect problems("Drafted client's") == [:too_few_words]
+  expect problems("") == [:too_few_words]
+}
+
+test "a banned phrase is found whatever its case or punctuation, but not inside a word" {
+  expect problems("Further ATTENTION\n to: file") == [:banned_phrase("attention to")]
+  expect problems("Calls, letters,misc.") == [:banned_phrase("misc")]
+  expect problems("Research and review/misc") == [:banned_phrase("misc")]
+  expect problems("Misc") == [:too_few_words, :banned_phrase("misc")]
+  expect problems("Researched miscarriage of justice").is_empty()
+  expect problems("Drew attention of court to delay").is_empty()
+}
+
+test "an activity code has to be one of the client's" {
+  coded = Terms { increment_minutes: 6, activity_codes: ["A103"] }
+  expect coded.problems_with(Narrative { description: "Draft", activity_code: "A103" }).is_empty()
+
+  wrong = Narrative { description: "Drafted the lease", activity_code: "A999" }
+  expect coded.problems_with(wrong) == [:wrong_activity_code]
+  expect coded.problems_with(Narrative { ..wrong, activity_code: none }) == [:wrong_activity_code]
+  expect strict.problems_with(wrong) == [:wrong_activity_code]
+}
