@@ -18,3 +18,27 @@ pub fn log_in(name: Str) -> TestClient {
 pub fn appoint(id: Str, role: Str) -> Reply {
   log_in("boss").put("/people/{id}", "\{\"role\":\"{role}\"}")
 }
+
+pub fn hire(name: Str, role: Str) -> TestClient {
+  account = join(name)
+  expect appoint(account.id, role).status() == 200
+  account.client
+}
+
+// Sets up two clients with three matters, and returns the billing clerk who did it. Acme bills in
+// tenths of an hour and is strict about descriptions. Birch bills in quarters.
+pub fn open_firm() -> TestClient {
+  clerk = hire("clerk", "billing")
+  strict = `{"increment_minutes":6,"min_words":3,"banned_phrases":["attention to"]}`
+  for (path, body) in [
+    ("/clients/ACME", "\{\"name\":\"Acme Ltd\",\"terms\":{strict}}"),
+    ("/clients/BIRCH", `{"name":"Birch & Co","terms":{"increment_minutes":15}}`),
+    ("/matters/ACME-1", `{"client":"ACME","name":"Lease","keywords":["Acme","warehouse"]}`),
+    ("/matters/ACME-2", `{"client":"ACME","name":"Patent","keywords":["acme"]}`),
+    ("/matters/BIRCH-1", `{"client":"BIRCH","name":"Merger"}`),
+  ] {
+    expect clerk.put(path, body).status() == 200
+  }
+
+  clerk
+}

@@ -10,10 +10,12 @@ import server/http
 import server/members
 import server/saved_state
 import ./accounts
+import ./clients
 import ./state { database, manager_role }
 
 fn add_routes(edit router: http.Router<Text>) {
   accounts.add_routes(edit router)
+  clients.add_routes(edit router)
   router.health("/healthz", () => true)
 }
 

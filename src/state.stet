@@ -1,14 +1,39 @@
 // The stored data, and the rules that every change to it follows.
+import unicode
 import server/saved_state { Tx }
 import server/store
+import ./terms { Terms }
 
 pub type Role = lawyer | billing | no_access
 
 // What the manager has decided about an account. An account without a row has no access.
 pub data Person { name: Text, role: Role }
 
+// Names a client or a matter, as in "ACME-1". It's in capitals so that it has one spelling.
+pub type Code = Text
+  where 1 <= it.size <= 40 and it.bytes.all(c => c is 'A'..='Z' | '0'..='9' | '-'),
+    "must be 1 to 40 capital letters, digits and hyphens"
+
+pub type Name = Text where it.size <= 300 and not it.is_blank(), "must be 1 to 300 bytes"
+
+// A word that suggests a matter when it's in a trace, such as a party's name.
+pub type Keyword = Text
+  where 1 <= it.size <= 100 and it.char_list().all(c => is_word_char(c)),
+    "must be one word of letters, digits and hyphens"
+
+pub type Keywords = List<Keyword> where it.size <= 50
+
+pub fn is_word_char(c: Char) -> Bool {
+  c == '-' or not (c.is_space() or unicode.is_punctuation_or_symbol(c))
+}
+
+pub data Client { name: Name, terms: Terms }
+pub data Matter { client: Code, name: Name, keywords: Keywords }
+
 pub type State {
-  pub people: store.Table<Text, Person> = store.Table(),  // by account id
+  pub people: store.Table<Text, Person> = store.Table(),   // by account id
+  pub clients: store.Table<Text, Client> = store.Table(),  // by code
+  pub matters: store.Table<Text, Matter> = store.Table(),  // by code
 }
 
 pub State is store.Tables
@@ -18,15 +43,36 @@ pub const database = saved_state.Database<State>.new()
 // The manager's role in server/members. Every other account has 0.
 pub const manager_role = 1
 
+pub fn State.role_of(self, user_id: Str) -> Role { @people.get(user_id)?.role else :no_access }
+
 pub State is saved_state.Stored {
   keeps_members = true
 
   // This runs after every change, whichever route made it. If a rule is broken, nothing is saved.
   fn rules(before: State, after: State, edit tx: Tx) {
     // A new table won't compile until it's listed here.
-    State { people } = after
+    State { people, clients, matters } = after
+    is_billing = before.role_of(tx.user_id) == :billing
 
     set_by_manager = people.all_changes(before.people, (_, _, _) => tx.role >= manager_role)
     tx.guard_rule("only the manager gives out roles", set_by_manager)
+
+    kept_by_billing = clients.all_changes(
+      before.clients,
+      (_, _, new) => is_billing and new is not none,
+    ) and matters.all_changes(before.matters, (_, _, new) => is_billing and new is not none)
+    tx.guard_rule(
+      "only billing staff edit clients and matters, and never remove one",
+      kept_by_billing,
+    )
+
+    // Otherwise, minutes that a lawyer gave to one client would pass to another.
+    has_one_client = matters.all_changes(before.matters, (_, earlier, new) => {
+      new is some(matter)
+        and clients.has(matter.client)
+        and (earlier is none or earlier?.client == some(matter.client))
+    })
+
+    tx.guard_rule("a matter belongs to one client for good", has_one_client)
   }
 }

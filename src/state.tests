@@ -1,11 +1,17 @@
 // These tests break each rule in `State.rules` on purpose. The routes never do, so nothing else
 // would notice if a rule were weakened or removed.
 
+const client = Client { name: "A client", terms: Terms { increment_minutes: 6 } }
+
+fn matter_of(code: Code) -> Matter { Matter { client: code, name: "A matter", keywords: [] } }
+
 // Ann and Bo are lawyers, and Cy is in billing.
 fn firm() -> State {
   var state = State {}
   for name in ["ann", "bo"] { state.people.put(name, Person { name, role: :lawyer }) }
   state.people.put("cy", Person { name: "cy", role: :billing })
+  for code in ["ACME", "BIRCH"] { state.clients.put(code, client) }
+  state.matters.put("ACME-1", matter_of("ACME"))
   state
 }
 
@@ -22,4 +28,18 @@ fn is_allowed(user_id: Str, make_edit: fn(edit State)) -> Bool {
 test "only the manager gives out roles" {
   expect is_allowed("boss", state => state.people.remove("bo"))
   expect not is_allowed("ann", state => state.people.remove("bo"))
+}
+
+test "only billing staff edit clients and matters, and never remove one" {
+  expect is_allowed("cy", state => state.clients.put("NEW", client))
+  expect not is_allowed("ann", state => state.clients.put("NEW", client))
+  expect not is_allowed("ann", state => state.matters.put("NEW", matter_of("ACME")))
+  expect not is_allowed("cy", state => state.clients.remove("ACME"))
+  expect not is_allowed("cy", state => state.matters.remove("ACME-1"))
+}
+
+test "a matter belongs to one client for good" {
+  expect is_allowed("cy", state => state.matters.put("NEW", matter_of("BIRCH")))
+  expect not is_allowed("cy", state => state.matters.put("NEW", matter_of("NOBODY")))
+  expect not is_allowed("cy", state => state.matters.put("ACME-1", matter_of("BIRCH")))
 }

@@ -1,0 +1,72 @@
+// The firm's clients and their matters, which billing staff keep and lawyers read.
+import error
+import json { Json }
+import server/http { Request, Response, SignedIn }
+import server/verbs { Verbs }
+import ./access
+import ./paging { Listing, Wanted }
+import ./state { Client, Code, database, Keywords, Matter, Name }
+import ./terms { Terms }
+
+pub fn add_routes(edit router: http.Router<Text>) {
+  router.read("GET /clients", list_clients)
+  router.write("PUT /clients/:code", put_client)
+  router.read("GET /matters", list_matters)
+  router.write("PUT /matters/:code", put_matter)
+}
+
+data NewClient is Json { name: Name, terms: Terms }
+data ClientView is Json { code: Text, name: Text, terms: Terms }
+
+fn list_clients(caller: SignedIn<Text>, request: Request, wanted: Wanted) -> Listing<ClientView> {
+  database.read(request, state => {
+    access.permit_colleague(state, caller.id)
+    page = state.clients.all().page(wanted.cursor, wanted.limit, (code, client) => {
+      ClientView { code, name: client.name, terms: client.terms }
+    })
+
+    Listing { items: page.items, next: page.next }
+  })
+}
+
+fn put_client(caller: SignedIn<Text>, request: Request, code: Code, new: NewClient) -> Response {
+  database.write(request, caller, (state, tx) => {
+    access.permit_billing(state, tx.user_id)
+    state.clients.put(code, Client { name: new.name, terms: new.terms })
+    http.json_of(200, ClientView { code, name: new.name, terms: new.terms })
+  })
+}
+
+data NewMatter is Json { client: Code, name: Name, keywords: Keywords = [] }
+data MatterView is Json { code: Text, client: Text, name: Text, keywords: Keywords }
+
+fn matter_view(code: Str, matter: Matter) -> MatterView {
+  MatterView { code, client: matter.client, name: matter.name, keywords: matter.keywords }
+}
+
+fn list_matters(caller: SignedIn<Text>, request: Request, wanted: Wanted) -> Listing<MatterView> {
+  database.read(request, state => {
+    access.permit_colleague(state, caller.id)
+    page = state.matters.all()
+      .page(wanted.cursor, wanted.limit, (code, matter) => { matter_view(code, matter) })
+
+    Listing { items: page.items, next: page.next }
+  })
+}
+
+fn put_matter(caller: SignedIn<Text>, request: Request, code: Code, new: NewMatter) -> Response {
+  database.write(request, caller, (state, tx) => {
+    access.permit_billing(state, tx.user_id)
+    if not state.clients.has(new.client) {
+      fail error.bad_request("there's no such client", code: "unknown_client")
+    }
+
+    if state.matters.get(code) is some(saved) and saved.client != new.client {
+      fail error.conflict("a matter can't move to another client", code: "other_client")
+    }
+
+    matter = Matter { client: new.client, name: new.name, keywords: new.keywords }
+    state.matters.put(code, matter)
+    http.json_of(200, matter_view(code, matter))
+  })
+}
