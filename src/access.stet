@@ -1,5 +1,13 @@
-// Who may do what. Handlers don't test the caller themselves.
+// Who may do what. Handlers don't test the caller themselves, and they can look inside a lawyer's
+// private rows only through a `Lawyer`.
 import error
+import time { Date }
+import tzdata
+import zone { Zone }
+import server/http { SignedIn }
+import server/private_rows { Private, Reader }
+import server/saved_state { Tx }
+import ./evidence { Trace }
 import ./state { State }
 
 // Lawyers and billing staff may both read the firm's clients and matters.
@@ -15,4 +23,57 @@ pub fn permit_billing(state: State, user_id: Str) {
   if state.role_of(user_id) != :billing {
     fail error.forbidden("this is for billing staff", code: "not_billing")
   }
+}
+
+pub fn permit_lawyer(state: State, user_id: Str) {
+  claim succeeds == (state.people.row(user_id) is some(person) and person.role == :lawyer)
+
+  if state.role_of(user_id) != :lawyer {
+    fail error.forbidden("this is for lawyers", code: "not_a_lawyer")
+  }
+}
+
+// The right to read one lawyer's private rows.
+pub check Lawyer { reader: Reader, pub readonly zone: Zone }
+
+pub fn reader_for(state: State, caller: SignedIn<Text>) -> Lawyer {
+  claim if succeeds {
+    result.reader.owner == caller.id and state.role_of(caller.id) == :lawyer
+  }
+
+  permit_lawyer(state, caller.id)
+  Lawyer { reader: private_rows.read_as(caller.id), zone: zone_of(state, caller.id) }
+}
+
+// The same, inside a change.
+pub fn writer_for(state: State, tx: Tx) -> Lawyer {
+  claim if succeeds {
+    result.reader.owner == tx.user_id and state.role_of(tx.user_id) == :lawyer
+  }
+
+  permit_lawyer(state, tx.user_id)
+  Lawyer { reader: private_rows.read_as(tx.user_id), zone: zone_of(state, tx.user_id) }
+}
+
+fn zone_of(state: State, user_id: Str) -> Zone {
+  name = state.time_zones.get(user_id)
+    else fail error.conflict("first set your zone with PUT /time-zone", code: "no_time_zone")
+  tzdata.load(name) else panic("a zone's name is checked before it's saved")
+}
+
+pub fn Lawyer.id(self) -> Str { @reader.owner }
+
+fn Lawyer.open<T: Copy + Owned>(self, stored: Private<T>) -> T {
+  stored.read(@reader) else panic("a row under a lawyer's key is hers")
+}
+
+// Returns her traces for one day, by id.
+pub fn Lawyer.traces(self, state: State, date: Date) -> Map<Text, Trace> {
+  var traces = Map<Text, Trace>()
+  for row in state.traces.all().under((@id(), date)) { traces[row.key().2] = @open(row.value()) }
+  traces
+}
+
+pub fn Lawyer.save_trace(self, edit state: State, date: Date, id: Str, take trace: Trace) {
+  state.traces.insert((@id(), date, id), Private(@id(), trace))
 }

@@ -1,4 +1,5 @@
 // Helpers for the tests that run the whole server on a simulated network, disk and clock.
+import json
 import server/scenarios { Reply, TestClient, anonymous, as_user }
 
 pub const manager_settings: List<Text> = ["MANAGER_NAME=boss", "MANAGER_PASSWORD=boss password"]
@@ -41,4 +42,50 @@ pub fn open_firm() -> TestClient {
   }
 
   clerk
+}
+
+pub fn hire_lawyer(name: Str) -> TestClient {
+  lawyer = hire(name, "lawyer")
+  expect lawyer.put("/time-zone", `{"name":"America/New_York"}`).status() == 200
+  lawyer
+}
+
+// The tests run on Monday 2027-03-01, and most are about the Tuesday before.
+pub const tuesday = "/days/2027-02-23"
+
+// Turns "14:00" into that time on the Tuesday, in New York. "24T14:00" is on the Wednesday.
+pub fn at(time: Str) -> Text {
+  if time.contains("T") { "2027-02-{time}:00-05:00" } else { "2027-02-23T{time}:00-05:00" }
+}
+
+pub fn edit_of(document: Str, start: Str, end: Str) -> Text {
+  json.object()
+    .put("kind", "document")
+    .put("start", at(start))
+    .put("end", at(end))
+    .put("document", document)
+    .finish()
+}
+
+pub fn call_with(contact: Str, start: Str, end: Str) -> Text {
+  contacts: List<Text> = [contact]
+  json.object()
+    .put("kind", "call")
+    .put("start", at(start))
+    .put("end", at(end))
+    .put("contacts", contacts)
+    .finish()
+}
+
+pub fn meeting(title: Str, start: Str, end: Str) -> Text {
+  json.object()
+    .put("kind", "calendar")
+    .put("start", at(start))
+    .put("end", at(end))
+    .put("title", title)
+    .finish()
+}
+
+pub fn submit(lawyer: TestClient, traces: [Text]) -> Reply {
+  lawyer.post("/traces", "\{\"traces\":[{traces.join(",")}]}")
 }

@@ -8,14 +8,21 @@ import server/auth
 import server/config
 import server/http
 import server/members
+import server/private_rows
 import server/saved_state
 import ./accounts
+import ./access
 import ./clients
+import ./traces
 import ./state { database, manager_role }
+
+// A lawyer's private rows can be opened only for her. These functions claim whom they do it for.
+claim never uses private_rows.read_as except [access.reader_for, access.writer_for]
 
 fn add_routes(edit router: http.Router<Text>) {
   accounts.add_routes(edit router)
   clients.add_routes(edit router)
+  traces.add_routes(edit router)
   router.health("/healthz", () => true)
 }
 

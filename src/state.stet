@@ -1,7 +1,10 @@
 // The stored data, and the rules that every change to it follows.
+import time { Date }
 import unicode
+import server/private_rows { Private }
 import server/saved_state { Tx }
 import server/store
+import ./evidence { Trace }
 import ./terms { Terms }
 
 pub type Role = lawyer | billing | no_access
@@ -31,9 +34,13 @@ pub data Client { name: Name, terms: Terms }
 pub data Matter { client: Code, name: Name, keywords: Keywords }
 
 pub type State {
-  pub people: store.Table<Text, Person> = store.Table(),   // by account id
-  pub clients: store.Table<Text, Client> = store.Table(),  // by code
-  pub matters: store.Table<Text, Matter> = store.Table(),  // by code
+  pub people: store.Table<Text, Person> = store.Table(),    // by account id
+  pub clients: store.Table<Text, Client> = store.Table(),   // by code
+  pub matters: store.Table<Text, Matter> = store.Table(),   // by code
+  pub time_zones: store.Table<Text, Text> = store.Table(),  // by lawyer
+
+  // By lawyer, date and id.
+  pub traces: store.Table<(Text, Date, Text), Private<Trace>> = store.Table(),
 }
 
 pub State is store.Tables
@@ -45,13 +52,15 @@ pub const manager_role = 1
 
 pub fn State.role_of(self, user_id: Str) -> Role { @people.get(user_id)?.role else :no_access }
 
+pub fn State.has_days(self, lawyer_id: Str) -> Bool { @traces.count_under(lawyer_id) > 0 }
+
 pub State is saved_state.Stored {
   keeps_members = true
 
   // This runs after every change, whichever route made it. If a rule is broken, nothing is saved.
   fn rules(before: State, after: State, edit tx: Tx) {
     // A new table won't compile until it's listed here.
-    State { people, clients, matters } = after
+    State { people, clients, matters, time_zones, traces } = after
     is_billing = before.role_of(tx.user_id) == :billing
 
     set_by_manager = people.all_changes(before.people, (_, _, _) => tx.role >= manager_role)
@@ -74,5 +83,20 @@ pub State is saved_state.Stored {
     })
 
     tx.guard_rule("a matter belongs to one client for good", has_one_client)
+
+    // In another zone her days would begin at other times, and could overlap those already saved.
+    is_zone_free = time_zones.all_changes(before.time_zones, (id, _, _) => {
+      id == tx.user_id and not before.has_days(id)
+    })
+
+    tx.guard_rule("a lawyer sets her own zone, and only while she has no days", is_zone_free)
+
+    own_rows = traces.all_changes(before.traces, (key, _, new) => is_own(tx, key.0, new?.owner))
+    tx.guard_rule("a lawyer changes only her own private rows", own_rows)
   }
+}
+
+// `new_owner` is none for a row that's being removed.
+fn is_own(tx: Tx, key_owner: Str, new_owner: Text?) -> Bool {
+  key_owner == tx.user_id and (new_owner is none or new_owner == some(tx.user_id))
 }

@@ -1,0 +1,33 @@
+// Traces: the calendar entries, calls and document edits that a lawyer submits.
+import unicode
+import ./clock { Span }
+
+pub type Kind = calendar | call | document
+
+pub type Title = Text where it.size <= 500
+
+pub type Reference = Text
+  where it.size <= 300 and not unicode.trim(it).is_empty(), "must be 1 to 300 bytes, and not blank"
+
+pub type Contacts = List<Reference> where it.size <= 50
+
+// One day's part of what was submitted.
+pub data Trace { kind: Kind, span: Span, title: Title, document: Reference?, contacts: Contacts }
+
+// These bound the work of rebuilding one day.
+pub const max_traces_per_day = 1_000
+pub const max_traces_at_once = 50
+
+// Returns the largest number of the spans that share a minute.
+pub fn most_at_once(spans: [Span]) -> Int {
+  // At the same minute an end sorts before a start, since the two don't overlap.
+  var steps = List<(Int, Int)>()
+  for span in spans { steps.extend([(Int(span.start), 1), (Int(span.end), -1)]) }
+  var open = 0, most = 0
+  for (_, step) in steps.sorted() {
+    open += step
+    most = max(most, open)
+  }
+
+  most
+}

@@ -1,0 +1,162 @@
+// The routes by which a lawyer submits, lists and deletes her traces.
+import codec
+import error
+import json { Json }
+import sha256
+import tzdata
+import server/http { Request, Response, SignedIn }
+import server/verbs { Verbs }
+import ./access { Lawyer }
+import ./clock { Day, Instant, WorkDate }
+import ./evidence {
+  Contacts, Kind, max_traces_at_once, max_traces_per_day, Reference, Title, Trace,
+}
+import ./state { database, State }
+
+pub fn add_routes(edit router: http.Router<Text>) {
+  router.write("PUT /time-zone", set_time_zone)
+  router.read("GET /days/:date/traces", list)
+  router.write("DELETE /days/:date/traces/:id", delete)
+  router.with(http.Options { max_body: 1 << 20 }, group => group.write("POST /traces", submit))
+}
+
+data TimeZone is Json { name: Text }
+
+fn set_time_zone(caller: SignedIn<Text>, request: Request, new: TimeZone) -> Response {
+  database.write(request, caller, (state, tx) => {
+    access.permit_lawyer(state, tx.user_id)
+    if tzdata.load(new.name) is none {
+      fail error.bad_request("use an IANA name, such as Europe/London", code: "unknown_time_zone")
+    }
+
+    if state.time_zones.get(tx.user_id) != some(new.name) and state.has_days(tx.user_id) {
+      fail error.conflict("your saved days are cut by your present zone", code: "time_zone_in_use")
+    }
+
+    state.time_zones.put(tx.user_id, new.name)
+    http.json_of(200, new)
+  })
+}
+
+data NewTrace is Json {
+  kind: Kind,
+  start: Instant,
+  end: Instant,
+  title: Title = "",
+  document: Reference?,
+  contacts: Contacts = [],
+} where start <= end and end - start <= 31 * 24h, "must end within 31 days after it starts"
+
+type Batch = List<NewTrace> where it.size <= 1_000
+data Submission is Json { traces: Batch }
+
+const max_days_per_submission = 100
+
+// A trace that crosses midnight is counted once for each of its days.
+data Receipt is Json { added: Int = 0, already_known: Int = 0, too_short: Int = 0 }
+
+fn submit(caller: SignedIn<Text>, request: Request, submission: Submission) -> Response {
+  database.write(request, caller, (state, tx) => {
+    lawyer = access.writer_for(state, tx)
+    var receipt = Receipt {}, by_day = Map<WorkDate, List<Trace>>()
+    for new in submission.traces {
+      NewTrace { kind, start, end, title, document, contacts } = new
+      parts = clock.split_by_day(lawyer.zone, start, end)
+      if parts.is_empty() { receipt.too_short += 1 }
+      for (date, span) in parts {
+        by_day.get_or_insert(date, []).push(Trace { kind, span, title, document, contacts })
+      }
+    }
+
+    if by_day.size > max_days_per_submission {
+      fail error.bad_request(
+        "send at most {max_days_per_submission} days at a time",
+        code: "too_many_days",
+      )
+    }
+
+    for date, traces in by_day {
+      added = add_to_day(edit state, lawyer, date, traces)
+      receipt.added += added
+      receipt.already_known += traces.size - added
+    }
+
+    http.json_of(200, receipt)
+  })
+}
+
+// Returns how many of the traces were new.
+fn add_to_day(edit state: State, lawyer: Lawyer, date: WorkDate, traces: [Trace]) -> Int {
+  var known = lawyer.traces(state, date), added = 0
+  for trace in traces {
+    id = id_of(lawyer, date, trace)
+    if known.has(id) { continue }
+    known[id] = trace
+    lawyer.save_trace(edit state, date, id, trace)
+    added += 1
+  }
+
+  at_once = evidence.most_at_once(known.map((_, trace) => trace.span))
+  if known.size > max_traces_per_day or at_once > max_traces_at_once {
+    limits: error.Sentence = "{max_traces_per_day} traces, or {max_traces_at_once} at once"
+    fail error.conflict(
+      "{date.year}-{date.month}-{date.day} would have over {limits}",
+      code: "day_full",
+    )
+  }
+
+  added
+}
+
+// The id comes from the contents, so that sending the same export again adds nothing.
+fn id_of(lawyer: Lawyer, date: WorkDate, trace: Trace) -> Text {
+  Trace { kind, span, title, document, contacts } = trace
+  parts: List<Text> = [
+    "{lawyer.id()} {date} {span.start} {span.end} {kind.name}",
+    title,
+    document else "",
+  ]
+  codec.hex(sha256.sha256(json.encode(parts + contacts))[..16])
+}
+
+pub data TraceView is Json {
+  id: Text,
+  kind: Kind,
+  start: Text,
+  end: Text,
+  title: Text,
+  document: Text?,
+  contacts: List<Text>,
+}
+
+pub fn view(day: Day, id: Str, trace: Trace) -> TraceView {
+  TraceView {
+    id,
+    kind: trace.kind,
+    start: day.format(trace.span.start),
+    end: day.format(trace.span.end),
+    title: trace.title,
+    document: trace.document,
+    contacts: trace.contacts,
+  }
+}
+
+data TraceList is Json { traces: List<TraceView> }
+
+fn list(caller: SignedIn<Text>, request: Request, date: WorkDate) -> TraceList {
+  database.read(request, state => {
+    lawyer = access.reader_for(state, caller)
+    day = Day(lawyer.zone, date)
+    in_order = lawyer.traces(state, date).entry_list().sorted_by(entry => entry.value.span.start)
+    TraceList { traces: in_order.map(entry => view(day, entry.key, entry.value)) }
+  })
+}
+
+fn delete(caller: SignedIn<Text>, request: Request, date: WorkDate, id: Str) -> Response {
+  database.write(request, caller, (state, tx) => {
+    lawyer = access.writer_for(state, tx)
+    if not state.traces.has((lawyer.id(), date, id)) { fail error.not_found() }
+    state.traces.remove((lawyer.id(), date, id))
+    http.empty(204)
+  })
+}
