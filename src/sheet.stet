@@ -1,0 +1,47 @@
+// What a lawyer has said about one day. A guess is never kept here.
+import server/store
+import ./clock { Span }
+
+// Fragments of a day that have the same `Task` are billed together.
+pub data Task { matter: Text, name: Text }
+
+// `task` is none for time that isn't billable.
+pub data Answer { id: Text, span: Span, task: Task? }
+
+pub type Sheet { pub readonly answers: List<Answer> = [] }
+  // No minute has two answers, and so none has two clients.
+  claim every j in 0..@answers.size {
+    every i in 0..j {
+      @answers[i].span.end <= @answers[j].span.start
+        or @answers[j].span.end <= @answers[i].span.start
+    }
+  }
+
+pub Sheet is store.Row
+pub Sheet is Equal
+
+pub type Refusal = already_settled | no_such_answer
+
+pub fn Sheet.new() -> Sheet { Sheet {} }
+
+pub fn Sheet.settle(edit self, take answer: Answer) {
+  // Free time can always be settled, and no other answer is touched.
+  claim succeeds == every other in old @answers { not other.span.overlaps(answer.span) }
+  claim @answers == if succeeds { old @answers + [answer] } else { old @answers }
+
+  if @answers.any(other => other.span.overlaps(answer.span)) { fail Refusal.already_settled }
+  @answers.push(answer)
+}
+
+pub fn Sheet.withdraw(edit self, id: Str) -> Answer {
+  at = @answers.find_where(answer => answer.id == id) else fail Refusal.no_such_answer
+  @answers.remove(at)
+}
+
+// The harm that the claim on Sheet is there to stop, said minute by minute.
+pub proof fn no_minute_has_two_answers(sheet: Sheet, minute: Int, i: Size, j: Size) {
+  require i < sheet.answers.size and j < sheet.answers.size
+  require sheet.answers[i].span.start <= minute < sheet.answers[i].span.end
+  require sheet.answers[j].span.start <= minute < sheet.answers[j].span.end
+  claim i == j
+}
