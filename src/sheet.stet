@@ -10,6 +10,7 @@ pub data Answer { id: Text, span: Span, task: Task? }
 
 pub type Sheet { pub readonly answers: List<Answer> = [] }
   // No minute has two answers, and so none has two clients.
+  // allow(slow-guard): a day has room for only one answer a minute.
   claim every j in 0..@answers.size {
     every i in 0..j {
       @answers[i].span.end <= @answers[j].span.start
