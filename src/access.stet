@@ -8,6 +8,7 @@ import server/http { SignedIn }
 import server/private_rows { Private, Reader }
 import server/saved_state { Tx }
 import ./evidence { Trace }
+import ./sheet { Sheet }
 import ./state { State }
 
 // Lawyers and billing staff may both read the firm's clients and matters.
@@ -76,4 +77,16 @@ pub fn Lawyer.traces(self, state: State, date: Date) -> Map<Text, Trace> {
 
 pub fn Lawyer.save_trace(self, edit state: State, date: Date, id: Str, take trace: Trace) {
   state.traces.insert((@id(), date, id), Private(@id(), trace))
+}
+
+pub fn Lawyer.sheet(self, state: State, date: Date) -> Sheet {
+  @open(state.sheets.get((@id(), date)) else return Sheet())
+}
+
+pub fn Lawyer.save_sheet(self, edit state: State, date: Date, take sheet: Sheet) {
+  if sheet.answers.is_empty() {
+    state.sheets.remove((@id(), date))
+  } else {
+    state.sheets.put((@id(), date), Private(@id(), sheet))
+  }
 }

@@ -41,6 +41,13 @@ pub fn day_of(zone: Zone, moment: Moment) -> Day {
 
 pub fn Day.moment(self, minute: Minute) -> Moment { @starts + 1m * minute }
 
+// Returns none unless these are whole minutes of this day, in order.
+pub fn Day.span(self, start: Moment, end: Moment) -> Span? {
+  if not (@starts <= start < end <= @moment(@length)) { return none }
+  if start != nearest_minute(start) or end != nearest_minute(end) { return none }
+  Span { start: (start - @starts).seconds() / 60, end: (end - @starts).seconds() / 60 }
+}
+
 // Returns the minute as RFC 3339 text, in local time.
 pub fn Day.format(self, minute: Minute) -> Text {
   @zone.format("%Y-%m-%dT%H:%M:%S%:z", @moment(minute))
@@ -65,6 +72,6 @@ pub fn split_by_day(zone: Zone, start: Instant, end: Instant) -> List<(WorkDate,
   parts
 }
 
-pub fn nearest_minute(moment: Moment) -> Moment {
+fn nearest_minute(moment: Moment) -> Moment {
   Moment.from_seconds((moment + 30s).seconds().floor_div(60) * 60)
 }

@@ -89,3 +89,10 @@ pub fn meeting(title: Str, start: Str, end: Str) -> Text {
 pub fn submit(lawyer: TestClient, traces: [Text]) -> Reply {
   lawyer.post("/traces", "\{\"traces\":[{traces.join(",")}]}")
 }
+
+// A matter of "" says that the time isn't billable.
+pub fn answer(lawyer: TestClient, start: Str, end: Str, matter: Str, task: Str = "") -> Reply {
+  times = json.object().put("start", at(start)).put("end", at(end))
+  body = if matter == "" { times.put("not_billable", true) } else { times.put("matter", matter) }
+  lawyer.post("/days/{at(start)[..10]}/answers", body.put("task", task).finish())
+}

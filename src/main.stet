@@ -13,6 +13,7 @@ import server/saved_state
 import ./accounts
 import ./access
 import ./clients
+import ./days
 import ./traces
 import ./state { database, manager_role }
 
@@ -23,6 +24,7 @@ fn add_routes(edit router: http.Router<Text>) {
   accounts.add_routes(edit router)
   clients.add_routes(edit router)
   traces.add_routes(edit router)
+  days.add_routes(edit router)
   router.health("/healthz", () => true)
 }
 

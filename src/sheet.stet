@@ -1,4 +1,5 @@
 // What a lawyer has said about one day. A guess is never kept here.
+import error
 import server/store
 import ./clock { Span }
 
@@ -22,6 +23,13 @@ pub Sheet is store.Row
 pub Sheet is Equal
 
 pub type Refusal = already_settled | no_such_answer
+
+pub fn Refusal.to_error(self) -> error.Error {
+  match self {
+    :already_settled => error.conflict("some of that time is settled", code: "already_settled")
+    :no_such_answer => error.not_found()
+  }
+}
 
 pub fn Sheet.new() -> Sheet { Sheet {} }
 

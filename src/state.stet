@@ -5,6 +5,7 @@ import server/private_rows { Private }
 import server/saved_state { Tx }
 import server/store
 import ./evidence { Trace }
+import ./sheet { Sheet }
 import ./terms { Terms }
 
 pub type Role = lawyer | billing | no_access
@@ -41,6 +42,9 @@ pub type State {
 
   // By lawyer, date and id.
   pub traces: store.Table<(Text, Date, Text), Private<Trace>> = store.Table(),
+
+  // By lawyer and date.
+  pub sheets: store.Table<(Text, Date), Private<Sheet>> = store.Table(),
 }
 
 pub State is store.Tables
@@ -52,7 +56,9 @@ pub const manager_role = 1
 
 pub fn State.role_of(self, user_id: Str) -> Role { @people.get(user_id)?.role else :no_access }
 
-pub fn State.has_days(self, lawyer_id: Str) -> Bool { @traces.count_under(lawyer_id) > 0 }
+pub fn State.has_days(self, lawyer_id: Str) -> Bool {
+  @traces.count_under(lawyer_id) > 0 or @sheets.count_under(lawyer_id) > 0
+}
 
 pub State is saved_state.Stored {
   keeps_members = true
@@ -60,7 +66,7 @@ pub State is saved_state.Stored {
   // This runs after every change, whichever route made it. If a rule is broken, nothing is saved.
   fn rules(before: State, after: State, edit tx: Tx) {
     // A new table won't compile until it's listed here.
-    State { people, clients, matters, time_zones, traces } = after
+    State { people, clients, matters, time_zones, traces, sheets } = after
     is_billing = before.role_of(tx.user_id) == :billing
 
     set_by_manager = people.all_changes(before.people, (_, _, _) => tx.role >= manager_role)
@@ -92,6 +98,7 @@ pub State is saved_state.Stored {
     tx.guard_rule("a lawyer sets her own zone, and only while she has no days", is_zone_free)
 
     own_rows = traces.all_changes(before.traces, (key, _, new) => is_own(tx, key.0, new?.owner))
+      and sheets.all_changes(before.sheets, (key, _, new) => is_own(tx, key.0, new?.owner))
     tx.guard_rule("a lawyer changes only her own private rows", own_rows)
   }
 }

@@ -59,6 +59,7 @@ test "a lawyer sets her own zone, and only while she has no days" {
 
 test "a lawyer changes only her own private rows" {
   expect is_allowed("ann", state => state.traces.remove(("ann", date, "t")))
+  expect not is_allowed("bo", state => state.sheets.put(("ann", date), Private("ann", Sheet())))
   expect not is_allowed("bo", state => state.traces.remove(("ann", date, "t")))
   expect not is_allowed("bo", state => state.traces.put(("bo", date, "t"), Private("ann", call)))
 }

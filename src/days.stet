@@ -1,0 +1,117 @@
+// The routes that show a lawyer her day, and take her answers about it.
+import error
+import json { Json }
+import unicode
+import server/http { Request, Response, SignedIn }
+import server/verbs { Verbs }
+import ./access { Lawyer }
+import ./clock { Day, Instant, Span, WorkDate }
+import ./sheet { Answer, Task }
+import ./state { Code, database, State }
+import ./stretches { Stretch }
+import ./traces { TraceView }
+
+pub fn add_routes(edit router: http.Router<Text>) {
+  router.read("GET /days/:date", show)
+  router.write("POST /days/:date/answers", answer)
+  router.write("DELETE /days/:date/answers/:id", withdraw)
+}
+
+// An answer without a matter says that the time isn't billable.
+data AnswerView is Json { id: Text, matter: Text?, task: Text? }
+
+fn answer_view(given: Answer) -> AnswerView {
+  AnswerView { id: given.id, matter: given.task?.matter, task: given.task?.name }
+}
+
+data StretchView is Json {
+  start: Text,
+  end: Text,
+  minutes: Int,
+  traces: List<Text>,
+  answer: AnswerView?,
+}
+
+data DayView is Json { date: WorkDate, stretches: List<StretchView>, traces: List<TraceView> }
+
+fn show(caller: SignedIn<Text>, request: Request, date: WorkDate) -> DayView {
+  database.read(request, state => {
+    lawyer = access.reader_for(state, caller)
+    day = Day(lawyer.zone, date)
+    by_id = lawyer.traces(state, date)
+    ids = by_id.keys()
+    all = stretches.cut(day.length, by_id.values(), lawyer.sheet(state, date).answers)
+    DayView {
+      date,
+      stretches: stretches.working_hours(all).map(stretch => StretchView {
+        start: day.format(stretch.span.start),
+        end: day.format(stretch.span.end),
+        minutes: stretch.span.minutes(),
+        traces: stretch.traces.map(at => ids[at]),
+        answer: stretch.answer.map(given => answer_view(given)),
+      }),
+      traces: by_id.map((id, trace) => traces.view(day, id, trace)),
+    }
+  })
+}
+
+pub type TaskName = Text where it.size <= 200
+
+// Case and spacing are dropped, or "Draft lease" and "draft  lease" would each be rounded.
+pub fn task_named(matter: Str, name: TaskName) -> Task {
+  Task { matter, name: unicode.words(unicode.name_key(name)).join(" ") }
+}
+
+// Leaving the matter out isn't enough to write time off, since that could be a slip.
+data NewAnswer is Json {
+  start: Instant,
+  end: Instant,
+  matter: Code?,
+  task: TaskName = "",
+  not_billable: Bool = false,
+} where (matter is none) == not_billable, "needs either a matter or not_billable"
+
+fn answer(caller: SignedIn<Text>, request: Request, date: WorkDate, new: NewAnswer) -> Response {
+  database.write(request, caller, (state, tx) => {
+    lawyer = access.writer_for(state, tx)
+    day = Day(lawyer.zone, date)
+    span = day.span(new.start, new.end)
+      else fail error.bad_request("give whole minutes of that day, in order", code: "bad_times")
+    if new.end > tx.now {
+      fail error.conflict("that time hasn't passed yet", code: "not_over")
+    }
+
+    if new.matter is some(code) and not state.matters.has(code) {
+      fail error.bad_request("there's no such matter", code: "unknown_matter")
+    }
+
+    var sheet = lawyer.sheet(state, date)
+    all = stretches.cut(day.length, lawyer.traces(state, date).values(), sheet.answers)
+    given = Answer {
+      id: tx.new_id(),
+      span,
+      task: new.matter.map(code => task_named(code, new.task)),
+    }
+
+    sheet.settle(given) catch refusal { fail refusal.to_error() }
+    if all.count(stretch => stretch.span.overlaps(span)) > 1 {
+      fail error.conflict(
+        "an answer settles one stretch, or a part of one",
+        code: "several_stretches",
+      )
+    }
+
+    lawyer.save_sheet(edit state, date, sheet)
+    http.json_of(201, answer_view(given))
+  })
+}
+
+fn withdraw(caller: SignedIn<Text>, request: Request, date: WorkDate, id: Str) -> Response {
+  database.write(request, caller, (state, tx) => {
+    lawyer = access.writer_for(state, tx)
+    var sheet = lawyer.sheet(state, date)
+    _ = sheet.withdraw(id) catch refusal { fail refusal.to_error() }
+    lawyer.save_sheet(edit state, date, sheet)
+    http.empty(204)
+  })
+}
