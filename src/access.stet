@@ -1,13 +1,15 @@
 // Who may do what. Handlers don't test the caller themselves, and they can look inside a lawyer's
 // private rows only through a `Lawyer`.
 import error
+import sha256
 import time { Date }
 import tzdata
 import zone { Zone }
 import server/http { SignedIn }
 import server/private_rows { Private, Reader }
 import server/saved_state { Tx }
-import ./evidence { Trace }
+import ./evidence { Clue, Trace }
+import ./learning { History }
 import ./sheet { Sheet }
 import ./state { State }
 
@@ -88,5 +90,20 @@ pub fn Lawyer.save_sheet(self, edit state: State, date: Date, take sheet: Sheet)
     state.sheets.remove((@id(), date))
   } else {
     state.sheets.put((@id(), date), Private(@id(), sheet))
+  }
+}
+
+// Keys aren't private, so this one has a hash in place of the document's or the contact's name.
+fn Lawyer.history_key(self, clue: Clue) -> (Text, [u8; 32]) { (@id(), sha256.sha256(Text(clue))) }
+
+pub fn Lawyer.history(self, state: State, clue: Clue) -> History {
+  @open(state.histories.get(@history_key(clue)) else return History {})
+}
+
+pub fn Lawyer.save_history(self, edit state: State, clue: Clue, take history: History) {
+  if history.minutes.is_empty() {
+    state.histories.remove(@history_key(clue))
+  } else {
+    state.histories.put(@history_key(clue), Private(@id(), history))
   }
 }

@@ -6,6 +6,7 @@ import server/http { Request, Response, SignedIn }
 import server/verbs { Verbs }
 import ./access { Lawyer }
 import ./clock { Day, Instant, Span, WorkDate }
+import ./journal
 import ./sheet { Answer, Task }
 import ./state { Code, database, State }
 import ./stretches { Stretch }
@@ -85,15 +86,15 @@ fn answer(caller: SignedIn<Text>, request: Request, date: WorkDate, new: NewAnsw
       fail error.bad_request("there's no such matter", code: "unknown_matter")
     }
 
-    var sheet = lawyer.sheet(state, date)
-    all = stretches.cut(day.length, lawyer.traces(state, date).values(), sheet.answers)
+    answers = lawyer.sheet(state, date).answers
+    all = stretches.cut(day.length, lawyer.traces(state, date).values(), answers)
     given = Answer {
       id: tx.new_id(),
       span,
       task: new.matter.map(code => task_named(code, new.task)),
     }
 
-    sheet.settle(given) catch refusal { fail refusal.to_error() }
+    journal.settle(edit state, lawyer, date, given)
     if all.count(stretch => stretch.span.overlaps(span)) > 1 {
       fail error.conflict(
         "an answer settles one stretch, or a part of one",
@@ -101,7 +102,6 @@ fn answer(caller: SignedIn<Text>, request: Request, date: WorkDate, new: NewAnsw
       )
     }
 
-    lawyer.save_sheet(edit state, date, sheet)
     http.json_of(201, answer_view(given))
   })
 }
@@ -109,9 +109,7 @@ fn answer(caller: SignedIn<Text>, request: Request, date: WorkDate, new: NewAnsw
 fn withdraw(caller: SignedIn<Text>, request: Request, date: WorkDate, id: Str) -> Response {
   database.write(request, caller, (state, tx) => {
     lawyer = access.writer_for(state, tx)
-    var sheet = lawyer.sheet(state, date)
-    _ = sheet.withdraw(id) catch refusal { fail refusal.to_error() }
-    lawyer.save_sheet(edit state, date, sheet)
+    journal.withdraw(edit state, lawyer, date, id)
     http.empty(204)
   })
 }

@@ -31,3 +31,19 @@ pub fn most_at_once(spans: [Span]) -> Int {
 
   most
 }
+
+// A document or a contact, spelled so that two mentions of it are equal.
+pub type Clue = distinct Text
+
+pub fn Trace.clues(self) -> Set<Clue> {
+  var clues = Set.of(@contacts.map(contact => Clue("contact {contact_key(contact)}")))
+  if @document is some(document) { clues.add(Clue("document {unicode.name_key(document)}")) }
+  clues
+}
+
+// A phone number keeps only its digits, since each export punctuates them in its own way.
+fn contact_key(contact: Str) -> Text {
+  key = unicode.name_key(contact)
+  if not key.bytes.all(c => c.is_digit() or "+-.() ".has(c)) { return key }
+  key.bytes.filter(c => c.is_digit()).utf8_lossy()
+}

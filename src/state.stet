@@ -5,6 +5,7 @@ import server/private_rows { Private }
 import server/saved_state { Tx }
 import server/store
 import ./evidence { Trace }
+import ./learning { History }
 import ./sheet { Sheet }
 import ./terms { Terms }
 
@@ -45,6 +46,9 @@ pub type State {
 
   // By lawyer and date.
   pub sheets: store.Table<(Text, Date), Private<Sheet>> = store.Table(),
+
+  // By lawyer and the hash of a clue. journal.stet keeps it in step with the traces and sheets.
+  pub histories: store.Table<(Text, [u8; 32]), Private<History>> = store.Table(),
 }
 
 pub State is store.Tables
@@ -66,7 +70,7 @@ pub State is saved_state.Stored {
   // This runs after every change, whichever route made it. If a rule is broken, nothing is saved.
   fn rules(before: State, after: State, edit tx: Tx) {
     // A new table won't compile until it's listed here.
-    State { people, clients, matters, time_zones, traces, sheets } = after
+    State { people, clients, matters, time_zones, traces, sheets, histories } = after
     is_billing = before.role_of(tx.user_id) == :billing
 
     set_by_manager = people.all_changes(before.people, (_, _, _) => tx.role >= manager_role)
@@ -99,6 +103,7 @@ pub State is saved_state.Stored {
 
     own_rows = traces.all_changes(before.traces, (key, _, new) => is_own(tx, key.0, new?.owner))
       and sheets.all_changes(before.sheets, (key, _, new) => is_own(tx, key.0, new?.owner))
+      and histories.all_changes(before.histories, (key, _, new) => is_own(tx, key.0, new?.owner))
     tx.guard_rule("a lawyer changes only her own private rows", own_rows)
   }
 }

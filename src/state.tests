@@ -60,6 +60,8 @@ test "a lawyer sets her own zone, and only while she has no days" {
 test "a lawyer changes only her own private rows" {
   expect is_allowed("ann", state => state.traces.remove(("ann", date, "t")))
   expect not is_allowed("bo", state => state.sheets.put(("ann", date), Private("ann", Sheet())))
+  history = Private("ann", History {})
+  expect not is_allowed("bo", state => state.histories.put(("ann", [0; 32]), history))
   expect not is_allowed("bo", state => state.traces.remove(("ann", date, "t")))
   expect not is_allowed("bo", state => state.traces.put(("bo", date, "t"), Private("ann", call)))
 }

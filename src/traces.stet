@@ -11,6 +11,7 @@ import ./clock { Day, Instant, WorkDate }
 import ./evidence {
   Contacts, Kind, max_traces_at_once, max_traces_per_day, Reference, Title, Trace,
 }
+import ./journal
 import ./state { database, State }
 
 pub fn add_routes(edit router: http.Router<Text>) {
@@ -87,13 +88,12 @@ fn submit(caller: SignedIn<Text>, request: Request, submission: Submission) -> R
 
 // Returns how many of the traces were new.
 fn add_to_day(edit state: State, lawyer: Lawyer, date: WorkDate, traces: [Trace]) -> Int {
-  var known = lawyer.traces(state, date), added = 0
+  var known = lawyer.traces(state, date), added = Map<Text, Trace>()
   for trace in traces {
     id = id_of(lawyer, date, trace)
     if known.has(id) { continue }
     known[id] = trace
-    lawyer.save_trace(edit state, date, id, trace)
-    added += 1
+    added[id] = trace
   }
 
   at_once = evidence.most_at_once(known.map((_, trace) => trace.span))
@@ -105,7 +105,8 @@ fn add_to_day(edit state: State, lawyer: Lawyer, date: WorkDate, traces: [Trace]
     )
   }
 
-  added
+  journal.add_traces(edit state, lawyer, date, added)
+  added.size
 }
 
 // The id comes from the contents, so that sending the same export again adds nothing.
@@ -155,8 +156,7 @@ fn list(caller: SignedIn<Text>, request: Request, date: WorkDate) -> TraceList {
 fn delete(caller: SignedIn<Text>, request: Request, date: WorkDate, id: Str) -> Response {
   database.write(request, caller, (state, tx) => {
     lawyer = access.writer_for(state, tx)
-    if not state.traces.has((lawyer.id(), date, id)) { fail error.not_found() }
-    state.traces.remove((lawyer.id(), date, id))
+    journal.remove_trace(edit state, lawyer, date, id)
     http.empty(204)
   })
 }
