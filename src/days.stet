@@ -6,7 +6,9 @@ import server/http { Request, Response, SignedIn }
 import server/verbs { Verbs }
 import ./access { Lawyer }
 import ./clock { Day, Instant, Span, WorkDate }
+import ./guessing { Guess }
 import ./journal
+import ./rebuild { Rebuilt }
 import ./sheet { Answer, Task }
 import ./state { Code, database, State }
 import ./stretches { Stretch }
@@ -30,6 +32,7 @@ data StretchView is Json {
   end: Text,
   minutes: Int,
   traces: List<Text>,
+  guesses: List<Guess>,
   answer: AnswerView?,
 }
 
@@ -39,19 +42,20 @@ fn show(caller: SignedIn<Text>, request: Request, date: WorkDate) -> DayView {
   database.read(request, state => {
     lawyer = access.reader_for(state, caller)
     day = Day(lawyer.zone, date)
-    by_id = lawyer.traces(state, date)
-    ids = by_id.keys()
-    all = stretches.cut(day.length, by_id.values(), lawyer.sheet(state, date).answers)
+    rebuilt = Rebuilt(state, lawyer, day)
     DayView {
       date,
-      stretches: stretches.working_hours(all).map(stretch => StretchView {
+      stretches: rebuilt.stretches.map(stretch => StretchView {
         start: day.format(stretch.span.start),
         end: day.format(stretch.span.end),
         minutes: stretch.span.minutes(),
-        traces: stretch.traces.map(at => ids[at]),
+        traces: stretch.traces.map(at => rebuilt.trace_ids[at]),
+        guesses: rebuilt.guesses(stretch),
         answer: stretch.answer.map(given => answer_view(given)),
       }),
-      traces: by_id.map((id, trace) => traces.view(day, id, trace)),
+      traces: List.filled_by(rebuilt.traces.size, at => {
+        traces.view(day, rebuilt.trace_ids[at], rebuilt.traces[at])
+      }),
     }
   })
 }

@@ -165,3 +165,49 @@ test "when two answers race for a minute, one client gets it" with scenarios {
     expect ann.get(tuesday).int_at("stretches.size") == 1
   })
 }
+
+// ## Guesses
+
+test "a matter's code or keywords in a trace give a first guess" with scenarios {
+  in_firm((ann, _) => {
+    _ = submit(ann, [
+      meeting("Re: birch-1, with Acme", "09:00", "10:00"),
+      edit_of("ACME-warehouse_v2.docx", "10:00", "11:00"),
+      call_with("dana@acme.com", "11:00", "12:00"),
+      meeting("BIRCH-10 acmeish", "12:00", "13:00"),
+    ])
+    day = ann.get(tuesday)
+    expect day.json_at("stretches.0.guesses") == `[{"matter":"BIRCH-1","confidence":80}]`
+    expect day.json_at("stretches.1.guesses")
+      == `[{"matter":"ACME-1","confidence":50},{"matter":"ACME-2","confidence":16}]`
+    expect day.int_at("stretches.2.guesses.size") == 2
+    expect day.int_at("stretches.3.guesses.size") == 0
+  })
+}
+
+test "an answer improves her guesses for the same document or contact, and nobody else's"
+    with scenarios {
+  in_firm((ann, _) => {
+    traces = [
+      edit_of("draft.docx", "09:00", "10:00"),
+      call_with("+1 212 555 0100", "10:00", "10:10"),
+      edit_of("Draft.docx", "24T09:00", "24T09:30"),
+      call_with("1-212-555-0100", "24T09:30", "24T09:40"),
+      edit_of("other.docx", "24T09:40", "24T10:00"),
+    ]
+    bo = hire_lawyer("bo")
+    for lawyer in [ann, bo] { _ = submit(lawyer, traces) }
+    id = answer(ann, "09:00", "10:00", "BIRCH-1").text_at("id")
+    _ = answer(ann, "10:00", "10:10", "")
+
+    wednesday = ann.get("/days/2027-02-24")
+    expect wednesday.json_at("stretches.0.guesses") == `[{"matter":"BIRCH-1","confidence":80}]`
+    expect wednesday.json_at("stretches.1.guesses") == `[{"matter":null,"confidence":80}]`
+    expect wednesday.int_at("stretches.2.guesses.size") == 0
+    expect not wednesday.contains("answer")
+    expect not bo.get("/days/2027-02-24").contains("confidence")
+
+    _ = ann.delete("{tuesday}/answers/{id}")
+    expect ann.get("/days/2027-02-24").int_at("stretches.0.guesses.size") == 0
+  })
+}

@@ -35,10 +35,18 @@ pub fn is_word_char(c: Char) -> Bool {
 pub data Client { name: Name, terms: Terms }
 pub data Matter { client: Code, name: Name, keywords: Keywords }
 
+pub data MatterIndexes { keyword: store.Index<Text> }
+
+pub MatterIndexes is store.Indexes<Text, Matter> {
+  fn add_keys(edit self, _code: Text, matter: Matter) {
+    for keyword in matter.keywords { @keyword.add(unicode.name_key(keyword)) }
+  }
+}
+
 pub type State {
-  pub people: store.Table<Text, Person> = store.Table(),    // by account id
-  pub clients: store.Table<Text, Client> = store.Table(),   // by code
-  pub matters: store.Table<Text, Matter> = store.Table(),   // by code
+  pub people: store.Table<Text, Person> = store.Table(),  // by account id
+  pub clients: store.Table<Text, Client> = store.Table(),  // by code
+  pub matters: store.Table<Text, Matter, store.InMemory, MatterIndexes> = store.Table(),  // by code
   pub time_zones: store.Table<Text, Text> = store.Table(),  // by lawyer
 
   // By lawyer, date and id.

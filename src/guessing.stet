@@ -1,0 +1,73 @@
+// Turns what's known about a stretch's traces into likely matters.
+//
+// Each thing that's known casts votes, which it shares among the matters that it points to. A
+// matter's confidence is its share of all the votes, and some of those are always cast for doubt.
+import json { Json }
+import ./learning { History }
+
+const votes_of_a_clue = 4_000    // a document or a contact that she has answered for
+const votes_of_a_code = 4_000    // a matter's code, written in the trace
+const votes_of_keywords = 2_000  // all the keywords in a trace together
+const votes_of_doubt = 1_000
+
+// So one clue or code is enough to pass this, unless something disagrees. One trace's keywords
+// aren't.
+const likely_percent = 75
+
+const max_guesses = 3
+
+// What the firm and the lawyer know about one trace.
+pub data Findings {
+  histories: List<History> = [],  // one for each clue, which is empty if it's new
+  codes: List<Text> = [],
+  keywords: List<List<Text>> = [],  // for each one found, the matters that have it
+}
+
+// One trace's votes. `cast` also counts those for doubt.
+pub type Opinion { cast: Int = 0, votes: Map<Text?, Int> = Map() }
+
+pub fn Opinion.new(findings: Findings) -> Opinion {
+  var opinion = Opinion {}
+  for history in findings.histories { opinion.share(votes_of_a_clue, history.minutes) }
+  if not findings.codes.is_empty() {
+    opinion.share(votes_of_a_code, evenly(findings.codes))
+  } else {
+    for matters in findings.keywords {
+      opinion.share(votes_of_keywords / findings.keywords.size, evenly(matters))
+    }
+  }
+
+  // A call from a stranger casts doubt on the document that was open at the time.
+  if opinion.cast == 0 and not findings.histories.is_empty() { opinion.cast = votes_of_doubt }
+  opinion
+}
+
+fn evenly(matters: [Text]) -> Map<Text?, Int> { Map.of(matters, matter => (some(matter), 1)) }
+
+fn Opinion.share(edit self, votes: Int, weights: Map<Text?, Int>) {
+  if weights.is_empty() { return }
+  whole = weights.values().sum()
+  @cast += votes
+  for matter, weight in weights { @votes.get_or_insert(matter, 0) += votes * weight / whole }
+}
+
+// A guess without a matter is that the time isn't billable. `confidence` is a percentage.
+pub data Guess { matter: Text?, confidence: Int }
+pub Guess is Json { writes_null = true }
+
+// Returns the best guesses, best first, for a stretch that has the traces at these positions.
+pub fn guesses(opinions: [Opinion], positions: [Size]) -> List<Guess> {
+  var cast = votes_of_doubt, votes = Map<Text?, Int>()
+  for at in positions {
+    cast += opinions[at].cast
+    for matter, count in opinions[at].votes { votes.get_or_insert(matter, 0) += count }
+  }
+
+  ranked = votes.entry_list().sorted_by(entry => (-entry.value, entry.key else ""))
+  ranked.first_items(max_guesses)
+    .map(entry => Guess { matter: entry.key, confidence: 100 * entry.value / cast })
+}
+
+pub fn is_doubtful(guesses: [Guess]) -> Bool {
+  guesses.all(guess => guess.confidence < likely_percent)
+}

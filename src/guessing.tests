@@ -1,0 +1,53 @@
+fn history(answers: [(Text?, Int)]) -> History { History { minutes: Map.of_pairs(answers) } }
+
+fn guess(traces: [Findings]) -> List<Text> {
+  found = guesses(traces.map(findings => Opinion(findings)), List.filled_by(traces.size, at => at))
+  found.map(each => "{each.matter else "not billable"} {each.confidence}")
+}
+
+test "a clue's votes follow the minutes that were answered for" {
+  expect guess([Findings { histories: [history([("A", 5)])] }]) == ["A 80"]
+  expect guess([Findings { histories: [history([(none, 10), ("A", 30)])] }])
+    == ["A 60", "not billable 20"]
+}
+
+test "a code outweighs keywords, and an answer outweighs them too" {
+  keywords: List<List<Text>> = [["A", "B"], ["B"]]
+  expect guess([Findings { keywords }]) == ["B 50", "A 16"]
+  expect guess([Findings { keywords, codes: ["C"] }]) == ["C 80"]
+  expect guess([Findings { keywords, histories: [history([("C", 1)])] }]) == ["C 57", "B 21", "A 7"]
+}
+
+test "a trace with a new clue adds doubt, and one with no clue doesn't" {
+  known = Findings { histories: [history([("A", 5)])] }
+  expect guess([known, Findings { histories: [History {}] }]) == ["A 66"]
+  expect guess([known, Findings {}]) == ["A 80"]
+  expect guess([]).is_empty() and is_doubtful([])
+}
+
+type Minutes = Int where 1 <= it <= 100_000
+
+fn confidence_in(matter: Text, take known: History, other_trace: History) -> Int {
+  opinions = [known, other_trace].map(each => Opinion(Findings { histories: [each] }))
+  guesses(opinions, [0, 1]).first_where(each => each.matter == some(matter))?.confidence else 0
+}
+
+test "an answer never lowers the confidence in its matter, and no guess is certain" (
+  earlier: List<(Bool, Minutes)>,
+  other: List<(Bool, Minutes)>,
+  answered: Minutes,
+) {
+  (known, other_trace) = (two_matters(earlier), two_matters(other))
+  var taught = copy known
+  taught.add(history([("A", answered)]), 1)
+  expect confidence_in("A", known, other_trace) <= confidence_in("A", taught, other_trace) < 100
+}
+
+fn two_matters(answers: [(Bool, Minutes)]) -> History {
+  History {
+    minutes: Map.of(
+      answers,
+      ((is_a, minutes)) => (some(Text(if is_a { "A" } else { "B" })), Int(minutes)),
+    ),
+  }
+}

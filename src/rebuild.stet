@@ -1,0 +1,56 @@
+// Puts together a lawyer's day from what's saved: its stretches, and guesses for the open ones.
+import unicode
+import ./access { Lawyer }
+import ./clock { Day }
+import ./evidence { Trace }
+import ./guessing { Findings, Guess, Opinion }
+import ./state { is_word_char, State }
+import ./stretches { Stretch }
+
+// A stretch's `traces` are positions in `trace_ids` and `traces`.
+pub type Rebuilt {
+  pub readonly trace_ids: List<Text>,
+  pub readonly traces: List<Trace>,
+  pub readonly stretches: List<Stretch>,
+  opinions: List<Opinion>,
+}
+
+pub fn Rebuilt.new(state: State, lawyer: Lawyer, day: Day) -> Rebuilt {
+  var by_id = lawyer.traces(state, day.date).entry_list()
+  by_id.sort_by(entry => entry.value.span.start)
+  traces = by_id.map(entry => entry.value)
+  all = stretches.cut(day.length, traces, lawyer.sheet(state, day.date).answers)
+  Rebuilt {
+    trace_ids: by_id.map(entry => entry.key),
+    opinions: traces.map(trace => Opinion(look_up(state, lawyer, trace))),
+    traces,
+    stretches: stretches.working_hours(all),
+  }
+}
+
+pub fn Rebuilt.guesses(self, stretch: Stretch) -> List<Guess> {
+  if stretch.answer is none { guessing.guesses(@opinions, stretch.traces) } else { [] }
+}
+
+// A keyword that more matters share than this says too little about any of them.
+const max_matters_per_keyword = 50
+
+fn look_up(state: State, lawyer: Lawyer, trace: Trace) -> Findings {
+  text = "{trace.title} {trace.document else ""} {trace.contacts.join(" ")}"
+  var codes = List<Text>(), words = Set<Text>()
+  for word in unicode.split_where(unicode.name_key(text), c => not is_word_char(c)) {
+    if word.is_empty() or not words.add(word) { continue }
+    if state.matters.has(word.upper_ascii()) { codes.push_unique(word.upper_ascii()) }
+  }
+
+  // "acme-lease" has the keyword "acme".
+  for word in words.keys() {
+    for part in word.split('-') { _ = words.add(part) }
+  }
+
+  keywords = words.keys()
+    .filter(word => 1 <= state.matters.count_by(it => it.keyword, word) <= max_matters_per_keyword)
+    .map(word => state.matters.all_with_key(it => it.keyword, word).keys())
+
+  Findings { histories: trace.clues().map(clue => lawyer.history(state, clue)), codes, keywords }
+}
