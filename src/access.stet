@@ -77,6 +77,10 @@ pub fn Lawyer.traces(self, state: State, date: Date) -> Map<Text, Trace> {
   traces
 }
 
+pub fn Lawyer.trace(self, state: State, date: Date, id: Str) -> Trace? {
+  @open(try state.traces.get((@id(), date, id)))
+}
+
 pub fn Lawyer.save_trace(self, edit state: State, date: Date, id: Str, take trace: Trace) {
   state.traces.insert((@id(), date, id), Private(@id(), trace))
 }

@@ -15,7 +15,7 @@ pub fn add_traces(edit state: State, lawyer: Lawyer, date: Date, traces: Map<Tex
 }
 
 pub fn remove_trace(edit state: State, lawyer: Lawyer, date: Date, id: Str) {
-  trace = error.found(lawyer.traces(state, date).get(id))
+  trace = error.found(lawyer.trace(state, date, id))
   state.traces.remove((lawyer.id(), date, id))
   learn(edit state, lawyer, [trace], lawyer.sheet(state, date).answers, -1)
 }

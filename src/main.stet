@@ -14,6 +14,7 @@ import ./accounts
 import ./access
 import ./clients
 import ./days
+import ./questions
 import ./traces
 import ./state { database, manager_role }
 
@@ -25,6 +26,7 @@ fn add_routes(edit router: http.Router<Text>) {
   clients.add_routes(edit router)
   traces.add_routes(edit router)
   days.add_routes(edit router)
+  questions.add_routes(edit router)
   router.health("/healthz", () => true)
 }
 

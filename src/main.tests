@@ -1,6 +1,6 @@
 // These tests run the real server on a simulated network, disk and clock.
 import tasks
-import server/scenarios { TestClient }
+import server/scenarios { TestClient, wait }
 import ./firm {
   answer, appoint, at, call_with, edit_of, hire_lawyer, meeting, submit, tuesday, hire, join,
   manager_settings, open_firm,
@@ -209,5 +209,60 @@ test "an answer improves her guesses for the same document or contact, and nobod
 
     _ = ann.delete("{tuesday}/answers/{id}")
     expect ann.get("/days/2027-02-24").int_at("stretches.0.guesses.size") == 0
+  })
+}
+
+// ## Questions
+
+const this_week = "/questions?first=2027-02-22&last=2027-02-26"
+
+// Returns each question's length, with a "?" if it's doubtful.
+fn asked(lawyer: TestClient) -> Text {
+  reply = lawyer.get(this_week)
+  List
+    .filled_by(reply.int_at("questions.size"), i => {
+      mark = if reply.json_at("questions.{i}.doubtful") == "true" { "?" } else { "" }
+      "{reply.int_at("questions.{i}.minutes")}{mark}"
+    })
+    .join(" ")
+}
+
+test "the week's largest doubtful stretch comes first, and an answer reorders the rest"
+    with scenarios {
+  in_firm((ann, _) => {
+    _ = submit(ann, [
+      call_with("Dana", "12:00", "12:20"),
+      edit_of("draft.docx", "13:00", "16:00"),
+      edit_of("draft.docx", "25T09:00", "25T11:00"),
+      meeting("BIRCH-1 closing", "26T09:00", "26T14:00"),
+    ])
+    expect asked(ann) == "180? 120? 40? 20? 300"
+
+    first = ann.get("{this_week}&limit=1")
+    expect first.int_at("questions.size") == 1 and first.int_at("open_stretches") == 5
+    expect first.int_at("open_minutes") == 660
+    expect first.text_at("questions.0.start") == at("13:00")
+    expect first.text_at("questions.0.traces.0.document") == "draft.docx"
+
+    _ = answer(ann, "13:00", "16:00", "ACME-1")
+    expect asked(ann) == "40? 20? 300 120"
+    _ = answer(ann, "12:20", "13:00", "")
+    expect asked(ann) == "20? 300 120"
+  })
+}
+
+test "questions are about at most a month, and only about time that has passed" with scenarios {
+  in_firm((ann, _) => {
+    expect ann.get("/questions?first=2027-01-01&last=2027-01-31").status() == 200
+    expect ann.get("/questions?first=2027-01-01&last=2027-02-01").status() == 400
+    expect ann.get("/questions?first=2027-01-02&last=2027-01-01").status() == 400
+
+    _ = submit(ann, [
+      `{"kind":"calendar","start":"2027-03-01T09:00:00Z","end":"2027-03-01T10:00:00Z"}`,
+    ])
+    today = "/questions?first=2027-03-01&last=2027-03-01"
+    expect ann.get(today).int_at("open_stretches") == 0
+    wait(1h)
+    expect ann.get(today).int_at("open_stretches") == 1
   })
 }
