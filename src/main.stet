@@ -14,6 +14,7 @@ import ./accounts
 import ./access
 import ./clients
 import ./days
+import ./entries
 import ./questions
 import ./traces
 import ./state { database, manager_role }
@@ -27,6 +28,7 @@ fn add_routes(edit router: http.Router<Text>) {
   traces.add_routes(edit router)
   days.add_routes(edit router)
   questions.add_routes(edit router)
+  entries.add_routes(edit router)
   router.health("/healthz", () => true)
 }
 

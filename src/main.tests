@@ -266,3 +266,31 @@ test "questions are about at most a month, and only about time that has passed" 
     expect ann.get(today).int_at("open_stretches") == 1
   })
 }
+
+// ## Entries
+
+fn time_json(worked: Int, rounding: Int, billed: Int, increment: Int) -> Text {
+  "\{\"worked_minutes\":{worked},\"rounding_minutes\":{rounding},"
+    + "\"billed_minutes\":{billed},\"increment_minutes\":{increment}}"
+}
+
+test "a task's fragments are added before they're rounded to its client's increment"
+    with scenarios {
+  in_firm((ann, _) => {
+    _ = submit(ann, [meeting("ACME-2 hearing", "16:00", "17:00")])  // only a guess
+    _ = answer(ann, "11:00", "11:02", "ACME-1", "Draft lease")
+    _ = answer(ann, "09:00", "09:07", "ACME-1", "draft  lease")
+    _ = answer(ann, "13:00", "13:01", "ACME-1", "DRAFT LEASE")
+    _ = answer(ann, "10:00", "10:16", "BIRCH-1", "draft lease")
+    _ = answer(ann, "12:00", "13:00", "")
+    _ = answer(ann, "14:00", "14:06", "ACME-1", "call")
+
+    sheet = ann.get("{tuesday}/entries")
+    expect sheet.int_at("entries.size") == 3
+    expect sheet.int_at("entries.0.fragments.size") == 3
+    expect sheet.text_at("entries.0.fragments.0.end") == at("09:07")
+    expect sheet.json_at("entries.0.time") == time_json(10, 2, 12, 6)  // and not 12 + 6 + 6
+    expect sheet.json_at("entries.1.time") == time_json(16, 14, 30, 15)
+    expect sheet.json_at("entries.2.time") == time_json(6, 0, 6, 6)
+  })
+}

@@ -1,7 +1,8 @@
 // What a lawyer has said about one day. A guess is never kept here.
 import error
 import server/store
-import ./clock { Span }
+import ./clock { Minute, Span }
+import ./terms { Charge, Increment }
 
 // Fragments of a day that have the same `Task` are billed together.
 pub data Task { matter: Text, name: Text }
@@ -45,6 +46,28 @@ pub fn Sheet.settle(edit self, take answer: Answer) {
 pub fn Sheet.withdraw(edit self, id: Str) -> Answer {
   at = @answers.find_where(answer => answer.id == id) else fail Refusal.no_such_answer
   @answers.remove(at)
+}
+
+// Returns each task that has a fragment, in the order that they were begun.
+pub fn Sheet.tasks(self) -> List<Task> {
+  Set.of(@answers.sorted_by(answer => answer.span.start).filter_map(answer => answer.task)).keys()
+}
+
+pub fn Sheet.charge(self, task: Task, increment: Increment) -> Charge {
+  // The fragments are added exactly, and their total is rounded once.
+  claim result.worked == @answers.sum(answer => {
+    if answer.task == some(task) { answer.span.end - answer.span.start } else { 0 }
+  })
+
+  claim result.increment == increment
+  claim (result.worked + result.rounding) % increment == 0 and result.rounding < increment
+
+  worked = @answers.sum(answer => answer.minutes_on(task))
+  Charge { worked, rounding: terms.rounding_for(worked, increment), increment }
+}
+
+fn Answer.minutes_on(self, task: Task) -> Minute {
+  if @task == some(task) { @span.minutes() } else { 0 }
 }
 
 // The harm that the claim on Sheet is there to stop, said minute by minute.

@@ -68,6 +68,12 @@ pub const manager_role = 1
 
 pub fn State.role_of(self, user_id: Str) -> Role { @people.get(user_id)?.role else :no_access }
 
+// Returns the code and the client of a matter that's in an answer.
+pub fn State.client_of(self, matter: Str) -> (Text, Client) {
+  code = @matters.get(matter)?.client else panic("a matter is never removed")
+  (code, @clients.get(code) else panic("a client is never removed"))
+}
+
 pub fn State.has_days(self, lawyer_id: Str) -> Bool {
   @traces.count_under(lawyer_id) > 0 or @sheets.count_under(lawyer_id) > 0
 }

@@ -29,6 +29,10 @@ pub fn rounding_for(worked: Size, increment: Increment) -> Int {
   if over == 0 { 0 } else { increment - over }
 }
 
+// The time on an entry. The client pays for `worked + rounding` minutes.
+pub data Charge { worked: Size, rounding: Size, increment: Increment }
+  where rounding < increment and (worked + rounding) % increment == 0
+
 // What the client reads about an entry.
 pub data Narrative { description: Text, activity_code: Text? }
 
