@@ -10,7 +10,13 @@ pub data Task { matter: Text, name: Text }
 // `task` is none for time that isn't billable.
 pub data Answer { id: Text, span: Span, task: Task? }
 
-pub type Sheet { pub readonly answers: List<Answer> = [] }
+// A task whose entry is with billing.
+pub data Confirmation { task: Task, entry_id: Text, worked: Size }
+
+pub type Sheet {
+  pub readonly answers: List<Answer> = [],
+  pub readonly confirmed: List<Confirmation> = [],
+}
   // No minute has two answers, and so none has two clients.
   // allow(slow-guard): a day has room for only one answer a minute.
   claim every j in 0..@answers.size {
@@ -19,33 +25,76 @@ pub type Sheet { pub readonly answers: List<Answer> = [] }
         or @answers[j].span.end <= @answers[i].span.start
     }
   }
+  // What billing has for a task is all of its fragments, and nothing else.
+  // allow(slow-guard): there are no more entries than answers.
+  claim every entry in @confirmed {
+    entry.worked > 0 and entry.worked == @answers.sum(answer => answer.minutes_on(entry.task))
+  }
+  // No task has two entries, so none is billed or rounded twice.
+  // allow(slow-guard): there are no more entries than answers.
+  claim every j in 0..@confirmed.size {
+    every i in 0..j { @confirmed[i].task != @confirmed[j].task }
+  }
 
 pub Sheet is store.Row
 pub Sheet is Equal
 
-pub type Refusal = already_settled | no_such_answer
+pub type Refusal = already_settled | no_such_answer | already_confirmed | nothing_to_bill
 
 pub fn Refusal.to_error(self) -> error.Error {
   match self {
     :already_settled => error.conflict("some of that time is settled", code: "already_settled")
     :no_such_answer => error.not_found()
+    :already_confirmed => error.conflict(
+      "that task is with billing, so recall its entry first",
+      code: "already_confirmed",
+    )
+    :nothing_to_bill => error.conflict("no answer gives time to that task", code: "nothing_to_bill")
   }
 }
 
 pub fn Sheet.new() -> Sheet { Sheet {} }
 
 pub fn Sheet.settle(edit self, take answer: Answer) {
-  // Free time can always be settled, and no other answer is touched.
-  claim succeeds == every other in old @answers { not other.span.overlaps(answer.span) }
+  // Free time can always be settled for an open task, and no other answer is touched.
+  claim succeeds
+    == ((every other in old @answers { not other.span.overlaps(answer.span) })
+      and every entry in old @confirmed { some(entry.task) != answer.task })
   claim @answers == if succeeds { old @answers + [answer] } else { old @answers }
 
   if @answers.any(other => other.span.overlaps(answer.span)) { fail Refusal.already_settled }
+  if @is_confirmed(answer.task) { fail Refusal.already_confirmed }
   @answers.push(answer)
 }
 
 pub fn Sheet.withdraw(edit self, id: Str) -> Answer {
   at = @answers.find_where(answer => answer.id == id) else fail Refusal.no_such_answer
+  if @is_confirmed(@answers[at].task) { fail Refusal.already_confirmed }
   @answers.remove(at)
+}
+
+fn Sheet.is_confirmed(self, task: Task?) -> Bool {
+  @confirmed.any(entry => some(entry.task) == task)
+}
+
+// Closes a task to changes, and returns what to bill for it.
+pub fn Sheet.confirm(edit self, task: Task, entry_id: Str, increment: Increment) -> Charge {
+  claim if succeeds {
+    @confirmed == old @confirmed + [Confirmation { task, entry_id, worked: result.worked }]
+  }
+
+  if @is_confirmed(task) { fail Refusal.already_confirmed }
+  charge = @charge(task, increment)
+  if charge.worked == 0 { fail Refusal.nothing_to_bill }
+  @confirmed.push(Confirmation { task, entry_id, worked: charge.worked })
+  charge
+}
+
+// Opens a task again. Returns false if no task of this day has that entry.
+pub fn Sheet.recall(edit self, entry_id: Str) -> Bool {
+  at = @confirmed.find_where(entry => entry.entry_id == entry_id) else return false
+  _ = @confirmed.remove(at)
+  true
 }
 
 // Returns each task that has a fragment, in the order that they were begun.

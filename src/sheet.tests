@@ -15,3 +15,20 @@ test "answers may touch but not overlap, and withdrawing one frees its time" {
   sheet.settle(answer("d", 99, 120))
   expect sheet.answers.map(kept => kept.span.start) == [60, 50, 99]
 }
+
+test "a confirmed task can't gain or lose a fragment until it's recalled" {
+  var sheet = Sheet()
+  task = Task { matter: "ACME-1", name: "" }
+  expect sheet.confirm(task, "e", 6) fails :nothing_to_bill
+  sheet.settle(answer("a", 0, 2))
+  expect sheet.confirm(task, "e", 6) == Charge { worked: 2, rounding: 4, increment: 6 }
+
+  expect sheet.confirm(task, "f", 6) fails :already_confirmed
+  expect sheet.settle(answer("b", 10, 13)) fails :already_confirmed
+  expect sheet.withdraw("a") fails :already_confirmed
+  sheet.settle(Answer { ..answer("c", 20, 30), task: none })
+
+  expect not sheet.recall("f") and sheet.recall("e")
+  sheet.settle(answer("b", 10, 13))
+  expect sheet.confirm(task, "f", 6) == Charge { worked: 5, rounding: 1, increment: 6 }
+}
