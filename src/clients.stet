@@ -5,7 +5,7 @@ import server/http { Request, Response, SignedIn }
 import server/verbs { Verbs }
 import ./access
 import ./paging { Listing, Wanted }
-import ./state { Client, Code, database, Keywords, Matter, Name }
+import ./state { Client, Code, database, Keywords, Matter, Name, State }
 import ./terms { Terms }
 
 pub fn add_routes(edit router: http.Router<Text>) {
@@ -69,4 +69,10 @@ fn put_matter(caller: SignedIn<Text>, request: Request, code: Code, new: NewMatt
     state.matters.put(code, matter)
     http.json_of(200, matter_view(code, matter))
   })
+}
+
+pub fn check_matter(state: State, code: Str) {
+  if not state.matters.has(code) {
+    fail error.bad_request("there's no such matter", code: "unknown_matter")
+  }
 }

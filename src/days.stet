@@ -5,6 +5,7 @@ import unicode
 import server/http { Request, Response, SignedIn }
 import server/verbs { Verbs }
 import ./access { Lawyer }
+import ./clients
 import ./clock { Day, Instant, Span, WorkDate }
 import ./guessing { Guess }
 import ./journal
@@ -86,9 +87,7 @@ fn answer(caller: SignedIn<Text>, request: Request, date: WorkDate, new: NewAnsw
       fail error.conflict("that time hasn't passed yet", code: "not_over")
     }
 
-    if new.matter is some(code) and not state.matters.has(code) {
-      fail error.bad_request("there's no such matter", code: "unknown_matter")
-    }
+    if new.matter is some(code) { clients.check_matter(state, code) }
 
     answers = lawyer.sheet(state, date).answers
     all = stretches.cut(day.length, lawyer.traces(state, date).values(), answers)

@@ -1,14 +1,21 @@
-// The routes that combine a lawyer's fragments into entries.
+// The routes that combine a lawyer's fragments into entries, and hand them to billing.
+import error
 import json { Json }
-import server/http { Request, SignedIn }
+import server/http { Request, Response, SignedIn }
 import server/verbs { Verbs }
 import ./access
+import ./clients
 import ./clock { Day, WorkDate }
+import ./days { TaskName }
 import ./sheet { Sheet, Task }
-import ./state { database, State }
-import ./terms { Charge, Terms }
+import ./state { Code, database, Entry, State, Status }
+import ./terms { ActivityCode, Charge, Narrative, Problem, Terms }
 
-pub fn add_routes(edit router: http.Router<Text>) { router.read("GET /days/:date/entries", list) }
+pub fn add_routes(edit router: http.Router<Text>) {
+  router.read("GET /days/:date/entries", list)
+  router.write("POST /days/:date/entries", confirm)
+  router.write("DELETE /days/:date/entries/:id", recall)
+}
 
 pub data ChargeView is Json {
   worked_minutes: Int,
@@ -31,13 +38,16 @@ pub fn charge_view(charge: Charge) -> ChargeView {
 
 data Fragment is Json { answer: Text, start: Text, end: Text }
 
-// What the lawyer sees of one task.
+data Confirmed is Json { id: Text, status: Status, description: Text, activity_code: Text? }
+
+// What the lawyer sees of one task. It's a draft until it has `confirmed`.
 data TaskView is Json {
   matter: Text,
   task: Text,
   fragments: List<Fragment>,
   time: ChargeView,
   terms: Terms,
+  confirmed: Confirmed?,
 }
 
 data Timesheet is Json { entries: List<TaskView> }
@@ -54,6 +64,14 @@ fn list(caller: SignedIn<Text>, request: Request, date: WorkDate) -> Timesheet {
 fn task_view(state: State, day: Day, sheet: Sheet, task: Task) -> TaskView {
   (_, client) = state.client_of(task.matter)
   answers = sheet.answers.filter(answer => answer.task == some(task))
+  var charge = sheet.charge(task, client.terms.increment_minutes), confirmed: Confirmed? = none
+  if sheet.confirmed.first_where(each => each.task == task)?.entry_id is some(id) {
+    entry = state.entries.get(id) else panic("a confirmed task has its entry")
+    Narrative { description, activity_code } = entry.narrative
+    confirmed = Confirmed { id, status: entry.status, description, activity_code }
+    charge = entry.charge  // The client's increment may have changed since.
+  }
+
   TaskView {
     matter: task.matter,
     task: task.name,
@@ -64,7 +82,92 @@ fn task_view(state: State, day: Day, sheet: Sheet, task: Task) -> TaskView {
         end: day.format(answer.span.end),
       }
     }),
-    time: charge_view(sheet.charge(task, client.terms.increment_minutes)),
+    time: charge_view(charge),
     terms: client.terms,
+    confirmed,
   }
+}
+
+type Description = Text where it.size <= 4_000
+
+// `worked_minutes` is what she saw, so that she can't confirm a total that has changed since. She
+// writes the description herself, because one made from her traces would show them to billing.
+data NewEntry is Json {
+  matter: Code,
+  task: TaskName = "",
+  worked_minutes: Int,
+  description: Description,
+  activity_code: ActivityCode?,
+}
+
+data Unmet is Json { error: Text, message: Text, problems: List<Text> }
+
+fn confirm(caller: SignedIn<Text>, request: Request, date: WorkDate, new: NewEntry) -> Response {
+  database.write(request, caller, (state, tx) => {
+    lawyer = access.writer_for(state, tx)
+    clients.check_matter(state, new.matter)
+    (client_code, client) = state.client_of(new.matter)
+    task = days.task_named(new.matter, new.task)
+    id = tx.new_id()
+
+    var sheet = lawyer.sheet(state, date)
+    charge = sheet.confirm(task, id, client.terms.increment_minutes) catch refusal {
+      fail refusal.to_error()
+    }
+
+    if charge.worked != new.worked_minutes {
+      fail error.conflict("that task has {charge.worked} minutes", code: "minutes_differ")
+    }
+
+    narrative = Narrative { description: new.description, activity_code: new.activity_code }
+    problems = client.terms.problems_with(narrative)
+    if not problems.is_empty() {
+      unmet = Unmet {
+        error: "terms_not_met",
+        message: "the entry doesn't meet the client's requirements",
+        problems: problems.map(problem => explain(client.terms, problem)),
+      }
+
+      return http.json(422, json.encode(unmet))
+    }
+
+    entry = Entry {
+      lawyer_id: tx.user_id,
+      date,
+      client: client_code,
+      matter: new.matter,
+      narrative,
+      charge,
+      status: :waiting,
+    }
+
+    state.entries.insert(id, entry)
+    lawyer.save_sheet(edit state, date, sheet)
+    http.json_of(201, task_view(state, Day(lawyer.zone, date), sheet, task))
+  })
+}
+
+fn explain(terms: Terms, problem: Problem) -> Text {
+  match problem {
+    :too_few_words => "write at least {terms.min_words.with_noun("word", "words")}"
+    :banned_phrase(phrase) => "leave out \"{phrase}\""
+    :wrong_activity_code if terms.activity_codes.is_empty() => "leave out the activity code"
+    :wrong_activity_code => "give one of the client's activity codes"
+  }
+}
+
+fn recall(caller: SignedIn<Text>, request: Request, date: WorkDate, id: Str) -> Response {
+  database.write(request, caller, (state, tx) => {
+    lawyer = access.writer_for(state, tx)
+    var sheet = lawyer.sheet(state, date)
+    if not sheet.recall(id) { fail error.not_found() }
+    entry = state.entries.get(id) else panic("a confirmed task has its entry")
+    if entry.status == :accepted {
+      fail error.conflict("billing has accepted it, so ask them to release it", code: "accepted")
+    }
+
+    state.entries.remove(id)
+    lawyer.save_sheet(edit state, date, sheet)
+    http.empty(204)
+  })
 }

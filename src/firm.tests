@@ -96,3 +96,15 @@ pub fn answer(lawyer: TestClient, start: Str, end: Str, matter: Str, task: Str =
   body = if matter == "" { times.put("not_billable", true) } else { times.put("matter", matter) }
   lawyer.post("/days/{at(start)[..10]}/answers", body.put("task", task).finish())
 }
+
+// Confirms one of the Tuesday's tasks.
+pub fn confirm(
+  lawyer: TestClient,
+  matter: Str,
+  worked: Int,
+  description: Str,
+  task: Str = "",
+) -> Reply {
+  body = json.object().put("matter", matter).put("task", task).put("worked_minutes", worked)
+  lawyer.post("{tuesday}/entries", body.put("description", description).finish())
+}

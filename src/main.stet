@@ -19,8 +19,13 @@ import ./questions
 import ./traces
 import ./state { database, manager_role }
 
-// A lawyer's private rows can be opened only for her. These functions claim whom they do it for.
-claim never uses private_rows.read_as except [access.reader_for, access.writer_for]
+// A lawyer's private rows can be opened only for her. The first two functions here claim whom
+// they do it for, and the rules show nothing to anyone.
+claim never uses private_rows.read_as except [
+  access.reader_for,
+  access.writer_for,
+  state.State.rules,
+]
 
 fn add_routes(edit router: http.Router<Text>) {
   accounts.add_routes(edit router)

@@ -2,8 +2,8 @@
 import tasks
 import server/scenarios { TestClient, wait }
 import ./firm {
-  answer, appoint, at, call_with, edit_of, hire_lawyer, meeting, submit, tuesday, hire, join,
-  manager_settings, open_firm,
+  answer, appoint, at, call_with, confirm, edit_of, hire_lawyer, meeting, submit, tuesday, hire,
+  join, manager_settings, open_firm,
 }
 
 fn with_server(scene: fn()) { scenarios.run(main, settings: manager_settings, scene) }
@@ -292,5 +292,56 @@ test "a task's fragments are added before they're rounded to its client's increm
     expect sheet.json_at("entries.0.time") == time_json(10, 2, 12, 6)  // and not 12 + 6 + 6
     expect sheet.json_at("entries.1.time") == time_json(16, 14, 30, 15)
     expect sheet.json_at("entries.2.time") == time_json(6, 0, 6, 6)
+  })
+}
+
+test "an entry needs an answer, the minutes that she saw, and a description that suits the client"
+    with scenarios {
+  in_firm((ann, _) => {
+    _ = submit(ann, [meeting("ACME-1 talks", "09:00", "09:20")])
+    expect confirm(ann, "ACME-1", 20, "Negotiated the lease").text_at("error") == "nothing_to_bill"
+    expect confirm(ann, "NOPE", 20, "Negotiated the lease").text_at("error") == "unknown_matter"
+
+    _ = answer(ann, "09:00", "09:20", "ACME-1")
+    expect confirm(ann, "ACME-1", 24, "Negotiated the lease").text_at("error") == "minutes_differ"
+    expect confirm(ann, "ACME-1", 20, "Attention to").json_at("problems")
+      == `["write at least 3 words","leave out \"attention to\""]`
+    expect confirm(ann, "ACME-1", 20, "Negotiated the lease").text_at("confirmed.status")
+      == "waiting"
+    expect confirm(ann, "ACME-1", 20, "Negotiated the lease").text_at("error")
+      == "already_confirmed"
+  })
+}
+
+test "a late fragment joins its task after a recall, and isn't rounded by itself" with scenarios {
+  in_firm((ann, _) => {
+    first = answer(ann, "09:00", "09:05", "BIRCH-1").text_at("id")
+    id = confirm(ann, "BIRCH-1", 5, "Calls").text_at("confirmed.id")
+    expect answer(ann, "10:00", "10:05", "BIRCH-1").text_at("error") == "already_confirmed"
+    expect ann.delete("{tuesday}/answers/{first}").text_at("error") == "already_confirmed"
+
+    expect hire_lawyer("bo").delete("{tuesday}/entries/{id}").status() == 404
+    expect ann.delete("{tuesday}/entries/{id}").status() == 204
+    expect answer(ann, "10:00", "10:05", "BIRCH-1").status() == 201
+    expect confirm(ann, "BIRCH-1", 10, "Calls").json_at("time") == time_json(10, 5, 15, 15)
+  })
+}
+
+test "new terms apply to drafts, and not to what's been confirmed" with scenarios {
+  in_firm((ann, clerk) => {
+    _ = answer(ann, "09:00", "09:05", "BIRCH-1")
+    _ = answer(ann, "10:00", "10:05", "BIRCH-1", "research")
+    _ = confirm(ann, "BIRCH-1", 5, "Calls")
+    _ = clerk.put(
+      "/clients/BIRCH",
+      `{"name":"Birch","terms":{"increment_minutes":6,"activity_codes":["A102"]}}`,
+    )
+
+    sheet = ann.get("{tuesday}/entries")
+    expect sheet.json_at("entries.0.time") == time_json(5, 10, 15, 15)
+    expect sheet.json_at("entries.1.time") == time_json(5, 1, 6, 6)
+    expect confirm(ann, "BIRCH-1", 5, "Research", "research").status() == 422
+    coded = `{"matter":"BIRCH-1","task":"research","worked_minutes":5,"description":"Law","activity_code":"A102"}`
+    expect ann.post("{tuesday}/entries", coded).text_at("confirmed.activity_code") == "A102"
   })
 }

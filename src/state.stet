@@ -1,13 +1,13 @@
 // The stored data, and the rules that every change to it follows.
 import time { Date }
 import unicode
-import server/private_rows { Private }
+import server/private_rows { Private, Reader }
 import server/saved_state { Tx }
 import server/store
 import ./evidence { Trace }
 import ./learning { History }
-import ./sheet { Sheet }
-import ./terms { Terms }
+import ./sheet { Confirmation, Sheet }
+import ./terms { Charge, Narrative, Terms }
 
 pub type Role = lawyer | billing | no_access
 
@@ -43,6 +43,20 @@ pub MatterIndexes is store.Indexes<Text, Matter> {
   }
 }
 
+// Billing accepts an entry before they invoice it. Until then, its lawyer can recall it.
+pub type Status = waiting | accepted
+
+// All that billing staff learn of a lawyer's day. It has no trace, task name or time of day.
+pub data Entry {
+  lawyer_id: Text,
+  date: Date,
+  client: Text,
+  matter: Text,
+  narrative: Narrative,
+  charge: Charge,
+  status: Status,
+}
+
 pub type State {
   pub people: store.Table<Text, Person> = store.Table(),  // by account id
   pub clients: store.Table<Text, Client> = store.Table(),  // by code
@@ -57,6 +71,8 @@ pub type State {
 
   // By lawyer and the hash of a clue. journal.stet keeps it in step with the traces and sheets.
   pub histories: store.Table<(Text, [u8; 32]), Private<History>> = store.Table(),
+
+  pub entries: store.Table<Text, Entry> = store.Table(),  // by id
 }
 
 pub State is store.Tables
@@ -84,7 +100,7 @@ pub State is saved_state.Stored {
   // This runs after every change, whichever route made it. If a rule is broken, nothing is saved.
   fn rules(before: State, after: State, edit tx: Tx) {
     // A new table won't compile until it's listed here.
-    State { people, clients, matters, time_zones, traces, sheets, histories } = after
+    State { people, clients, matters, time_zones, traces, sheets, histories, entries } = after
     is_billing = before.role_of(tx.user_id) == :billing
 
     set_by_manager = people.all_changes(before.people, (_, _, _) => tx.role >= manager_role)
@@ -119,10 +135,61 @@ pub State is saved_state.Stored {
       and sheets.all_changes(before.sheets, (key, _, new) => is_own(tx, key.0, new?.owner))
       and histories.all_changes(before.histories, (key, _, new) => is_own(tx, key.0, new?.owner))
     tx.guard_rule("a lawyer changes only her own private rows", own_rows)
+
+    is_hers = entries.all_changes(before.entries, (_, earlier, new) => match (earlier, new) {
+      (none, some(entry)) | (some(entry), none) =>
+        entry.lawyer_id == tx.user_id and entry.status == :waiting
+      else => earlier == new
+    })
+
+    tx.guard_rule("only its lawyer adds or recalls an entry, and not once it's accepted", is_hers)
+
+    meets_terms = entries.all_changes(before.entries, (_, earlier, new) => match (earlier, new) {
+      (none, some(entry)) => after.meets_terms(entry)
+      else => true
+    })
+
+    tx.guard_rule("a new entry meets its client's terms", meets_terms)
+
+    // This is the only code that opens a private row without a `Lawyer`. Only a Bool comes of it.
+    reader = private_rows.read_as(tx.user_id)
+    entries_match = entries.all_changes(before.entries, (id, earlier, new) => match (earlier, new) {
+      (none, some(entry)) => after.confirmed(reader, entry.date).any(task => task.entry_id == id)
+      (some(entry), none) => after.confirmed(reader, entry.date).all(task => task.entry_id != id)
+      else => true
+    })
+
+    sheets_match = sheets.all_changes(before.sheets, ((_, date), _, _) => {
+      now = after.confirmed(reader, date)
+      now.all(task => entries.get(task.entry_id) is some(entry) and entry.is_for(date, task))
+        and before.confirmed(reader, date)
+          .all(task => now.has(task) or not entries.has(task.entry_id))
+    })
+
+    tx.guard_rule(
+      "billing has just the entries that were confirmed",
+      entries_match and sheets_match,
+    )
   }
 }
 
 // `new_owner` is none for a row that's being removed.
 fn is_own(tx: Tx, key_owner: Str, new_owner: Text?) -> Bool {
   key_owner == tx.user_id and (new_owner is none or new_owner == some(tx.user_id))
+}
+
+fn State.meets_terms(self, entry: Entry) -> Bool {
+  @matters.get(entry.matter)?.client == some(entry.client)
+    and @clients.get(entry.client) is some(client)
+    and entry.charge.increment == client.terms.increment_minutes
+    and client.terms.problems_with(entry.narrative).is_empty()
+}
+
+fn State.confirmed(self, reader: Reader, date: Date) -> List<Confirmation> {
+  stored = @sheets.get((reader.owner, date)) else return []
+  stored.read(reader)?.confirmed else []
+}
+
+fn Entry.is_for(self, date: Date, confirmation: Confirmation) -> Bool {
+  @date == date and @matter == confirmation.task.matter and @charge.worked == confirmation.worked
 }

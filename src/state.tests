@@ -2,6 +2,7 @@
 // would notice if a rule were weakened or removed.
 
 import ./clock { Span }
+import ./sheet { Answer, Task }
 
 const client = Client { name: "A client", terms: Terms { increment_minutes: 6 } }
 
@@ -24,7 +25,10 @@ fn firm() -> State {
 
 // Returns whether the rules let `user_id` make this edit. "boss" is the manager.
 fn is_allowed(user_id: Str, make_edit: fn(edit State)) -> Bool {
-  before = firm()
+  is_allowed_from(firm(), user_id, make_edit)
+}
+
+fn is_allowed_from(before: State, user_id: Str, make_edit: fn(edit State)) -> Bool {
   role = if user_id == "boss" { manager_role } else { 0 }
   var after = copy before, tx = saved_state.fake_tx(user_id, Moment.epoch(), role)
   make_edit(edit after)
@@ -64,4 +68,66 @@ test "a lawyer changes only her own private rows" {
   expect not is_allowed("bo", state => state.histories.put(("ann", [0; 32]), history))
   expect not is_allowed("bo", state => state.traces.remove(("ann", date, "t")))
   expect not is_allowed("bo", state => state.traces.put(("bo", date, "t"), Private("ann", call)))
+}
+
+const entry = Entry {
+  lawyer_id: "ann",
+  date,
+  client: "ACME",
+  matter: "ACME-1",
+  narrative: Narrative { description: "Advice", activity_code: none },
+  charge: Charge { worked: 60, rounding: 0, increment: 6 },
+  status: :waiting,
+}
+
+// Has Ann confirm an hour on ACME-1, and gives billing `handed` for it.
+fn confirm_hour(edit state: State, take handed: Entry) {
+  var sheet = Sheet()
+  task = Task { matter: "ACME-1", name: "" }
+  sheet.settle(Answer { id: "a", span: hour, task })
+  _ = sheet.confirm(task, "e", 6)
+  state.sheets.put(("ann", date), Private("ann", sheet))
+  state.entries.put("e", handed)
+}
+
+fn firm_with(take handed: Entry) -> State {
+  var state = firm()
+  confirm_hour(edit state, handed)
+  state
+}
+
+fn remove_hour(edit state: State) {
+  state.sheets.remove(("ann", date))
+  state.entries.remove("e")
+}
+
+test "only its lawyer adds or recalls an entry, and not once it's accepted" {
+  expect is_allowed("ann", state => confirm_hour(edit state, entry))
+  expect not is_allowed("ann", state => confirm_hour(edit state, Entry {
+    ..entry,
+    lawyer_id: "bo",
+  }))
+
+  accepted = Entry { ..entry, status: :accepted }
+  expect is_allowed_from(firm_with(entry), "ann", state => remove_hour(edit state))
+  expect not is_allowed_from(firm_with(accepted), "ann", state => remove_hour(edit state))
+  expect not is_allowed_from(firm_with(accepted), "ann", state => state.entries.put("e", entry))
+}
+
+test "a new entry meets its client's terms" {
+  wrong = each(
+    Entry { ..entry, client: "BIRCH" },
+    Entry { ..entry, charge: Charge { worked: 60, rounding: 0, increment: 15 } },
+    Entry { ..entry, narrative: Narrative { description: "", activity_code: none } },
+  )
+  expect not is_allowed("ann", state => confirm_hour(edit state, wrong))
+}
+
+test "billing has just the entries that were confirmed" {
+  padded = Entry { ..entry, charge: Charge { worked: 66, rounding: 0, increment: 6 } }
+  expect not is_allowed("ann", state => confirm_hour(edit state, padded))
+  expect not is_allowed("ann", state => state.entries.put("e", entry))
+  expect not is_allowed_from(firm_with(entry), "ann", state => state.entries.put("f", entry))
+  expect not is_allowed_from(firm_with(entry), "ann", state => state.entries.remove("e"))
+  expect not is_allowed_from(firm_with(entry), "ann", state => state.sheets.remove(("ann", date)))
 }
