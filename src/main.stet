@@ -12,6 +12,7 @@ import server/private_rows
 import server/saved_state
 import ./accounts
 import ./access
+import ./billing
 import ./clients
 import ./days
 import ./entries
@@ -34,6 +35,7 @@ fn add_routes(edit router: http.Router<Text>) {
   days.add_routes(edit router)
   questions.add_routes(edit router)
   entries.add_routes(edit router)
+  billing.add_routes(edit router)
   router.health("/healthz", () => true)
 }
 

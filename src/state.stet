@@ -57,6 +57,14 @@ pub data Entry {
   status: Status,
 }
 
+pub data EntryIndexes { status_and_date: store.Index<(Text, Date)> }
+
+pub EntryIndexes is store.Indexes<Text, Entry> {
+  fn add_keys(edit self, _id: Text, entry: Entry) {
+    @status_and_date.add((entry.status.name, entry.date))
+  }
+}
+
 pub type State {
   pub people: store.Table<Text, Person> = store.Table(),  // by account id
   pub clients: store.Table<Text, Client> = store.Table(),  // by code
@@ -72,7 +80,8 @@ pub type State {
   // By lawyer and the hash of a clue. journal.stet keeps it in step with the traces and sheets.
   pub histories: store.Table<(Text, [u8; 32]), Private<History>> = store.Table(),
 
-  pub entries: store.Table<Text, Entry> = store.Table(),  // by id
+  // By id.
+  pub entries: store.Table<Text, Entry, store.InMemory, EntryIndexes> = store.Table(),
 }
 
 pub State is store.Tables
@@ -139,10 +148,17 @@ pub State is saved_state.Stored {
     is_hers = entries.all_changes(before.entries, (_, earlier, new) => match (earlier, new) {
       (none, some(entry)) | (some(entry), none) =>
         entry.lawyer_id == tx.user_id and entry.status == :waiting
-      else => earlier == new
+      else => true
     })
 
     tx.guard_rule("only its lawyer adds or recalls an entry, and not once it's accepted", is_hers)
+
+    only_status = entries.all_changes(before.entries, (_, earlier, new) => match (earlier, new) {
+      (some(was), some(entry)) => is_billing and entry == Entry { ..was, status: entry.status }
+      else => true
+    })
+
+    tx.guard_rule("only billing staff edit an entry, and only its status", only_status)
 
     meets_terms = entries.all_changes(before.entries, (_, earlier, new) => match (earlier, new) {
       (none, some(entry)) => after.meets_terms(entry)

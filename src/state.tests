@@ -131,3 +131,11 @@ test "billing has just the entries that were confirmed" {
   expect not is_allowed_from(firm_with(entry), "ann", state => state.entries.remove("e"))
   expect not is_allowed_from(firm_with(entry), "ann", state => state.sheets.remove(("ann", date)))
 }
+
+test "only billing staff edit an entry, and only its status" {
+  accepted = Entry { ..entry, status: :accepted }
+  moved = Entry { ..entry, client: "BIRCH" }
+  expect is_allowed_from(firm_with(entry), "cy", state => state.entries.put("e", accepted))
+  expect not is_allowed_from(firm_with(entry), "bo", state => state.entries.put("e", accepted))
+  expect not is_allowed_from(firm_with(entry), "cy", state => state.entries.put("e", moved))
+}
