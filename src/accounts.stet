@@ -5,10 +5,12 @@ import json { Json }
 import server/http { Anyone, NoLimit, Request, Response, SignedIn, Staff }
 import server/members
 import server/verbs { Verbs }
+import ./paging { Listing, Wanted }
 import ./state { database, Person, Role }
 
 pub fn add_routes(edit router: http.Router<Text>) {
   router.write("POST /logout", log_out)
+  router.read("GET /people", list)
   router.write("PUT /people/:id", appoint)
 
   // These hash a password, so they get a longer time limit.
@@ -33,6 +35,17 @@ fn log_out(caller: SignedIn<Text>, request: Request) -> Response {
 
 data Appointment is Json { role: Role }
 data PersonView is Json { id: Text, name: Text, role: Role }
+
+// Lists everyone whose role has been set.
+fn list(_: Staff<Text>, request: Request, wanted: Wanted) -> Listing<PersonView> {
+  database.read(request, state => {
+    page = state.people.all().page(wanted.cursor, wanted.limit, (id, person) => {
+      PersonView { id, name: person.name, role: person.role }
+    })
+
+    Listing { items: page.items, next: page.next }
+  })
+}
 
 fn appoint(caller: Staff<Text>, request: Request, id: Str, new: Appointment) -> Response {
   database.write(request, caller, (state, tx) => {
