@@ -1,6 +1,9 @@
 // These tests run the real server on a simulated network, disk and clock.
 import tasks
-import server/scenarios { TestClient, wait }
+import server/access_test { Customer }
+import server/request_search
+import server/scenarios { Reply, TestClient, anonymous, wait }
+import server/two_worlds
 import ./firm {
   answer, appoint, at, call_with, confirm, edit_of, hire_lawyer, meeting, submit, tuesday, hire,
   join, log_in, manager_settings, open_firm,
@@ -431,5 +434,107 @@ test "when two acceptances race with a recall, just one of the three succeeds" w
 
     expect statuses.count(status => status < 300) == 1
     expect clerk.get("/entries?status=accepted").contains(id) == (statuses[0] == 409)
+  })
+}
+
+// ## Privacy and failures
+
+// Runs a scene in a firm whose billing clerk can log in as "clerk".
+fn with_firm(scene: fn()) {
+  with_server(() => {
+    clerk = open_firm()
+    _ = clerk.put(
+      "/clients/CEDAR",
+      `{"name":"Cedar","terms":{"increment_minutes":6,"activity_codes":["A106"]}}`,
+    )
+    _ = clerk.put("/matters/CEDAR-1", `{"client":"CEDAR","name":"Claim"}`)
+    scene()
+  })
+}
+
+// Each lawyer is a customer, whose data is kept from the other lawyers. This takes her through
+// every step, so that the generated requests have something to copy.
+fn set_up_lawyer(name: Str) -> Customer {
+  (lawyer, spare, clerk) = (hire_lawyer(name), log_in(name), log_in("clerk"))
+  _ = submit(lawyer, [
+    meeting("{name} meeting", "09:00", "10:00"),
+    edit_of("{name}.docx", "10:00", "11:00"),
+    call_with("{name} contact", "11:00", "11:10"),
+  ])
+  for path in [tuesday, "{tuesday}/traces", this_week] { _ = lawyer.get(path) }
+  _ = answer(lawyer, "09:00", "10:00", "ACME-1", "{name} task")
+  _ = answer(lawyer, "10:00", "10:30", "BIRCH-1")
+  _ = answer(lawyer, "10:30", "11:00", "ACME-2")
+  accepted = confirm(lawyer, "BIRCH-1", 30, "Drafting by {name}").text_at("confirmed.id")
+  _ = clerk.post("/entries/{accepted}/accept", "")
+  _ = confirm(lawyer, "ACME-2", 30, "More drafting by {name}")
+  _ = answer(lawyer, "11:00", "11:05", "")
+  _ = answer(lawyer, "11:05", "11:10", "CEDAR-1")
+  coded = `{"matter":"CEDAR-1","worked_minutes":5,"description":"Call","activity_code":"A106"}`
+  recalled = lawyer.post("{tuesday}/entries", coded).text_at("confirmed.id")
+  _ = lawyer.delete("{tuesday}/entries/{recalled}")
+  _ = lawyer.get("{tuesday}/entries")
+
+  Customer {
+    people: [lawyer],
+    staff: [log_in("boss"), clerk],
+    staff_only: ["/people/*", "/entries/*", "PUT /clients/:code", "PUT /matters/:code"],
+    refused: [(clerk, "/days/*"), (clerk, "/questions"), (clerk, "/traces")],
+    leavers: [(spare, spare.new_request("POST", "/logout", ""))],
+  }
+}
+
+test "each route keeps lawyers apart" with scenarios {
+  set_time_limit(5m)
+  access_test.run(with_firm, set_up_lawyer, [
+    :shared_reply("GET /clients"),
+    :shared_reply("GET /matters"),
+  ])
+}
+
+test "no sequence of requests breaks a rule" (seed: request_search.Seed) with scenarios {
+  request_search.run(with_firm, seed, set_up_lawyer)
+}
+
+// Ann has traces and answers in only one of two worlds, and the others try every route in both.
+test "nobody else can tell that Ann has traces or answers" with scenarios {
+  set_time_limit(5m)
+  two_worlds.run(with_firm, worlds => {
+    ann = hire_lawyer("ann")
+    bo = hire_lawyer("bo")
+    _ = submit(bo, [call_with("bo contact", "10:00", "10:10")])
+    outsiders = [log_in("clerk"), log_in("boss"), bo, anonymous()]
+    _ = worlds.secretly(owner: ann, outsiders: outsiders, () => {
+      _ = submit(ann, [
+        edit_of("bo.docx", "09:00", "10:00"),
+        call_with("bo contact", "10:00", "10:10"),
+      ])
+      answer(ann, "10:00", "10:10", "ACME-1")
+    })
+
+    for outsider in outsiders { _ = confirm(outsider, "ACME-1", 10, "Call about the lease") }
+    worlds.also_get([tuesday, "{tuesday}/traces", "{tuesday}/entries", this_week])
+  })
+}
+
+fn confirm_once(lawyer: TestClient, i: Int) -> Reply {
+  confirm(lawyer.with_header("idempotency-key", "key-{i}"), "BIRCH-1", 5, "Calls", "task {i}")
+}
+
+// This runs many times, with a crash, a power loss or a disk fault at each write in turn.
+test "whatever fails, a confirmed entry reaches billing exactly once" with scenarios {
+  set_time_limit(5m)
+  in_firm((ann, clerk) => {
+    for i in 0..2 { _ = answer(ann, "1{i}:00", "1{i}:05", "BIRCH-1", "task {i}") }
+    replies = simulate(() => tasks.map_index(2, i => confirm_once(ann, i)))
+
+    handed = clerk.get("/entries")
+    for reply in replies {
+      if reply.end is :status(201) { expect handed.contains(reply.text_at("confirmed.id")) }
+    }
+
+    // A client that got no reply can't tell if its entry was saved, so it tries again.
+    for i in 0..2 { expect confirm_once(ann, i).status() == 201 }
+    expect clerk.get("/entries").int_at("items.size") == 2
   })
 }
