@@ -42,27 +42,35 @@ data Confirmed is Json { id: Text, status: Status, description: Text, activity_c
 
 // What the lawyer sees of one task. It's a draft until it has `confirmed`.
 data TaskView is Json {
+  client: Text,
   matter: Text,
   task: Text,
   fragments: List<Fragment>,
   time: ChargeView,
-  terms: Terms,
   confirmed: Confirmed?,
 }
 
-data Timesheet is Json { entries: List<TaskView> }
+// `terms` has those of each client on the sheet, by code.
+data Timesheet is Json { entries: List<TaskView>, terms: Map<Text, Terms> }
 
 fn list(caller: SignedIn<Text>, request: Request, date: WorkDate) -> Timesheet {
   database.read(request, state => {
     lawyer = access.reader_for(state, caller)
     day = Day(lawyer.zone, date)
     sheet = lawyer.sheet(state, date)
-    Timesheet { entries: sheet.tasks().map(task => task_view(state, day, sheet, task)) }
+    tasks = sheet.tasks()
+    Timesheet {
+      entries: tasks.map(task => task_view(state, day, sheet, task)),
+      terms: Map.of(tasks, task => {
+        (code, client) = state.client_of(task.matter)
+        (code, client.terms)
+      }),
+    }
   })
 }
 
 fn task_view(state: State, day: Day, sheet: Sheet, task: Task) -> TaskView {
-  (_, client) = state.client_of(task.matter)
+  (client_code, client) = state.client_of(task.matter)
   answers = sheet.answers.filter(answer => answer.task == some(task))
   var charge = sheet.charge(task, client.terms.increment_minutes), confirmed: Confirmed? = none
   if sheet.confirmed.first_where(each => each.task == task)?.entry_id is some(id) {
@@ -73,6 +81,7 @@ fn task_view(state: State, day: Day, sheet: Sheet, task: Task) -> TaskView {
   }
 
   TaskView {
+    client: client_code,
     matter: task.matter,
     task: task.name,
     fragments: answers.sorted_by(answer => answer.span.start).map(answer => {
@@ -83,7 +92,6 @@ fn task_view(state: State, day: Day, sheet: Sheet, task: Task) -> TaskView {
       }
     }),
     time: charge_view(charge),
-    terms: client.terms,
     confirmed,
   }
 }

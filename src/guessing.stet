@@ -16,19 +16,31 @@ const likely_percent = 75
 
 const max_guesses = 3
 
+// Votes for any but a clue's or a trace's best few matters are dropped, and so count as doubt. A
+// colleague may be on hundreds, and each would be added up again for every stretch.
+const max_matters_per_opinion = 5
+
 // What the firm and the lawyer know about one trace.
 pub data Findings {
-  histories: List<History> = [],  // one for each clue, which is empty if it's new
+  clues: List<Opinion> = [],
   codes: List<Text> = [],
   keywords: List<List<Text>> = [],  // for each one found, the matters that have it
 }
 
-// One trace's votes. `cast` also counts those for doubt.
+// The votes of one clue or one trace. `cast` also counts those for doubt.
 pub type Opinion { cast: Int = 0, votes: Map<Text?, Int> = Map() }
 
-pub fn Opinion.new(findings: Findings) -> Opinion {
+// A clue that she has never answered for casts no votes.
+pub fn opinion_of_clue(history: History) -> Opinion {
   var opinion = Opinion {}
-  for history in findings.histories { opinion.share(votes_of_a_clue, history.minutes) }
+  opinion.share(votes_of_a_clue, history.minutes)
+  opinion.keep_best()
+  opinion
+}
+
+pub fn opinion_of_trace(findings: Findings) -> Opinion {
+  var opinion = Opinion {}
+  for clue in findings.clues { opinion.add(clue) }
   if not findings.codes.is_empty() {
     opinion.share(votes_of_a_code, evenly(findings.codes))
   } else {
@@ -38,8 +50,22 @@ pub fn Opinion.new(findings: Findings) -> Opinion {
   }
 
   // A call from a stranger casts doubt on the document that was open at the time.
-  if opinion.cast == 0 and not findings.histories.is_empty() { opinion.cast = votes_of_doubt }
+  if opinion.cast == 0 and not findings.clues.is_empty() { opinion.cast = votes_of_doubt }
+  opinion.keep_best()
   opinion
+}
+
+fn Opinion.add(edit self, other: Opinion) {
+  @cast += other.cast
+  for matter, count in other.votes { @votes.get_or_insert(matter, 0) += count }
+}
+
+fn Opinion.keep_best(edit self) { @votes = Map.of_pairs(best(@votes, max_matters_per_opinion)) }
+
+// Ties go by code, so that the order doesn't depend on which answer came first.
+fn best(votes: Map<Text?, Int>, limit: Size) -> List<(Text?, Int)> {
+  ranked = votes.entry_list().sorted_by(entry => (-entry.value, entry.key else ""))
+  ranked.first_items(limit).map(entry => (entry.key, entry.value))
 }
 
 fn evenly(matters: [Text]) -> Map<Text?, Int> { Map.of(matters, matter => (some(matter), 1)) }
@@ -57,15 +83,10 @@ pub Guess is Json { writes_null = true }
 
 // Returns the best guesses, best first, for a stretch that has the traces at these positions.
 pub fn guesses(opinions: [Opinion], positions: [Size]) -> List<Guess> {
-  var cast = votes_of_doubt, votes = Map<Text?, Int>()
-  for at in positions {
-    cast += opinions[at].cast
-    for matter, count in opinions[at].votes { votes.get_or_insert(matter, 0) += count }
-  }
-
-  ranked = votes.entry_list().sorted_by(entry => (-entry.value, entry.key else ""))
-  ranked.first_items(max_guesses)
-    .map(entry => Guess { matter: entry.key, confidence: 100 * entry.value / cast })
+  var all = Opinion { cast: votes_of_doubt }
+  for at in positions { all.add(opinions[at]) }
+  best(all.votes, max_guesses)
+    .map(((matter, count)) => Guess { matter, confidence: 100 * count / all.cast })
 }
 
 pub fn is_doubtful(guesses: [Guess]) -> Bool {

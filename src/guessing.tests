@@ -1,34 +1,44 @@
 fn history(answers: [(Text?, Int)]) -> History { History { minutes: Map.of_pairs(answers) } }
 
+fn clue(answers: [(Text?, Int)]) -> Opinion { opinion_of_clue(history(answers)) }
+
 fn guess(traces: [Findings]) -> List<Text> {
-  found = guesses(traces.map(findings => Opinion(findings)), List.filled_by(traces.size, at => at))
+  found = guesses(
+    traces.map(findings => opinion_of_trace(findings)),
+    List.filled_by(traces.size, at => at),
+  )
   found.map(each => "{each.matter else "not billable"} {each.confidence}")
 }
 
 test "a clue's votes follow the minutes that were answered for" {
-  expect guess([Findings { histories: [history([("A", 5)])] }]) == ["A 80"]
-  expect guess([Findings { histories: [history([(none, 10), ("A", 30)])] }])
-    == ["A 60", "not billable 20"]
+  expect guess([Findings { clues: [clue([("A", 5)])] }]) == ["A 80"]
+  expect guess([Findings { clues: [clue([(none, 10), ("A", 30)])] }]) == ["A 60", "not billable 20"]
 }
 
 test "a code outweighs keywords, and an answer outweighs them too" {
   keywords: List<List<Text>> = [["A", "B"], ["B"]]
   expect guess([Findings { keywords }]) == ["B 50", "A 16"]
   expect guess([Findings { keywords, codes: ["C"] }]) == ["C 80"]
-  expect guess([Findings { keywords, histories: [history([("C", 1)])] }]) == ["C 57", "B 21", "A 7"]
+  expect guess([Findings { keywords, clues: [clue([("C", 1)])] }]) == ["C 57", "B 21", "A 7"]
 }
 
 test "a trace with a new clue adds doubt, and one with no clue doesn't" {
-  known = Findings { histories: [history([("A", 5)])] }
-  expect guess([known, Findings { histories: [History {}] }]) == ["A 66"]
+  known = Findings { clues: [clue([("A", 5)])] }
+  expect guess([known, Findings { clues: [clue([])] }]) == ["A 66"]
   expect guess([known, Findings {}]) == ["A 80"]
   expect guess([]).is_empty() and is_doubtful([])
+}
+
+test "the matters that are dropped from a long history still count against the best" {
+  others = List.filled_by(60, i => (some("M{i}"), 1))
+  expect guess([Findings { clues: [clue(others + [(some("A"), 20)])] }]) == ["A 20", "M0 1", "M1 1"]
 }
 
 type Minutes = Int where 1 <= it <= 100_000
 
 fn confidence_in(matter: Text, take known: History, other_trace: History) -> Int {
-  opinions = [known, other_trace].map(each => Opinion(Findings { histories: [each] }))
+  opinions =
+    [known, other_trace].map(each => opinion_of_trace(Findings { clues: [opinion_of_clue(each)] }))
   guesses(opinions, [0, 1]).first_where(each => each.matter == some(matter))?.confidence else 0
 }
 

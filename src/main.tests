@@ -300,6 +300,7 @@ test "a task's fragments are added before they're rounded to its client's increm
 
     sheet = ann.get("{tuesday}/entries")
     expect sheet.int_at("entries.size") == 3
+    expect sheet.int_at("terms.ACME.min_words") == 3
     expect sheet.int_at("entries.0.fragments.size") == 3
     expect sheet.text_at("entries.0.fragments.0.end") == at("09:07")
     expect sheet.json_at("entries.0.time") == time_json(10, 2, 12, 6)  // and not 12 + 6 + 6

@@ -2,7 +2,7 @@
 import unicode
 import ./access { Lawyer }
 import ./clock { Day }
-import ./evidence { Trace }
+import ./evidence { Clue, Trace }
 import ./guessing { Findings, Guess, Opinion }
 import ./state { is_word_char, State }
 import ./stretches { Stretch }
@@ -20,9 +20,20 @@ pub fn Rebuilt.new(state: State, lawyer: Lawyer, day: Day) -> Rebuilt {
   by_id.sort_by(entry => entry.value.span.start)
   traces = by_id.map(entry => entry.value)
   all = stretches.cut(day.length, traces, lawyer.sheet(state, day.date).answers)
+
+  // A clue is often in many traces, and its history may be long.
+  var clues = Map<Clue, Opinion>()
+  for trace in traces {
+    for clue in trace.clues() {
+      if not clues.has(clue) {
+        clues[clue] = guessing.opinion_of_clue(lawyer.history(state, clue))
+      }
+    }
+  }
+
   Rebuilt {
     trace_ids: by_id.map(entry => entry.key),
-    opinions: traces.map(trace => Opinion(look_up(state, lawyer, trace))),
+    opinions: traces.map(trace => guessing.opinion_of_trace(look_up(state, clues, trace))),
     traces,
     stretches: stretches.working_hours(all),
   }
@@ -35,7 +46,10 @@ pub fn Rebuilt.guesses(self, stretch: Stretch) -> List<Guess> {
 // A keyword that more matters share than this says too little about any of them.
 const max_matters_per_keyword = 50
 
-fn look_up(state: State, lawyer: Lawyer, trace: Trace) -> Findings {
+// Only a trace's rarest keywords are looked up, since they say the most.
+const max_keywords_per_trace = 3
+
+fn look_up(state: State, clues: Map<Clue, Opinion>, trace: Trace) -> Findings {
   text = "{trace.title} {trace.document else ""} {trace.contacts.join(" ")}"
   var codes = List<Text>(), words = Set<Text>()
   for word in unicode.split_where(unicode.name_key(text), c => not is_word_char(c)) {
@@ -48,9 +62,14 @@ fn look_up(state: State, lawyer: Lawyer, trace: Trace) -> Findings {
     for part in word.split('-') { _ = words.add(part) }
   }
 
-  keywords = words.keys()
-    .filter(word => 1 <= state.matters.count_by(it => it.keyword, word) <= max_matters_per_keyword)
-    .map(word => state.matters.all_with_key(it => it.keyword, word).keys())
+  counted = words.map(word => (state.matters.count_by(it => it.keyword, word), word))
+  rarest = counted.filter(((count, _)) => 1 <= count <= max_matters_per_keyword).sorted()
+  keywords = rarest.first_items(max_keywords_per_trace)
+    .map(((_, word)) => state.matters.all_with_key(it => it.keyword, word).keys())
 
-  Findings { histories: trace.clues().map(clue => lawyer.history(state, clue)), codes, keywords }
+  Findings {
+    clues: trace.clues().map(clue => clues.get(clue) else panic("each clue was looked up")),
+    codes,
+    keywords,
+  }
 }
