@@ -92,8 +92,9 @@ pub fn submit(lawyer: TestClient, traces: [Text]) -> Reply {
 
 // A matter of "" says that the time isn't billable.
 pub fn answer(lawyer: TestClient, start: Str, end: Str, matter: Str, task: Str = "") -> Reply {
-  times = json.object().put("start", at(start)).put("end", at(end))
-  body = if matter == "" { times.put("not_billable", true) } else { times.put("matter", matter) }
+  times =
+    json.object().put("start", at(start)).put("end", at(end)).put("not_billable", matter == "")
+  body = if matter == "" { times } else { times.put("matter", matter) }
   lawyer.post("/days/{at(start)[..10]}/answers", body.put("task", task).finish())
 }
 

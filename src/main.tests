@@ -469,7 +469,8 @@ fn set_up_lawyer(name: Str) -> Customer {
   accepted = confirm(lawyer, "BIRCH-1", 30, "Drafting by {name}").text_at("confirmed.id")
   _ = clerk.post("/entries/{accepted}/accept", "")
   _ = confirm(lawyer, "ACME-2", 30, "More drafting by {name}")
-  _ = answer(lawyer, "11:00", "11:05", "")
+  withdrawn = answer(lawyer, "11:00", "11:05", "").text_at("id")
+  _ = lawyer.delete("{tuesday}/answers/{withdrawn}")
   _ = answer(lawyer, "11:05", "11:10", "CEDAR-1")
   coded = `{"matter":"CEDAR-1","worked_minutes":5,"description":"Call","activity_code":"A106"}`
   recalled = lawyer.post("{tuesday}/entries", coded).text_at("confirmed.id")
