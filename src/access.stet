@@ -11,7 +11,7 @@ import server/saved_state { Tx }
 import ./evidence { Clue, Trace }
 import ./learning { History }
 import ./sheet { Sheet }
-import ./state { State }
+import ./state { Entry, State }
 
 // Lawyers and billing staff may both read the firm's clients and matters.
 pub fn permit_colleague(state: State, user_id: Str) {
@@ -110,4 +110,10 @@ pub fn Lawyer.save_history(self, edit state: State, clue: Clue, take history: Hi
   } else {
     state.histories.put(@history_key(clue), Private(@id(), history))
   }
+}
+
+// Another lawyer's entry gets 404, as if it didn't exist.
+pub fn Lawyer.entry(self, state: State, id: Str) -> Entry {
+  if state.entries.get(id) is some(entry) and entry.lawyer_id == @id() { return entry }
+  fail error.not_found()
 }

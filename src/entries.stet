@@ -167,9 +167,9 @@ fn explain(terms: Terms, problem: Problem) -> Text {
 fn recall(caller: SignedIn<Text>, request: Request, date: WorkDate, id: Str) -> Response {
   database.write(request, caller, (state, tx) => {
     lawyer = access.writer_for(state, tx)
+    entry = lawyer.entry(state, id)
     var sheet = lawyer.sheet(state, date)
     if not sheet.recall(id) { fail error.not_found() }
-    entry = state.entries.get(id) else panic("a confirmed task has its entry")
     if entry.status == :accepted {
       fail error.conflict("billing has accepted it, so ask them to release it", code: "accepted")
     }

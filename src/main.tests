@@ -381,6 +381,8 @@ test "billing gets an entry only once it's confirmed, and gets nothing else with
       expect clerk.get(path).status() == 403 and log_in("boss").get(path).status() == 403
     }
 
+    expect answer(clerk, "10:00", "10:20", "ACME-1").status() == 403
+    expect confirm(clerk, "ACME-1", 20, "Negotiated the lease").status() == 403
     expect ann.get("/entries").status() == 403
     expect ann.post("/entries/{id}/accept", "").status() == 403
   })

@@ -131,14 +131,17 @@ pub State is saved_state.Stored {
         and (earlier is none or earlier?.client == some(matter.client))
     })
 
-    tx.guard_rule("a matter belongs to one client for good", has_one_client)
+    kept_has_one_client = tx.keeps_rule("a matter belongs to one client for good", has_one_client)
+    proved require kept_has_one_client
 
     // In another zone her days would begin at other times, and could overlap those already saved.
     is_zone_free = time_zones.all_changes(before.time_zones, (id, _, _) => {
       id == tx.user_id and not before.has_days(id)
     })
 
-    tx.guard_rule("a lawyer sets her own zone, and only while she has no days", is_zone_free)
+    kept_is_zone_free =
+      tx.keeps_rule("a lawyer sets her own zone, and only while she has no days", is_zone_free)
+    proved require kept_is_zone_free
 
     own_rows = traces.all_changes(before.traces, (key, _, new) => is_own(tx, key.0, new?.owner))
       and sheets.all_changes(before.sheets, (key, _, new) => is_own(tx, key.0, new?.owner))
@@ -151,14 +154,18 @@ pub State is saved_state.Stored {
       else => true
     })
 
-    tx.guard_rule("only its lawyer adds or recalls an entry, and not once it's accepted", is_hers)
+    kept_is_hers =
+      tx.keeps_rule("only its lawyer adds or recalls an entry, and not once it's accepted", is_hers)
+    proved require kept_is_hers
 
     only_status = entries.all_changes(before.entries, (_, earlier, new) => match (earlier, new) {
       (some(was), some(entry)) => is_billing and entry == Entry { ..was, status: entry.status }
       else => true
     })
 
-    tx.guard_rule("only billing staff edit an entry, and only its status", only_status)
+    kept_only_status =
+      tx.keeps_rule("only billing staff edit an entry, and only its status", only_status)
+    proved require kept_only_status
 
     meets_terms = entries.all_changes(before.entries, (_, earlier, new) => match (earlier, new) {
       (none, some(entry)) => after.meets_terms(entry)
