@@ -18,3 +18,31 @@
 5. Nobody but me sees my traces. Billing staff see only finished entries.
 6. I'm asked about the largest doubtful stretch first.
 7. An entry that billing has accepted doesn't change or vanish under them.
+
+## Other rules
+- One server is one firm. Anyone who can reach it may join, and can do nothing without a role.
+- Accounts can't be deleted, and passwords can't be changed or reset.
+- A lawyer's time zone can change only while she has no traces and no answers.
+- A trace's ends round to the nearest minute. One that's left with no minute is counted in the reply
+  as `too_short`, and isn't kept. One that crosses midnight is split, and each part is deleted by itself.
+- Sending a trace again adds nothing. One that has changed is a new trace, so she deletes the old one.
+- A day is cut wherever its evidence changes. A gap between traces is a stretch too. The time before
+  the first and after the last isn't asked about, but she may answer for it.
+- An answer covers whole minutes that have passed, in one stretch. It may be just a part of it.
+- A trace that's added or deleted later never changes an answer.
+- Documents, contacts and task names match whatever their case. Phone numbers match by their digits.
+- Her answers teach only her own guesses. Withdrawing an answer, or deleting its trace, undoes that.
+- Guesses also come from a matter's code or keywords, as words in a trace. A keyword that over 50
+  matters share is ignored. A stretch has up to three guesses.
+- A stretch is doubtful unless a guess has 75% confidence. Likely stretches are asked about last, and
+  one that isn't over yet isn't asked about.
+- She writes each description herself. Nothing is copied from a trace, and task names stay private.
+- A confirmed task can't gain or lose a fragment. She recalls the entry, and confirms the new total.
+- New terms apply to entries that are confirmed afterward.
+- A description's words are split at spaces and punctuation, apart from apostrophes. A banned phrase
+  matches whole words, whatever their case.
+- A client with activity codes needs one on each entry, and a client without any accepts none.
+- Codes are capital letters, digits and hyphens. Clients and matters can't be removed.
+- A submission is saved whole or not at all. It has up to 1,000 traces, 100 days and 1 MiB.
+- A trace lasts up to 31 days, and has up to 50 contacts. A day has up to 1,000 traces, and 50 at once.
+- Questions cover up to 31 days at a time, and each shows up to 10 of its traces.
