@@ -135,8 +135,9 @@ pub State is saved_state.Stored {
     proved require kept_has_one_client
 
     // In another zone her days would begin at other times, and could overlap those already saved.
+    // This doesn't call `has_days`, or a slip there would change the rule along with the route.
     is_zone_free = time_zones.all_changes(before.time_zones, (id, _, _) => {
-      id == tx.user_id and not before.has_days(id)
+      id == tx.user_id and before.traces.count_under(id) == 0 and before.sheets.count_under(id) == 0
     })
 
     kept_is_zone_free =
