@@ -39,8 +39,11 @@
 - She writes each description herself. Nothing is copied from a trace, and task names stay private.
 - A confirmed task can't gain or lose a fragment. She recalls the entry, and confirms the new total.
 - New terms apply to entries that are confirmed afterward.
-- A description's words are split at spaces and punctuation, apart from apostrophes. A banned phrase
-  matches whole words, whatever their case.
+- A description's words are split at spaces and punctuation, apart from apostrophes, and each needs
+  a letter or a number. A banned phrase needs a word, and matches whole words, whatever their case.
+  It doesn't match letters that only look the same, such as another script's.
+- Invisible characters, such as a zero-width space, are ignored in matching task names and in
+  checking a description. The description is saved as she wrote it.
 - A client with activity codes needs one on each entry, and a client without any accepts none.
 - Codes are capital letters, digits and hyphens. Clients and matters can't be removed.
 - A submission is saved whole or not at all. It has up to 1,000 traces, 100 days and 1 MiB.

@@ -7,6 +7,7 @@ import ./access
 import ./paging { Listing, Wanted }
 import ./state { Client, Code, database, Keywords, Matter, Name, State }
 import ./terms { Terms }
+import ./wording { words_of }
 
 pub fn add_routes(edit router: http.Router<Text>) {
   router.read("GET /clients", list_clients)
@@ -16,6 +17,9 @@ pub fn add_routes(edit router: http.Router<Text>) {
 }
 
 data NewClient is Json { name: Name, terms: Terms }
+  where terms.banned_phrases.all(phrase => not words_of(phrase).is_empty()),
+    "needs a word in each banned phrase"
+
 data ClientView is Json { code: Text, name: Text, terms: Terms }
 
 fn list_clients(caller: SignedIn<Text>, request: Request, wanted: Wanted) -> Listing<ClientView> {

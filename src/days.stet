@@ -14,6 +14,7 @@ import ./sheet { Answer, Task }
 import ./state { Code, database, State }
 import ./stretches { Stretch }
 import ./traces { TraceView }
+import ./wording
 
 pub fn add_routes(edit router: http.Router<Text>) {
   router.read("GET /days/:date", show)
@@ -63,9 +64,10 @@ fn show(caller: SignedIn<Text>, request: Request, date: WorkDate) -> DayView {
 
 pub type TaskName = Text where it.size <= 200
 
-// Case and spacing are dropped, or "Draft lease" and "draft  lease" would each be rounded.
+// Case, spacing and invisible characters are dropped, or "Draft lease" and "draft  lease" would
+// each be rounded.
 pub fn task_named(matter: Str, name: TaskName) -> Task {
-  Task { matter, name: unicode.words(unicode.name_key(name)).join(" ") }
+  Task { matter, name: unicode.words(wording.folded(name)).join(" ") }
 }
 
 // Leaving the matter out isn't enough to write time off, since that could be a slip.

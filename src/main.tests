@@ -327,6 +327,25 @@ test "an entry needs an answer, the minutes that she saw, and a description that
   })
 }
 
+test "invisible characters don't split a task, or get a description past its client's terms"
+    with scenarios {
+  in_firm((ann, clerk) => {
+    _ = answer(ann, "09:00", "09:01", "ACME-1", "draft lease")
+    _ = answer(ann, "10:00", "10:01", "ACME-1", "draft\u{200b} lea\u{ad}se")
+    for description in ["\u{200b} \u{200b} \u{200b}", "Attention\u{200b} to the file"] {
+      expect confirm(ann, "ACME-1", 2, description, "draft lease").status() == 422
+    }
+
+    expect confirm(ann, "ACME-1", 2, "Drafted the lease", "draft lease").json_at("time")
+      == time_json(2, 4, 6, 6)
+
+    for phrase in ["\u{200b}", "...", ""] {
+      terms = "\{\"increment_minutes\":6,\"banned_phrases\":[\"{phrase}\"]}"
+      expect clerk.put("/clients/X", "\{\"name\":\"X\",\"terms\":{terms}}").status() == 400
+    }
+  })
+}
+
 test "a late fragment joins its task after a recall, and isn't rounded by itself" with scenarios {
   in_firm((ann, _) => {
     first = answer(ann, "09:00", "09:05", "BIRCH-1").text_at("id")

@@ -1,10 +1,10 @@
 // A client's billing terms: how time is rounded, and what a description has to be like.
 import json { Json }
-import unicode
+import ./wording { words_of }
 
 pub type Increment = Int where 1 <= it <= 60
 pub type WordCount = Int where 1 <= it <= 100
-pub type Phrase = Text where it.size <= 200 and not words_of(it).is_empty(), "needs a word"
+pub type Phrase = Text where it.size <= 200
 pub type Phrases = List<Phrase> where it.size <= 100
 pub type ActivityCode = Text where 1 <= it.size <= 20
 pub type ActivityCodes = List<ActivityCode> where it.size <= 200
@@ -56,15 +56,9 @@ pub fn Terms.problems_with(self, narrative: Narrative) -> List<Problem> {
   problems
 }
 
-// Splits text at spaces and at punctuation, apart from apostrophes, and drops its case. So
-// "Attention  to:" has the phrase "attention to".
-fn words_of(text: Str) -> List<Text> {
-  folded = unicode.name_key(text).replace("'", "").replace("’", "")
-  parts = unicode.split_where(folded, c => c.is_space() or unicode.is_punctuation_or_symbol(c))
-  parts.filter_map(part => if part.is_empty() { none } else { some(copy part) })
-}
-
+// A phrase without a word bans nothing. The route refuses one, but older data may have it.
 fn has_run(words: [Text], run: [Text]) -> Bool {
+  if run.is_empty() { return false }
   for end in run.size..=words.size {
     if words[end - run.size..end] == run { return true }
   }

@@ -31,6 +31,16 @@ test "a banned phrase is found whatever its case or punctuation, but not inside 
   expect problems("Drew attention of court to delay").is_empty()
 }
 
+test "invisible characters don't make up words, or hide a banned phrase" {
+  expect problems("\u{200b} \u{200b} \u{200b}") == [:too_few_words]
+  expect problems("Attention\u{200b} to the file") == [:banned_phrase("attention to")]
+}
+
+test "a saved phrase that has no word bans nothing" {
+  older = Terms { increment_minutes: 6, banned_phrases: ["\u{200b}"] }
+  expect older.problems_with(Narrative { description: "Draft", activity_code: none }).is_empty()
+}
+
 test "an activity code has to be one of the client's" {
   coded = Terms { increment_minutes: 6, activity_codes: ["A103"] }
   expect coded.problems_with(Narrative { description: "Draft", activity_code: "A103" }).is_empty()
