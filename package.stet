@@ -8,3 +8,5 @@ limits src/main.stet
   may edit ($DATA or data) including $MORE_DATA
   // Billing's routes, among others, have no way to a lawyer's private rows.
   only src/days, src/entries, src/questions, src/traces may use src/access.reader_for, src/access.writer_for
+  // So the store's proved rules cover every change.
+  nobody may use saved_state.Tx.skip_proof

@@ -168,12 +168,33 @@ pub State is saved_state.Stored {
       tx.keeps_rule("only billing staff edit an entry, and only its status", only_status)
     proved require kept_only_status
 
-    meets_terms = entries.all_changes(before.entries, (_, earlier, new) => match (earlier, new) {
-      (none, some(entry)) => after.meets_terms(entry)
+    is_priced = entries.all_changes(before.entries, (_, earlier, new) => match (earlier, new) {
+      (none, some(entry)) => matters.get(entry.matter)?.client == some(entry.client)
+        and clients.get(entry.client)?.terms.increment_minutes == some(entry.charge.increment)
       else => true
     })
 
-    tx.guard_rule("a new entry meets its client's terms", meets_terms)
+    kept_is_priced = tx.keeps_rule("a new entry has its matter's client and increment", is_priced)
+    proved require kept_is_priced
+
+    is_described = entries.all_changes(before.entries, (_, earlier, new) => match (earlier, new) {
+      (none, some(entry)) =>
+        clients.get(entry.client) is some(client) and client.terms.are_met_by(entry.narrative)
+      else => true
+    })
+
+    tx.guard_rule("a new entry is described as its client requires", is_described)
+
+    // The same rule, for the prover. It can't show that splitting a text into words always returns,
+    // which `keeps_rule` would need.
+    if not tx.skips_proof {
+      proved require every id: Text {
+        if before.entries.row(id) is none and entries.row(id) is some(entry) {
+          clients.row(entry.client) is some(client)
+            and if client.terms.are_met_by(entry.narrative) returns is_met { is_met }
+        }
+      }
+    }
 
     // This is the only code that opens a private row without a `Lawyer`. Only a Bool comes of it.
     reader = private_rows.read_as(tx.user_id)
@@ -200,13 +221,6 @@ pub State is saved_state.Stored {
 // `new_owner` is none for a row that's being removed.
 fn is_own(tx: Tx, key_owner: Str, new_owner: Text?) -> Bool {
   key_owner == tx.user_id and (new_owner is none or new_owner == some(tx.user_id))
-}
-
-fn State.meets_terms(self, entry: Entry) -> Bool {
-  @matters.get(entry.matter)?.client == some(entry.client)
-    and @clients.get(entry.client) is some(client)
-    and entry.charge.increment == client.terms.increment_minutes
-    and client.terms.problems_with(entry.narrative).is_empty()
 }
 
 fn State.confirmed(self, reader: Reader, date: Date) -> List<Confirmation> {

@@ -123,6 +123,31 @@ test "a new entry meets its client's terms" {
   expect not is_allowed("ann", state => confirm_hour(edit state, wrong))
 }
 
+test "a new entry is described as its client requires" {
+  terms = Terms {
+    increment_minutes: 6,
+    min_words: 2,
+    banned_phrases: ["misc"],
+    activity_codes: ["A1"],
+  }
+
+  var before = firm()
+  before.clients.put("ACME", Client { ..client, terms })
+
+  good = Narrative { description: "Gave advice", activity_code: "A1" }
+  narrative = each(
+    good,
+    Narrative { ..good, description: "Advice \u{200b}" },
+    Narrative { ..good, description: "Mi\u{ad}sc advice" },
+    Narrative { ..good, activity_code: "A2" },
+    Narrative { ..good, activity_code: none },
+  )
+  expect is_allowed_from(before, "ann", state => confirm_hour(edit state, Entry {
+    ..entry,
+    narrative,
+  })) == (narrative == good)
+}
+
 test "billing has just the entries that were confirmed" {
   padded = Entry { ..entry, charge: Charge { worked: 66, rounding: 0, increment: 6 } }
   expect not is_allowed("ann", state => confirm_hour(edit state, padded))

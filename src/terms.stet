@@ -38,12 +38,37 @@ pub data Narrative { description: Text, activity_code: Text? }
 
 pub type Problem = too_few_words | banned_phrase(Text) | wrong_activity_code
 
+// The requirements as the store's rule states them. This shares only `words_of` with
+// `problems_with`, so that a slip in one of the two fails the proof that they agree.
+pub fn Terms.are_met_by(self, narrative: Narrative) -> Bool {
+  words = words_of(narrative.description)
+  words.size >= @min_words
+    and @banned_phrases.all(phrase => not appears_in(words, words_of(phrase)))
+    and if narrative.activity_code is some(code) {
+      @activity_codes.any(allowed => allowed == code)
+    } else {
+      @activity_codes.size == 0
+    }
+}
+
+fn appears_in(words: [Text], phrase: [Text]) -> Bool {
+  phrase.size > 0
+    and any at in 0..=words.size - phrase.size { words[at..at + phrase.size] == phrase }
+}
+
 // Returns every requirement that the narrative misses.
 pub fn Terms.problems_with(self, narrative: Narrative) -> List<Problem> {
+  // A narrative is refused if it misses a requirement, and only then.
+  claim result.is_empty() == @are_met_by(narrative)
+
   words = words_of(narrative.description)
   var problems = List<Problem>()
   if words.size < @min_words { problems.push(:too_few_words) }
-  for phrase in @banned_phrases {
+  for at, phrase in @banned_phrases {
+    invariant problems.is_empty()
+      == (words.size >= @min_words
+        and every i in 0..at { not appears_in(words, words_of(@banned_phrases[i])) })
+
     if has_run(words, words_of(phrase)) { problems.push(:banned_phrase(phrase)) }
   }
 
@@ -58,8 +83,12 @@ pub fn Terms.problems_with(self, narrative: Narrative) -> List<Problem> {
 
 // A phrase without a word bans nothing. The route refuses one, but older data may have it.
 fn has_run(words: [Text], run: [Text]) -> Bool {
+  claim result == appears_in(words, run)
+
   if run.is_empty() { return false }
-  for end in run.size..=words.size {
+  for end in run.size..words.size + 1 {
+    invariant every at in 0..end - run.size { words[at..at + run.size] != run }
+
     if words[end - run.size..end] == run { return true }
   }
 

@@ -50,3 +50,45 @@ test "an activity code has to be one of the client's" {
   expect coded.problems_with(Narrative { ..wrong, activity_code: none }) == [:wrong_activity_code]
   expect strict.problems_with(wrong) == [:wrong_activity_code]
 }
+
+// The proof that `problems_with` is right takes the words as given. Here a description is built
+// from known words, so the right answer doesn't depend on splitting it again.
+type Word = attention | to | misc | file
+type Dress = plain | shouted | quoted | padded | broken
+type Gap = space | comma | slash | new_line | hidden_word | stray_accent
+
+fn Word.written(self, dress: Dress) -> Text {
+  match dress {
+    :plain => copy @name
+    :shouted => @name.upper_ascii()
+    :quoted => "‘{@name}’"
+    :padded => "\u{feff}{@name}\u{200b}"
+    :broken => "{@name[..1]}\u{ad}{@name[1..]}"
+  }
+}
+
+table gap_text(gap: Gap) -> Str {
+  :space        => " "
+  :comma        => ", "
+  :slash        => "/"
+  :new_line     => "\r\n"
+  :hidden_word  => "\u{a0}\u{2060} "
+  :stray_accent => " \u{301} "
+}
+
+test "a description is judged by its words, however they're written" (
+  parts: List<(Word, Dress, Gap)>,
+) {
+  words = parts.map(part => part.0)
+  var expected = List<Problem>()
+  if words.size < 3 { expected.push(:too_few_words) }
+  if " {words.map(word => copy word.name).join(" ")} ".contains(" attention to ") {
+    expected.push(:banned_phrase("attention to"))
+  }
+
+  if words.has(:misc) { expected.push(:banned_phrase("misc")) }
+
+  description = parts.map(((word, dress, gap)) => "{word.written(dress)}{gap_text(gap)}").join("")
+  expect problems(description) == expected
+  expect strict.are_met_by(Narrative { description, activity_code: none }) == expected.is_empty()
+}
