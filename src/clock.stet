@@ -11,7 +11,13 @@ pub data Span { start: Minute, end: Minute } where start < end
 
 pub fn Span.minutes(self) -> Int { @end - @start }
 
-pub fn Span.overlaps(self, other: Span) -> Bool { @start < other.end and other.start < @end }
+pub fn Span.overlaps(self, other: Span) -> Bool {
+  // Two spans share a minute just if both have the later of their first minutes.
+  spec minute = max(@start, other.start)
+  claim result == (@start <= minute < @end and other.start <= minute < other.end)
+
+  @start < other.end and other.start < @end
+}
 
 pub type WorkDate = Date where 2000 <= it.year <= 2999, "must be in the years 2000 to 2999"
 

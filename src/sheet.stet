@@ -35,6 +35,9 @@ pub type Sheet {
   claim every j in 0..@confirmed.size {
     every i in 0..j { @confirmed[i].task != @confirmed[j].task }
   }
+  // Nothing else changes an answer or a confirmation, including a method that's added later.
+  claim every method except [settle, withdraw] { @answers == old @answers }
+  claim every method except [confirm, recall] { @confirmed == old @confirmed }
 
 pub Sheet is store.Row
 pub Sheet is Equal
@@ -53,7 +56,11 @@ pub fn Refusal.to_error(self) -> error.Error {
   }
 }
 
-pub fn Sheet.new() -> Sheet { Sheet {} }
+pub fn Sheet.new() -> Sheet {
+  claim result.answers.is_empty() and result.confirmed.is_empty()
+
+  Sheet {}
+}
 
 pub fn Sheet.settle(edit self, take answer: Answer) {
   // Free time can always be settled for an open task, and no other answer is touched.
@@ -68,6 +75,17 @@ pub fn Sheet.settle(edit self, take answer: Answer) {
 }
 
 pub fn Sheet.withdraw(edit self, id: Str) -> Answer {
+  // An answer can be withdrawn unless its task is confirmed, and no other answer is touched.
+  spec found = (old @answers).find_where(answer => answer.id == id)
+  claim succeeds
+    == (found is some(i)
+      and every entry in @confirmed { some(entry.task) != (old @answers)[i].task })
+  claim if succeeds and found is some(i) {
+    result == (old @answers)[i] and @answers == (old @answers).without(i)
+  } else {
+    @answers == old @answers
+  }
+
   at = @answers.find_where(answer => answer.id == id) else fail Refusal.no_such_answer
   if @is_confirmed(@answers[at].task) { fail Refusal.already_confirmed }
   @answers.remove(at)
@@ -79,8 +97,15 @@ fn Sheet.is_confirmed(self, task: Task?) -> Bool {
 
 // Closes a task to changes, and returns what to bill for it.
 pub fn Sheet.confirm(edit self, task: Task, entry_id: Str, increment: Increment) -> Charge {
+  // A task can be confirmed once, and only if she has answered for some of it.
+  claim succeeds
+    == ((any answer in @answers { answer.task == some(task) })
+      and every entry in old @confirmed { entry.task != task })
   claim if succeeds {
     @confirmed == old @confirmed + [Confirmation { task, entry_id, worked: result.worked }]
+      and result.increment == increment
+  } else {
+    @confirmed == old @confirmed
   }
 
   if @is_confirmed(task) { fail Refusal.already_confirmed }
@@ -92,6 +117,11 @@ pub fn Sheet.confirm(edit self, task: Task, entry_id: Str, increment: Increment)
 
 // Opens a task again. Returns false if no task of this day has that entry.
 pub fn Sheet.recall(edit self, entry_id: Str) -> Bool {
+  // That entry's confirmation is removed, and no other.
+  spec found = (old @confirmed).find_where(entry => entry.entry_id == entry_id)
+  claim result == (found is not none)
+  claim @confirmed == if found is some(i) { (old @confirmed).without(i) } else { old @confirmed }
+
   at = @confirmed.find_where(entry => entry.entry_id == entry_id) else return false
   _ = @confirmed.remove(at)
   true
@@ -116,6 +146,8 @@ pub fn Sheet.charge(self, task: Task, increment: Increment) -> Charge {
 }
 
 fn Answer.minutes_on(self, task: Task) -> Minute {
+  claim result == if @task == some(task) { @span.end - @span.start } else { 0 }
+
   if @task == some(task) { @span.minutes() } else { 0 }
 }
 
