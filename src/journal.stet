@@ -8,9 +8,30 @@ import ./learning
 import ./sheet { Answer }
 import ./state { State }
 
+// Nothing differs but that lawyer's own traces and histories. So no answer or entry does.
+pub spec fn differs_only_in_her_evidence(state: State, before: State, lawyer_id: Str) -> Bool {
+  identical(state, State { ..before, traces: state.traces, histories: state.histories })
+    and (every key: (Text, Date, Text) {
+      identical(state.traces.row(key), before.traces.row(key))
+        or (key.0 == lawyer_id and if state.traces.row(key) is some(row) { row.owner == lawyer_id })
+    })
+    and every key: (Text, [u8; 32]) {
+      identical(state.histories.row(key), before.histories.row(key))
+        or (key.0 == lawyer_id
+          and if state.histories.row(key) is some(row) { row.owner == lawyer_id })
+    }
+}
+
 // `traces` are by id, and mustn't be saved already.
 pub fn add_traces(edit state: State, lawyer: Lawyer, date: Date, traces: Map<Text, Trace>) {
-  for id, trace in traces { lawyer.save_trace(edit state, date, id, trace) }
+  claim differs_only_in_her_evidence(state, old state, lawyer.id())
+
+  for id, trace in traces {
+    invariant differs_only_in_her_evidence(state, old state, lawyer.id())
+
+    lawyer.save_trace(edit state, date, id, trace)
+  }
+
   learn(edit state, lawyer, traces.values(), lawyer.sheet(state, date).answers, 1)
 }
 
@@ -35,7 +56,11 @@ pub fn withdraw(edit state: State, lawyer: Lawyer, date: Date, id: Str) {
 }
 
 fn learn(edit state: State, lawyer: Lawyer, traces: [Trace], answers: [Answer], sign: Int) {
+  claim differs_only_in_her_evidence(state, old state, lawyer.id())
+
   for clue, lesson in learning.lessons(traces, answers) {
+    invariant differs_only_in_her_evidence(state, old state, lawyer.id())
+
     var history = lawyer.history(state, clue)
     history.add(lesson, sign)
     lawyer.save_history(edit state, clue, history)

@@ -113,16 +113,14 @@ pub State is saved_state.Stored {
     is_billing = before.role_of(tx.user_id) == :billing
 
     set_by_manager = people.all_changes(before.people, (_, _, _) => tx.role >= manager_role)
-    tx.guard_rule("only the manager gives out roles", set_by_manager)
+    kept_set_by_manager = tx.keeps_rule("only the manager gives out roles", set_by_manager)
+    proved require kept_set_by_manager
 
-    kept_by_billing = clients.all_changes(
-      before.clients,
-      (_, _, new) => is_billing and new is not none,
-    ) and matters.all_changes(before.matters, (_, _, new) => is_billing and new is not none)
-    tx.guard_rule(
-      "only billing staff edit clients and matters, and never remove one",
-      kept_by_billing,
-    )
+    by_billing = clients.all_changes(before.clients, (_, _, new) => is_billing and new is not none)
+      and matters.all_changes(before.matters, (_, _, new) => is_billing and new is not none)
+    kept_by_billing =
+      tx.keeps_rule("only billing staff edit clients and matters, and never remove one", by_billing)
+    proved require kept_by_billing
 
     // Otherwise, minutes that a lawyer gave to one client would pass to another.
     has_one_client = matters.all_changes(before.matters, (_, earlier, new) => {
@@ -147,7 +145,8 @@ pub State is saved_state.Stored {
     own_rows = traces.all_changes(before.traces, (key, _, new) => is_own(tx, key.0, new?.owner))
       and sheets.all_changes(before.sheets, (key, _, new) => is_own(tx, key.0, new?.owner))
       and histories.all_changes(before.histories, (key, _, new) => is_own(tx, key.0, new?.owner))
-    tx.guard_rule("a lawyer changes only her own private rows", own_rows)
+    kept_own_rows = tx.keeps_rule("a lawyer changes only her own private rows", own_rows)
+    proved require kept_own_rows
 
     is_hers = entries.all_changes(before.entries, (_, earlier, new) => match (earlier, new) {
       (none, some(entry)) | (some(entry), none) =>

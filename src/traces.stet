@@ -4,6 +4,7 @@ import error
 import json { Json }
 import sha256
 import tzdata
+import zone { Zone }
 import server/http { Request, Response, SignedIn }
 import server/verbs { Verbs }
 import ./access { Lawyer }
@@ -59,35 +60,51 @@ data Receipt is Json { added: Int = 0, already_known: Int = 0, too_short: Int = 
 fn submit(caller: SignedIn<Text>, request: Request, submission: Submission) -> Response {
   database.write(request, caller, (state, tx) => {
     lawyer = access.writer_for(state, tx)
-    var receipt = Receipt {}, by_day = Map<WorkDate, List<Trace>>()
-    for new in submission.traces {
-      NewTrace { kind, start, end, title, document, contacts } = new
-      parts = clock.split_by_day(lawyer.zone, start, end)
-      if parts.is_empty() { receipt.too_short += 1 }
-      for (date, span) in parts {
-        by_day.get_or_insert(date, []).push(Trace { kind, span, title, document, contacts })
-      }
-    }
-
-    if by_day.size > max_days_per_submission {
-      fail error.bad_request(
-        "send at most {max_days_per_submission} days at a time",
-        code: "too_many_days",
-      )
-    }
-
-    for date, traces in by_day {
-      added = add_to_day(edit state, lawyer, date, traces)
-      receipt.added += added
-      receipt.already_known += traces.size - added
-    }
-
-    http.json_of(200, receipt)
+    http.json_of(200, add_batch(edit state, lawyer, submission.traces))
   })
 }
 
-// Returns how many of the traces were new.
-fn add_to_day(edit state: State, lawyer: Lawyer, date: WorkDate, traces: [Trace]) -> Int {
+fn add_batch(edit state: State, lawyer: Lawyer, batch: Batch) -> Receipt {
+  claim journal.differs_only_in_her_evidence(state, old state, lawyer.id())
+
+  (by_day, too_short) = split_into_days(lawyer.zone, batch)
+  var receipt = Receipt { too_short }
+  for date, traces in by_day {
+    invariant journal.differs_only_in_her_evidence(state, old state, lawyer.id())
+
+    added = new_traces(state, lawyer, date, traces)
+    journal.add_traces(edit state, lawyer, date, added)
+    receipt.added += added.size
+    receipt.already_known += traces.size - added.size
+  }
+
+  receipt
+}
+
+// Returns each day's traces, and how many were too short to have a minute.
+fn split_into_days(zone: Zone, batch: Batch) -> (Map<WorkDate, List<Trace>>, Int) {
+  var by_day = Map<WorkDate, List<Trace>>(), too_short = 0
+  for new in batch {
+    NewTrace { kind, start, end, title, document, contacts } = new
+    parts = clock.split_by_day(zone, start, end)
+    if parts.is_empty() { too_short += 1 }
+    for (date, span) in parts {
+      by_day.get_or_insert(date, []).push(Trace { kind, span, title, document, contacts })
+    }
+  }
+
+  if by_day.size > max_days_per_submission {
+    fail error.bad_request(
+      "send at most {max_days_per_submission} days at a time",
+      code: "too_many_days",
+    )
+  }
+
+  (by_day, too_short)
+}
+
+// Returns the traces that she hasn't sent before, by id. It fails if the day has no room for them.
+fn new_traces(state: State, lawyer: Lawyer, date: WorkDate, traces: [Trace]) -> Map<Text, Trace> {
   var known = lawyer.traces(state, date), added = Map<Text, Trace>()
   for trace in traces {
     id = id_of(lawyer, date, trace)
@@ -105,8 +122,7 @@ fn add_to_day(edit state: State, lawyer: Lawyer, date: WorkDate, traces: [Trace]
     )
   }
 
-  journal.add_traces(edit state, lawyer, date, added)
-  added.size
+  added
 }
 
 // The id comes from the contents, so that sending the same export again adds nothing.
