@@ -86,10 +86,17 @@ pub fn Lawyer.save_trace(self, edit state: State, date: Date, id: Str, take trac
 }
 
 pub fn Lawyer.sheet(self, state: State, date: Date) -> Sheet {
+  claim result.answers == state.answers_on((@id(), date))
+  claim result.confirmed == state.confirmed_on((@id(), date))
+
   @open(state.sheets.get((@id(), date)) else return Sheet())
 }
 
 pub fn Lawyer.save_sheet(self, edit state: State, date: Date, take sheet: Sheet) {
+  claim state.answers_on((@id(), date)) == sheet.answers
+  claim state.confirmed_on((@id(), date)) == sheet.confirmed
+  claim state.sheets.differs_only_at(old state.sheets, (@id(), date))
+
   if sheet.answers.is_empty() {
     state.sheets.remove((@id(), date))
   } else {

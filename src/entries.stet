@@ -1,13 +1,15 @@
 // The routes that combine a lawyer's fragments into entries, and hand them to billing.
 import error
 import json { Json }
+import time { Date }
 import server/http { Request, Response, SignedIn }
 import server/verbs { Verbs }
-import ./access
+import ./access { Lawyer }
 import ./clients
 import ./clock { Day, WorkDate }
 import ./days { TaskName }
-import ./sheet { Sheet, Task }
+import ./pairing
+import ./sheet { Confirmation, Sheet, Task }
 import ./state { Code, database, Entry, State, Status }
 import ./terms { ActivityCode, Charge, Narrative, Problem, Terms }
 
@@ -113,46 +115,57 @@ data Unmet is Json { error: Text, message: Text, problems: List<Text> }
 fn confirm(caller: SignedIn<Text>, request: Request, date: WorkDate, new: NewEntry) -> Response {
   database.write(request, caller, (state, tx) => {
     lawyer = access.writer_for(state, tx)
-    clients.check_matter(state, new.matter)
-    (client_code, client) = state.client_of(new.matter)
-    task = days.task_named(new.matter, new.task)
-    id = tx.new_id()
-
-    var sheet = lawyer.sheet(state, date)
-    charge = sheet.confirm(task, id, client.terms.increment_minutes) catch refusal {
-      fail refusal.to_error()
-    }
-
-    if charge.worked != new.worked_minutes {
-      fail error.conflict("that task has {charge.worked} minutes", code: "minutes_differ")
-    }
-
-    narrative = Narrative { description: new.description, activity_code: new.activity_code }
-    problems = client.terms.problems_with(narrative)
-    if not problems.is_empty() {
-      unmet = Unmet {
-        error: "terms_not_met",
-        message: "the entry doesn't meet the client's requirements",
-        problems: problems.map(problem => explain(client.terms, problem)),
-      }
-
+    task = hand_over(edit state, lawyer, date, tx.new_id(), new) catch Unmet(unmet) {
       return http.json(422, json.encode(unmet))
     }
 
-    entry = Entry {
-      lawyer_id: tx.user_id,
-      date,
-      client: client_code,
-      matter: new.matter,
-      narrative,
-      charge,
-      status: :waiting,
-    }
-
-    state.entries.insert(id, entry)
-    lawyer.save_sheet(edit state, date, sheet)
-    http.json_of(201, task_view(state, Day(lawyer.zone, date), sheet, task))
+    http.json_of(201, task_view(state, Day(lawyer.zone, date), lawyer.sheet(state, date), task))
   })
+}
+
+// Confirms the task on her sheet, and gives billing its entry under `id`.
+fn hand_over(edit state: State, lawyer: Lawyer, date: Date, id: Str, new: NewEntry) -> Task {
+  claim if fails { identical(state, old state) }
+  claim if pairing.holds(old state) { pairing.holds(state) }
+
+  clients.check_matter(state, new.matter)
+  (client_code, client) = state.client_of(new.matter)
+  task = days.task_named(new.matter, new.task)
+
+  var sheet = lawyer.sheet(state, date)
+  charge = sheet.confirm(task, id, client.terms.increment_minutes) catch refusal {
+    fail refusal.to_error()
+  }
+
+  if charge.worked != new.worked_minutes {
+    fail error.conflict("that task has {charge.worked} minutes", code: "minutes_differ")
+  }
+
+  narrative = Narrative { description: new.description, activity_code: new.activity_code }
+  problems = client.terms.problems_with(narrative)
+  if not problems.is_empty() {
+    fail Unmet {
+      error: "terms_not_met",
+      message: "the entry doesn't meet the client's requirements",
+      problems: problems.map(problem => explain(client.terms, problem)),
+    }
+  }
+
+  entry = Entry {
+    lawyer_id: lawyer.id(),
+    date,
+    client: client_code,
+    matter: new.matter,
+    narrative,
+    charge,
+    status: :waiting,
+  }
+
+  state.entries.insert(id, entry)
+  lawyer.save_sheet(edit state, date, sheet)
+  spec confirmation = Confirmation { task, entry_id: id, worked: charge.worked }
+  proof pairing.kept_by_confirming(old state, state, (lawyer.id(), date), confirmation)
+  task
 }
 
 fn explain(terms: Terms, problem: Problem) -> Text {
@@ -166,16 +179,23 @@ fn explain(terms: Terms, problem: Problem) -> Text {
 
 fn recall(caller: SignedIn<Text>, request: Request, date: WorkDate, id: Str) -> Response {
   database.write(request, caller, (state, tx) => {
-    lawyer = access.writer_for(state, tx)
-    entry = lawyer.entry(state, id)
-    var sheet = lawyer.sheet(state, date)
-    if not sheet.recall(id) { fail error.not_found() }
-    if entry.status == :accepted {
-      fail error.conflict("billing has accepted it, so ask them to release it", code: "accepted")
-    }
-
-    state.entries.remove(id)
-    lawyer.save_sheet(edit state, date, sheet)
+    take_back(edit state, access.writer_for(state, tx), date, id)
     http.empty(204)
   })
+}
+
+fn take_back(edit state: State, lawyer: Lawyer, date: Date, id: Str) {
+  claim if succeeds and pairing.holds(old state) { pairing.holds(state) }
+
+  entry = lawyer.entry(state, id)
+  var sheet = lawyer.sheet(state, date)
+  spec at = sheet.confirmed.find_where(task => task.entry_id == id) else 0
+  if not sheet.recall(id) { fail error.not_found() }
+  if entry.status == :accepted {
+    fail error.conflict("billing has accepted it, so ask them to release it", code: "accepted")
+  }
+
+  state.entries.remove(id)
+  lawyer.save_sheet(edit state, date, sheet)
+  proof pairing.kept_by_recalling(old state, state, (lawyer.id(), date), at)
 }

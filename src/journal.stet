@@ -5,6 +5,7 @@ import time { Date }
 import ./access { Lawyer }
 import ./evidence { Trace }
 import ./learning
+import ./pairing
 import ./sheet { Answer }
 import ./state { State }
 
@@ -42,17 +43,23 @@ pub fn remove_trace(edit state: State, lawyer: Lawyer, date: Date, id: Str) {
 }
 
 pub fn settle(edit state: State, lawyer: Lawyer, date: Date, answer: Answer) {
+  claim if succeeds and pairing.holds(old state) { pairing.holds(state) }
+
   var sheet = lawyer.sheet(state, date)
   sheet.settle(answer) catch refusal { fail refusal.to_error() }
   lawyer.save_sheet(edit state, date, sheet)
   learn(edit state, lawyer, lawyer.traces(state, date).values(), [answer], 1)
+  proof pairing.kept_by_answering(old state, state, (lawyer.id(), date))
 }
 
 pub fn withdraw(edit state: State, lawyer: Lawyer, date: Date, id: Str) {
+  claim if succeeds and pairing.holds(old state) { pairing.holds(state) }
+
   var sheet = lawyer.sheet(state, date)
   answer = sheet.withdraw(id) catch refusal { fail refusal.to_error() }
   lawyer.save_sheet(edit state, date, sheet)
   learn(edit state, lawyer, lawyer.traces(state, date).values(), [answer], -1)
+  proof pairing.kept_by_answering(old state, state, (lawyer.id(), date))
 }
 
 fn learn(edit state: State, lawyer: Lawyer, traces: [Trace], answers: [Answer], sign: Int) {

@@ -6,7 +6,8 @@ import server/saved_state { Tx }
 import server/store
 import ./evidence { Trace }
 import ./learning { History }
-import ./sheet { Confirmation, Sheet }
+import ./pairing
+import ./sheet { Answer, Confirmation, Sheet }
 import ./terms { Charge, Narrative, Terms }
 
 pub type Role = lawyer | billing | no_access
@@ -214,6 +215,11 @@ pub State is saved_state.Stored {
       "billing has just the entries that were confirmed",
       entries_match and sheets_match,
     )
+
+    // That guard only reads what changed. This says the same of all that's saved.
+    if not tx.skips_proof {
+      proved require if pairing.holds(before) { pairing.holds(after) }
+    }
   }
 }
 
@@ -229,4 +235,18 @@ fn State.confirmed(self, reader: Reader, date: Date) -> List<Confirmation> {
 
 fn Entry.is_for(self, date: Date, confirmation: Confirmation) -> Bool {
   @date == date and @matter == confirmation.task.matter and @charge.worked == confirmation.worked
+}
+
+// A lawyer's sheet for one date, for proofs. `day` is her id and the date.
+spec fn State.sheet_on(self, day: (Text, Date)) -> Sheet? {
+  stored = try @sheets.row(day)
+  stored.read(private_rows.read_as(day.0))
+}
+
+pub spec fn State.answers_on(self, day: (Text, Date)) -> [Answer] {
+  if @sheet_on(day) is some(sheet) { sheet.answers } else { [] }
+}
+
+pub spec fn State.confirmed_on(self, day: (Text, Date)) -> [Confirmation] {
+  if @sheet_on(day) is some(sheet) { sheet.confirmed } else { [] }
 }
