@@ -6,6 +6,8 @@ import zone { Zone }
 // A day has 1,440 minutes unless the clocks change. None since 2000 has had more than this.
 pub type Minute = Int where 0 <= it <= 27 * 60
 
+const minute_micros = 60_000_000
+
 // The minutes from `start` up to, but not including, `end`.
 pub data Span { start: Minute, end: Minute } where start < end
 
@@ -27,11 +29,16 @@ pub type Instant = Moment
 pub type Day {
   pub readonly date: WorkDate,
   pub readonly length: Minute,
-  starts: Moment,
+  pub readonly starts: Moment,
   zone: read Zone,
 }
 
 pub fn Day.new(zone: Zone, date: WorkDate) -> Day {
+  // It begins when its date does, and is over by the time that the next one begins.
+  claim result.date == date and result.starts == zone.start_of_day(date)
+  claim date.plus_days(1) is some(next)
+    and result.starts.micros() + result.length * minute_micros <= zone.start_of_day(next).micros()
+
   starts = zone.start_of_day(date)
   ends = zone.start_of_day(date.plus_days(1) else panic("a work date has a next day"))
   Day { date, length: (ends - starts).seconds() / 60, starts, zone }
@@ -49,9 +56,30 @@ pub fn Day.moment(self, minute: Minute) -> Moment { @starts + 1m * minute }
 
 // Returns none unless these are whole minutes of this day, in order.
 pub fn Day.span(self, start: Moment, end: Moment) -> Span? {
+  // The span is exactly the time that was asked for, and lies within the day.
+  claim if result is some(span) {
+    span.end <= @length and @is_at(span.start, start) and @is_at(span.end, end)
+  }
+
+  // Any whole minutes of the day are accepted.
+  claim every span: Span {
+    if span.end <= @length and @is_at(span.start, start) and @is_at(span.end, end) {
+      result == span
+    }
+  }
+
   if not (@starts <= start < end <= @moment(@length)) { return none }
-  if start != nearest_minute(start) or end != nearest_minute(end) { return none }
+  if not (@is_whole_minute(start) and @is_whole_minute(end)) { return none }
   Span { start: (start - @starts).seconds() / 60, end: (end - @starts).seconds() / 60 }
+}
+
+fn Day.is_whole_minute(self, moment: Moment) -> Bool {
+  (moment - @starts).micros() % minute_micros == 0
+}
+
+// That minute of this day begins at that moment.
+pub spec fn Day.is_at(self, minute: Int, moment: Moment) -> Bool {
+  moment.micros() == @starts.micros() + minute * minute_micros
 }
 
 // Returns the minute as RFC 3339 text, in local time.
@@ -81,3 +109,15 @@ pub fn split_by_day(zone: Zone, start: Instant, end: Instant) -> List<(WorkDate,
 fn nearest_minute(moment: Moment) -> Moment {
   Moment.from_seconds((moment + 30s).seconds().floor_div(60) * 60)
 }
+
+// However a zone's clocks change, time that's accepted under one date is over before any that's
+// accepted under a later one.
+pub proof fn no_time_has_two_dates(zone: Zone, earlier: Asked, later: Asked) {
+  require earlier.date.is_before(later.date)
+  claim if Day(zone, earlier.date).span(earlier.start, earlier.end) is not none
+      and Day(zone, later.date).span(later.start, later.end) is not none {
+    earlier.end <= later.start
+  }
+}
+
+pub spec data Asked { date: WorkDate, start: Moment, end: Moment }
