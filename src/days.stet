@@ -67,6 +67,8 @@ pub type TaskName = Text where it.size <= 200
 // Case, spacing and invisible characters are dropped, or "Draft lease" and "draft  lease" would
 // each be rounded.
 pub fn task_named(matter: Str, name: TaskName) -> Task {
+  claim result.matter == matter
+
   Task { matter, name: unicode.words(wording.folded(name)).join(" ") }
 }
 
@@ -82,33 +84,51 @@ data NewAnswer is Json {
 fn answer(caller: SignedIn<Text>, request: Request, date: WorkDate, new: NewAnswer) -> Response {
   database.write(request, caller, (state, tx) => {
     lawyer = access.writer_for(state, tx)
-    day = Day(lawyer.zone, date)
-    span = day.span(new.start, new.end)
-      else fail error.bad_request("give whole minutes of that day, in order", code: "bad_times")
-    if new.end > tx.now {
-      fail error.conflict("that time hasn't passed yet", code: "not_over")
-    }
-
-    if new.matter is some(code) { clients.check_matter(state, code) }
-
-    answers = lawyer.sheet(state, date).answers
-    all = stretches.cut(day.length, lawyer.traces(state, date).values(), answers)
-    given = Answer {
-      id: tx.new_id(),
-      span,
-      task: new.matter.map(code => task_named(code, new.task)),
-    }
-
-    journal.settle(edit state, lawyer, date, given)
-    if all.count(stretch => stretch.span.overlaps(span)) > 1 {
-      fail error.conflict(
-        "an answer settles one stretch, or a part of one",
-        code: "several_stretches",
-      )
-    }
-
+    given = save_answer(edit state, lawyer, date, tx.new_id(), new, tx.now)
     http.json_of(201, answer_view(given))
   })
+}
+
+fn save_answer(
+  edit state: State,
+  lawyer: Lawyer,
+  date: WorkDate,
+  id: Str,
+  new: NewAnswer,
+  now: Moment,
+) -> Answer {
+  // Her sheet gains one answer, which has the matter and the time that she sent, and not a guess's.
+  spec key = (lawyer.id(), date)
+  claim if succeeds {
+    state.answers_on(key) == (old state).answers_on(key) + [result]
+      and result.task?.matter == new.matter
+      and Day(lawyer.zone, date).span(new.start, new.end) == result.span
+      and new.end <= now
+  }
+
+  claim state.sheets.differs_only_at(old state.sheets, key)
+
+  day = Day(lawyer.zone, date)
+  span = day.span(new.start, new.end)
+    else fail error.bad_request("give whole minutes of that day, in order", code: "bad_times")
+  if new.end > now {
+    fail error.conflict("that time hasn't passed yet", code: "not_over")
+  }
+
+  if new.matter is some(code) { clients.check_matter(state, code) }
+
+  answers = lawyer.sheet(state, date).answers
+  all = stretches.cut(day.length, lawyer.traces(state, date).values(), answers)
+  given = Answer { id, span, task: new.matter.map(code => task_named(code, new.task)) }
+  journal.settle(edit state, lawyer, date, given)
+  if all.count(stretch => stretch.span.overlaps(span)) > 1 {
+    fail error.conflict(
+      "an answer settles one stretch, or a part of one",
+      code: "several_stretches",
+    )
+  }
+
+  given
 }
 
 fn withdraw(caller: SignedIn<Text>, request: Request, date: WorkDate, id: Str) -> Response {

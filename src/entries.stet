@@ -126,6 +126,7 @@ fn confirm(caller: SignedIn<Text>, request: Request, date: WorkDate, new: NewEnt
 // Confirms the task on her sheet, and gives billing its entry under `id`.
 fn hand_over(edit state: State, lawyer: Lawyer, date: Date, id: Str, new: NewEntry) -> Task {
   claim if fails { identical(state, old state) }
+  claim every day: (Text, Date) { state.answers_on(day) == (old state).answers_on(day) }
   claim if pairing.holds(old state) { pairing.holds(state) }
 
   clients.check_matter(state, new.matter)
@@ -185,6 +186,7 @@ fn recall(caller: SignedIn<Text>, request: Request, date: WorkDate, id: Str) -> 
 }
 
 fn take_back(edit state: State, lawyer: Lawyer, date: Date, id: Str) {
+  claim every day: (Text, Date) { state.answers_on(day) == (old state).answers_on(day) }
   claim if succeeds and pairing.holds(old state) { pairing.holds(state) }
 
   entry = lawyer.entry(state, id)

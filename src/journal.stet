@@ -43,23 +43,36 @@ pub fn remove_trace(edit state: State, lawyer: Lawyer, date: Date, id: Str) {
 }
 
 pub fn settle(edit state: State, lawyer: Lawyer, date: Date, answer: Answer) {
+  spec day = (lawyer.id(), date)
+  claim if succeeds {
+    state.answers_on(day) == (old state).answers_on(day) + [answer]
+  }
+
+  claim state.sheets.differs_only_at(old state.sheets, day)
   claim if succeeds and pairing.holds(old state) { pairing.holds(state) }
 
   var sheet = lawyer.sheet(state, date)
   sheet.settle(answer) catch refusal { fail refusal.to_error() }
   lawyer.save_sheet(edit state, date, sheet)
   learn(edit state, lawyer, lawyer.traces(state, date).values(), [answer], 1)
-  proof pairing.kept_by_answering(old state, state, (lawyer.id(), date))
+  proof pairing.kept_by_answering(old state, state, day)
 }
 
 pub fn withdraw(edit state: State, lawyer: Lawyer, date: Date, id: Str) {
+  spec day = (lawyer.id(), date)
+  claim if succeeds {
+    (old state).answers_on(day).find_where(answer => answer.id == id) is some(at)
+      and state.answers_on(day) == (old state).answers_on(day).without(at)
+  }
+
+  claim state.sheets.differs_only_at(old state.sheets, day)
   claim if succeeds and pairing.holds(old state) { pairing.holds(state) }
 
   var sheet = lawyer.sheet(state, date)
   answer = sheet.withdraw(id) catch refusal { fail refusal.to_error() }
   lawyer.save_sheet(edit state, date, sheet)
   learn(edit state, lawyer, lawyer.traces(state, date).values(), [answer], -1)
-  proof pairing.kept_by_answering(old state, state, (lawyer.id(), date))
+  proof pairing.kept_by_answering(old state, state, day)
 }
 
 fn learn(edit state: State, lawyer: Lawyer, traces: [Trace], answers: [Answer], sign: Int) {

@@ -16,7 +16,9 @@ import ./billing
 import ./clients
 import ./days
 import ./entries
+import ./guessing
 import ./questions
+import ./sheet
 import ./traces
 import ./state { database, manager_role }
 
@@ -27,6 +29,14 @@ claim never uses private_rows.read_as except [
   access.writer_for,
   state.State.rules,
 ]
+
+// No guess is billed. Each of these four changes to a sheet has just one route, and a route that
+// saves anything never works out a guess.
+claim never uses sheet.Sheet.settle except [days.answer]
+claim never uses sheet.Sheet.withdraw except [days.withdraw]
+claim never uses sheet.Sheet.confirm except [entries.confirm]
+claim never uses sheet.Sheet.recall except [entries.recall]
+claim never uses guessing.guesses except [days.show, questions.ask]
 
 fn add_routes(edit router: http.Router<Text>) {
   accounts.add_routes(edit router)

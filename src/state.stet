@@ -92,7 +92,11 @@ pub const database = saved_state.Database<State>.new()
 // The manager's role in server/members. Every other account has 0.
 pub const manager_role = 1
 
-pub fn State.role_of(self, user_id: Str) -> Role { @people.get(user_id)?.role else :no_access }
+pub fn State.role_of(self, user_id: Str) -> Role {
+  claim result == if @people.row(user_id) is some(person) { person.role } else { Role.no_access }
+
+  @people.get(user_id)?.role else :no_access
+}
 
 // Returns the code and the client of a matter that's in an answer.
 pub fn State.client_of(self, matter: Str) -> (Text, Client) {
@@ -198,6 +202,19 @@ pub State is saved_state.Stored {
 
     // This is the only code that opens a private row without a `Lawyer`. Only a Bool comes of it.
     reader = private_rows.read_as(tx.user_id)
+
+    // So an answer never comes or goes as a side effect of a trace or an entry, and none is edited.
+    does_nothing_else = traces.all_changes(before.traces, (_, _, _) => false)
+      and entries.all_changes(before.entries, (_, _, _) => false)
+    one_answer = sheets.all_changes(before.sheets, (_, earlier, new) => {
+      (was, now) = (answers_in(earlier, reader), answers_in(new, reader))
+      now == was or (does_nothing_else and (has_one_more(now, was) or has_one_more(was, now)))
+    })
+
+    kept_one_answer =
+      tx.keeps_rule("answers are given or withdrawn singly, and by themselves", one_answer)
+    proved require kept_one_answer
+
     entries_match = entries.all_changes(before.entries, (id, earlier, new) => match (earlier, new) {
       (none, some(entry)) => after.confirmed(reader, entry.date).any(task => task.entry_id == id)
       (some(entry), none) => after.confirmed(reader, entry.date).all(task => task.entry_id != id)
@@ -226,6 +243,18 @@ pub State is saved_state.Stored {
 // `new_owner` is none for a row that's being removed.
 fn is_own(tx: Tx, key_owner: Str, new_owner: Text?) -> Bool {
   key_owner == tx.user_id and (new_owner is none or new_owner == some(tx.user_id))
+}
+
+fn answers_in(stored: Private<Sheet>?, reader: Reader) -> List<Answer> {
+  (stored else return []).read(reader)?.answers else []
+}
+
+// Returns whether `longer` is `shorter` with one answer put in somewhere.
+fn has_one_more(longer: [Answer], shorter: [Answer]) -> Bool {
+  if longer.size != shorter.size + 1 { return false }
+  var at = 0
+  while at < shorter.size and longer[at] == shorter[at] { at += 1 }
+  longer[at + 1..] == shorter[at..]
 }
 
 fn State.confirmed(self, reader: Reader, date: Date) -> List<Confirmation> {

@@ -29,11 +29,16 @@ fn is_allowed(user_id: Str, make_edit: fn(edit State)) -> Bool {
 }
 
 fn is_allowed_from(before: State, user_id: Str, make_edit: fn(edit State)) -> Bool {
+  broken_rule(before, user_id, make_edit) is none
+}
+
+// Returns the name of the first rule that the edit breaks.
+fn broken_rule(before: State, user_id: Str, make_edit: fn(edit State)) -> Text? {
   role = if user_id == "boss" { manager_role } else { 0 }
   var after = copy before, tx = saved_state.fake_tx(user_id, Moment.epoch(), role)
   make_edit(edit after)
   saved_state.run_rules(before, after, edit tx)
-  tx.broken_rule is none
+  tx.broken_rule.map(broken => "{broken.text()}")
 }
 
 test "only the manager gives out roles" {
@@ -59,6 +64,10 @@ test "a lawyer sets her own zone, and only while she has no days" {
   expect is_allowed("bo", state => state.time_zones.put("bo", "UTC"))
   expect not is_allowed("ann", state => state.time_zones.put("bo", "UTC"))
   expect not is_allowed("ann", state => state.time_zones.put("ann", "UTC"))
+
+  var only_answers = answered([first_hour])
+  only_answers.traces.remove(("ann", date, "t"))
+  expect not is_allowed_from(only_answers, "ann", state => state.time_zones.put("ann", "UTC"))
 }
 
 test "a lawyer changes only her own private rows" {
@@ -80,14 +89,33 @@ const entry = Entry {
   status: :waiting,
 }
 
-// Has Ann confirm an hour on ACME-1, and gives billing `handed` for it.
+const advice = Task { matter: "ACME-1", name: "" }
+const first_hour = Answer { id: "a", span: hour, task: advice }
+
+// Gives Ann a sheet with just these answers.
+fn put_answers(edit state: State, answers: [Answer]) {
+  var sheet = Sheet()
+  for answer in answers { sheet.settle(answer) }
+  state.sheets.put(("ann", date), Private("ann", sheet))
+}
+
+fn answered(answers: [Answer]) -> State {
+  var state = firm()
+  put_answers(edit state, answers)
+  state
+}
+
+// Has Ann confirm her first hour, and gives billing `handed` for it.
 fn confirm_hour(edit state: State, take handed: Entry) {
   var sheet = Sheet()
-  task = Task { matter: "ACME-1", name: "" }
-  sheet.settle(Answer { id: "a", span: hour, task })
-  _ = sheet.confirm(task, "e", 6)
+  sheet.settle(first_hour)
+  _ = sheet.confirm(advice, "e", 6)
   state.sheets.put(("ann", date), Private("ann", sheet))
   state.entries.put("e", handed)
+}
+
+fn may_hand_over(handed: Entry) -> Bool {
+  is_allowed_from(answered([first_hour]), "ann", state => confirm_hour(edit state, handed))
 }
 
 fn firm_with(take handed: Entry) -> State {
@@ -96,21 +124,54 @@ fn firm_with(take handed: Entry) -> State {
   state
 }
 
-fn remove_hour(edit state: State) {
-  state.sheets.remove(("ann", date))
+fn recall_hour(edit state: State) {
+  put_answers(edit state, [first_hour])
   state.entries.remove("e")
 }
 
+const singly = "answers are given or withdrawn singly, and by themselves"
+
+test "answers are given or withdrawn singly, and none is edited" {
+  a = first_hour
+  b = Answer { id: "b", span: Span { start: 60, end: 70 }, task: none }
+  c = Answer { id: "c", span: Span { start: 70, end: 80 }, task: advice }
+  d = Answer { id: "d", span: Span { start: 80, end: 90 }, task: advice }
+  fair: List<List<Answer>> = [[a, b, c, d], [b, c], [a, c], [a, b]]
+  for answers in fair {
+    expect is_allowed_from(answered([a, b, c]), "ann", state => put_answers(edit state, answers))
+  }
+
+  billed = Answer { ..b, task: advice }
+  unfair: List<List<Answer>> = [[a], [a, b, d], [a, billed, c], [a, billed], [a, billed, c, d]]
+  for answers in unfair {
+    expect broken_rule(answered([a, b, c]), "ann", state => put_answers(edit state, answers))
+      == singly
+  }
+
+  expect broken_rule(firm(), "ann", state => put_answers(edit state, [a, b])) == singly
+  expect broken_rule(answered([a, b]), "ann", state => state.sheets.remove(("ann", date))) == singly
+}
+
+test "an answer doesn't come or go with a trace or an entry" {
+  expect broken_rule(firm(), "ann", state => confirm_hour(edit state, entry)) == singly
+  expect broken_rule(firm(), "ann", state => {
+    state.traces.put(("ann", date, "new"), Private("ann", call))
+    put_answers(edit state, [first_hour])
+  }) == singly
+
+  expect broken_rule(answered([first_hour]), "ann", state => {
+    state.traces.remove(("ann", date, "t"))
+    state.sheets.remove(("ann", date))
+  }) == singly
+}
+
 test "only its lawyer adds or recalls an entry, and not once it's accepted" {
-  expect is_allowed("ann", state => confirm_hour(edit state, entry))
-  expect not is_allowed("ann", state => confirm_hour(edit state, Entry {
-    ..entry,
-    lawyer_id: "bo",
-  }))
+  expect may_hand_over(entry)
+  expect not may_hand_over(Entry { ..entry, lawyer_id: "bo" })
 
   accepted = Entry { ..entry, status: :accepted }
-  expect is_allowed_from(firm_with(entry), "ann", state => remove_hour(edit state))
-  expect not is_allowed_from(firm_with(accepted), "ann", state => remove_hour(edit state))
+  expect is_allowed_from(firm_with(entry), "ann", state => recall_hour(edit state))
+  expect not is_allowed_from(firm_with(accepted), "ann", state => recall_hour(edit state))
   expect not is_allowed_from(firm_with(accepted), "ann", state => state.entries.put("e", entry))
 }
 
@@ -120,7 +181,7 @@ test "a new entry meets its client's terms" {
     Entry { ..entry, charge: Charge { worked: 60, rounding: 0, increment: 15 } },
     Entry { ..entry, narrative: Narrative { description: "", activity_code: none } },
   )
-  expect not is_allowed("ann", state => confirm_hour(edit state, wrong))
+  expect not may_hand_over(wrong)
 }
 
 test "a new entry is described as its client requires" {
@@ -131,7 +192,7 @@ test "a new entry is described as its client requires" {
     activity_codes: ["A1"],
   }
 
-  var before = firm()
+  var before = answered([first_hour])
   before.clients.put("ACME", Client { ..client, terms })
 
   good = Narrative { description: "Gave advice", activity_code: "A1" }
@@ -150,7 +211,7 @@ test "a new entry is described as its client requires" {
 
 test "billing has just the entries that were confirmed" {
   padded = Entry { ..entry, charge: Charge { worked: 66, rounding: 0, increment: 6 } }
-  expect not is_allowed("ann", state => confirm_hour(edit state, padded))
+  expect not may_hand_over(padded)
   expect not is_allowed("ann", state => state.entries.put("e", entry))
   expect not is_allowed_from(firm_with(entry), "ann", state => state.entries.put("f", entry))
   expect not is_allowed_from(firm_with(entry), "ann", state => state.entries.remove("e"))
