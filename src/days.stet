@@ -1,4 +1,5 @@
 // The routes that show a lawyer her day, and take her answers about it.
+import codec
 import error
 import json { Json }
 import unicode
@@ -82,9 +83,12 @@ data NewAnswer is Json {
 } where (matter is none) == not_billable, "needs either a matter or not_billable"
 
 fn answer(caller: SignedIn<Text>, request: Request, date: WorkDate, new: NewAnswer) -> Response {
+  // `tx.new_id` counts up while the clock is behind, so an entry's id would tell billing how many
+  // answers came before it.
+  id = codec.hex(Random.bytes(16))
   database.write(request, caller, (state, tx) => {
     lawyer = access.writer_for(state, tx)
-    given = save_answer(edit state, lawyer, date, tx.new_id(), new, tx.now)
+    given = save_answer(edit state, lawyer, date, id, new, tx.now)
     http.json_of(201, answer_view(given))
   })
 }

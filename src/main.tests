@@ -2,7 +2,7 @@
 import tasks
 import server/access_test { Customer }
 import server/request_search
-import server/scenarios { Reply, TestClient, anonymous, wait }
+import server/scenarios { Reply, TestClient, anonymous, move_clock, wait }
 import server/two_worlds
 import ./firm {
   answer, appoint, at, call_with, confirm, edit_of, hire_lawyer, meeting, submit, tuesday, hire,
@@ -537,6 +537,52 @@ test "nobody else can tell that Ann has traces or answers" with scenarios {
 
     for outsider in outsiders { _ = confirm(outsider, "ACME-1", 10, "Call about the lease") }
     worlds.also_get([tuesday, "{tuesday}/traces", "{tuesday}/entries", this_week])
+  })
+}
+
+// In both worlds Ann confirms the same 20 minutes. All that's behind them differs: the traces, the
+// task's name, the number of fragments, the time of day, and what else she answered for.
+test "nobody else can tell what's behind a confirmed entry" with scenarios {
+  set_time_limit(5m)
+  two_worlds.run(with_firm, worlds => {
+    (ann, bo, clerk) = (hire_lawyer("ann"), hire_lawyer("bo"), log_in("clerk"))
+    outsiders = [clerk, log_in("boss"), bo, anonymous()]
+
+    // An id that's made from the time becomes a count while the clock is behind.
+    _ = answer(bo, "08:00", "08:10", "")
+    move_clock(-10m)
+    _ = worlds.secretly_either(
+      owner: ann,
+      outsiders: outsiders,
+      () => {
+        _ = submit(ann, [meeting("ACME-1 talks", "09:00", "09:20")])
+        answer(ann, "09:00", "09:20", "ACME-1", "talks")
+      },
+      () => {
+        _ = submit(ann, [
+          edit_of("lease.docx", "22:00", "22:07"),
+          call_with("Dana", "15:00", "15:30"),
+        ])
+        _ = answer(ann, "22:00", "22:07", "ACME-1", "redraft")
+        _ = answer(ann, "15:13", "15:30", "BIRCH-1")
+        answer(ann, "15:00", "15:13", "ACME-1", "redraft")
+      },
+    )
+
+    task = ann.get("{tuesday}/entries").text_at("entries.0.task")
+    id = confirm(ann, "ACME-1", 20, "Negotiated the lease", task).text_at("confirmed.id")
+    expect clerk.get("/entries").text_at("items.0.id") == id
+    for step in ["accept", "release"] {
+      expect clerk.post("/entries/{id}/{step}", "").status() == 200
+    }
+
+    worlds.also_get([
+      tuesday,
+      "{tuesday}/traces",
+      "{tuesday}/entries",
+      this_week,
+      "/entries?client=ACME&first=2027-02-23&last=2027-02-23&limit=1",
+    ])
   })
 }
 
