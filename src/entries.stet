@@ -125,6 +125,20 @@ fn confirm(caller: SignedIn<Text>, request: Request, date: WorkDate, new: NewEnt
 
 // Confirms the task on her sheet, and gives billing its entry under `id`.
 fn hand_over(edit state: State, lawyer: Lawyer, date: Date, id: Str, new: NewEntry) -> Task {
+  // The entry has what she sent and what the firm knows, so there's no room for a trace, a task's
+  // name or a time of day. This names every field, and won't compile if another is added.
+  claim if succeeds {
+    state.entries.row(id)
+        is some(Entry { lawyer_id, date: day, client, matter, narrative, charge, status })
+      and lawyer_id == lawyer.id()
+      and day == date
+      and matter == new.matter
+      and state.matters.row(matter)?.client == some(client)
+      and narrative == Narrative { description: new.description, activity_code: new.activity_code }
+      and charge.worked == new.worked_minutes
+      and status == :waiting
+  }
+
   claim if fails { identical(state, old state) }
   claim every day: (Text, Date) { state.answers_on(day) == (old state).answers_on(day) }
   claim if pairing.holds(old state) { pairing.holds(state) }

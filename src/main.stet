@@ -17,6 +17,7 @@ import ./clients
 import ./days
 import ./entries
 import ./guessing
+import ./privacy
 import ./questions
 import ./sheet
 import ./traces
