@@ -264,6 +264,20 @@ test "the week's largest doubtful stretch comes first, and an answer reorders th
   })
 }
 
+test "stretches of one size are asked about in order of time, whichever came in first"
+    with scenarios {
+  in_firm((ann, _) => {
+    for start in ["26T08", "23T11", "23T10", "22T15"] {
+      _ = submit(ann, [call_with(start, "{start}:00", "{start}:30")])
+    }
+
+    // The gap between the Tuesday's two calls is as long as they are.
+    reply = ann.get(this_week)
+    expect List.filled_by(reply.int_at("questions.size"), i => reply.text_at("questions.{i}.start"))
+      == ["22T15:00", "23T10:00", "23T10:30", "23T11:00", "26T08:00"].map(time => at(time))
+  })
+}
+
 test "questions are about at most a month, and only about time that has passed" with scenarios {
   in_firm((ann, _) => {
     expect ann.get("/questions?first=2027-01-01&last=2027-01-31").status() == 200

@@ -21,40 +21,55 @@ data Question {
   trace_ids: List<Text>,
 }
 
-// A likely stretch is still asked about, since no guess is billed. Ties stay in order of time.
+// The doubtful stretches come first, then the larger, and then the earlier. A likely stretch is
+// still asked about, since no guess is billed.
+spec fn may_precede(first: Question, second: Question) -> Bool {
+  (size, other_size) = (first.span.end - first.span.start, second.span.end - second.span.start)
+  if first.is_doubtful != second.is_doubtful { return first.is_doubtful }
+  if size != other_size { return size > other_size }
+  if first.date != second.date { return first.date.is_before(second.date) }
+  first.span.start <= second.span.start
+}
+
 fn in_asking_order(questions: [Question]) -> List<Question> {
   claim is_permutation(result, questions)
   claim every j in 0..result.size {
-    every i in 0..j {
-      if result[i].is_doubtful == result[j].is_doubtful {
-        result[i].span.end - result[i].span.start >= result[j].span.end - result[j].span.start
-      } else {
-        result[i].is_doubtful
-      }
-    }
+    every i in 0..j { may_precede(result[i], result[j]) }
   }
 
-  questions.sorted_by(question => (not question.is_doubtful, -question.span.minutes()))
+  questions.sorted_by(question => {
+    (not question.is_doubtful, -question.span.minutes(), question.date, question.span.start)
+  })
 }
 
 // A question shows this many of its traces. The day's own route has them all.
 const max_traces_shown = 10
 
 // Leaves out a stretch that isn't over, since it can't be answered for yet.
-fn open_questions(state: State, lawyer: Lawyer, date: WorkDate, now: Moment) -> List<Question> {
-  day = Day(lawyer.zone, date)
-  rebuilt = Rebuilt(state, lawyer, day)
-  rebuilt.stretches.filter_map(stretch => {
-    if stretch.answer is not none or day.moment(stretch.span.end) > now { return none }
+fn questions_about(day: Day, rebuilt: Rebuilt, now: Moment) -> List<Question> {
+  // Each stretch that's over and has no answer is asked about once, and nothing else is.
+  spec open = rebuilt.stretches.filter(it => it.answer is none and day.moment(it.span.end) <= now)
+  claim result.size == open.size
+  claim every i in 0..open.size {
+    result[i].date == day.date and result[i].span == open[i].span
+  }
+
+  over = rebuilt.stretches.filter(it => it.answer is none and day.moment(it.span.end) <= now)
+  over.map(stretch => {
     guesses = rebuilt.guesses(stretch)
     Question {
-      date,
+      date: day.date,
       span: stretch.span,
       is_doubtful: guessing.is_doubtful(guesses),
       guesses,
       trace_ids: stretch.traces.first_items(max_traces_shown).map(at => rebuilt.trace_ids[at]),
     }
   })
+}
+
+fn open_questions(state: State, lawyer: Lawyer, date: WorkDate, now: Moment) -> List<Question> {
+  day = Day(lawyer.zone, date)
+  questions_about(day, Rebuilt(state, lawyer, day), now)
 }
 
 const max_days = 31
@@ -83,17 +98,55 @@ fn ask(caller: SignedIn<Text>, request: Request, wanted: Wanted) -> Questions {
       fail error.bad_request("ask about 1 to {max_days} days", code: "bad_range")
     }
 
-    dates = wanted.first.through(wanted.last)
-    all = in_asking_order(dates.flat_map(date => open_questions(state, lawyer, date, now)))
-    Questions {
-      open_stretches: all.size,
-      open_minutes: all.sum(question => question.span.minutes()),
-      questions: all.first_items(wanted.limit).map(question => view(state, lawyer, question)),
-    }
+    reply(state, lawyer, open_in_range(state, lawyer, wanted, now), wanted.limit)
   })
 }
 
+fn open_in_range(state: State, lawyer: Lawyer, wanted: Wanted, now: Moment) -> List<Question> {
+  // No day of the range is left out, including its last.
+  claim every date: WorkDate {
+    if wanted.first <= date <= wanted.last {
+      every question in open_questions(state, lawyer, date, now) { result.has(question) }
+    }
+  }
+
+  wanted.first.through(wanted.last).flat_map(date => open_questions(state, lawyer, date, now))
+}
+
+fn reply(state: State, lawyer: Lawyer, open: [Question], limit: Limit) -> Questions {
+  // It counts every open stretch, and shows as many as it may, from the first in asking order.
+  claim result.open_stretches == open.size
+  claim result.open_minutes == open.sum(question => question.span.end - question.span.start)
+  claim result.questions.size == min(open.size, limit)
+  claim every i, shown in result.questions { shown.shows(in_asking_order(open)[i]) }
+
+  // The harm: no doubtful stretch is left waiting behind a first question that's smaller or likely.
+  claim every question in open {
+    if question.is_doubtful {
+      result.questions[0].doubtful
+        and result.questions[0].minutes >= question.span.end - question.span.start
+    }
+  }
+
+  all = in_asking_order(open)
+  Questions {
+    open_stretches: all.size,
+    open_minutes: all.sum(question => question.span.minutes()),
+    questions: all.first_items(limit).map(question => view(state, lawyer, question)),
+  }
+}
+
+spec fn QuestionView.shows(self, question: Question) -> Bool {
+  @date == question.date
+    and @minutes == question.span.end - question.span.start
+    and @doubtful == question.is_doubtful
+}
+
 fn view(state: State, lawyer: Lawyer, question: Question) -> QuestionView {
+  claim result.shows(question)
+  claim result.start == Day(lawyer.zone, question.date).format(question.span.start)
+  claim result.end == Day(lawyer.zone, question.date).format(question.span.end)
+
   day = Day(lawyer.zone, question.date)
   QuestionView {
     date: question.date,
