@@ -11,18 +11,46 @@ data Cell { traces: List<Size> = [], answer: Size? = none }
 
 // Returns stretches that cover the whole day, in order.
 pub fn cut(length: Minute, traces: [Trace], answers: [Answer]) -> List<Stretch> {
+  claim covers(result, length)
+
+  // A stretch is open just if she has answered for none of it, and settled if for all of it.
+  claim every stretch in result { is_marked_truly(stretch, answers) }
+
   var cells = List.filled(length, Cell {})
   for at, trace in traces {
-    for minute in trace.span.start..trace.span.end { cells[minute].traces.push(at) }
+    invariant cells.size == length and every cell in cells { cell.answer is none }
+
+    for minute in trace.span.start..trace.span.end {
+      invariant cells.size == length and every cell in cells { cell.answer is none }
+
+      cells[minute].traces.push(at)
+    }
   }
 
   for at, answer in answers {
-    for minute in answer.span.start..answer.span.end { cells[minute].answer = at }
+    invariant cells.size == length
+    invariant every m in 0..length {
+      (cells[m].answer is not none) == is_answered(answers[..at], m)
+    }
+
+    for minute in answer.span.start..answer.span.end {
+      invariant cells.size == length
+      invariant every m in 0..length {
+        (cells[m].answer is not none)
+          == (is_answered(answers[..at], m) or answer.span.start <= m < minute)
+      }
+
+      cells[minute].answer = at
+    }
   }
 
   subjects = subject_numbers(traces)
   var stretches = List<Stretch>(), start: Minute = 0
-  for end in 1..=length {
+  for end in 1..length + 1 {
+    invariant start < end and covers(stretches, start) and (end <= length or start == length)
+    invariant every stretch in stretches { is_marked_truly(stretch, answers) }
+    invariant every m in start..min(end, length) { cells[m].answer == cells[start].answer }
+
     if end < length and continues(subjects, cells[end - 1], cells[end]) { continue }
     stretches.push(Stretch {
       span: Span { start, end },
@@ -34,6 +62,24 @@ pub fn cut(length: Minute, traces: [Trace], answers: [Answer]) -> List<Stretch> 
   }
 
   stretches
+}
+
+// Each stretch begins where the one before it ends, from the first minute up to `end`.
+spec fn covers(stretches: [Stretch], end: Int) -> Bool {
+  if stretches.is_empty() { return end == 0 }
+  stretches[0].span.start == 0
+    and stretches[stretches.size - 1].span.end == end
+    and every i in 1..stretches.size { stretches[i].span.start == stretches[i - 1].span.end }
+}
+
+spec fn is_marked_truly(stretch: Stretch, answers: [Answer]) -> Bool {
+  every minute in stretch.span.start..stretch.span.end {
+    (stretch.answer is not none) == is_answered(answers, minute)
+  }
+}
+
+spec fn is_answered(answers: [Answer], minute: Int) -> Bool {
+  any answer in answers { answer.span.start <= minute < answer.span.end }
 }
 
 // Gives the same number to traces that differ only in their times. An editor may log one sitting as
@@ -57,6 +103,10 @@ fn continues(subjects: [Size], cell: Cell, next: Cell) -> Bool {
 
 // Leaves out the empty time before the day's first trace or answer, and after its last.
 pub fn working_hours(stretches: [Stretch]) -> [Stretch] {
+  claim every stretch in stretches {
+    if stretch.answer is not none or stretch.traces.size > 0 { result.has(stretch) }
+  }
+
   first = stretches.find_where(is_recorded) else return []
   last = stretches.find_last_where(is_recorded) else panic("one was just found")
   stretches[first..last + 1]
