@@ -8,6 +8,7 @@ import ./firm {
   answer, appoint, at, call_with, confirm, edit_of, hire_lawyer, meeting, submit, tuesday, hire,
   join, log_in, manager_settings, open_firm,
 }
+import ./model { Actions, Model }
 
 fn with_server(scene: fn()) { scenarios.run(main, settings: manager_settings, scene) }
 
@@ -470,6 +471,21 @@ test "when two acceptances race with a recall, just one of the three succeeds" w
 
     expect statuses.count(status => status < 300) == 1
     expect clerk.get("/entries?status=accepted").contains(id) == (statuses[0] == 409)
+  })
+}
+
+// ## The whole server against a model
+
+test "billing's entries and Ann's questions agree with a plain model" (actions: Actions)
+    with scenarios {
+  set_time_limit(5m)
+  in_firm((ann, clerk) => {
+    var model = Model()
+    for action in actions {
+      model.act(ann, clerk, action)
+      model.expect_entries(clerk)
+      model.expect_questions(ann)
+    }
   })
 }
 

@@ -1,0 +1,160 @@
+// A plain model of Ann's Tuesday, written from the spec. It shares no code with the server, and
+// main.tests runs the two side by side.
+import server/scenarios { TestClient, kill, start }
+import ./firm { answer, at, confirm, edit_of, submit, tuesday }
+
+// The morning has few slots, documents and tasks, so that actions often meet.
+const slot_count = 8
+const slot_minutes = 7
+
+pub type Slot = Int where 0 <= it < slot_count
+pub type Few = Int where 0 <= it <= 2
+
+pub table Work | matter: Str | task: Str | increment: Int {
+  lease        | "ACME-1"    | "lease"   | 6
+  calls        | "ACME-1"    | "calls"   | 6
+  merger       | "BIRCH-1"   | "lease"   | 15
+  lunch        | ""          | ""        | 1
+}
+
+// A `Slot` and a `Few` are where something starts, and how many more slots it takes.
+pub type Action =
+  | edit_document(Slot, Few, Bool)
+  | give(Slot, Few, Work)
+  | withdraw(Slot)
+  | hand_over(Slot)
+  | recall(Few)
+  | set_accepted(Few, Bool)
+  | crash
+
+pub type Actions = List<Action> where it.size <= 24
+
+data Given { id: Text, work: Work }
+data Billed { id: Text, work: Work, minutes: Int, is_accepted: Bool = false }
+
+pub type Model {
+  documents: List<Set<Text>> = List.filled(slot_count, Set()),
+  answers: List<Given?> = List.filled(slot_count, none),
+  billed: List<Billed> = [],
+}
+
+pub fn Model.new() -> Model { Model {} }
+
+fn time_of(slot: Int) -> Text { "09:{(slot * slot_minutes).zero_pad(2)}" }
+
+fn Model.is_billed(self, work: Work) -> Bool { @billed.any(entry => entry.work == work) }
+
+// Takes the action on both the server and the model, and expects them to agree on whether it's
+// done.
+pub fn Model.act(edit self, ann: TestClient, clerk: TestClient, action: Action) {
+  match action {
+    :edit_document(first, extra, is_draft) => {
+      (end, name) = (min(first + extra + 1, slot_count), if is_draft { "draft" } else { "ACME-1" })
+      expect submit(ann, [edit_of(name, time_of(first), time_of(end))]).status() == 200
+      for slot in first..end { @documents[slot].add(name) }
+    }
+    :give(first, extra, work) => {
+      end = min(first + extra + 1, slot_count)
+      is_free = every slot in first..end {
+        @answers[slot] is none and @documents[slot] == @documents[first]
+      }
+
+      reply = answer(ann, time_of(first), time_of(end), work.matter, work.task)
+      expect reply.status() == if is_free and not @is_billed(work) { 201 } else { 409 }
+      if reply.status() != 201 { return }
+      for slot in first..end { @answers[slot] = Given { id: reply.text_at("id"), work } }
+    }
+    :withdraw(slot) => {
+      given = copy @answers[slot] else return
+      status = ann.delete("{tuesday}/answers/{given.id}").status()
+      expect status == if @is_billed(given.work) { 409 } else { 204 }
+      if status != 204 { return }
+      for edit each in @answers {
+        if each == some(given) { each = none }
+      }
+    }
+    :hand_over(slot) => {
+      // Where she hasn't answered, this tries the task that the guesses point to.
+      work = @answers[slot]?.work else Work.lease
+      if work == :lunch { return }
+      minutes = slot_minutes * @answers.count(given => given?.work == some(work))
+      reply = confirm(ann, work.matter, minutes, "Worked on it", work.task)
+      expect reply.status() == if minutes > 0 and not @is_billed(work) { 201 } else { 409 }
+      if reply.status() != 201 { return }
+      @billed.push(Billed { id: reply.text_at("confirmed.id"), work, minutes })
+    }
+    :recall(which) => {
+      if @billed.is_empty() { return }
+      entry = @billed[which % @billed.size]
+      status = ann.delete("{tuesday}/entries/{entry.id}").status()
+      expect status == if entry.is_accepted { 409 } else { 204 }
+      if status == 204 { _ = @billed.remove(which % @billed.size) }
+    }
+    :set_accepted(which, is_accepted) => {
+      if @billed.is_empty() { return }
+      edit entry = @billed[which % @billed.size]
+      reply = clerk.post("/entries/{entry.id}/{if is_accepted { "accept" } else { "release" }}", "")
+      expect reply.status() == if entry.is_accepted == is_accepted { 409 } else { 200 }
+      entry.is_accepted = is_accepted
+    }
+    :crash => {
+      kill()
+      start([])
+    }
+  }
+}
+
+pub fn Model.expect_entries(self, clerk: TestClient) {
+  for status in ["waiting", "accepted"] {
+    listed = clerk.get("/entries?status={status}")
+    expected = @billed.filter(entry => entry.is_accepted == (status == "accepted"))
+    expect listed.int_at("items.size") == expected.size
+    for i, entry in expected {
+      var rounded = 0
+      while rounded < entry.minutes { rounded += entry.work.increment }
+      expect listed.text_at("items.{i}.id") == entry.id
+      expect listed.text_at("items.{i}.matter") == entry.work.matter
+      expect listed.int_at("items.{i}.time.worked_minutes") == entry.minutes
+      expect listed.int_at("items.{i}.time.rounding_minutes") == rounded - entry.minutes
+      expect listed.int_at("items.{i}.time.billed_minutes") == rounded
+    }
+  }
+}
+
+// Returns each run of unanswered slots that have the same documents, as its start and its minutes.
+fn Model.open_stretches(self) -> List<(Text, Int)> {
+  recorded = List
+    .filled_by(slot_count, slot => slot)
+    .filter(slot => @answers[slot] is not none or not @documents[slot].is_empty())
+  var open = List<(Text, Int)>()
+  (first, last) = (recorded.first() else return [], recorded.last() else return [])
+  for slot in first..=last {
+    if @answers[slot] is not none { continue }
+    if slot > first and @answers[slot - 1] is none and @documents[slot - 1] == @documents[slot] {
+      open[open.size - 1].1 += slot_minutes
+    } else {
+      open.push((at(time_of(slot)), slot_minutes))
+    }
+  }
+
+  open
+}
+
+pub fn Model.expect_questions(self, ann: TestClient) {
+  reply = ann.get("/questions?first=2027-02-22&last=2027-02-23")
+  asked = List.filled_by(reply.int_at("questions.size"), i => {
+    confidence = if reply.int_at("questions.{i}.guesses.size") == 0 {
+      0
+    } else {
+      reply.int_at("questions.{i}.guesses.0.confidence")
+    }
+
+    expect reply.json_at("questions.{i}.doubtful") == "{confidence < 75}"
+    (confidence >= 75, -reply.int_at("questions.{i}.minutes"), reply.text_at("questions.{i}.start"))
+  })
+
+  open = @open_stretches()
+  expect asked.is_sorted()
+  expect asked.map(((_, size, start_text)) => (start_text, -size)).sorted() == open
+  expect reply.int_at("open_minutes") == open.sum(stretch => stretch.1)
+}
