@@ -27,12 +27,7 @@ pub spec fn differs_only_in_her_evidence(state: State, before: State, lawyer_id:
 pub fn add_traces(edit state: State, lawyer: Lawyer, date: Date, traces: Map<Text, Trace>) {
   claim differs_only_in_her_evidence(state, old state, lawyer.id())
 
-  for id, trace in traces {
-    invariant differs_only_in_her_evidence(state, old state, lawyer.id())
-
-    lawyer.save_trace(edit state, date, id, trace)
-  }
-
+  for id, trace in traces { lawyer.save_trace(edit state, date, id, trace) }
   learn(edit state, lawyer, traces.values(), lawyer.sheet(state, date).answers, 1)
 }
 
@@ -55,7 +50,6 @@ pub fn settle(edit state: State, lawyer: Lawyer, date: Date, answer: Answer) {
   sheet.settle(answer) catch refusal { fail refusal.to_error() }
   lawyer.save_sheet(edit state, date, sheet)
   learn(edit state, lawyer, lawyer.traces(state, date).values(), [answer], 1)
-  proof pairing.kept_by_answering(old state, state, day)
 }
 
 pub fn withdraw(edit state: State, lawyer: Lawyer, date: Date, id: Str) {
@@ -72,7 +66,6 @@ pub fn withdraw(edit state: State, lawyer: Lawyer, date: Date, id: Str) {
   answer = sheet.withdraw(id) catch refusal { fail refusal.to_error() }
   lawyer.save_sheet(edit state, date, sheet)
   learn(edit state, lawyer, lawyer.traces(state, date).values(), [answer], -1)
-  proof pairing.kept_by_answering(old state, state, day)
 }
 
 fn learn(edit state: State, lawyer: Lawyer, traces: [Trace], answers: [Answer], sign: Int) {

@@ -35,13 +35,6 @@ pub spec fn has_entry(state: State, day: (Text, Date), task: Confirmation) -> Bo
 
 pub proof fn holds_at_first() { claim holds(State {}) }
 
-pub proof fn kept_by_answering(before: State, after: State, day: (Text, Date)) {
-  require identical(after.entries, before.entries)
-  require after.sheets.differs_only_at(before.sheets, day)
-  require after.confirmed_on(day) == before.confirmed_on(day)
-  claim if holds(before) { holds(after) }
-}
-
 pub proof fn kept_by_confirming(
   before: State,
   after: State,

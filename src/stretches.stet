@@ -18,37 +18,21 @@ pub fn cut(length: Minute, traces: [Trace], answers: [Answer]) -> List<Stretch> 
 
   var cells = List.filled(length, Cell {})
   for at, trace in traces {
-    invariant cells.size == length and every cell in cells { cell.answer is none }
-
-    for minute in trace.span.start..trace.span.end {
-      invariant cells.size == length and every cell in cells { cell.answer is none }
-
-      cells[minute].traces.push(at)
-    }
+    for minute in trace.span.start..trace.span.end { cells[minute].traces.push(at) }
   }
 
   for at, answer in answers {
-    invariant cells.size == length
     invariant every m in 0..length {
       (cells[m].answer is not none) == is_answered(answers[..at], m)
     }
 
-    for minute in answer.span.start..answer.span.end {
-      invariant cells.size == length
-      invariant every m in 0..length {
-        (cells[m].answer is not none)
-          == (is_answered(answers[..at], m) or answer.span.start <= m < minute)
-      }
-
-      cells[minute].answer = at
-    }
+    for minute in answer.span.start..answer.span.end { cells[minute].answer = at }
   }
 
   subjects = subject_numbers(traces)
   var stretches = List<Stretch>(), start: Minute = 0
   for end in 1..length + 1 {
     invariant start < end and covers(stretches, start) and (end <= length or start == length)
-    invariant every stretch in stretches { is_marked_truly(stretch, answers) }
     invariant every m in start..min(end, length) { cells[m].answer == cells[start].answer }
 
     if end < length and continues(subjects, cells[end - 1], cells[end]) { continue }

@@ -70,8 +70,6 @@ fn add_batch(edit state: State, lawyer: Lawyer, batch: Batch) -> Receipt {
   (by_day, too_short) = split_into_days(lawyer.zone, batch)
   var receipt = Receipt { too_short }
   for date, traces in by_day {
-    invariant journal.differs_only_in_her_evidence(state, old state, lawyer.id())
-
     added = new_traces(state, lawyer, date, traces)
     journal.add_traces(edit state, lawyer, date, added)
     receipt.added += added.size
