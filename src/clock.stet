@@ -52,7 +52,12 @@ pub fn day_of(zone: Zone, moment: Moment) -> Day {
   Day(zone, day.date.plus_days(1) else panic("a work date has a next day"))
 }
 
-pub fn Day.moment(self, minute: Minute) -> Moment { @starts + 1m * minute }
+pub fn Day.moment(self, minute: Minute) -> Moment {
+  // A Moment stops at the end of its range, which is long after any work date.
+  claim result.micros() == min(@starts.micros() + minute * minute_micros, 1 << 59)
+
+  @starts + 1m * minute
+}
 
 // Returns none unless these are whole minutes of this day, in order.
 pub fn Day.span(self, start: Moment, end: Moment) -> Span? {

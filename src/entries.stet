@@ -200,6 +200,10 @@ fn recall(caller: SignedIn<Text>, request: Request, date: WorkDate, id: Str) -> 
 }
 
 fn take_back(edit state: State, lawyer: Lawyer, date: Date, id: Str) {
+  // Billing loses that entry and no other.
+  claim if succeeds { state.entries.row(id) is none }
+  claim state.entries.differs_only_at(old state.entries, id)
+
   claim every day: (Text, Date) { state.answers_on(day) == (old state).answers_on(day) }
   claim if succeeds and pairing.holds(old state) { pairing.holds(state) }
 

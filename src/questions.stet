@@ -103,12 +103,14 @@ fn ask(caller: SignedIn<Text>, request: Request, wanted: Wanted) -> Questions {
 }
 
 fn open_in_range(state: State, lawyer: Lawyer, wanted: Wanted, now: Moment) -> List<Question> {
-  // No day of the range is left out, including its last.
+  // No day of the range is left out, and no other is asked about.
   claim every date: WorkDate {
     if wanted.first <= date <= wanted.last {
       every question in open_questions(state, lawyer, date, now) { result.has(question) }
     }
   }
+
+  claim every question in result { wanted.first <= question.date <= wanted.last }
 
   wanted.first.through(wanted.last).flat_map(date => open_questions(state, lawyer, date, now))
 }

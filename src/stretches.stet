@@ -87,8 +87,12 @@ fn continues(subjects: [Size], cell: Cell, next: Cell) -> Bool {
 
 // Leaves out the empty time before the day's first trace or answer, and after its last.
 pub fn working_hours(stretches: [Stretch]) -> [Stretch] {
-  claim every stretch in stretches {
-    if stretch.answer is not none or stretch.traces.size > 0 { result.has(stretch) }
+  // Every stretch that has a trace or an answer is kept, and so is each gap between two of them.
+  spec is_used = stretches.map(stretch => stretch.answer is not none or stretch.traces.size > 0)
+  claim every i in 0..stretches.size {
+    if (any j in 0..=i { is_used[j] }) and any j in i..stretches.size { is_used[j] } {
+      result.has(stretches[i])
+    }
   }
 
   first = stretches.find_where(is_recorded) else return []
