@@ -35,7 +35,7 @@
 - Guesses also come from a matter's code or keywords, as words in a trace. A keyword that over 50
   matters share is ignored. A stretch has up to three guesses.
 - A stretch is doubtful unless a guess has 75% confidence. Likely stretches are asked about last, and
-  one that isn't over yet isn't asked about.
+  one that isn't over yet isn't asked about. Of two that tie, the earlier comes first.
 - She writes each description herself. Nothing is copied from a trace, and task names stay private.
 - A confirmed task can't gain or lose a fragment. She recalls the entry, and confirms the new total.
 - New terms apply to entries that are confirmed afterward.

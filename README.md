@@ -84,30 +84,50 @@ billable. NOTES.md has the finer rules, and the limits.
 
 ## How sure it is
 
+The numbers are those of the rules in NOTES.md. The proofs trust sign-in, the store, and the
+libraries for time zones and Unicode. They cover the calls that don't panic.
+
 **Proved**
-- No minute of a lawyer's day has two answers, and a matter never moves to another client. Her zone
-  can't change while she has saved days. That two dates never share a minute is only tested.
-- A task's time is the exact sum of the fragments that she answered for, rounded up once, by less
-  than one increment. Matching task names, whatever their case and spacing, is only tested.
-- On her sheet a task is confirmed at most once, and its confirmed minutes always equal that sum.
-- Only its lawyer adds or recalls an entry, and she can't recall an accepted one. Only billing staff
-  edit an entry, and only its status.
-- Questions are sorted with the doubtful ones first, and then by size. Finding the stretches, and
-  judging which are doubtful, is only tested.
-- Traces and answers are opened only for their own signed-in lawyer, or by the checks below. The
-  compiler keeps billing's routes from opening them. That trusts sign-in, and doesn't cover the
-  store's files, which aren't encrypted.
+1. No minute of a lawyer's day has two answers. An answer gets exactly the minutes that she sent,
+   and no time is accepted under two dates of one zone, however its clocks change. Her zone can't
+   change while she has saved days, and a matter never moves to another client. Looking up her zone
+   is only tested.
+2. Only she changes her answers, one at a time, and never along with a trace or an entry. Giving
+   one adds the matter and time that she sent, and withdrawing one removes just that one. No route
+   that saves works out a guess. Billing has one entry for each task that was confirmed, and no
+   others, with the same lawyer, date, matter and minutes.
+3. A task's time is the exact sum of the fragments that she answered for, rounded up once, by less
+   than one increment. A task is confirmed at most once, and its confirmed minutes always equal
+   that sum. Matching task names, whatever their case and spacing, is only tested.
+4. A new entry has its matter's client and that client's increment. It has enough words, no banned
+   phrase, and an activity code that the client accepts, and the description check refuses nothing
+   else. Splitting a description or a phrase into words is only tested.
+5. Traces and answers are opened only for their own signed-in lawyer, or by the store's rules. A
+   new entry holds only what she sent to confirm it, and the client's code and rounding. Billing's
+   replies and refusals about entries, clients and matters depend on no trace or answer beyond that.
+   That's proved of the functions that those routes call. It doesn't cover an entry's id, how long
+   a reply takes, or the store's files, which aren't encrypted.
+6. A day's stretches cover it, and are open just where she hasn't answered. Each open stretch of
+   her working hours that's over is a question, on every day that she asks about. The reply counts
+   them all, and starts from the first: doubtful ones, then larger, then earlier. Where a day is
+   cut, which stretches are doubtful, and loading the day's rows for this are only tested.
+7. Only its lawyer adds or recalls an entry, and she can't recall an accepted one. Only billing
+   staff edit an entry, and only its status.
+
+It's also proved that a lawyer changes only her own traces, answers and zone, that only the manager
+gives out roles, and that only billing staff edit clients and matters.
 
 **Checked at every change,** which is refused if it fails
-- Billing has exactly the entries that were confirmed, with the same date, matter and minutes.
-- A new entry has its matter's client and that client's increment, and passes their description
-  check. That check itself is only tested.
-- A lawyer changes only her own traces and answers. Only the manager gives out roles, and only
-  billing staff edit clients and matters.
+- All the rules in src/state.stet, as well as being proved for every route. The proof that entries
+  and confirmations pair off starts from a new firm, so it takes older data to have passed this check.
 
 **Only tested**
+- The whole server, against a plain model of one morning: which answers, confirmations and recalls
+  are accepted, what billing's list shows, and what's asked in what order.
 - Cutting a day, and learning from answers, against minute-by-minute models. The guesses, by examples.
-- That a guess never becomes an answer by itself.
-- That no reply to billing staff, the manager or another lawyer depends on her traces or on her
-  unconfirmed answers.
+- Placing traces in days, around each change of the clocks in every zone from 2001 to 2029.
+- That no invisible character counts as a word or hides one.
+- That no reply to the manager or another lawyer depends on her traces or her answers, and that no
+  reply to anyone else, ids included, shows a confirmed entry's traces, task name, fragments or time
+  of day.
 - Races, crashes and disk faults, in simulation, and the fullest day, on the built server.
