@@ -265,6 +265,17 @@ test "the week's largest doubtful stretch comes first, and an answer reorders th
   })
 }
 
+test "a sitting that was saved twice is as doubtful as one that was saved once" with scenarios {
+  in_firm((ann, _) => {
+    _ = submit(ann, [
+      edit_of("warehouse.docx", "13:00", "14:30"),
+      edit_of("warehouse.docx", "14:30", "16:00"),
+      call_with("Dana", "16:00", "16:05"),
+    ])
+    expect asked(ann) == "180? 5?"
+  })
+}
+
 test "stretches of one size are asked about in order of time, whichever came in first"
     with scenarios {
   in_firm((ann, _) => {
