@@ -81,7 +81,7 @@ fn Opinion.share(edit self, votes: Int, weights: Map<Text?, Int>) {
 pub data Guess { matter: Text?, confidence: Int }
 pub Guess is Json { writes_null = true }
 
-// Returns the best guesses, best first, for a stretch that has the traces at these positions.
+// Returns the best guesses, best first, for a stretch whose subjects are at these positions.
 pub fn guesses(opinions: [Opinion], positions: [Size]) -> List<Guess> {
   var all = Opinion { cast: votes_of_doubt }
   for at in positions { all.add(opinions[at]) }

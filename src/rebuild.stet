@@ -40,7 +40,7 @@ pub fn Rebuilt.new(state: State, lawyer: Lawyer, day: Day) -> Rebuilt {
 }
 
 pub fn Rebuilt.guesses(self, stretch: Stretch) -> List<Guess> {
-  if stretch.answer is none { guessing.guesses(@opinions, stretch.traces) } else { [] }
+  if stretch.answer is none { guessing.guesses(@opinions, stretch.subjects) } else { [] }
 }
 
 // A keyword that more matters share than this says too little about any of them.

@@ -4,7 +4,8 @@ import ./evidence { Trace }
 import ./sheet { Answer }
 
 // `traces` has the positions of those that overlap the stretch, in the list that it was cut from.
-pub data Stretch { span: Span, traces: List<Size>, answer: Answer? }
+// `subjects` has the position of one trace for each thing that they're about.
+pub data Stretch { span: Span, traces: List<Size>, subjects: List<Size>, answer: Answer? }
 
 // What's known about one minute.
 data Cell { traces: List<Size> = [], answer: Size? = none }
@@ -36,9 +37,11 @@ pub fn cut(length: Minute, traces: [Trace], answers: [Answer]) -> List<Stretch> 
     invariant every m in start..min(end, length) { cells[m].answer == cells[start].answer }
 
     if end < length and continues(subjects, cells[end - 1], cells[end]) { continue }
+    positions = Set.of(cells[start..end].flat_map(cell => cell.traces)).keys()
     stretches.push(Stretch {
       span: Span { start, end },
-      traces: Set.of(cells[start..end].flat_map(cell => cell.traces)).keys(),
+      subjects: Set.of(positions.map(at => subjects[at])).keys(),
+      traces: positions,
       answer: cells[start].answer.map(at => answers[at]),
     })
 
@@ -66,8 +69,9 @@ spec fn is_answered(answers: [Answer], minute: Int) -> Bool {
   any answer in answers { answer.span.start <= minute < answer.span.end }
 }
 
-// Gives the same number to traces that differ only in their times. An editor may log one sitting as
-// many short traces, which shouldn't become many questions.
+// Traces that differ only in their times have one subject, whose number is the position of the
+// first. An editor may log one sitting as many short traces, which shouldn't become many questions
+// or count as more evidence.
 fn subject_numbers(traces: [Trace]) -> List<Size> {
   var numbers = Map<(Text, Text, Text?, List<Text>), Size>(), subjects = List<Size>()
   for at, trace in traces {
