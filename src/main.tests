@@ -276,6 +276,18 @@ test "a sitting that was saved twice is as doubtful as one that was saved once" 
   })
 }
 
+test "a sitting is one question, though its document's name changes case" with scenarios {
+  in_firm((ann, _) => {
+    _ = submit(ann, [
+      edit_of("Brief.docx", "09:00", "10:00"),
+      edit_of("brief.docx", "10:00", "11:00"),
+      call_with("Dana", "11:00", "12:30"),
+    ])
+    expect asked(ann) == "120? 90?"
+    expect answer(ann, "09:00", "11:00", "ACME-1").status() == 201
+  })
+}
+
 test "stretches of one size are asked about in order of time, whichever came in first"
     with scenarios {
   in_firm((ann, _) => {
