@@ -1,5 +1,6 @@
 // The same work gives the same day, however an export writes it down.
 import time
+import unicode
 import server/saved_state
 import ./clock { Span }
 import ./guessing { Guess }
@@ -81,4 +82,36 @@ test "a day's stretches and guesses don't depend on how many traces each sitting
 ) {
   expect day_from(sittings.flat_map(sitting => sitting.pieces()))
     == day_from(sittings.map(sitting => sitting.whole()))
+}
+
+type Spelling = plain | capitals | padded | loose_accents | reordered | repeated | hyphenated
+
+fn respelled(take new: NewTrace, spelling: Spelling) -> NewTrace {
+  var contacts = new.contacts.map(contact => spell(contact, spelling))
+  if spelling == :reordered { contacts.reverse() }
+  if spelling == :repeated { contacts.extend(new.contacts) }
+  NewTrace { ..new, document: new.document.map(name => spell(name, spelling)), contacts }
+}
+
+fn spell(name: Str, spelling: Spelling) -> Reference {
+  match spelling {
+    :plain | :reordered | :repeated => copy name
+    :capitals => unicode.upper(name)
+    :padded => " {name}\n"
+    :loose_accents => unicode.nfd(name)
+    :hyphenated => name.replace("12125550142", "+1-212-555-0142")
+  }
+}
+
+type Spelled = List<(Sitting, Spelling)> where it.size <= 6
+
+test "a day's stretches and guesses don't depend on how its documents and contacts are spelled" (
+  sittings: Spelled,
+) {
+  plain = sittings.map(((sitting, _)) => sitting.whole())
+  other = sittings.map(((sitting, spelling)) => respelled(sitting.whole(), spelling))
+  expect day_from(other) == day_from(plain)
+
+  // Two exports may each have the same work.
+  expect day_from(other + plain) == day_from(plain)
 }
