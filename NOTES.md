@@ -34,7 +34,8 @@
 - Her answers teach only her own guesses. Withdrawing an answer, or deleting its trace, undoes that.
 - Guesses also come from a matter's code or keywords, as words in a trace. A keyword that over 50
   matters share is ignored. A stretch has up to three guesses.
-- Traces that differ only in their times count once toward a stretch's guesses.
+- Traces with the same kind, title, document and contacts are the same evidence. They don't cut a
+  stretch, and count once toward its guesses. The order of the contacts doesn't matter.
 - A stretch is doubtful unless a guess has 75% confidence. Likely stretches are asked about last, and
   one that isn't over yet isn't asked about. Of two that tie, the earlier comes first.
 - She writes each description herself. Nothing is copied from a trace, and task names stay private.

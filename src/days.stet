@@ -122,7 +122,8 @@ fn save_answer(
   if new.matter is some(code) { clients.check_matter(state, code) }
 
   answers = lawyer.sheet(state, date).answers
-  all = stretches.cut(day.length, lawyer.traces(state, date).values(), answers)
+  during = lawyer.traces(state, date).values().filter(trace => trace.span.overlaps(span))
+  all = stretches.cut(day.length, during, answers)
   given = Answer { id, span, task: new.matter.map(code => task_named(code, new.task)) }
   journal.settle(edit state, lawyer, date, given)
   if all.count(stretch => stretch.span.overlaps(span)) > 1 {

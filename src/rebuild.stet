@@ -22,18 +22,18 @@ pub fn Rebuilt.new(state: State, lawyer: Lawyer, day: Day) -> Rebuilt {
   all = stretches.cut(day.length, traces, lawyer.sheet(state, day.date).answers)
 
   // A clue is often in many traces, and its history may be long.
-  var clues = Map<Clue, Opinion>()
+  var known = Map<Clue, Opinion>(), opinions = List<Opinion>()
   for trace in traces {
-    for clue in trace.clues() {
-      if not clues.has(clue) {
-        clues[clue] = guessing.opinion_of_clue(lawyer.history(state, clue))
-      }
-    }
+    clues = trace.clues().map(clue => {
+      known.get_or_insert_by(clue, () => guessing.opinion_of_clue(lawyer.history(state, clue)))
+    })
+
+    opinions.push(guessing.opinion_of_trace(look_up(state, trace, clues)))
   }
 
   Rebuilt {
     trace_ids: by_id.map(entry => entry.key),
-    opinions: traces.map(trace => guessing.opinion_of_trace(look_up(state, clues, trace))),
+    opinions,
     traces,
     stretches: stretches.working_hours(all),
   }
@@ -49,7 +49,7 @@ const max_matters_per_keyword = 50
 // Only a trace's rarest keywords are looked up, since they say the most.
 const max_keywords_per_trace = 3
 
-fn look_up(state: State, clues: Map<Clue, Opinion>, trace: Trace) -> Findings {
+fn look_up(state: State, trace: Trace, take clues: List<Opinion>) -> Findings {
   text = "{trace.title} {trace.document else ""} {trace.contacts.join(" ")}"
   var codes = List<Text>(), words = Set<Text>()
   for word in unicode.split_where(unicode.name_key(text), c => not is_word_char(c)) {
@@ -67,9 +67,5 @@ fn look_up(state: State, clues: Map<Clue, Opinion>, trace: Trace) -> Findings {
   keywords = rarest.first_items(max_keywords_per_trace)
     .map(((_, word)) => state.matters.all_with_key(it => it.keyword, word).keys())
 
-  Findings {
-    clues: trace.clues().map(clue => clues.get(clue) else panic("each clue was looked up")),
-    codes,
-    keywords,
-  }
+  Findings { clues, codes, keywords }
 }

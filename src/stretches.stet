@@ -69,15 +69,14 @@ spec fn is_answered(answers: [Answer], minute: Int) -> Bool {
   any answer in answers { answer.span.start <= minute < answer.span.end }
 }
 
-// Traces that differ only in their times have one subject, whose number is the position of the
+// Traces with the same kind, title and clues have one subject, whose number is the position of the
 // first. An editor may log one sitting as many short traces, which shouldn't become many questions
 // or count as more evidence.
 fn subject_numbers(traces: [Trace]) -> List<Size> {
-  var numbers = Map<(Text, Text, Text?, List<Text>), Size>(), subjects = List<Size>()
+  var numbers = Map<(Text, Text, List<Text>), Size>(), subjects = List<Size>()
   for at, trace in traces {
-    subjects.push(
-      numbers.get_or_insert((trace.kind.name, trace.title, trace.document, copy trace.contacts), at)
-    )
+    clues = trace.clues().map(clue => Text(clue)).sorted()
+    subjects.push(numbers.get_or_insert((trace.kind.name, trace.title, clues), at))
   }
 
   subjects
