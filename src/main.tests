@@ -226,6 +226,26 @@ test "an answer improves her guesses for the same document or contact, and nobod
   })
 }
 
+test "a phone number that's copied from an address book matches one that's typed" with scenarios {
+  in_firm((ann, _) => {
+    _ = submit(ann, [
+      call_with("+1 (212) 555-0100", "09:00", "09:10"),
+      call_with("\u{202d}+1\u{a0}(212)\u{a0}555\u{2011}0100\u{202c}", "24T09:00", "24T09:10"),
+    ])
+    _ = answer(ann, "09:00", "09:10", "BIRCH-1")
+    expect ann.get("/days/2027-02-24").json_at("stretches.0.guesses")
+      == `[{"matter":"BIRCH-1","confidence":80}]`
+  })
+}
+
+test "the end of a stranger's phone number isn't a matter's code" with scenarios {
+  in_firm((ann, clerk) => {
+    _ = clerk.put("/matters/0142", `{"client":"BIRCH","name":"Claim"}`)
+    _ = submit(ann, [call_with("+1 212 555 0142", "09:00", "10:00")])
+    expect ann.get(tuesday).json_at("stretches.0.guesses") == "[]"
+  })
+}
+
 // ## Questions
 
 const this_week = "/questions?first=2027-02-22&last=2027-02-26"
