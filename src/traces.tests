@@ -2,6 +2,7 @@
 import time
 import unicode
 import server/saved_state
+import ./characters { in_category }
 import ./clock { Span }
 import ./guessing { Guess }
 import ./rebuild { Rebuilt }
@@ -40,6 +41,8 @@ fn day_from(batch: Batch) -> List<(Span, List<Guess>)> {
   state.time_zones.put("ann", "UTC")
   state.matters.put("ACME-1", Matter { client: "ACME", name: "Lease", keywords: ["lease"] })
   state.matters.put("BIRCH-1", Matter { client: "BIRCH", name: "Merger", keywords: [] })
+  state.matters.put("0142", Matter { client: "BIRCH", name: "Claim", keywords: ["555"] })
+  state.matters.put("0143", Matter { client: "BIRCH", name: "Will", keywords: ["1-646-555-0142"] })
   lawyer = access.writer_for(state, saved_state.fake_tx("ann", Moment.epoch()))
 
   known = [Work.known_document.logged(monday, 0, 10), Work.known_contacts.logged(monday, 0, 10)]
@@ -114,4 +117,30 @@ test "a day's stretches and guesses don't depend on how its documents and contac
 
   // Two exports may each have the same work.
   expect day_from(other + plain) == day_from(plain)
+}
+
+fn guesses_for_call(number: Reference) -> Text {
+  [(_, guesses)] = day_from([
+    NewTrace { ..Work.stranger.logged(tuesday, 0, 10), contacts: [number] },
+  ]) else panic("a call is one stretch")
+  guesses.map(guess => "{guess.matter else "not billable"} {guess.confidence}").join(", ")
+}
+
+test "a phone number's guesses depend on its digits alone" {
+  // She has answered for the first, the second is a keyword, and the third is a stranger's.
+  (area, expected) = each(("212", "ACME-1 80"), ("646", "0143 66"), ("917", ""))
+
+  expect guesses_for_call("1{area}5550142") == expected
+  for c in "./()−．\u{ff0f}（）＋".char_list()
+      + in_category("Zs")
+      + in_category("Pd")
+      + in_category("Cf") {
+    expect guesses_for_call("{c}+1{c}{area}{c}555{c}0142{c}") == expected
+  }
+
+  // Each script's digits come in a run from 0 to 9.
+  for digits in in_category("Nd").chunks(10) {
+    written = "1{area}5550142".bytes.map(digit => "{digits[digit - '0']}").join("")
+    expect guesses_for_call(written) == expected
+  }
 }
