@@ -30,7 +30,10 @@
   the first and after the last isn't asked about, but she may answer for it.
 - An answer covers whole minutes that have passed, in one stretch. It may be just a part of it.
 - A trace that's added or deleted later never changes an answer.
-- Documents, contacts and task names match whatever their case. Phone numbers match by their digits.
+- Documents, contacts and task names match whatever their case.
+- A contact that has only digits and a phone number's punctuation matches by its digits, and is one
+  word. It's saved in ASCII, with a hyphen for a dash or a slash. A keyword of digits and hyphens
+  also matches without its hyphens.
 - Her answers teach only her own guesses. Withdrawing an answer, or deleting its trace, undoes that.
 - Guesses also come from a matter's code or keywords, as words in a trace. A keyword that over 50
   matters share is ignored. A stretch has up to three guesses.

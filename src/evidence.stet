@@ -1,6 +1,7 @@
 // Traces: the calendar entries, calls and document edits that a lawyer submits.
 import unicode
 import ./clock { Span }
+import ./wording
 
 pub type Kind = calendar | call | document
 
@@ -32,7 +33,8 @@ pub fn most_at_once(spans: [Span]) -> Int {
   most
 }
 
-// A document or a contact, spelled so that two mentions of it are equal.
+// A document or a contact, spelled so that two mentions of it are equal. What she has taught is
+// saved by clue, and taken back by clue, so a saved trace's clues must never change.
 pub type Clue = distinct Text
 
 pub fn Trace.clues(self) -> Set<Clue> {
@@ -42,8 +44,34 @@ pub fn Trace.clues(self) -> Set<Clue> {
 }
 
 // A phone number keeps only its digits, since each export punctuates them in its own way.
-fn contact_key(contact: Str) -> Text {
+pub fn contact_key(contact: Str) -> Text {
   key = unicode.name_key(contact)
   if not key.bytes.all(c => c.is_digit() or "+-.() ".has(c)) { return key }
   key.bytes.filter(c => c.is_digit()).utf8_lossy()
+}
+
+// Returns a phone number in the ASCII that `contact_key` knows, and any other contact as it is. An
+// address book writes numbers with no-break spaces, dashes and marks of direction.
+pub fn with_plain_number(contact: Reference) -> Reference {
+  var plain = ""
+  for c in contact.chars {
+    if not wording.is_invisible(c) { plain.push_char(plain_char(c) else return contact) }
+  }
+
+  if plain.bytes.any(c => c.is_digit()) { plain } else { contact }
+}
+
+// Returns none for a character that no phone number has.
+fn plain_char(c: Char) -> Char? {
+  if unicode.digit_value(c) is some(digit) { return Char('0' + u8(digit)) }
+  if c.is_space() { return ' ' }
+  if unicode.category(c) is :dash_punctuation { return '-' }
+  match c {
+    '+' | '\u{ff0b}' => '+'
+    '(' | '\u{ff08}' => '('
+    ')' | '\u{ff09}' => ')'
+    '.' | '\u{ff0e}' => '.'
+    '/' | '\u{ff0f}' | '\u{2212}' => '-'
+    else => none
+  }
 }

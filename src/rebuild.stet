@@ -50,9 +50,11 @@ const max_matters_per_keyword = 50
 const max_keywords_per_trace = 3
 
 fn look_up(state: State, trace: Trace, take clues: List<Opinion>) -> Findings {
-  text = "{trace.title} {trace.document else ""} {trace.contacts.join(" ")}"
+  // A phone number is one word, or its last four digits could be taken for a matter's code.
+  contacts = trace.contacts.map(contact => evidence.contact_key(contact))
+  text = "{unicode.name_key("{trace.title} {trace.document else ""}")} {contacts.join(" ")}"
   var codes = List<Text>(), words = Set<Text>()
-  for word in unicode.split_where(unicode.name_key(text), c => not is_word_char(c)) {
+  for word in unicode.split_where(text, c => not is_word_char(c)) {
     if word.is_empty() or not words.add(word) { continue }
     if state.matters.has(word.upper_ascii()) { codes.push_unique(word.upper_ascii()) }
   }

@@ -40,7 +40,10 @@ pub data MatterIndexes { keyword: store.Index<Text> }
 
 pub MatterIndexes is store.Indexes<Text, Matter> {
   fn add_keys(edit self, _code: Text, matter: Matter) {
-    for keyword in matter.keywords { @keyword.add(unicode.name_key(keyword)) }
+    for keyword in matter.keywords {
+      @keyword.add(unicode.name_key(keyword))
+      @keyword.add(evidence.contact_key(keyword))  // It may be a phone number.
+    }
   }
 }
 

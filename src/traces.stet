@@ -108,7 +108,8 @@ fn new_traces(state: State, lawyer: Lawyer, date: WorkDate, traces: [Trace]) -> 
     id = id_of(lawyer, date, trace)
     if known.has(id) { continue }
     known[id] = trace
-    added[id] = trace
+    contacts = trace.contacts.map(contact => evidence.with_plain_number(contact))
+    added[id] = Trace { ..trace, contacts }
   }
 
   at_once = evidence.most_at_once(known.map((_, trace) => trace.span))
@@ -123,7 +124,8 @@ fn new_traces(state: State, lawyer: Lawyer, date: WorkDate, traces: [Trace]) -> 
   added
 }
 
-// The id comes from the contents, so that sending the same export again adds nothing.
+// The id comes from the contents as they were sent, so that sending the same export again adds
+// nothing.
 fn id_of(lawyer: Lawyer, date: WorkDate, trace: Trace) -> Text {
   Trace { kind, span, title, document, contacts } = trace
   parts: List<Text> = [

@@ -11,7 +11,7 @@ pub fn folded(text: Str) -> Text {
   unicode.name_key(shown)
 }
 
-fn is_invisible(c: Char) -> Bool {
+pub fn is_invisible(c: Char) -> Bool {
   unicode.is_default_ignorable(c)
     or (unicode.category(c) is :control | :format and not c.is_space())
 }
