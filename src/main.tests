@@ -404,6 +404,17 @@ test "invisible characters don't split a task, or get a description past its cli
   })
 }
 
+test "a long task can be added to and confirmed by the name that her timesheet shows"
+    with scenarios {
+  in_firm((ann, _) => {
+    // This has 200 bytes, and in lower case it has 201.
+    expect answer(ann, "09:00", "09:05", "BIRCH-1", "İ" + "x".repeat(198)).status() == 201
+    shown = ann.get("{tuesday}/entries").text_at("entries.0.task")
+    expect answer(ann, "10:00", "10:05", "BIRCH-1", shown).status() == 201
+    expect confirm(ann, "BIRCH-1", 10, "Review", shown).status() == 201
+  })
+}
+
 test "a late fragment joins its task after a recall, and isn't rounded by itself" with scenarios {
   in_firm((ann, _) => {
     first = answer(ann, "09:00", "09:05", "BIRCH-1").text_at("id")
