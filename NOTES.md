@@ -42,6 +42,7 @@
 - A stretch is doubtful unless a guess has 75% confidence. Likely stretches are asked about last, and
   one that isn't over yet isn't asked about. Of two that tie, the earlier comes first.
 - She writes each description herself. Nothing is copied from a trace, and task names stay private.
+- A task's name is shown in lower case, and has up to 200 characters in that form.
 - A confirmed task can't gain or lose a fragment. She recalls the entry, and confirms the new total.
 - New terms apply to entries that are confirmed afterward.
 - A description's words are split at spaces and punctuation, apart from apostrophes, and each needs

@@ -63,14 +63,17 @@ fn show(caller: SignedIn<Text>, request: Request, date: WorkDate) -> DayView {
   })
 }
 
-pub type TaskName = Text where it.size <= 200
+// The limit is on the name as it's saved and shown, so that she can always send that back.
+pub type TaskName = Text where tidied(it).char_count() <= 200, "must have at most 200 characters"
 
 // Case, spacing and invisible characters are dropped, or "Draft lease" and "draft  lease" would
 // each be rounded.
+fn tidied(name: Str) -> Text { unicode.words(wording.folded(name)).join(" ") }
+
 pub fn task_named(matter: Str, name: TaskName) -> Task {
   claim result.matter == matter
 
-  Task { matter, name: unicode.words(wording.folded(name)).join(" ") }
+  Task { matter, name: tidied(name) }
 }
 
 // Leaving the matter out isn't enough to write time off, since that could be a slip.

@@ -15,3 +15,6 @@ test "that holds for the longest name in each character" {
     if task_named("M", "{c}").name != "{c}" { expect_round_trip("{c}".repeat(200 / c.utf8_size())) }
   }
 }
+
+expect TaskName.of("é".repeat(200)) is not none
+expect TaskName.of("é".repeat(201)) is none
