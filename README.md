@@ -85,7 +85,8 @@ billable. NOTES.md has the finer rules, and the limits.
 ## How sure it is
 
 The numbers are those of the rules in NOTES.md. The proofs trust sign-in, the store, and the
-libraries for time zones and Unicode. They cover the calls that don't panic.
+libraries for time zones and Unicode. They cover the calls that don't panic. They'd allow a route
+to refuse every request, so that a good one is accepted is only tested.
 
 **Proved**
 1. No minute of a lawyer's day has two answers. An answer gets exactly the minutes that she sent,
@@ -106,11 +107,13 @@ libraries for time zones and Unicode. They cover the calls that don't panic.
    new entry holds only what she sent to confirm it, and the client's code and rounding. Billing's
    replies and refusals about entries, clients and matters depend on no trace or answer beyond that.
    That's proved of the functions that those routes call. It doesn't cover an entry's id, how long
-   a reply takes, or the store's files, which aren't encrypted.
+   a reply takes, or the store's files, which aren't encrypted. That only billing staff may list
+   entries, and that the list shows them as they're saved, is only tested.
 6. A day's stretches cover it, and are open just where she hasn't answered. Each open stretch of
    her working hours that's over is a question, on every day that she asks about. The reply counts
-   them all, and starts from the first: doubtful ones, then larger, then earlier. Where a day is
-   cut, which stretches are doubtful, and loading the day's rows for this are only tested.
+   them all, and starts from the first: doubtful ones, then larger, then earlier. Each of these
+   steps is proved by itself. Passing one's result to the next, loading the day's rows, where a day
+   is cut, and which stretches are doubtful are only tested.
 7. Only its lawyer adds or recalls an entry, and she can't recall an accepted one. Only billing
    staff edit an entry, and only its status.
 
@@ -125,6 +128,9 @@ gives out roles, and that only billing staff edit clients and matters.
 - The whole server, against a plain model of one morning: which answers, confirmations and recalls
   are accepted, what billing's list shows, and what's asked in what order.
 - Cutting a day, and learning from answers, against minute-by-minute models. The guesses, by examples.
+- That a day's stretches and guesses don't depend on how many traces a sitting left that day, on the
+  case or order of its documents and contacts, or on how a phone number is punctuated.
+- That a task's name, as it's shown, is accepted and leads back to that task.
 - Placing traces in days, around each change of the clocks in every zone from 2001 to 2029.
 - That no invisible character counts as a word or hides one.
 - That no reply to the manager or another lawyer depends on her traces or her answers, and that no
