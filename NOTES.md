@@ -9,6 +9,19 @@
   lawyer may leave the name out, and a matter's fragments for the day are then one task.
 - **How long are traces kept?** Until the lawyer deletes them. Nothing expires, and nobody can
   delete the traces of a lawyer who has left, unless she's given her role back to do it.
+- **Is one answer enough to make a guess likely?** Here it is. A one-minute call that she answers for
+  while a document is open makes that document likely for the call's matter. If her invitations list
+  her own address, one meeting does that for all the others. They could stay doubtful for longer.
+- **Should overlapping traces teach more?** A minute teaches once for each trace that covers it, so a
+  sitting that's logged from its start at each save weighs more. To count each minute just once, the
+  saved answers would all have to be learned again.
+- **Are names that look alike the same?** Not here, for tasks, banned phrases or accounts. So two
+  spellings of a task are each rounded, and a phrase gets past with one letter from another script.
+- **Are descriptions written without spaces, as in Chinese?** A run of such text counts as one word,
+  and a banned phrase inside it isn't found.
+- **Should billing keep a record of a recalled entry?** One that's accepted, released and then
+  recalled leaves none, even if it was invoiced.
+- **How much may one lawyer store?** Each day and each submission has a limit, and her total has none.
 
 ## Rules that must always hold
 1. None of my minutes is assigned to two clients.
@@ -30,13 +43,15 @@
   the first and after the last isn't asked about, but she may answer for it.
 - An answer covers whole minutes that have passed, in one stretch. It may be just a part of it.
 - A trace that's added or deleted later never changes an answer.
-- Documents, contacts and task names match whatever their case.
+- Documents, contacts and task names match whatever their case. Turkish İ and ı don't match i and I,
+  and a curly apostrophe doesn't match a straight one.
 - A contact that has only digits and a phone number's punctuation matches by its digits, and is one
   word. It's saved in ASCII, with a hyphen for a dash or a slash. A keyword of digits and hyphens
   also matches without its hyphens.
 - Her answers teach only her own guesses. Withdrawing an answer, or deleting its trace, undoes that.
 - Guesses also come from a matter's code or keywords, as words in a trace. A keyword that over 50
-  matters share is ignored. A stretch has up to three guesses.
+  matters share is ignored. A hyphen is part of a word, so BIRCH-1-draft.docx doesn't name BIRCH-1.
+  A stretch has up to three guesses.
 - Traces with the same kind, title, document and contacts are the same evidence. They don't cut a
   stretch, and count once toward its guesses. The order of the contacts doesn't matter.
 - A stretch is doubtful unless a guess has 75% confidence. Likely stretches are asked about last, and
