@@ -404,6 +404,22 @@ test "invisible characters don't split a task, or get a description past its cli
   })
 }
 
+test "a task is one entry, whether its apostrophe is straight or curly" with scenarios {
+  in_firm((ann, _) => {
+    _ = answer(ann, "09:00", "09:02", "ACME-1", "client's lease")
+    _ = answer(ann, "10:00", "10:02", "ACME-1", "client’s lease")
+    sheet = ann.get("{tuesday}/entries")
+    expect sheet.int_at("entries.size") == 1
+    expect sheet.text_at("entries.0.task") == "client's lease"
+    expect sheet.json_at("entries.0.time") == time_json(4, 2, 6, 6)
+
+    expect confirm(ann, "ACME-1", 4, "Read the lease", "client’s lease").status() == 201
+    for name in ["client's lease", "client’s lease"] {
+      expect answer(ann, "11:00", "11:02", "ACME-1", name).text_at("error") == "already_confirmed"
+    }
+  })
+}
+
 test "a long task can be added to and confirmed by the name that her timesheet shows"
     with scenarios {
   in_firm((ann, _) => {
