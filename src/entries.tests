@@ -1,0 +1,85 @@
+import unicode
+import server/saved_state
+import ./clock { Span }
+import ./sheet { Answer }
+import ./state { Client, Matter, Person }
+import ./journal
+
+const date = Date { year: 2027, month: 2, day: 23 }
+
+// These are three tasks, though they differ only in their apostrophes.
+table Work   | title: Str {
+  one_client | "client's 'old' lease"
+  several    | "clients' 'old' lease"
+  unmarked   | "clients old lease"
+}
+
+type Spelling = straight | opening | closing | mixed | capitals | padded | invisible
+
+fn Work.spelled(self, spelling: Spelling) -> TaskName {
+  match spelling {
+    :straight => copy @title
+    :opening => @title.replace("'", "‘")
+    :closing => @title.replace("'", "’")
+    :mixed => @title.replace(" '", " ‘").replace("' ", "’ ")
+    :capitals => unicode.upper(@title)
+    :padded => @title.replace(" ", "  ")
+    :invisible => @title.replace("lease", "lea\u{ad}se")
+  }
+}
+
+// An earlier release may have saved a name in a spelling that's now tidied away.
+type Length = Int where 1 <= it <= 9
+data Piece { work: Work, spelling: Spelling, minutes: Length, is_from_earlier_release: Bool }
+type Pieces = List<Piece> where it.size <= 8
+
+fn Piece.task(self) -> Task {
+  name = @work.spelled(@spelling)
+  if @is_from_earlier_release { Task { matter: "M", name } } else { days.task_named("M", name) }
+}
+
+test "a task is billed once, for all of its fragments, however each was spelled" (
+  pieces: Pieces,
+  confirming: Spelling,
+  late: Spelling,
+) {
+  var state = State {}
+  state.people.put("ann", Person { name: "ann", role: :lawyer })
+  state.time_zones.put("ann", "UTC")
+  state.clients.put("C", Client { name: "A client", terms: Terms { increment_minutes: 6 } })
+  state.matters.put("M", Matter { client: "C", name: "A matter", keywords: [] })
+  lawyer = access.writer_for(state, saved_state.fake_tx("ann", Moment.epoch()))
+  for at, piece in pieces {
+    span = Span { start: 10 * at, end: 10 * at + piece.minutes }
+    journal.settle(edit state, lawyer, date, Answer { id: "{at}", span, task: piece.task() })
+  }
+
+  for work in Set.of(pieces.map(piece => piece.work)) {
+    worked = pieces.sum(piece => if piece.work == work { Int(piece.minutes) } else { 0 })
+    new = NewEntry {
+      matter: "M",
+      task: work.spelled(confirming),
+      worked_minutes: worked,
+      description: "Advice",
+      activity_code: none,
+    }
+
+    expect hand_over(edit state, lawyer, date, work.name, new) succeeds
+    charge = state.entries.get(work.name)?.charge
+    expect charge == Charge { worked, rounding: worked.round_up(6) - worked, increment: 6 }
+
+    // Nothing more can be billed for it, or taken from it.
+    again = NewEntry { ..new, task: work.spelled(late) }
+    expect hand_over(edit state, lawyer, date, "again", again) fails _
+    task = days.task_named("M", again.task)
+    extra = Answer { id: "late", span: Span { start: 100, end: 101 }, task }
+    expect journal.settle(edit state, lawyer, date, extra) fails error.Error { status: 409, .. }
+    for at, piece in pieces {
+      if piece.work != work { continue }
+      expect journal.withdraw(edit state, lawyer, date, "{at}") fails error.Error {
+        status: 409,
+        ..,
+      }
+    }
+  }
+}
