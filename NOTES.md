@@ -1,6 +1,10 @@
 # Notes
 
 ## Open questions about the spec
+- **May a task be confirmed if an earlier release billed its other apostrophe that day?** A saved task
+  should still be confirmable, but that would round one task twice. So it's refused as
+  `already_confirmed` until she recalls the entry, and then the two are confirmed as one. Two entries
+  that were both confirmed stay as they are.
 - **Which way does a client's increment round?** The spec doesn't say. It rounds up. Rounding is
   nobody's minute, so a day's billed total can be more than the time that passed.
 - **Does a task run past midnight?** Here it doesn't. Entries are dated, so each day's fragments are
@@ -43,8 +47,9 @@
   the first and after the last isn't asked about, but she may answer for it.
 - An answer covers whole minutes that have passed, in one stretch. It may be just a part of it.
 - A trace that's added or deleted later never changes an answer.
-- Documents, contacts and task names match whatever their case. Turkish İ and ı don't match i and I,
-  and a curly apostrophe doesn't match a straight one.
+- Documents, contacts and task names match whatever their case. Turkish İ and ı don't match i and I.
+- In a task's name, ‘ and ’ match '. A task is shown with the straight one, unless
+  an earlier release confirmed it.
 - A contact that has only digits and a phone number's punctuation matches by its digits, and is one
   word. It's saved in ASCII, with a hyphen for a dash or a slash. A keyword of digits and hyphens
   also matches without its hyphens.

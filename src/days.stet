@@ -2,7 +2,6 @@
 import codec
 import error
 import json { Json }
-import unicode
 import server/http { Request, Response, SignedIn }
 import server/verbs { Verbs }
 import ./access { Lawyer }
@@ -11,11 +10,10 @@ import ./clock { Day, Instant, Span, WorkDate }
 import ./guessing { Guess }
 import ./journal
 import ./rebuild { Rebuilt }
-import ./sheet { Answer, Task }
+import ./sheet { Answer, Task, tidied }
 import ./state { Code, database, State }
 import ./stretches { Stretch }
 import ./traces { TraceView }
-import ./wording
 
 pub fn add_routes(edit router: http.Router<Text>) {
   router.read("GET /days/:date", show)
@@ -65,10 +63,6 @@ fn show(caller: SignedIn<Text>, request: Request, date: WorkDate) -> DayView {
 
 // The limit is on the name as it's saved and shown, so that she can always send that back.
 pub type TaskName = Text where tidied(it).char_count() <= 200, "must have at most 200 characters"
-
-// Case, spacing and invisible characters are dropped, or "Draft lease" and "draft  lease" would
-// each be rounded.
-fn tidied(name: Str) -> Text { unicode.words(wording.folded(name)).join(" ") }
 
 pub fn task_named(matter: Str, name: TaskName) -> Task {
   claim result.matter == matter

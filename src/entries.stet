@@ -9,7 +9,7 @@ import ./clients
 import ./clock { Day, WorkDate }
 import ./days { TaskName }
 import ./pairing
-import ./sheet { Confirmation, Sheet, Task }
+import ./sheet { Line }
 import ./state { Code, database, Entry, State, Status }
 import ./terms { ActivityCode, Charge, Narrative, Problem, Terms }
 
@@ -59,23 +59,23 @@ fn list(caller: SignedIn<Text>, request: Request, date: WorkDate) -> Timesheet {
   database.read(request, state => {
     lawyer = access.reader_for(state, caller)
     day = Day(lawyer.zone, date)
-    sheet = lawyer.sheet(state, date)
-    tasks = sheet.tasks()
+    lines = lawyer.sheet(state, date).lines()
     Timesheet {
-      entries: tasks.map(task => task_view(state, day, sheet, task)),
-      terms: Map.of(tasks, task => {
-        (code, client) = state.client_of(task.matter)
+      entries: lines.map(line => task_view(state, day, line)),
+      terms: Map.of(lines, line => {
+        (code, client) = state.client_of(line.task.matter)
         (code, client.terms)
       }),
     }
   })
 }
 
-fn task_view(state: State, day: Day, sheet: Sheet, task: Task) -> TaskView {
+fn task_view(state: State, day: Day, line: Line) -> TaskView {
+  Line { task, entry_id, fragments } = line
   (client_code, client) = state.client_of(task.matter)
-  answers = sheet.answers.filter(answer => answer.task == some(task))
-  var charge = sheet.charge(task, client.terms.increment_minutes), confirmed: Confirmed? = none
-  if sheet.confirmed.first_where(each => each.task == task)?.entry_id is some(id) {
+  var charge = sheet.charge_for(fragments, client.terms.increment_minutes)
+  var confirmed: Confirmed? = none
+  if entry_id is some(id) {
     entry = state.entries.get(id) else panic("a confirmed task has its entry")
     Narrative { description, activity_code } = entry.narrative
     confirmed = Confirmed { id, status: entry.status, description, activity_code }
@@ -86,7 +86,7 @@ fn task_view(state: State, day: Day, sheet: Sheet, task: Task) -> TaskView {
     client: client_code,
     matter: task.matter,
     task: task.name,
-    fragments: answers.sorted_by(answer => answer.span.start).map(answer => {
+    fragments: fragments.map(answer => {
       Fragment {
         answer: answer.id,
         start: day.format(answer.span.start),
@@ -115,16 +115,19 @@ data Unmet is Json { error: Text, message: Text, problems: List<Text> }
 fn confirm(caller: SignedIn<Text>, request: Request, date: WorkDate, new: NewEntry) -> Response {
   database.write(request, caller, (state, tx) => {
     lawyer = access.writer_for(state, tx)
-    task = hand_over(edit state, lawyer, date, tx.new_id(), new) catch Unmet(unmet) {
+    id = tx.new_id()
+    hand_over(edit state, lawyer, date, id, new) catch Unmet(unmet) {
       return http.json(422, json.encode(unmet))
     }
 
-    http.json_of(201, task_view(state, Day(lawyer.zone, date), lawyer.sheet(state, date), task))
+    lines = lawyer.sheet(state, date).lines()
+    line = lines.first_where(each => each.entry_id == some(id)) else panic("it was just confirmed")
+    http.json_of(201, task_view(state, Day(lawyer.zone, date), line))
   })
 }
 
 // Confirms the task on her sheet, and gives billing its entry under `id`.
-fn hand_over(edit state: State, lawyer: Lawyer, date: Date, id: Str, new: NewEntry) -> Task {
+fn hand_over(edit state: State, lawyer: Lawyer, date: Date, id: Str, new: NewEntry) {
   // The entry has what she sent and what the firm knows, so there's no room for a trace, a task's
   // name or a time of day. This names every field, and won't compile if another is added.
   claim if succeeds {
@@ -176,11 +179,10 @@ fn hand_over(edit state: State, lawyer: Lawyer, date: Date, id: Str, new: NewEnt
     status: :waiting,
   }
 
+  spec confirmation = sheet.confirmed[sheet.confirmed.size - 1]
   state.entries.insert(id, entry)
   lawyer.save_sheet(edit state, date, sheet)
-  spec confirmation = Confirmation { task, entry_id: id, worked: charge.worked }
   proof pairing.kept_by_confirming(old state, state, (lawyer.id(), date), confirmation)
-  task
 }
 
 fn explain(terms: Terms, problem: Problem) -> Text {

@@ -1,7 +1,7 @@
 import unicode
 import server/saved_state
 import ./clock { Span }
-import ./sheet { Answer }
+import ./sheet { Answer, Task }
 import ./state { Client, Matter, Person }
 import ./journal
 

@@ -1,17 +1,44 @@
 // What a lawyer has said about one day. A guess is never kept here.
 import error
+import unicode
 import server/store
 import ./clock { Minute, Span }
 import ./terms { Charge, Increment }
+import ./wording
 
-// Fragments of a day that have the same `Task` are billed together.
+// Fragments of a day whose tasks match are billed together. A new name is saved tidied, but earlier
+// releases tidied less, so a saved day may spell one task in several ways.
 pub data Task { matter: Text, name: Text }
+
+// Case, spacing, invisible characters and the curl of an apostrophe are dropped, or "Draft lease"
+// and "draft  lease" would each be rounded.
+pub fn tidied(name: Str) -> Text {
+  unicode.words(wording.folded(name).replace("‘", "'").replace("’", "'")).join(" ")
+}
+
+fn Task.matches(self, other: Task?) -> Bool {
+  task = other else return false
+  task == self or (task.matter == @matter and tidied(task.name) == tidied(@name))
+}
 
 // `task` is none for time that isn't billable.
 pub data Answer { id: Text, span: Span, task: Task? }
 
-// A task whose entry is with billing.
-pub data Confirmation { task: Task, entry_id: Text, worked: Size }
+// A task whose entry is with billing. The entry has the fragments that are spelled in one of these
+// ways. That's all of the task's, unless an earlier release confirmed one spelling by itself.
+pub data Confirmation { task: Task, entry_id: Text, worked: Size, other_spellings: List<Task> = [] }
+
+fn Confirmation.covers(self, task: Task?) -> Bool {
+  task is some(spelling) and (spelling == @task or @other_spellings.has(spelling))
+}
+
+fn Confirmation.overlaps(self, other: Confirmation) -> Bool {
+  @covers(other.task) or other.other_spellings.any(spelling => @covers(spelling))
+}
+
+fn Confirmation.matches(self, task: Task?) -> Bool {
+  @task.matches(task) or @other_spellings.any(spelling => spelling.matches(task))
+}
 
 pub type Sheet {
   pub readonly answers: List<Answer> = [],
@@ -28,12 +55,12 @@ pub type Sheet {
   // What billing has for a task is all of its fragments, and nothing else.
   // allow(slow-guard): there are no more entries than answers.
   claim every entry in @confirmed {
-    entry.worked > 0 and entry.worked == @answers.sum(answer => answer.minutes_on(entry.task))
+    entry.worked > 0 and entry.worked == @answers.sum(answer => answer.minutes_in(entry))
   }
   // No task has two entries, so none is billed or rounded twice.
   // allow(slow-guard): there are no more entries than answers.
   claim every j in 0..@confirmed.size {
-    every i in 0..j { @confirmed[i].task != @confirmed[j].task }
+    every i in 0..j { not @confirmed[i].overlaps(@confirmed[j]) }
   }
   // Nothing else changes an answer or a confirmation, including a method that's added later.
   claim every method except [settle, withdraw] { @answers == old @answers }
@@ -66,7 +93,7 @@ pub fn Sheet.settle(edit self, take answer: Answer) {
   // Free time can always be settled for an open task, and no other answer is touched.
   claim succeeds
     == ((every other in old @answers { not other.span.overlaps(answer.span) })
-      and every entry in old @confirmed { some(entry.task) != answer.task })
+      and every entry in old @confirmed { not entry.matches(answer.task) })
   claim @answers == if succeeds { old @answers + [answer] } else { old @answers }
 
   if @answers.any(other => other.span.overlaps(answer.span)) { fail Refusal.already_settled }
@@ -75,11 +102,10 @@ pub fn Sheet.settle(edit self, take answer: Answer) {
 }
 
 pub fn Sheet.withdraw(edit self, id: Str) -> Answer {
-  // An answer can be withdrawn unless its task is confirmed, and no other answer is touched.
+  // An answer can be withdrawn unless it's in an entry, and no other answer is touched.
   spec found = (old @answers).find_where(answer => answer.id == id)
   claim succeeds
-    == (found is some(i)
-      and every entry in @confirmed { some(entry.task) != (old @answers)[i].task })
+    == (found is some(i) and every entry in @confirmed { not entry.covers((old @answers)[i].task) })
   claim if succeeds and found is some(i) {
     result == (old @answers)[i] and @answers == (old @answers).without(i)
   } else {
@@ -87,31 +113,54 @@ pub fn Sheet.withdraw(edit self, id: Str) -> Answer {
   }
 
   at = @answers.find_where(answer => answer.id == id) else fail Refusal.no_such_answer
-  if @is_confirmed(@answers[at].task) { fail Refusal.already_confirmed }
+  if @confirmed.any(entry => entry.covers(@answers[at].task)) { fail Refusal.already_confirmed }
   @answers.remove(at)
 }
 
-fn Sheet.is_confirmed(self, task: Task?) -> Bool {
-  @confirmed.any(entry => some(entry.task) == task)
-}
+fn Sheet.is_confirmed(self, task: Task?) -> Bool { @confirmed.any(entry => entry.matches(task)) }
 
 // Closes a task to changes, and returns what to bill for it.
 pub fn Sheet.confirm(edit self, task: Task, entry_id: Str, increment: Increment) -> Charge {
   // A task can be confirmed once, and only if she has answered for some of it.
   claim succeeds
-    == ((any answer in @answers { answer.task == some(task) })
-      and every entry in old @confirmed { entry.task != task })
+    == ((any answer in @answers { task.matches(answer.task) })
+      and every earlier in old @confirmed { not earlier.matches(task) })
   claim if succeeds {
-    @confirmed == old @confirmed + [Confirmation { task, entry_id, worked: result.worked }]
+    @confirmed.last() is some(added)
+      and @confirmed == old @confirmed + [added]
+      and added.task == task
+      and added.entry_id == entry_id
+      and added.worked == result.worked
       and result.increment == increment
   } else {
     @confirmed == old @confirmed
   }
 
+  // The entry has every fragment of the task, however each is spelled, and no other.
+  claim if succeeds {
+    result.worked == @answers.sum(answer => {
+      if task.matches(answer.task) { answer.span.end - answer.span.start } else { 0 }
+    })
+  }
+
   if @is_confirmed(task) { fail Refusal.already_confirmed }
-  charge = @charge(task, increment)
-  if charge.worked == 0 { fail Refusal.nothing_to_bill }
-  @confirmed.push(Confirmation { task, entry_id, worked: charge.worked })
+  fragments = @answers.filter(answer => task.matches(answer.task))
+  if fragments.is_empty() { fail Refusal.nothing_to_bill }
+  charge = charge_for(fragments, increment)
+  var other_spellings = List<Task>()
+  for at, answer in fragments {
+    invariant every spelling in other_spellings { task.matches(spelling) }
+    invariant every i in 0..at {
+      fragments[i].task is some(spelling) and (spelling == task or other_spellings.has(spelling))
+    }
+
+    if answer.task is some(spelling) and spelling != task { other_spellings.push_unique(spelling) }
+  }
+
+  entry = Confirmation { task, entry_id, worked: charge.worked, other_spellings }
+  prove every answer in @answers { entry.covers(answer.task) == task.matches(answer.task) }
+  prove entry.worked == @answers.sum(answer => answer.minutes_in(entry))
+  @confirmed.push(entry)
   charge
 }
 
@@ -127,28 +176,36 @@ pub fn Sheet.recall(edit self, entry_id: Str) -> Bool {
   true
 }
 
-// Returns each task that has a fragment, in the order that they were begun.
-pub fn Sheet.tasks(self) -> List<Task> {
-  Set.of(@answers.sorted_by(answer => answer.span.start).filter_map(answer => answer.task)).keys()
+// One entry of her timesheet. It's a draft unless it has an `entry_id`.
+pub data Line { task: Task, entry_id: Text?, fragments: List<Answer> = [] }
+
+// Returns the day's entries and drafts, in the order that they were begun.
+pub fn Sheet.lines(self) -> List<Line> {
+  var lines = Map<(Task, Text?), Line>()
+  for answer in @answers.sorted_by(answer => answer.span.start) {
+    Task { matter, name } = answer.task else continue
+    entry = @confirmed.first_where(each => each.covers(answer.task))
+    (task, entry_id) = (entry?.task else Task { matter, name: tidied(name) }, entry?.entry_id)
+    lines.get_or_insert((task, entry_id), Line { task, entry_id }).fragments.push(answer)
+  }
+
+  lines.values()
 }
 
-pub fn Sheet.charge(self, task: Task, increment: Increment) -> Charge {
+pub fn charge_for(fragments: [Answer], increment: Increment) -> Charge {
   // The fragments are added exactly, and their total is rounded once.
-  claim result.worked == @answers.sum(answer => {
-    if answer.task == some(task) { answer.span.end - answer.span.start } else { 0 }
-  })
-
+  claim result.worked == fragments.sum(answer => answer.span.end - answer.span.start)
   claim result.increment == increment
   claim (result.worked + result.rounding) % increment == 0 and result.rounding < increment
 
-  worked = @answers.sum(answer => answer.minutes_on(task))
+  worked = fragments.sum(answer => answer.span.minutes())
   Charge { worked, rounding: terms.rounding_for(worked, increment), increment }
 }
 
-fn Answer.minutes_on(self, task: Task) -> Minute {
-  claim result == if @task == some(task) { @span.end - @span.start } else { 0 }
+fn Answer.minutes_in(self, entry: Confirmation) -> Minute {
+  claim result == if entry.covers(@task) { @span.end - @span.start } else { 0 }
 
-  if @task == some(task) { @span.minutes() } else { 0 }
+  if entry.covers(@task) { @span.minutes() } else { 0 }
 }
 
 // The harm that the claim on Sheet is there to stop, said minute by minute.

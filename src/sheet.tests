@@ -32,3 +32,34 @@ test "a confirmed task can't gain or lose a fragment until it's recalled" {
   sheet.settle(answer("b", 10, 13))
   expect sheet.confirm(task, "f", 6) == Charge { worked: 5, rounding: 1, increment: 6 }
 }
+
+fn spelled(name: Str) -> Task { Task { matter: "ACME-1", name } }
+
+fn outline(sheet: Sheet) -> List<Text> {
+  sheet.lines().map(line => {
+    "{line.task.name} {line.entry_id else "draft"} {line.fragments.map(each => each.id).join("")}"
+  })
+}
+
+test "an entry that an earlier release made for one spelling stays as it is, until it's recalled" {
+  (straight, curly) = (spelled("client's"), spelled("client’s"))
+  (billed, left) = each((straight, curly), (curly, straight))
+  var sheet = Sheet {
+    answers: [
+      Answer { ..answer("a", 0, 2), task: billed },
+      Answer { ..answer("b", 5, 7), task: left },
+    ],
+    confirmed: [Confirmation { task: billed, entry_id: "e", worked: 2 }],
+  }
+
+  expect outline(sheet) == ["{billed.name} e a", "client's draft b"]
+  expect sheet.confirm(straight, "f", 6) fails :already_confirmed
+  expect sheet.settle(Answer { ..answer("c", 9, 10), task: straight }) fails :already_confirmed
+  expect sheet.withdraw("a") fails :already_confirmed
+  var without_draft = copy sheet
+  expect without_draft.withdraw("b") succeeds
+
+  expect sheet.recall("e") and outline(sheet) == ["client's draft ab"]
+  expect sheet.confirm(straight, "f", 6) == Charge { worked: 4, rounding: 2, increment: 6 }
+  expect outline(sheet) == ["client's f ab"]
+}
