@@ -1,48 +1,10 @@
 // Takes the fullest day that the limits allow through the built server, from traces to billing, and
-// kills it on the way. It runs in an empty folder, with the program's path in PROGRAM and its
-// address in URL.
+// kills it on the way.
 import exec
 import json { Json }
-import settings
 import time
 import web
-
-const password = "a long password"
-
-// Starts the server, and waits until it says that it's ready.
-fn start() -> exec.Child {
-  program = settings.program("PROGRAM") else panic("PROGRAM isn't set")
-  options = exec.Start {
-    output: :pipe,
-    error: :inherit,
-    env: [
-      exec.Variable { name: "MANAGER_NAME", value: "boss" },
-      exec.Variable { name: "MANAGER_PASSWORD", value: password },
-    ],
-    overrides: exec.any_environment(),
-  }
-
-  :started(server) = exec.start(program, options) else panic("the server didn't start")
-  if Exec.stream(server, :output)?.next() is none { panic("the server didn't start") }
-  server
-}
-
-data Session is Json { id: Text, token: Text }
-
-// Returns the account's id, and a client that's signed in to it.
-fn enter(path: Url, name: Str) -> (Text, web.Client) {
-  url = settings.url("URL") else panic("URL isn't set")
-  var api = web.Client { site: web.site(url) }
-  login = json.object().put("name", name).put("password", password).finish()
-  Session { id, token } = api.post_json<Session>(path, login)
-  api.auth = web.bearer_from_secret(copy token, url)
-  (id, api)
-}
-
-// This fails unless the reply's status is a 2xx.
-fn send(api: web.Client, method: Str, path: Url, body: Str) {
-  _ = api.request(path, web.Request { method, body: :bytes("application/json", copy body.bytes) })
-}
+import ./harness { enter, send, start }
 
 fn hire(boss: web.Client, name: Str, role: Str) -> web.Client {
   (id, api) = enter("/join", name)

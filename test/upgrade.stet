@@ -1,0 +1,81 @@
+// Starts the built server on data that an earlier release wrote, which is in earlier_data/. That
+// release told a curly apostrophe from a straight one, and let a minute teach once for each trace.
+//
+// The dates are in December 2026, in UTC, and the client bills in increments of 6 minutes.
+// - On the 1st, Ann has memo.docx as six traces from 09:00 to 09:05, 09:10 and so on to 09:30, and
+//   as one from 09:30 to 10:00. She answered the halves for ACME-1 and BIRCH-1. On the 2nd she has
+//   it from 09:00 to 10:00.
+// - She gave two minutes to "client’s lease" on the 1st. On the 3rd, 4th and 5th she gave two to
+//   each spelling. She confirmed the straight one on the 4th, and both on the 5th.
+// - On the 1st, Bo has draft.docx from 09:00 to 12:00, and answered a call at 10:00 to 10:01 for
+//   BIRCH-1. His 3rd is like Ann's 1st, but has three traces for the first half, and goes on to
+//   11:00. He has since lost his role.
+import error
+import exec
+import io
+import json { Json }
+import web
+import ./harness { enter, send, start }
+
+const earlier_data = embed "earlier_data/"
+
+fn expect_text(found: Str, wanted: Str) {
+  if found != wanted { panic("expected \"{wanted}\", but found \"{found}\"") }
+}
+
+data Time is Json { worked_minutes: Int, billed_minutes: Int }
+data Confirmed is Json { id: Text }
+data Entry is Json { matter: Text, task: Text, time: Time, confirmed: Confirmed? }
+data Timesheet is Json { entries: List<Entry> }
+
+// Returns the entries of that day that have a task's name.
+fn named_entries(lawyer: web.Client, day: Int) -> List<Entry> {
+  lawyer.get_json<Timesheet>("/days/2026-12-0{day}/entries").entries.filter(it => it.task != "")
+}
+
+fn timesheet(lawyer: web.Client, day: Int) -> Text {
+  lines = named_entries(lawyer, day).map(entry => {
+    status = if entry.confirmed is none { "draft" } else { "billed" }
+    "{entry.task} {entry.time.worked_minutes}/{entry.time.billed_minutes} {status}"
+  })
+
+  lines.join(", ")
+}
+
+// Confirms the day's last task, by the name and the minutes that are shown for it.
+fn confirm(lawyer: web.Client, day: Int) {
+  entries = named_entries(lawyer, day)
+  Entry { matter, task, time, .. } = entries.last() else panic("that day has a task")
+  body = json.object().put("matter", matter).put("task", task).put("description", "Lease")
+  path: Url = "/days/2026-12-0{day}/entries"
+  send(lawyer, "POST", path, body.put("worked_minutes", time.worked_minutes).finish())
+}
+
+fn check_tasks(ann: web.Client) {
+  for day in [1, 3] { confirm(ann, day) }
+  expect_text(timesheet(ann, 1), "client's lease 2/6 billed")
+  expect_text(timesheet(ann, 3), "client's lease 4/6 billed")
+
+  confirm(ann, 4) catch error.Error { source: :peer, code: "409", .. } {}
+  expect_text(timesheet(ann, 4), "client's lease 2/6 billed, client's lease 2/6 draft")
+  id = named_entries(ann, 4)[0].confirmed?.id else panic("it was just shown as billed")
+  send(ann, "DELETE", "/days/2026-12-04/entries/{id}", "")
+  confirm(ann, 4)
+  expect_text(timesheet(ann, 4), "client's lease 4/6 billed")
+
+  expect_text(timesheet(ann, 5), "client's lease 2/6 billed, client’s lease 2/6 billed")
+}
+
+fn main() {
+  io.make_folders("data")
+  for (name, bytes) in earlier_data { io.save("data/{name}", bytes) }
+  var server = start()
+  (_, ann) = enter("/login", "ann")
+  check_tasks(ann)
+
+  // What this release saved has to open too.
+  _ = exec.stop(server, :kill, 0s)
+  server = start()
+  expect_text(timesheet(ann, 3), "client's lease 4/6 billed")
+  if exec.stop(server, :term, 10s) is not :exited(0) { panic("the server didn't stop cleanly") }
+}
