@@ -86,6 +86,15 @@ pub fn meeting(title: Str, start: Str, end: Str) -> Text {
     .finish()
 }
 
+pub fn meeting_with(contacts: [Text], start: Str, end: Str) -> Text {
+  json.object()
+    .put("kind", "calendar")
+    .put("start", at(start))
+    .put("end", at(end))
+    .put("contacts", contacts)
+    .finish()
+}
+
 pub fn submit(lawyer: TestClient, traces: [Text]) -> Reply {
   lawyer.post("/traces", "\{\"traces\":[{traces.join(",")}]}")
 }

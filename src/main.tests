@@ -6,7 +6,7 @@ import server/scenarios { Reply, TestClient, anonymous, move_clock, wait }
 import server/two_worlds
 import ./firm {
   answer, appoint, at, call_with, confirm, edit_of, hire_lawyer, meeting, submit, tuesday, hire,
-  join, log_in, manager_settings, open_firm,
+  join, log_in, manager_settings, meeting_with, open_firm,
 }
 import ./model { Actions, Model }
 
@@ -17,6 +17,19 @@ fn in_firm(scene: fn(TestClient, TestClient)) {
   with_server(() => {
     clerk = open_firm()
     scene(hire_lawyer("ann"), clerk)
+  })
+}
+
+// Runs a scene for a lawyer in a firm whose matters have no keywords.
+fn in_plain_firm(scene: fn(TestClient)) {
+  with_server(() => {
+    clerk = hire("clerk", "billing")
+    _ = clerk.put("/clients/C", `{"name":"A client","terms":{"increment_minutes":6}}`)
+    for code in ["ACME-1", "ACME-1-A", "BIRCH-1", "12"] {
+      expect clerk.put("/matters/{code}", `{"client":"C","name":"A matter"}`).status() == 200
+    }
+
+    scene(hire_lawyer("ann"))
   })
 }
 
@@ -282,6 +295,23 @@ test "the week's largest doubtful stretch comes first, and an answer reorders th
     expect asked(ann) == "40? 20? 300 120"
     _ = answer(ann, "12:20", "13:00", "")
     expect asked(ann) == "20? 300 120"
+  })
+}
+
+test "her own address on an invitation doesn't make a meeting with a stranger likely"
+    with scenarios {
+  in_plain_firm(ann => {
+    _ = submit(ann, [
+      meeting_with(["ann@firm.example", "dana@acme.example"], "09:00", "10:00"),
+      meeting_with(["ann@firm.example", "erik@birch.example"], "10:00", "13:00"),
+      call_with("Fay", "13:00", "13:05"),
+      meeting_with(["ann@firm.example", "dana@acme.example"], "13:05", "13:35"),
+    ])
+    _ = answer(ann, "09:00", "10:00", "ACME-1")
+    expect asked(ann) == "180? 5? 30"
+    reply = ann.get(this_week)
+    expect reply.json_at("questions.0.guesses") == `[{"matter":"ACME-1","confidence":74}]`
+    expect reply.json_at("questions.2.guesses") == `[{"matter":"ACME-1","confidence":88}]`
   })
 }
 
