@@ -1,0 +1,115 @@
+// What a day's guesses may be, whatever its traces and answers are.
+import error
+import time { Date }
+import server/saved_state
+import ./clock { Span }
+import ./evidence { Kind }
+import ./journal
+import ./sheet { Answer, Task }
+import ./state { Matter, Person }
+
+const date = Date { year: 2027, month: 2, day: 23 }
+
+// Few minutes, names and matters, so that they often meet.
+type Few = Int where 0 <= it <= 2
+type Start = Int where 0 <= it < 8
+type Length = Int where 1 <= it <= 8
+type Guests = List<Few> where it.size <= 2
+
+table Heading | title: Str {
+  blank       | ""
+  keyword     | "lease"
+  code        | "M1"
+  other_code  | "M2"
+}
+
+data Logged {
+  kind: Kind,
+  start: Start,
+  length: Length,
+  document: Few?,
+  guests: Guests,
+  heading: Heading,
+}
+
+data Said { start: Start, extra: Few, matter: Few }
+type Log = List<Logged> where it.size <= 6
+type Sayings = List<Said> where it.size <= 4
+
+fn Logged.to_trace(self) -> Trace {
+  Trace {
+    kind: @kind,
+    span: Span { start: @start, end: @start + @length },
+    title: @heading.title,
+    document: @document.map(number => "file {number}"),
+    contacts: @guests.map(number => "guest {number}"),
+  }
+}
+
+fn Said.to_answer(self, id: Str) -> Answer {
+  task: Task? = if @matter == 2 { none } else { Task { matter: "M{@matter + 1}", name: "" } }
+  Answer { id, span: Span { start: @start, end: @start + 1 + @extra }, task }
+}
+
+fn new_firm() -> (State, Lawyer) {
+  var state = State {}
+  state.people.put("ann", Person { name: "ann", role: :lawyer })
+  state.time_zones.put("ann", "UTC")
+  state.matters.put("M1", Matter { client: "C", name: "One", keywords: ["lease"] })
+  state.matters.put("M2", Matter { client: "C", name: "Two", keywords: [] })
+  lawyer = access.writer_for(state, saved_state.fake_tx("ann", Moment.epoch()))
+  (state, lawyer)
+}
+
+// Submits the traces, and then gives each answer whose time is still free.
+fn day_of(log: [Logged], sayings: [Said]) -> Rebuilt {
+  (empty, lawyer) = new_firm()
+  var state = empty
+  for at, logged in log {
+    journal.add_traces(edit state, lawyer, date, Map.of_pairs([("{at}", logged.to_trace())]))
+  }
+
+  for at, said in sayings {
+    journal.settle(
+      edit state,
+      lawyer,
+      date,
+      said.to_answer("{at}"),
+    ) catch error.Error { status: 409, .. } {}
+  }
+
+  Rebuilt(state, lawyer, Day(lawyer.zone, date))
+}
+
+fn names_in(trace: Trace) -> List<Text> {
+  var names: List<Text> = trace.contacts.map(contact => copy contact[..])
+  if trace.document is some(document) { names.push(document) }
+  names
+}
+
+// Returns the matters that she has answered with while a trace had this document or contact.
+fn Rebuilt.answers_for(self, name: Text) -> List<Text?> {
+  @stretches
+    .filter(stretch => stretch.traces.any(at => names_in(@traces[at]).has(name)))
+    .filter_map(stretch => stretch.answer)
+    .map(answer => answer.task?.matter)
+}
+
+test "a stretch with a name that she hasn't answered for is only likely by its code" (
+  log: Log,
+  sayings: Sayings,
+) {
+  day = day_of(log, sayings)
+  for stretch in day.stretches.filter(each => each.answer is none) {
+    traces = stretch.traces.map(at => day.traces[at])
+    names = traces.flat_map(trace => names_in(trace))
+    guesses = day.guesses(stretch)
+    if names.all(name => not day.answers_for(name).is_empty()) { continue }
+    for guess in guesses {
+      expect guess.confidence < 75 or traces.any(trace => some(trace.title) == guess.matter)
+    }
+
+    // What she did teach is still shown.
+    if names.any(name => not day.answers_for(name).is_empty()) { expect not guesses.is_empty() }
+  }
+}
