@@ -14,8 +14,7 @@
 - **How long are traces kept?** Until the lawyer deletes them. Nothing expires, and nobody can
   delete the traces of a lawyer who has left, unless she's given her role back to do it.
 - **Is one answer enough to make a guess likely?** Here it is. A one-minute call that she answers for
-  while a document is open makes that document likely for the call's matter. If her invitations list
-  her own address, one meeting does that for all the others. They could stay doubtful for longer.
+  while a document is open makes that document likely for the call's matter.
 - **Should overlapping traces teach more?** A minute teaches once for each trace that covers it, so a
   sitting that's logged from its start at each save weighs more. To count each minute just once, the
   saved answers would all have to be learned again.
@@ -61,6 +60,8 @@
   stretch, and count once toward its guesses. The order of the contacts doesn't matter.
 - A stretch is doubtful unless a guess has 75% confidence. Likely stretches are asked about last, and
   one that isn't over yet isn't asked about. Of two that tie, the earlier comes first.
+- While a stretch has a document or a contact that she has never answered for, its guesses are shown
+  with at most 74%, except for a matter whose code is in one of its traces.
 - She writes each description herself. Nothing is copied from a trace, and task names stay private.
 - A task's name is shown in lower case, and has up to 200 characters in that form.
 - A confirmed task can't gain or lose a fragment. She recalls the entry, and confirms the new total.

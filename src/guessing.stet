@@ -27,19 +27,24 @@ pub data Findings {
   keywords: List<List<Text>> = [],  // for each one found, the matters that have it
 }
 
-// The votes of one clue or one trace. `cast` also counts those for doubt.
-pub type Opinion { cast: Int = 0, votes: Map<Text?, Int> = Map() }
+// What one clue or one trace says. `cast` also counts the votes for doubt.
+pub type Opinion {
+  cast: Int = 0,
+  votes: Map<Text?, Int> = Map(),
+  has_new_clue: Bool = false,
+  codes: Set<Text> = Set(),
+}
 
 // A clue that she has never answered for casts no votes.
 pub fn opinion_of_clue(history: History) -> Opinion {
-  var opinion = Opinion {}
+  var opinion = Opinion { has_new_clue: history.minutes.is_empty() }
   opinion.share(votes_of_a_clue, history.minutes)
   opinion.keep_best()
   opinion
 }
 
 pub fn opinion_of_trace(findings: Findings) -> Opinion {
-  var opinion = Opinion {}
+  var opinion = Opinion { codes: Set.of(findings.codes) }
   for clue in findings.clues { opinion.add(clue) }
   if not findings.codes.is_empty() {
     opinion.share(votes_of_a_code, evenly(findings.codes))
@@ -58,6 +63,8 @@ pub fn opinion_of_trace(findings: Findings) -> Opinion {
 fn Opinion.add(edit self, other: Opinion) {
   @cast += other.cast
   for matter, count in other.votes { @votes.get_or_insert(matter, 0) += count }
+  if other.has_new_clue { @has_new_clue = true }
+  @codes.add_all(other.codes)
 }
 
 fn Opinion.keep_best(edit self) { @votes = Map.of_pairs(best(@votes, max_matters_per_opinion)) }
@@ -85,8 +92,16 @@ pub Guess is Json { writes_null = true }
 pub fn guesses(opinions: [Opinion], positions: [Size]) -> List<Guess> {
   var all = Opinion { cast: votes_of_doubt }
   for at in positions { all.add(opinions[at]) }
-  best(all.votes, max_guesses)
-    .map(((matter, count)) => Guess { matter, confidence: 100 * count / all.cast })
+  best(all.votes, max_guesses).map(((matter, count)) => {
+    Guess { matter, confidence: min(100 * count / all.cast, all.ceiling_for(matter)) }
+  })
+}
+
+// Beside a new document or contact, the known ones may be on everything, as her own address is. So
+// only a code can make that stretch likely.
+fn Opinion.ceiling_for(self, matter: Text?) -> Int {
+  is_named = matter is some(code) and @codes.has(code)
+  if @has_new_clue and not is_named { likely_percent - 1 } else { 100 }
 }
 
 pub fn is_doubtful(guesses: [Guess]) -> Bool {

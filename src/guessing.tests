@@ -29,6 +29,15 @@ test "a trace with a new clue adds doubt, and one with no clue doesn't" {
   expect guess([]).is_empty() and is_doubtful([])
 }
 
+test "beside a new clue, a guess is likely only if its own code is in one of the traces" {
+  mixed = Findings { clues: [clue([("A", 5)]), clue([])] }
+  expect guess([mixed]) == ["A 74"]
+  expect guess([mixed, Findings { codes: ["A"] }]) == ["A 88"]
+  expect guess(List.filled(5, mixed) + [Findings { codes: ["B"] }]) == ["A 74", "B 16"]
+  expect guess([Findings { clues: [clue([(none, 5)]), clue([])] }]) == ["not billable 74"]
+  expect guess([Findings { clues: [clue([])], codes: ["A"] }]) == ["A 80"]
+}
+
 test "the matters that are dropped from a long history still count against the best" {
   others = List.filled_by(60, i => (some("M{i}"), 1))
   expect guess([Findings { clues: [clue(others + [(some("A"), 20)])] }]) == ["A 20", "M0 1", "M1 1"]
