@@ -239,6 +239,29 @@ test "an answer improves her guesses for the same document or contact, and nobod
   })
 }
 
+test "half an hour teaches as much in six overlapping traces as in one" with scenarios {
+  in_plain_firm(ann => {
+    saves = List.filled_by(6, i => edit_of("memo.docx", "09:00", "09:{(5 * i + 5).zero_pad(2)}"))
+    _ = submit(ann, saves)
+    _ = submit(ann, [
+      edit_of("memo.docx", "09:30", "10:00"),
+      edit_of("memo.docx", "24T09:00", "24T10:00"),
+    ])
+    answers = [answer(ann, "09:00", "09:30", "ACME-1"), answer(ann, "09:30", "10:00", "BIRCH-1")]
+    equal = `[{"matter":"ACME-1","confidence":40},{"matter":"BIRCH-1","confidence":40}]`
+    expect ann.get("/days/2027-02-24").json_at("stretches.0.guesses") == equal
+
+    saved = ann.get("{tuesday}/traces")
+    ends = List.filled_by(6, i => saved.text_at("traces.{i}.end"))
+    id = saved.text_at("traces.{ends.find(at("09:10")) else panic("it was submitted")}.id")
+    expect ann.delete("{tuesday}/traces/{id}").status() == 204
+    expect ann.get("/days/2027-02-24").json_at("stretches.0.guesses") == equal
+
+    for given in answers { _ = ann.delete("{tuesday}/answers/{given.text_at("id")}") }
+    expect ann.get("/days/2027-02-24").json_at("stretches.0.guesses") == "[]"
+  })
+}
+
 test "a phone number that's copied from an address book matches one that's typed" with scenarios {
   in_firm((ann, _) => {
     _ = submit(ann, [
