@@ -1,19 +1,30 @@
 import server/saved_state
 import ./clock { Span }
+import ./evidence { Clue, Reference }
+import ./learning { History }
 import ./sheet { Task }
 import ./state { Person }
 
 // Few days, minutes and names, so that steps often meet.
 type Few = Int where 0 <= it <= 2
 type Early = Int where 0 <= it < 12
-data Place { day: Few, start: Early, extra: Early, name: Few }
-type Step = trace(Place) | answer(Place) | delete(Few, Few) | retract(Few, Few)
+data Place { start: Early, extra: Early, name: Few }
+data Logged { place: Place, contact: Few? }
+type Batch = List<Logged> where it.size <= 3
+type Step = submit(Few, Batch) | answer(Few, Place) | delete(Few, Few) | retract(Few, Few)
 
 fn date_of(day: Few) -> Date { Date { year: 2027, month: 2, day: day % 2 + 1 } }
 fn Place.span(self) -> Span { Span { start: @start, end: @start + 1 + @extra } }
 
-fn Place.to_trace(self) -> Trace {
-  Trace { kind: :document, span: @span(), title: "", document: "file {@name}", contacts: [] }
+fn Logged.to_trace(self) -> Trace {
+  contacts: List<Reference> = if @contact is some(name) { ["guest {name}"] } else { [] }
+  Trace {
+    kind: :document,
+    span: @place.span(),
+    title: "",
+    document: "file {@place.name}",
+    contacts,
+  }
 }
 
 fn Place.to_answer(self, id: Str) -> Answer {
@@ -23,16 +34,14 @@ fn Place.to_answer(self, id: Str) -> Answer {
 
 fn take_step(edit state: State, lawyer: Lawyer, id: Str, step: Step) {
   match step {
-    :trace(place) => add_traces(
+    :submit(day, batch) => {
+      traces = List.filled_by(batch.size, at => ("{id} {at}", batch[at].to_trace()))
+      add_traces(edit state, lawyer, date_of(day), Map.of_pairs(traces))
+    }
+    :answer(day, place) => settle(
       edit state,
       lawyer,
-      date_of(place.day),
-      Map.of_pairs([(copy id, place.to_trace())]),
-    )
-    :answer(place) => settle(
-      edit state,
-      lawyer,
-      date_of(place.day),
+      date_of(day),
       place.to_answer(id),
     ) catch error.Error { status: 409, .. } {}
     :delete(day, at) => if lawyer.traces(state, date_of(day)).keys().get(at) is some(chosen) {
@@ -44,21 +53,22 @@ fn take_step(edit state: State, lawyer: Lawyer, id: Str, step: Step) {
   }
 }
 
-// Counts, minute by minute, how she has answered for the time when a document was open.
-fn recount(state: State, lawyer: Lawyer, document: Text?) -> Map<Text?, Int> {
-  var minutes = Map<Text?, Int>()
+// Counts, minute by minute, how she has answered for the time when some trace had this clue.
+fn recount(state: State, lawyer: Lawyer, clue: Clue) -> History {
+  var history = History {}
   for date in [date_of(0), date_of(1)] {
-    for _, trace in lawyer.traces(state, date) {
-      if trace.document != document { continue }
-      for answer in lawyer.sheet(state, date).answers {
-        for minute in answer.span.start..answer.span.end {
-          if trace.span.start <= minute < trace.span.end { minutes.increment(answer.task?.matter) }
+    traces = lawyer.traces(state, date).values()
+    for answer in lawyer.sheet(state, date).answers {
+      for minute in answer.span.start..answer.span.end {
+        open = traces.filter(trace => trace.span.start <= minute < trace.span.end)
+        if open.any(trace => trace.clues().has(clue)) {
+          history.minutes.increment(answer.task?.matter)
         }
       }
     }
   }
 
-  minutes
+  history
 }
 
 test "what's learned depends on today's traces and answers, and not on how they came" (
@@ -72,10 +82,11 @@ test "what's learned depends on today's traces and answers, and not on how they 
 
   var rows = 0
   for name in 0..=2 {
-    trace = Place { day: 0, start: 0, extra: 0, name }.to_trace()
-    expected = recount(state, lawyer, trace.document)
-    expect lawyer.history(state, trace.clues().keys()[0]).minutes == expected
-    if not expected.is_empty() { rows += 1 }
+    for clue in [Clue("document file {name}"), Clue("contact guest {name}")] {
+      expected = recount(state, lawyer, clue)
+      expect lawyer.history(state, clue) == expected
+      if expected != (History {}) { rows += 1 }
+    }
   }
 
   // A deleted trace leaves nothing behind.

@@ -61,14 +61,15 @@ fn new_firm() -> (State, Lawyer) {
   (state, lawyer)
 }
 
+fn submit(edit state: State, lawyer: Lawyer, id: Str, logged: Logged) {
+  journal.add_traces(edit state, lawyer, date, Map.of_pairs([(copy id, logged.to_trace())]))
+}
+
 // Submits the traces, and then gives each answer whose time is still free.
 fn day_of(log: [Logged], sayings: [Said]) -> Rebuilt {
   (empty, lawyer) = new_firm()
   var state = empty
-  for at, logged in log {
-    journal.add_traces(edit state, lawyer, date, Map.of_pairs([("{at}", logged.to_trace())]))
-  }
-
+  for at, logged in log { submit(edit state, lawyer, "{at}", logged) }
   for at, said in sayings {
     journal.settle(
       edit state,
@@ -112,4 +113,41 @@ test "a stretch with a name that she hasn't answered for is only likely by its c
     // What she did teach is still shown.
     if names.any(name => not day.answers_for(name).is_empty()) { expect not guesses.is_empty() }
   }
+}
+
+fn Rebuilt.outline(self) -> List<(Span, List<Guess>)> {
+  @stretches.map(stretch => (stretch.span, @guesses(stretch)))
+}
+
+test "her guesses are the same when a trace's minutes are logged again" (
+  log: Log,
+  sayings: Sayings,
+) {
+  saves =
+    log.flat_map(logged => List.filled_by(logged.length, i => Logged { ..logged, length: i + 1 }))
+  expect day_of(saves, sayings).outline() == day_of(log, sayings).outline()
+}
+
+test "her guesses depend on what she has now, and not on what came first or has gone" (
+  log: Log,
+  sayings: Sayings,
+  deleted: Log,
+  withdrawn: Said,
+) {
+  day = day_of(log, sayings)
+  (empty, lawyer) = new_firm()
+  var state = empty
+  journal.settle(edit state, lawyer, date, withdrawn.to_answer("withdrawn"))
+  for at, logged in deleted { submit(edit state, lawyer, "deleted {at}", logged) }
+  journal.withdraw(edit state, lawyer, date, "withdrawn")
+  for answer in day.stretches.filter_map(stretch => stretch.answer).reversed() {
+    journal.settle(edit state, lawyer, date, answer)
+  }
+
+  for at, logged in log.reversed() { submit(edit state, lawyer, "{at}", logged) }
+  for at in 0..deleted.size {
+    journal.remove_trace(edit state, lawyer, date, "deleted {at}")
+  }
+
+  expect Rebuilt(state, lawyer, Day(lawyer.zone, date)).outline() == day.outline()
 }
