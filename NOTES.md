@@ -15,9 +15,6 @@
   delete the traces of a lawyer who has left, unless she's given her role back to do it.
 - **Is one answer enough to make a guess likely?** Here it is. A one-minute call that she answers for
   while a document is open makes that document likely for the call's matter.
-- **Should overlapping traces teach more?** A minute teaches once for each trace that covers it, so a
-  sitting that's logged from its start at each save weighs more. To count each minute just once, the
-  saved answers would all have to be learned again.
 - **Are names that look alike the same?** Not here, for tasks, banned phrases or accounts. So two
   spellings of a task are each rounded, and a phrase gets past with one letter from another script.
 - **Are descriptions written without spaces, as in Chinese?** A run of such text counts as one word,
@@ -34,6 +31,8 @@
 5. Nobody but me sees my traces. Billing staff see only finished entries.
 6. I'm asked about the largest doubtful stretch first.
 7. An entry that billing has accepted doesn't change or vanish under them.
+8. My guesses depend on the traces and answers that I have now, and not on the order in which I
+   added or removed them.
 
 ## Other rules
 - One server is one firm. Anyone who can reach it may join, and can do nothing without a role.
@@ -53,6 +52,7 @@
   word. It's saved in ASCII, with a hyphen for a dash or a slash. A keyword of digits and hyphens
   also matches without its hyphens.
 - Her answers teach only her own guesses. Withdrawing an answer, or deleting its trace, undoes that.
+- An answered minute teaches each document or contact once, however many traces cover it.
 - Guesses also come from a matter's code or keywords, as words in a trace. A keyword that over 50
   matters share is ignored. A hyphen is part of a word, so BIRCH-1-draft.docx doesn't name BIRCH-1.
   A stretch has up to three guesses.

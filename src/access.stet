@@ -7,7 +7,7 @@ import tzdata
 import zone { Zone }
 import server/http { SignedIn }
 import server/private_rows { Private, Reader }
-import server/saved_state { Tx }
+import server/saved_state { Operator, Tx }
 import ./evidence { Clue, Trace }
 import ./learning { History }
 import ./sheet { Sheet }
@@ -55,6 +55,15 @@ pub fn writer_for(state: State, tx: Tx) -> Lawyer {
   }
 
   permit_lawyer(state, tx.user_id)
+  Lawyer { reader: private_rows.read_as(tx.user_id), zone: zone_of(state, tx.user_id) }
+}
+
+// The same, for a change that the server makes in her name as it starts, even if she has lost her
+// role. No route has an `Operator`.
+pub fn stand_in_for(state: State, edit tx: Tx, operator: Operator, lawyer_id: Str) -> Lawyer {
+  claim if succeeds { result.reader.owner == tx.user_id }
+
+  tx.act_for(operator, lawyer_id)
   Lawyer { reader: private_rows.read_as(tx.user_id), zone: zone_of(state, tx.user_id) }
 }
 
@@ -112,7 +121,7 @@ pub fn Lawyer.history(self, state: State, clue: Clue) -> History {
 }
 
 pub fn Lawyer.save_history(self, edit state: State, clue: Clue, take history: History) {
-  if history.minutes.is_empty() {
+  if history.is_empty() {
     state.histories.remove(@history_key(clue))
   } else {
     state.histories.put(@history_key(clue), Private(@id(), history))

@@ -37,7 +37,7 @@ pub type Opinion {
 
 // A clue that she has never answered for casts no votes.
 pub fn opinion_of_clue(history: History) -> Opinion {
-  var opinion = Opinion { has_new_clue: history.minutes.is_empty() }
+  var opinion = Opinion { has_new_clue: history.is_empty() }
   opinion.share(votes_of_a_clue, history.minutes)
   opinion.keep_best()
   opinion

@@ -3,8 +3,8 @@
 import error
 import time { Date }
 import ./access { Lawyer }
-import ./evidence { Trace }
-import ./learning
+import ./evidence { Clue, Trace }
+import ./learning { History }
 import ./pairing
 import ./sheet { Answer }
 import ./state { State }
@@ -27,14 +27,21 @@ pub spec fn differs_only_in_her_evidence(state: State, before: State, lawyer_id:
 pub fn add_traces(edit state: State, lawyer: Lawyer, date: Date, traces: Map<Text, Trace>) {
   claim differs_only_in_her_evidence(state, old state, lawyer.id())
 
+  learn(edit state, lawyer, taught_by(state, lawyer, date, traces.values()), 1)
   for id, trace in traces { lawyer.save_trace(edit state, date, id, trace) }
-  learn(edit state, lawyer, traces.values(), lawyer.sheet(state, date).answers, 1)
 }
 
 pub fn remove_trace(edit state: State, lawyer: Lawyer, date: Date, id: Str) {
   trace = error.found(lawyer.trace(state, date, id))
   state.traces.remove((lawyer.id(), date, id))
-  learn(edit state, lawyer, [trace], lawyer.sheet(state, date).answers, -1)
+  learn(edit state, lawyer, taught_by(state, lawyer, date, [trace]), -1)
+}
+
+// Returns how her lessons would change if these traces joined those that are saved for the day.
+fn taught_by(state: State, lawyer: Lawyer, date: Date, traces: [Trace]) -> Map<Clue, History> {
+  answers = lawyer.sheet(state, date).answers
+  if answers.is_empty() or traces.is_empty() { return Map() }
+  learning.lessons_added(traces, lawyer.traces(state, date).values(), answers)
 }
 
 pub fn settle(edit state: State, lawyer: Lawyer, date: Date, answer: Answer) {
@@ -49,7 +56,7 @@ pub fn settle(edit state: State, lawyer: Lawyer, date: Date, answer: Answer) {
   var sheet = lawyer.sheet(state, date)
   sheet.settle(answer) catch refusal { fail refusal.to_error() }
   lawyer.save_sheet(edit state, date, sheet)
-  learn(edit state, lawyer, lawyer.traces(state, date).values(), [answer], 1)
+  learn(edit state, lawyer, learning.lessons(lawyer.traces(state, date).values(), [answer]), 1)
 }
 
 pub fn withdraw(edit state: State, lawyer: Lawyer, date: Date, id: Str) {
@@ -65,13 +72,21 @@ pub fn withdraw(edit state: State, lawyer: Lawyer, date: Date, id: Str) {
   var sheet = lawyer.sheet(state, date)
   answer = sheet.withdraw(id) catch refusal { fail refusal.to_error() }
   lawyer.save_sheet(edit state, date, sheet)
-  learn(edit state, lawyer, lawyer.traces(state, date).values(), [answer], -1)
+  learn(edit state, lawyer, learning.lessons(lawyer.traces(state, date).values(), [answer]), -1)
 }
 
-fn learn(edit state: State, lawyer: Lawyer, traces: [Trace], answers: [Answer], sign: Int) {
+// Adds all that one day teaches, to histories that have none of it.
+pub fn learn_day(edit state: State, lawyer: Lawyer, date: Date) {
   claim differs_only_in_her_evidence(state, old state, lawyer.id())
 
-  for clue, lesson in learning.lessons(traces, answers) {
+  (traces, answers) = (lawyer.traces(state, date).values(), lawyer.sheet(state, date).answers)
+  learn(edit state, lawyer, learning.lessons(traces, answers), 1)
+}
+
+fn learn(edit state: State, lawyer: Lawyer, lessons: Map<Clue, History>, sign: Int) {
+  claim differs_only_in_her_evidence(state, old state, lawyer.id())
+
+  for clue, lesson in lessons {
     invariant differs_only_in_her_evidence(state, old state, lawyer.id())
 
     var history = lawyer.history(state, clue)

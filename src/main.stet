@@ -19,17 +19,22 @@ import ./entries
 import ./guessing
 import ./privacy
 import ./questions
+import ./relearning
 import ./sheet
 import ./traces
 import ./state { database, manager_role }
 
-// A lawyer's private rows can be opened only for her. The first two functions here claim whom
+// A lawyer's private rows can be opened only for her. The first three functions here claim whom
 // they do it for, and the rules show nothing to anyone.
 claim never uses private_rows.read_as except [
   access.reader_for,
   access.writer_for,
+  access.stand_in_for,
   state.State.rules,
 ]
+
+// Without her being signed in, they're opened only to work out her own histories again.
+claim never uses access.stand_in_for except [relearning.run]
 
 // No guess is billed. Each of these four changes to a sheet has just one route, and a route that
 // saves anything never works out a guess.
@@ -69,7 +74,10 @@ fn main() {
 
   // Check the settings first, since opening the data may upgrade it, and that can't be undone.
   http_config.validate(host)
-  with saved_state.Store = database.open() {
+  opened = database.open()
+  operator = opened.operator()
+  with saved_state.Store = take opened {
+    relearning.run(operator)
     members.add_admin_from_env("MANAGER_NAME", "MANAGER_PASSWORD", database, role: manager_role)
     cores.each(config.core_count(port), _ => {
       http.serve(

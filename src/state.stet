@@ -83,6 +83,7 @@ pub type State {
 
   // By lawyer and the hash of a clue. journal.stet keeps it in step with the traces and sheets.
   pub histories: store.Table<(Text, [u8; 32]), Private<History>> = store.Table(),
+  pub learning_edition: Int = 0,  // the `learning.edition` that the histories follow
 
   // By id.
   pub entries: store.Table<Text, Entry, store.InMemory, EntryIndexes> = store.Table(),
@@ -117,7 +118,18 @@ pub State is saved_state.Stored {
   // This runs after every change, whichever route made it. If a rule is broken, nothing is saved.
   fn rules(before: State, after: State, edit tx: Tx) {
     // A new table won't compile until it's listed here.
-    State { people, clients, matters, time_zones, traces, sheets, histories, entries } = after
+    State {
+      people,
+      clients,
+      matters,
+      time_zones,
+      traces,
+      sheets,
+      histories,
+      learning_edition,
+      entries,
+    } = after
+
     is_billing = before.role_of(tx.user_id) == :billing
 
     set_by_manager = people.all_changes(before.people, (_, _, _) => tx.role >= manager_role)
@@ -155,6 +167,10 @@ pub State is saved_state.Stored {
       and histories.all_changes(before.histories, (key, _, new) => is_own(tx, key.0, new?.owner))
     kept_own_rows = tx.keeps_rule("a lawyer changes only her own private rows", own_rows)
     proved require kept_own_rows
+
+    at_start = learning_edition == before.learning_edition or tx.user_id == ""
+    kept_at_start = tx.keeps_rule("nobody who's signed in changes the learning's edition", at_start)
+    proved require kept_at_start
 
     is_hers = entries.all_changes(before.entries, (_, earlier, new) => match (earlier, new) {
       (none, some(entry)) | (some(entry), none) =>

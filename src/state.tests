@@ -79,6 +79,11 @@ test "a lawyer changes only her own private rows" {
   expect not is_allowed("bo", state => state.traces.put(("bo", date, "t"), Private("ann", call)))
 }
 
+test "nobody who's signed in changes the learning's edition" {
+  expect is_allowed("", state => state.learning_edition = 1)
+  expect not is_allowed(each("ann", "boss"), state => state.learning_edition = 1)
+}
+
 const entry = Entry {
   lawyer_id: "ann",
   date,

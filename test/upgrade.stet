@@ -66,16 +66,50 @@ fn check_tasks(ann: web.Client) {
   expect_text(timesheet(ann, 5), "client's lease 2/6 billed, client’s lease 2/6 billed")
 }
 
+data Guess is Json { matter: Text, confidence: Int }
+data Answer is Json { id: Text }
+data Stretch is Json { guesses: List<Guess>, answer: Answer? }
+data Day is Json { stretches: List<Stretch> }
+
+fn stretches(lawyer: web.Client, day: Int) -> List<Stretch> {
+  lawyer.get_json<Day>("/days/2026-12-0{day}").stretches
+}
+
+fn guesses(lawyer: web.Client, day: Int) -> Text {
+  found = stretches(lawyer, day).flat_map(stretch => stretch.guesses)
+  found.map(guess => "{guess.matter} {guess.confidence}").join(", ")
+}
+
+fn withdraw_first_answer(lawyer: web.Client, day: Int) {
+  answers = stretches(lawyer, day).filter_map(stretch => stretch.answer)
+  send(lawyer, "DELETE", "/days/2026-12-0{day}/answers/{answers[0].id}", "")
+}
+
+fn check_learning(ann: web.Client) {
+  expect_text(guesses(ann, 2), "ACME-1 40, BIRCH-1 40")
+  withdraw_first_answer(ann, 1)
+  expect_text(guesses(ann, 2), "BIRCH-1 80")
+  withdraw_first_answer(ann, 1)
+  expect_text(guesses(ann, 2), "")
+
+  // Bo had no role when the server started.
+  ((_, boss), (id, bo)) = (enter("/login", "boss"), enter("/login", "bo"))
+  send(boss, "PUT", "/people/{id}", `{"role":"lawyer"}`)
+  expect_text(guesses(bo, 3), "ACME-1 40, BIRCH-1 40")
+}
+
 fn main() {
   io.make_folders("data")
   for (name, bytes) in earlier_data { io.save("data/{name}", bytes) }
   var server = start()
   (_, ann) = enter("/login", "ann")
   check_tasks(ann)
+  check_learning(ann)
 
   // What this release saved has to open too.
   _ = exec.stop(server, :kill, 0s)
   server = start()
   expect_text(timesheet(ann, 3), "client's lease 4/6 billed")
+  expect_text(guesses(ann, 2), "")
   if exec.stop(server, :term, 10s) is not :exited(0) { panic("the server didn't stop cleanly") }
 }
