@@ -338,6 +338,30 @@ test "her own address on an invitation doesn't make a meeting with a stranger li
   })
 }
 
+test "a short call doesn't make hours of drafting likely" with scenarios {
+  in_plain_firm(ann => {
+    _ = submit(ann, [
+      edit_of("draft.docx", "09:00", "12:00"),
+      call_with("Dana", "10:00", "10:01"),
+      call_with("Erik", "12:00", "12:05"),
+      call_with("Dana", "12:05", "12:15"),
+    ])
+    _ = answer(ann, "10:00", "10:01", "BIRCH-1")
+    expect asked(ann) == "119? 60? 5? 10"
+    reply = ann.get(this_week)
+    for i in 0..2 {
+      expect reply.json_at("questions.{i}.guesses") == `[{"matter":"BIRCH-1","confidence":50}]`
+    }
+
+    expect reply.json_at("questions.3.guesses") == `[{"matter":"BIRCH-1","confidence":80}]`
+
+    _ = answer(ann, "10:01", "12:00", "ACME-1")
+    expect asked(ann) == "5? 60 10"
+    expect ann.get(this_week).json_at("questions.1.guesses")
+      == `[{"matter":"ACME-1","confidence":80}]`
+  })
+}
+
 test "a sitting that was saved twice is as doubtful as one that was saved once" with scenarios {
   in_firm((ann, _) => {
     _ = submit(ann, [
