@@ -18,6 +18,7 @@ type Guests = List<Few> where it.size <= 2
 
 table Heading | title: Str {
   blank       | ""
+  other_words | "notes"
   keyword     | "lease"
   code        | "M1"
   other_code  | "M2"
@@ -150,4 +151,48 @@ test "her guesses depend on what she has now, and not on what came first or has 
   }
 
   expect Rebuilt(state, lawyer, Day(lawyer.zone, date)).outline() == day.outline()
+}
+
+// A document that's open all morning, beside the calls that she answers for.
+data Opened { document: Few, is_invitation: Bool, is_titled: Bool }
+type Openings = List<Opened> where 1 <= it.size <= 5
+
+fn Opened.logged(self) -> Logged {
+  Logged {
+    kind: if @is_invitation { :calendar } else { :document },
+    start: 0,
+    length: 8,
+    document: @document,
+    guests: [],
+    heading: if @is_titled { :other_words } else { :blank },
+  }
+}
+
+// The matter that she answers with for each minute of a call.
+type Calls = List<Few> where 1 <= it.size <= 5
+
+test "calls alone never make the documents that were open likely, or weigh on her own answer" (
+  openings: Openings,
+  calls: Calls,
+  own: Few,
+) {
+  call = Logged {
+    kind: :call,
+    start: 2,
+    length: calls.size,
+    document: none,
+    guests: [0],
+    heading: :blank,
+  }
+
+  log = openings.map(opened => opened.logged()) + [call]
+  sayings = List.filled_by(calls.size, i => Said { start: 2 + i, extra: 0, matter: calls[i] })
+  (_, weak) = day_of(log, sayings).outline()[0]
+  expect not weak.is_empty() and guessing.is_doubtful(weak)
+
+  // Once she has answered for a minute outside the calls, it's as if they had never been.
+  outside = Said { start: 1, extra: 0, matter: own }
+  (_, firm) = day_of(log, sayings + [outside]).outline()[0]
+  expect firm == day_of(log[..openings.size], [outside]).outline()[0].1
+  expect firm.size == 1 and not guessing.is_doubtful(firm)
 }
