@@ -13,8 +13,6 @@
   lawyer may leave the name out, and a matter's fragments for the day are then one task.
 - **How long are traces kept?** Until the lawyer deletes them. Nothing expires, and nobody can
   delete the traces of a lawyer who has left, unless she's given her role back to do it.
-- **Is one answer enough to make a guess likely?** Here it is. A one-minute call that she answers for
-  while a document is open makes that document likely for the call's matter.
 - **Are names that look alike the same?** Not here, for tasks, banned phrases or accounts. So two
   spellings of a task are each rounded, and a phrase gets past with one letter from another script.
 - **Are descriptions written without spaces, as in Chinese?** A run of such text counts as one word,
@@ -53,6 +51,11 @@
   also matches without its hyphens.
 - Her answers teach only her own guesses. Withdrawing an answer, or deleting its trace, undoes that.
 - An answered minute teaches each document or contact once, however many traces cover it.
+- Minutes that she answers for during a call give only a weak guess for a document in another trace.
+  By themselves, all of a stretch's weak guesses come to 50% at most. Such a document does count as
+  answered for. Contacts learn in full, in any trace, and so does a document that's in the trace of
+  every call at the time. Once she has answered for a document outside any call, only those minutes
+  count for it.
 - Guesses also come from a matter's code or keywords, as words in a trace. A keyword that over 50
   matters share is ignored. A hyphen is part of a word, so BIRCH-1-draft.docx doesn't name BIRCH-1.
   A stretch has up to three guesses.

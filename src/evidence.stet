@@ -39,9 +39,13 @@ pub type Clue = distinct Text
 
 pub fn Trace.clues(self) -> Set<Clue> {
   var clues = Set.of(@contacts.map(contact => Clue("contact {contact_key(contact)}")))
-  if @document is some(document) { clues.add(Clue("document {unicode.name_key(document)}")) }
+  if @document_clue() is some(clue) { clues.add(clue) }
   clues
 }
+
+pub fn Trace.document_clue(self) -> Clue? { Clue("document {unicode.name_key(try @document)}") }
+
+pub fn Clue.is_document(self) -> Bool { Text(self).starts_with("document ") }
 
 // A phone number keeps only its digits, since each export punctuates them in its own way.
 pub fn contact_key(contact: Str) -> Text {

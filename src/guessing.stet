@@ -8,10 +8,11 @@ import ./learning { History }
 const votes_of_a_clue = 4_000    // a document or a contact that she has answered for
 const votes_of_a_code = 4_000    // a matter's code, written in the trace
 const votes_of_keywords = 2_000  // all the keywords in a trace together
+const votes_of_hints = 1_000     // all of a stretch's documents that were only open beside calls
 const votes_of_doubt = 1_000
 
 // So one clue or code is enough to pass this, unless something disagrees. One trace's keywords
-// aren't.
+// aren't, and nor are a stretch's hints.
 const likely_percent = 75
 
 const max_guesses = 3
@@ -27,18 +28,28 @@ pub data Findings {
   keywords: List<List<Text>> = [],  // for each one found, the matters that have it
 }
 
-// What one clue or one trace says. `cast` also counts the votes for doubt.
+// `cast` also counts the votes for doubt.
+type Tally { cast: Int = 0, votes: Map<Text?, Int> = Map() }
+
+// What one clue or one trace says. Hints are counted apart, so that no number of them is enough.
 pub type Opinion {
-  cast: Int = 0,
-  votes: Map<Text?, Int> = Map(),
+  tally: Tally = Tally {},
+  hints: Tally = Tally {},
   has_new_clue: Bool = false,
   codes: Set<Text> = Set(),
 }
 
-// A clue that she has never answered for casts no votes.
+// Only her best evidence about a clue counts. One that she has never answered for casts no votes.
 pub fn opinion_of_clue(history: History) -> Opinion {
   var opinion = Opinion { has_new_clue: history.is_empty() }
-  opinion.share(votes_of_a_clue, history.minutes)
+  if not history.minutes.is_empty() {
+    opinion.tally.share(votes_of_a_clue, history.minutes)
+  } else if not history.on_its_calls.is_empty() {
+    opinion.tally.share(votes_of_a_clue, history.on_its_calls)
+  } else {
+    opinion.hints.share(votes_of_hints, history.beside_calls)
+  }
+
   opinion.keep_best()
   opinion
 }
@@ -47,27 +58,35 @@ pub fn opinion_of_trace(findings: Findings) -> Opinion {
   var opinion = Opinion { codes: Set.of(findings.codes) }
   for clue in findings.clues { opinion.add(clue) }
   if not findings.codes.is_empty() {
-    opinion.share(votes_of_a_code, evenly(findings.codes))
+    opinion.tally.share(votes_of_a_code, evenly(findings.codes))
   } else {
     for matters in findings.keywords {
-      opinion.share(votes_of_keywords / findings.keywords.size, evenly(matters))
+      opinion.tally.share(votes_of_keywords / findings.keywords.size, evenly(matters))
     }
   }
 
   // A call from a stranger casts doubt on the document that was open at the time.
-  if opinion.cast == 0 and not findings.clues.is_empty() { opinion.cast = votes_of_doubt }
+  if opinion.tally.cast == 0 and opinion.has_new_clue { opinion.tally.cast = votes_of_doubt }
   opinion.keep_best()
   opinion
 }
 
 fn Opinion.add(edit self, other: Opinion) {
-  @cast += other.cast
-  for matter, count in other.votes { @votes.get_or_insert(matter, 0) += count }
+  @tally.add(other.tally)
+  @hints.add(other.hints)
   if other.has_new_clue { @has_new_clue = true }
   @codes.add_all(other.codes)
 }
 
-fn Opinion.keep_best(edit self) { @votes = Map.of_pairs(best(@votes, max_matters_per_opinion)) }
+fn Tally.add(edit self, other: Tally) {
+  @cast += other.cast
+  for matter, count in other.votes { @votes.get_or_insert(matter, 0) += count }
+}
+
+fn Opinion.keep_best(edit self) {
+  @tally.votes = Map.of_pairs(best(@tally.votes, max_matters_per_opinion))
+  @hints.votes = Map.of_pairs(best(@hints.votes, max_matters_per_opinion))
+}
 
 // Ties go by code, so that the order doesn't depend on which answer came first.
 fn best(votes: Map<Text?, Int>, limit: Size) -> List<(Text?, Int)> {
@@ -77,11 +96,17 @@ fn best(votes: Map<Text?, Int>, limit: Size) -> List<(Text?, Int)> {
 
 fn evenly(matters: [Text]) -> Map<Text?, Int> { Map.of(matters, matter => (some(matter), 1)) }
 
-fn Opinion.share(edit self, votes: Int, weights: Map<Text?, Int>) {
-  if weights.is_empty() { return }
-  whole = weights.values().sum()
+fn Tally.share(edit self, votes: Int, weights: Map<Text?, Int>) {
+  @add_scaled(votes, Tally { cast: weights.values().sum(), votes: weights })
+}
+
+// Casts that many votes, in the other tally's proportions, unless it's empty.
+fn Tally.add_scaled(edit self, votes: Int, other: Tally) {
+  if other.votes.is_empty() { return }
   @cast += votes
-  for matter, weight in weights { @votes.get_or_insert(matter, 0) += votes * weight / whole }
+  for matter, count in other.votes {
+    @votes.get_or_insert(matter, 0) += votes * count / other.cast
+  }
 }
 
 // A guess without a matter is that the time isn't billable. `confidence` is a percentage.
@@ -90,10 +115,11 @@ pub Guess is Json { writes_null = true }
 
 // Returns the best guesses, best first, for a stretch whose subjects are at these positions.
 pub fn guesses(opinions: [Opinion], positions: [Size]) -> List<Guess> {
-  var all = Opinion { cast: votes_of_doubt }
+  var all = Opinion { tally: Tally { cast: votes_of_doubt } }
   for at in positions { all.add(opinions[at]) }
-  best(all.votes, max_guesses).map(((matter, count)) => {
-    Guess { matter, confidence: min(100 * count / all.cast, all.ceiling_for(matter)) }
+  all.tally.add_scaled(votes_of_hints, all.hints)
+  best(all.tally.votes, max_guesses).map(((matter, count)) => {
+    Guess { matter, confidence: min(100 * count / all.tally.cast, all.ceiling_for(matter)) }
   })
 }
 

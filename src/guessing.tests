@@ -38,6 +38,19 @@ test "beside a new clue, a guess is likely only if its own code is in one of the
   expect guess([Findings { clues: [clue([])], codes: ["A"] }]) == ["A 80"]
 }
 
+test "a document's minutes during calls count only while she has no better ones" {
+  beside = History { beside_calls: Map.of_pairs([(some("A"), 500)]) }
+  on_call = History { ..beside, on_its_calls: Map.of_pairs([(some("B"), 50)]) }
+  outside = History { ..on_call, minutes: Map.of_pairs([(some("C"), 1)]) }
+  for (known, expected) in [(beside, "A 50"), (on_call, "B 80"), (outside, "C 80")] {
+    expect guess([Findings { clues: [opinion_of_clue(known)] }]) == [expected]
+  }
+
+  // A hint helps what agrees with it, and casts doubt on what doesn't.
+  expect guess([Findings { clues: [opinion_of_clue(beside)], codes: ["A"] }]) == ["A 83"]
+  expect guess([Findings { clues: [opinion_of_clue(beside)], codes: ["B"] }]) == ["B 66", "A 16"]
+}
+
 test "the matters that are dropped from a long history still count against the best" {
   others = List.filled_by(60, i => (some("M{i}"), 1))
   expect guess([Findings { clues: [clue(others + [(some("A"), 20)])] }]) == ["A 20", "M0 1", "M1 1"]

@@ -1,6 +1,6 @@
 import server/saved_state
 import ./clock { Span }
-import ./evidence { Clue, Reference }
+import ./evidence { Clue, Kind, Reference }
 import ./learning { History }
 import ./sheet { Task }
 import ./state { Person }
@@ -9,7 +9,7 @@ import ./state { Person }
 type Few = Int where 0 <= it <= 2
 type Early = Int where 0 <= it < 12
 data Place { start: Early, extra: Early, name: Few }
-data Logged { place: Place, contact: Few? }
+data Logged { place: Place, kind: Kind, has_document: Bool, contact: Few? }
 type Batch = List<Logged> where it.size <= 3
 type Step = submit(Few, Batch) | answer(Few, Place) | delete(Few, Few) | retract(Few, Few)
 
@@ -19,10 +19,10 @@ fn Place.span(self) -> Span { Span { start: @start, end: @start + 1 + @extra } }
 fn Logged.to_trace(self) -> Trace {
   contacts: List<Reference> = if @contact is some(name) { ["guest {name}"] } else { [] }
   Trace {
-    kind: :document,
+    kind: @kind,
     span: @place.span(),
     title: "",
-    document: "file {@place.name}",
+    document: if @has_document { "file {@place.name}" } else { none },
     contacts,
   }
 }
@@ -61,8 +61,14 @@ fn recount(state: State, lawyer: Lawyer, clue: Clue) -> History {
     for answer in lawyer.sheet(state, date).answers {
       for minute in answer.span.start..answer.span.end {
         open = traces.filter(trace => trace.span.start <= minute < trace.span.end)
-        if open.any(trace => trace.clues().has(clue)) {
+        if not open.any(trace => trace.clues().has(clue)) { continue }
+        calls = open.filter(trace => trace.kind == :call)
+        if calls.is_empty() or Text(clue).contains("guest") {
           history.minutes.increment(answer.task?.matter)
+        } else if calls.all(call => call.clues().has(clue)) {
+          history.on_its_calls.increment(answer.task?.matter)
+        } else {
+          history.beside_calls.increment(answer.task?.matter)
         }
       }
     }

@@ -95,6 +95,7 @@ fn check_learning(ann: web.Client) {
   // Bo had no role when the server started.
   ((_, boss), (id, bo)) = (enter("/login", "boss"), enter("/login", "bo"))
   send(boss, "PUT", "/people/{id}", `{"role":"lawyer"}`)
+  expect_text(guesses(bo, 1), "BIRCH-1 50, BIRCH-1 50")
   expect_text(guesses(bo, 3), "ACME-1 40, BIRCH-1 40")
 }
 
