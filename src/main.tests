@@ -212,6 +212,23 @@ test "a matter's code or keywords in a trace give a first guess" with scenarios 
   })
 }
 
+test "a code is found where a hyphen joins it to a file's name, unless it has no letter"
+    with scenarios {
+  in_plain_firm(ann => {
+    for hour, (document, guesses) in [
+      ("BIRCH-1-draft.docx", `[{"matter":"BIRCH-1","confidence":80}]`),
+      ("2026-12-01-birch-1.docx", `[{"matter":"BIRCH-1","confidence":80}]`),
+      ("ACME-1-A-draft.docx", `[{"matter":"ACME-1-A","confidence":80}]`),
+      ("ACME-12-draft.docx", "[]"),
+      ("2026-12-01-notes.docx", "[]"),
+      ("notes 12.docx", `[{"matter":"12","confidence":80}]`),
+    ] {
+      _ = submit(ann, [edit_of(document, "0{hour}:00", "0{hour + 1}:00")])
+      expect ann.get(tuesday).json_at("stretches.{hour}.guesses") == guesses
+    }
+  })
+}
+
 test "an answer improves her guesses for the same document or contact, and nobody else's"
     with scenarios {
   in_firm((ann, _) => {
