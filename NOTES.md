@@ -57,8 +57,10 @@
   every call at the time. Once she has answered for a document outside any call, only those minutes
   count for it.
 - Guesses also come from a matter's code or keywords, as words in a trace. A keyword that over 50
-  matters share is ignored. A hyphen is part of a word, so BIRCH-1-draft.docx doesn't name BIRCH-1.
-  A stretch has up to three guesses.
+  matters share is ignored. A stretch has up to three guesses.
+- A code that has a letter is also found where a hyphen joins it to other text, as in
+  BIRCH-1-draft.docx. One that's inside a longer code in the same place doesn't count. A code without
+  a letter has to be a whole word, hyphens included, so that a date doesn't name a matter.
 - Traces with the same kind, title, document and contacts are the same evidence. They don't cut a
   stretch, and count once toward its guesses. The order of the contacts doesn't matter.
 - A stretch is doubtful unless a guess has 75% confidence. Likely stretches are asked about last, and

@@ -53,10 +53,10 @@ fn look_up(state: State, trace: Trace, take clues: List<Opinion>) -> Findings {
   // A phone number is one word, or its last four digits could be taken for a matter's code.
   contacts = trace.contacts.map(contact => evidence.contact_key(contact))
   text = "{unicode.name_key("{trace.title} {trace.document else ""}")} {contacts.join(" ")}"
-  var codes = List<Text>(), words = Set<Text>()
+  var codes = Set<Text>(), words = Set<Text>()
   for word in unicode.split_where(text, c => not is_word_char(c)) {
     if word.is_empty() or not words.add(word) { continue }
-    if state.matters.has(word.upper_ascii()) { codes.push_unique(word.upper_ascii()) }
+    codes.extend(codes_in(state, word.upper_ascii()))
   }
 
   // "acme-lease" has the keyword "acme".
@@ -69,5 +69,31 @@ fn look_up(state: State, trace: Trace, take clues: List<Opinion>) -> Findings {
   keywords = rarest.first_items(max_keywords_per_trace)
     .map(((_, word)) => state.matters.all_with_key(it => it.keyword, word).keys())
 
-  Findings { clues, codes, keywords }
+  Findings { clues, codes: codes.keys(), keywords }
+}
+
+// Returns the codes among a word's hyphenated parts, apart from any that's inside a longer one. A
+// code without a letter has to be the whole word, or a date could name a matter.
+fn codes_in(state: State, word: Str) -> List<Text> {
+  if state.matters.has(word) { return [copy word] }
+  if not word.has('-') { return [] }
+  parts = word.split('-').list()
+  var codes = List<Text>(), reached = 0
+  for first in 0..parts.size {
+    var run = "", longest: Text? = none
+    for last in first..parts.size {
+      run.add(parts[last])
+      if last >= reached and run.bytes.any(c => c.is_letter()) and state.matters.has(run) {
+        longest = copy run
+        reached = last + 1
+      }
+
+      run.push('-')
+      if state.matters.count_prefix(run) == 0 { break }
+    }
+
+    if longest is some(code) { codes.push(code) }
+  }
+
+  codes
 }
