@@ -31,10 +31,14 @@
 7. An entry that billing has accepted doesn't change or vanish under them.
 8. My guesses depend on the traces and answers that I have now, and not on the order in which I
    added or removed them.
+9. Once I've changed my password, neither the old one nor an earlier token opens my traces.
 
 ## Other rules
 - One server is one firm. Anyone who can reach it may join, and can do nothing without a role.
-- Accounts can't be deleted, and passwords can't be changed or reset.
+- Accounts can't be deleted. Anyone who's signed in can change their own password, by giving the old
+  one. Nobody can set another's, so a forgotten one can't be reset.
+- Wrong old passwords are limited as wrong logins are, but counted apart from them. After ten, the
+  account gets one try every 30 seconds, whoever sends it, and the rest get 429.
 - A lawyer's time zone can change only while she has no traces and no answers.
 - A trace's ends round to the nearest minute. One that's left with no minute is counted in the reply
   as `too_short`, and isn't kept. One that crosses midnight is split, and each part is deleted by itself.

@@ -11,7 +11,8 @@ client's terms, and hands the entries that she confirms to the billing staff.
     MANAGER_NAME=boss MANAGER_PASSWORD='a long password' tmp/main
 
 It listens on `HOST` and `PORT` (127.0.0.1:8080), and keeps its data in the folder `DATA` (data).
-The two settings above make the manager's account, which gives out roles.
+The two settings above make the manager's account, which gives out roles. They're used once, so
+they don't undo a change of his password.
 
 ## A first timesheet
 
@@ -59,6 +60,7 @@ makes it safe to repeat. Lists that have `items` take `limit`, and the last page
 | Anyone | `POST /join`, `/login` | `name`, `password`. Returns `id` and `token` |
 | | `GET /healthz` | |
 | Signed in | `POST /logout` | |
+| | `POST /password` | `old_password`, `new_password`. Ends all the account's sessions, and returns a new `token` |
 | Manager | `PUT /people/:id` | `role`: `lawyer`, `billing` or `no_access` |
 | | `GET /people` | |
 | Lawyers and billing | `GET /clients`, `/matters` | |

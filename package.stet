@@ -11,5 +11,7 @@ limits src/main.stet
   // An Operator can act for anyone, so only main has one, for relearning before it serves.
   only src/main may use saved_state.OpenStore.operator, src/relearning.run
   only src/access, src/relearning may use saved_state.Tx.act_for
+  // People set only their own passwords, by members.new_password.
+  nobody may use members.set_password, server/password_reset
   // So the store's proved rules cover every change.
   nobody may use saved_state.Tx.skip_proof

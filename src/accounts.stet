@@ -1,7 +1,8 @@
-// Signing up and logging in. People choose their own passwords, so the manager can't log in as a
-// lawyer. A new account can do nothing until the manager gives it a role.
+// Signing up, logging in and changing a password. People choose their own, so the manager can't log
+// in as a lawyer. A new account can do nothing until the manager gives it a role.
 import error
 import json { Json }
+import server/account
 import server/http { Anyone, NoLimit, Request, Response, SignedIn, Staff }
 import server/members
 import server/verbs { Verbs }
@@ -17,6 +18,7 @@ pub fn add_routes(edit router: http.Router<Text>) {
   router.with(members.slow, group => {
     group.write("POST /join", join)
     group.write("POST /login", log_in)
+    group.write("POST /password", change_password)
   })
 }
 
@@ -31,6 +33,13 @@ fn log_in(_: Anyone<NoLimit>, request: Request) -> Response {
 
 fn log_out(caller: SignedIn<Text>, request: Request) -> Response {
   members.log_out(request, caller, database)
+}
+
+// server/members limits wrong guesses at the old password, and ends all of the caller's sessions.
+fn change_password(caller: SignedIn<Text>, request: Request) -> Response {
+  current = account.password_in(request, "old_password")
+  new = account.password_in(request, "new_password")
+  members.new_password(request, caller, current, new, database, (_, member) => member.to_response())
 }
 
 data Appointment is Json { role: Role }

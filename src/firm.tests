@@ -16,6 +16,15 @@ pub fn log_in(name: Str) -> TestClient {
     .with_login(anonymous().post("/login", "name={name}&password={name}+password", :form))
 }
 
+pub fn try_password(name: Str, password: Str) -> Reply {
+  anonymous().post("/login", json.object().put("name", name).put("password", password).finish())
+}
+
+pub fn change_password(client: TestClient, current: Str, new: Str) -> Reply {
+  body = json.object().put("old_password", current).put("new_password", new)
+  client.post("/password", body.finish())
+}
+
 pub fn appoint(id: Str, role: Str) -> Reply {
   log_in("boss").put("/people/{id}", "\{\"role\":\"{role}\"}")
 }

@@ -7,7 +7,8 @@ import ./clients { NewClient, NewMatter }
 import ./paging
 import ./state { Code, State, Status }
 
-// Every route that billing staff may use, apart from signing in. Add a case for each new one.
+// Every route that billing staff may use, apart from those about their own account. Add a case for
+// each new one.
 pub type Call =
   | list_entries(billing.Wanted)
   | set_status(Text, Status)
