@@ -1,6 +1,6 @@
 // What a lawyer's answers say about her documents and contacts.
 import ./clock { Minute, Span }
-import ./evidence { Clue, Trace }
+import ./evidence { Clue, contact_key, Trace }
 import ./sheet { Answer }
 
 // Histories are saved as running totals. Raise this whenever the same traces and answers would
@@ -63,7 +63,13 @@ pub fn lessons(traces: [Trace], answers: [Answer]) -> Map<Clue, History> {
 // Returns how the day's lessons change when these traces join its others. A call takes minutes from
 // one part of a document's history to another, so some may be negative.
 pub fn lessons_added(traces: [Trace], others: [Trace], answers: [Answer]) -> Map<Clue, History> {
-  nearby = others.filter(other => traces.any(trace => trace.span.overlaps(other.span)))
+  // Only these traces' minutes can change, and no contact that they don't have.
+  keys = Set.of(traces.flat_map(trace => trace.contacts.map(contact => contact_key(contact))))
+  nearby = others.filter_map(other => {
+    if not traces.any(trace => trace.span.overlaps(other.span)) { return none }
+    Trace { ..other, contacts: other.contacts.filter(contact => keys.has(contact_key(contact))) }
+  })
+
   var taught = lessons(nearby + traces, answers)
   for clue, lesson in lessons(nearby, answers) {
     taught.get_or_insert(clue, History {}).add(lesson, -1)

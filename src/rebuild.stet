@@ -83,13 +83,13 @@ fn codes_in(state: State, word: Str) -> List<Text> {
     var run = "", longest: Text? = none
     for last in first..parts.size {
       run.add(parts[last])
+      if state.matters.count_prefix(run) == 0 { break }
       if last >= reached and run.bytes.any(c => c.is_letter()) and state.matters.has(run) {
         longest = copy run
         reached = last + 1
       }
 
       run.push('-')
-      if state.matters.count_prefix(run) == 0 { break }
     }
 
     if longest is some(code) { codes.push(code) }

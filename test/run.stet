@@ -16,15 +16,24 @@ fn at(minute: Int) -> Text {
   time.format(time.Date { year: 2025, month: 3, day: 4 }.start_of_day() + 1m * minute)
 }
 
-data Trace is Json { kind: Text, start: Text, end: Text, title: Text, contacts: List<Text> }
+data Trace is Json {
+  kind: Text,
+  start: Text,
+  end: Text,
+  title: Text,
+  document: Text,
+  contacts: List<Text>,
+}
 
-// The day's 1,000 traces have 50 contacts each, and come in 20 layers of 50 at once.
+// The day's 1,000 traces have a document and 50 contacts each, and come in 20 layers of 50 at once.
+// One in each layer is a call.
 fn trace(midnight: Int, i: Int) -> Trace {
   Trace {
-    kind: "calendar",
+    kind: if i % 50 == 25 { "call" } else { "calendar" },
     start: at(midnight + i / 50 * 72),
     end: at(midnight + i / 50 * 72 + 72 - i % 50),
     title: "meeting {i} ".repeat(40),
+    document: "M{i % 20}-draft-{i}.docx",
     contacts: List.filled_by(50, k => "person{(i + k) % 300}@example.com"),
   }
 }
