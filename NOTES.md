@@ -5,26 +5,15 @@
   should still be confirmable, but that would round one task twice. So it's refused as
   `already_confirmed` until she recalls the entry, and then the two are confirmed as one. Two entries
   that were both confirmed stay as they are.
-- **Which way does a client's increment round?** The spec doesn't say. It rounds up. Rounding is
-  nobody's minute, so a day's billed total can be more than the time that passed.
-- **Does a task run past midnight?** Here it doesn't. Entries are dated, so each day's fragments are
-  added and rounded by themselves.
-- **What makes two fragments one task?** The same day, the same matter and the same task name. The
-  lawyer may leave the name out, and a matter's fragments for the day are then one task.
-- **How long are traces kept?** Until the lawyer deletes them. Nothing expires, and nobody can
-  delete the traces of a lawyer who has left, unless she's given her role back to do it.
-- **Are names that look alike the same?** Not here, for tasks, banned phrases or accounts. So two
-  spellings of a task are each rounded, and a phrase gets past with one letter from another script.
-- **Are descriptions written without spaces, as in Chinese?** A run of such text counts as one word,
-  and a banned phrase inside it isn't found.
-- **Should billing keep a record of a recalled entry?** One that's accepted, released and then
-  recalled leaves none, even if it was invoiced.
-- **How much may one lawyer store?** Each day and each submission has a limit, and her total has none.
+- **What if a thief gets to `POST /password` first?** With her password he can change it and shut her
+  out, since nobody may reset one. With only a token he can use up the account's tries, and so delay
+  her change. Either way the manager can close her traces by taking her role away.
 
 ## Rules that must always hold
 1. None of my minutes is assigned to two clients.
 2. No guess is billed. Only time that I answered for, in an entry that I confirmed, reaches billing.
-3. The fragments of one task are added up and rounded once, and the rounding is shown separately.
+3. The fragments of one task are added up and rounded once, whichever apostrophe I type, and the
+   rounding is shown separately.
 4. An entry meets its client's increment and description requirements when I confirm it.
 5. Nobody but me sees my traces. Billing staff see only finished entries.
 6. I'm asked about the largest doubtful stretch first.
@@ -43,17 +32,21 @@
 - A trace's ends round to the nearest minute. One that's left with no minute is counted in the reply
   as `too_short`, and isn't kept. One that crosses midnight is split, and each part is deleted by itself.
 - Sending a trace again adds nothing. One that has changed is a new trace, so she deletes the old one.
+- Traces are kept until she deletes them. Nothing expires, and nobody can delete the traces of a
+  lawyer who has left, unless she's given her role back to do it.
 - A day is cut wherever its evidence changes. A gap between traces is a stretch too. The time before
   the first and after the last isn't asked about, but she may answer for it.
 - An answer covers whole minutes that have passed, in one stretch. It may be just a part of it.
 - A trace that's added or deleted later never changes an answer.
 - Documents, contacts and task names match whatever their case. Turkish İ and ı don't match i and I.
-- In a task's name, ‘ and ’ match '. A task is shown with the straight one, unless
-  an earlier release confirmed it.
+- In a task's name, ‘ and ’ match '. A task is shown with the straight one, unless an earlier
+  release confirmed it. The day's stretches show an earlier release's answers as they were saved.
+- Other characters that only look alike, such as another script's letters, don't match, in tasks,
+  banned phrases or accounts. So two such spellings of a task are each rounded.
 - A contact that has only digits and a phone number's punctuation matches by its digits, and is one
   word. It's saved in ASCII, with a hyphen for a dash or a slash. A keyword of digits and hyphens
   also matches without its hyphens.
-- Her answers teach only her own guesses. Withdrawing an answer, or deleting its trace, undoes that.
+- Her answers teach only her own guesses. Withdrawing an answer, or deleting its traces, undoes that.
 - An answered minute teaches each document or contact once, however many traces cover it.
 - Minutes that she answers for during a call give only a weak guess for a document in another trace.
   By themselves, all of a stretch's weak guesses come to 50% at most. Such a document does count as
@@ -72,16 +65,23 @@
 - While a stretch has a document or a contact that she has never answered for, its guesses are shown
   with at most 74%, except for a matter whose code is in one of its traces.
 - She writes each description herself. Nothing is copied from a trace, and task names stay private.
+- Fragments are one task if they have the same day, matter and task name. She may leave the name
+  out, and a matter's unnamed fragments for the day are then one task.
+- A task ends at midnight. Each day's fragments are added and rounded by themselves.
+- Time is rounded up to the client's increment. Rounding is nobody's minute, so a day's billed total
+  can be more than the time that passed.
 - A task's name is shown in lower case, and has up to 200 characters in that form.
 - A confirmed task can't gain or lose a fragment. She recalls the entry, and confirms the new total.
+- A recalled entry leaves no record, even if it had been accepted, invoiced and released.
 - New terms apply to entries that are confirmed afterward.
 - A description's words are split at spaces and punctuation, apart from apostrophes, and each needs
   a letter or a number. A banned phrase needs a word, and matches whole words, whatever their case.
-  It doesn't match letters that only look the same, such as another script's.
+- Text without spaces, such as Chinese, counts as one word, and a banned phrase inside it isn't found.
 - Invisible characters, such as a zero-width space, are ignored in matching task names and in
   checking a description. The description is saved as she wrote it.
 - A client with activity codes needs one on each entry, and a client without any accepts none.
 - Codes are capital letters, digits and hyphens. Clients and matters can't be removed.
 - A submission is saved whole or not at all. It has up to 1,000 traces, 100 days and 1 MiB.
 - A trace lasts up to 31 days, and has up to 50 contacts. A day has up to 1,000 traces, and 50 at once.
+- There's no limit on how much one lawyer stores in all.
 - Questions cover up to 31 days at a time, and each shows up to 10 of its traces.

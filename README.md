@@ -14,6 +14,9 @@ It listens on `HOST` and `PORT` (127.0.0.1:8080), and keeps its data in the fold
 The two settings above make the manager's account, which gives out roles. They're used once, so
 they don't undo a change of his password.
 
+On data from an earlier release, the first start learns all the saved answers again before it serves.
+That release can't open the data afterward, so keep a copy of the folder if you may go back.
+
 ## A first timesheet
 
     api() { curl -s -X "$2" "127.0.0.1:8080$3" -H "Authorization: Bearer $1" ${4:+--json "$4"}; echo; }
@@ -84,6 +87,25 @@ makes it safe to repeat. Lists that have `items` take `limit`, and the last page
 A guess has a `confidence` in percent. A guess whose `matter` is null is that the time isn't
 billable. NOTES.md has the finer rules, and the limits.
 
+## Where a likely guess can still be wrong
+
+A guess of 75% or more is likely, and its stretch is asked about last. Two rules hold guesses back,
+and neither makes them all right. No guess is billed until she answers and confirms.
+
+**A stretch with a document or a contact that she has never answered for stays doubtful,** unless the
+matter's code is written in its traces.
+- It needs a new document or contact to notice. An invitation that lists only her own address and
+  people she has answered for can be likely for the wrong matter, even if its title names a stranger.
+- One answered minute is enough for a name to stop being new, even a minute during a call.
+- A code lifts the limit for its matter, even if it's only mentioned in passing.
+
+**Minutes that she answers for during a call are only a weak guess for a document in another trace.**
+- Only a trace of the kind `call` counts. A meeting, or a call that wasn't submitted, teaches an open
+  document in full. And a call's minutes teach an overlapping meeting's contacts in full.
+- One minute that she answers for outside any call makes the document likely, and replaces all of
+  its minutes during calls, even if she really did work on it then.
+- A weak guess can become likely if a keyword, a code or another of her answers agrees with it.
+
 ## How sure it is
 
 The numbers are those of the rules in NOTES.md. The proofs trust sign-in, the store, and the
@@ -101,12 +123,15 @@ to refuse every request, so that a good one is accepted is only tested.
    others, with the same lawyer, date, matter and minutes.
 3. A task's time is the exact sum of the fragments that she answered for, rounded up once, by less
    than one increment. A task is confirmed at most once, and its confirmed minutes always equal
-   that sum. Matching task names, whatever their case and spacing, is only tested.
+   that sum. The exception is an entry that an earlier release made for one spelling of a task,
+   which keeps just that spelling's fragments. Matching task names, whatever their case, spacing
+   and apostrophes, and grouping fragments into the drafts that she's shown, are only tested.
 4. A new entry has its matter's client and that client's increment. It has enough words, no banned
    phrase, and an activity code that the client accepts, and the description check refuses nothing
    else. Splitting a description or a phrase into words is only tested.
-5. Traces and answers are opened only for their own signed-in lawyer, or by the store's rules. A
-   new entry holds only what she sent to confirm it, and the client's code and rounding. Billing's
+5. Traces and answers are opened only for their own signed-in lawyer, by the store's rules, or to
+   learn her answers again as the server starts, which changes only her own rows.
+   A new entry holds only what she sent to confirm it, and the client's code and rounding. Billing's
    replies and refusals about entries, clients and matters depend on no trace or answer beyond that.
    That's proved of the functions that those routes call. It doesn't cover an entry's id, how long
    a reply takes, or the store's files, which aren't encrypted. That only billing staff may list
@@ -129,7 +154,10 @@ gives out roles, and that only billing staff edit clients and matters.
 **Only tested**
 - The whole server, against a plain model of one morning: which answers, confirmations and recalls
   are accepted, what billing's list shows, and what's asked in what order.
-- Cutting a day, and learning from answers, against minute-by-minute models. The guesses, by examples.
+- Cutting a day, and learning from answers, against minute-by-minute models. The guesses' numbers, by
+  examples.
+- On drawn days: the two rules that hold guesses back, which codes a trace names, and that no guess
+  depends on the order in which traces and answers came and went.
 - That a day's stretches and guesses don't depend on how many traces a sitting left that day, on the
   case or order of its documents and contacts, or on how a phone number is punctuated.
 - That a task's name, as it's shown, is accepted and leads back to that task.
@@ -138,4 +166,6 @@ gives out roles, and that only billing staff edit clients and matters.
 - That no reply to the manager or another lawyer depends on her traces or her answers, and that no
   reply to anyone else, ids included, shows a confirmed entry's traces, task name, fragments or time
   of day.
+- Changing a password, including races with a login or another change, restarts, and wrong guesses.
+- Opening the previous release's data, on the built server: its tasks, entries and guesses.
 - Races, crashes and disk faults, in simulation, and the fullest day, on the built server.

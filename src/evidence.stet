@@ -34,7 +34,8 @@ pub fn most_at_once(spans: [Span]) -> Int {
 }
 
 // A document or a contact, spelled so that two mentions of it are equal. What she has taught is
-// saved by clue, and taken back by clue, so a saved trace's clues must never change.
+// saved by clue, and taken back by clue, so changing a trace's clues needs a new edition of the
+// learning.
 pub type Clue = distinct Text
 
 pub fn Trace.clues(self) -> Set<Clue> {

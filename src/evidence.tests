@@ -21,7 +21,7 @@ test with_plain_number {
   "\u{200b}"                                     => "\u{200b}"
 }
 
-// Histories are saved under these, so a change here needs them all to be learned again.
+// Histories are saved under these, so a change here needs a new `learning.edition`.
 expect clues_of("Lease.DOCX", ["Dana@Acme.com", "+1 (212) 555-0100", "030/123"])
     .map(clue => Text(clue))
   == ["contact dana@acme.com", "contact 12125550100", "contact 030/123", "document lease.docx"]
