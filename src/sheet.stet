@@ -52,12 +52,12 @@ pub type Sheet {
         or @answers[j].span.end <= @answers[i].span.start
     }
   }
-  // What billing has for a task is all of its fragments, and nothing else.
+  // What billing has for a task is all the fragments of the entry's spellings, and nothing else.
   // allow(slow-guard): there are no more entries than answers.
   claim every entry in @confirmed {
     entry.worked > 0 and entry.worked == @answers.sum(answer => answer.minutes_in(entry))
   }
-  // No task has two entries, so none is billed or rounded twice.
+  // No spelling has two entries, so no fragment is billed twice.
   // allow(slow-guard): there are no more entries than answers.
   claim every j in 0..@confirmed.size {
     every i in 0..j { not @confirmed[i].overlaps(@confirmed[j]) }
@@ -141,6 +141,10 @@ pub fn Sheet.confirm(edit self, task: Task, entry_id: Str, increment: Increment)
     result.worked == @answers.sum(answer => {
       if task.matches(answer.task) { answer.span.end - answer.span.start } else { 0 }
     })
+  }
+
+  claim if succeeds and @confirmed.last() is some(added) {
+    every answer in @answers { added.covers(answer.task) == task.matches(answer.task) }
   }
 
   if @is_confirmed(task) { fail Refusal.already_confirmed }
