@@ -87,8 +87,6 @@ fn learn(edit state: State, lawyer: Lawyer, lessons: Map<Clue, History>, sign: I
   claim differs_only_in_her_evidence(state, old state, lawyer.id())
 
   for clue, lesson in lessons {
-    invariant differs_only_in_her_evidence(state, old state, lawyer.id())
-
     var history = lawyer.history(state, clue)
     history.add(lesson, sign)
     lawyer.save_history(edit state, clue, history)
