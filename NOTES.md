@@ -1,13 +1,9 @@
 # Notes
 
 ## Open questions about the spec
-- **May a task be confirmed if an earlier release billed its other apostrophe that day?** A saved task
-  should still be confirmable, but that would round one task twice. So it's refused as
-  `already_confirmed` until she recalls the entry, and then the two are confirmed as one. Two entries
-  that were both confirmed stay as they are.
-- **What if a thief gets to `POST /password` first?** With her password he can change it and shut her
-  out, since nobody may reset one. With only a token he can use up the account's tries, and so delay
-  her change. Either way the manager can close her traces by taking her role away.
+- **Is a calendar entry from Monday noon to Wednesday noon all-day on Monday and Wednesday too?** It's
+  saved as one part for each day, and each part is judged by itself. So only Tuesday's is all-day, and
+  the other two still suggest and teach a matter.
 
 ## Rules that must always hold
 1. None of my minutes is assigned to two clients.
@@ -15,12 +11,16 @@
 3. The fragments of one task are added up and rounded once, whichever apostrophe I type, and the
    rounding is shown separately.
 4. An entry meets its client's increment and description requirements when I confirm it.
-5. Nobody but me sees my traces. Billing staff see only finished entries.
+5. Nobody but me sees my traces, proposals or batches. Billing staff see only finished entries.
 6. I'm asked about the largest doubtful stretch first.
 7. An entry that billing has accepted doesn't change or vanish under them.
 8. My guesses depend on the traces and answers that I have now, and not on the order in which I
    added or removed them.
 9. Once I've changed my password, neither the old one nor an earlier token opens my traces.
+10. A batch settles exactly the time, matters and tasks that I sent, or changes nothing.
+11. Undoing a batch leaves my days and guesses as if I'd never sent it.
+12. Any proposals that I send back unedited are accepted, if nothing has changed meanwhile.
+13. Answers never come or go along with a trace or an entry, and saving never works out a guess.
 
 ## Other rules
 - One server is one firm. Anyone who can reach it may join, and can do nothing without a role.
@@ -28,6 +28,8 @@
   one. Nobody can set another's, so a forgotten one can't be reset.
 - Wrong old passwords are limited as wrong logins are, but counted apart from them. After ten, the
   account gets one try every 30 seconds, whoever sends it, and the rest get 429.
+- A thief who has her password can change it first, and shut her out. With only a token he can use up
+  the account's tries, and so delay her change. The manager can close her traces by taking her role away.
 - A lawyer's time zone can change only while she has no traces and no answers.
 - A trace's ends round to the nearest minute. One that's left with no minute is counted in the reply
   as `too_short`, and isn't kept. One that crosses midnight is split, and each part is deleted by itself.
@@ -36,11 +38,21 @@
   lawyer who has left, unless she's given her role back to do it.
 - A day is cut wherever its evidence changes. A gap between traces is a stretch too. The time before
   the first and after the last isn't asked about, but she may answer for it.
+- A pause is a gap of 1 to 5 minutes between a day's traces, whatever she has answered. If the minutes
+  just before and after it have the same evidence, it has that too, and shows the traces of the minute
+  before. Any other pause is guessed not billable, at 80%. A pause's minutes teach nothing.
+- An all-day entry is a calendar entry that covers every minute of a day in her zone, however long that
+  day is. It suggests and teaches nothing. If the day has any trace that isn't one, even another
+  calendar entry, it belongs to no stretch and hides no pause. It's still listed, and counts toward
+  the day's limits.
 - An answer covers whole minutes that have passed, in one stretch. It may be just a part of it.
 - A trace that's added or deleted later never changes an answer.
 - Documents, contacts and task names match whatever their case. Turkish İ and ı don't match i and I.
 - In a task's name, ‘ and ’ match '. A task is shown with the straight one, unless an earlier
   release confirmed it. The day's stretches show an earlier release's answers as they were saved.
+- If an earlier release billed one apostrophe of a task and left the other as a draft that day, the
+  draft is refused as `already_confirmed`. Once she recalls the entry, the two are confirmed as one.
+  Two entries that were both confirmed stay as they are.
 - Other characters that only look alike, such as another script's letters, don't match, in tasks,
   banned phrases or accounts. So two such spellings of a task are each rounded.
 - A contact that has only digits and a phone number's punctuation matches by its digits, and is one
@@ -64,6 +76,17 @@
   one that isn't over yet isn't asked about. Of two that tie, the earlier comes first.
 - While a stretch has a document or a contact that she has never answered for, its guesses are shown
   with at most 74%, except for a matter whose code is in one of its traces.
+- Each likely stretch that's over is proposed with its best guess, or else held: as `too_long` if it's
+  over four hours, pauses included, or as `already_confirmed` if its task is. A held one is still a question.
+- A proposal takes the task name of her nearest answer that day that has its matter and shares a
+  document or contact with it, or else is unnamed. Nearness is the time between the two, and the earlier
+  wins a tie. An answer has the documents and contacts of its stretch, even if that's only a pause.
+- A total's evidence is in order of time, with a trace's document before its contacts, each as it's
+  first spelled. Time that isn't billable is totaled under the task "".
+- A batch's answers are checked in order, each as if it were sent singly after those before it. One
+  that can't be read, even for its date, gets 400 in its turn, with its `index`.
+- Undoing a batch withdraws all that remain of it, or none if any is in a confirmed entry. A batch
+  that's unknown, someone else's or has no answers left gets 404.
 - She writes each description herself. Nothing is copied from a trace, and task names stay private.
 - Fragments are one task if they have the same day, matter and task name. She may leave the name
   out, and a matter's unnamed fragments for the day are then one task.
@@ -85,3 +108,5 @@
 - A trace lasts up to 31 days, and has up to 50 contacts. A day has up to 1,000 traces, and 50 at once.
 - There's no limit on how much one lawyer stores in all.
 - Questions cover up to 31 days at a time, and each shows up to 10 of its traces.
+- Proposals cover up to 31 days too, with the earliest 500 answers and the earliest 500 held stretches.
+- A batch has 1 to 500 answers, on any days, and up to 2 MiB, which is room for any proposals.
