@@ -32,6 +32,7 @@ data StretchView is Json {
   start: Text,
   end: Text,
   minutes: Int,
+  pause_minutes: Int,
   traces: List<Text>,
   guesses: List<Guess>,
   answer: AnswerView?,
@@ -50,6 +51,7 @@ fn show(caller: SignedIn<Text>, request: Request, date: WorkDate) -> DayView {
         start: day.format(stretch.span.start),
         end: day.format(stretch.span.end),
         minutes: stretch.span.minutes(),
+        pause_minutes: stretch.pause_minutes,
         traces: stretch.traces.map(at => rebuilt.trace_ids[at]),
         guesses: rebuilt.guesses(stretch),
         answer: stretch.answer.map(given => answer_view(given)),
@@ -119,8 +121,8 @@ fn save_answer(
   if new.matter is some(code) { clients.check_matter(state, code) }
 
   answers = lawyer.sheet(state, date).answers
-  during = lawyer.traces(state, date).values().filter(trace => trace.span.overlaps(span))
-  all = stretches.cut(day.length, during, answers)
+  nearby = lawyer.traces(state, date).values().filter(trace => stretches.bears_on(trace, span))
+  all = stretches.cut(day.length, nearby, answers)
   given = Answer { id, span, task: new.matter.map(code => task_named(code, new.task)) }
   journal.settle(edit state, lawyer, date, given)
   if all.count(stretch => stretch.span.overlaps(span)) > 1 {

@@ -113,6 +113,9 @@ fn Tally.add_scaled(edit self, votes: Int, other: Tally) {
 pub data Guess { matter: Text?, confidence: Int }
 pub Guess is Json { writes_null = true }
 
+// The guess for a pause that has no evidence.
+pub const pause_guess = Guess { matter: none, confidence: 80 }
+
 // Returns the best guesses, best first, for a stretch whose subjects are at these positions.
 pub fn guesses(opinions: [Opinion], positions: [Size]) -> List<Guess> {
   var all = Opinion { tally: Tally { cast: votes_of_doubt } }

@@ -19,6 +19,7 @@ import ./entries
 import ./guessing
 import ./privacy
 import ./questions
+import ./rebuild
 import ./relearning
 import ./sheet
 import ./traces
@@ -43,6 +44,7 @@ claim never uses sheet.Sheet.withdraw except [days.withdraw]
 claim never uses sheet.Sheet.confirm except [entries.confirm]
 claim never uses sheet.Sheet.recall except [entries.recall]
 claim never uses guessing.guesses except [days.show, questions.ask]
+claim never uses rebuild.Rebuilt.guesses except [days.show, questions.ask]
 
 fn add_routes(edit router: http.Router<Text>) {
   accounts.add_routes(edit router)

@@ -3,9 +3,10 @@
 import server/scenarios { TestClient, kill, start }
 import ./firm { answer, at, confirm, edit_of, submit, tuesday }
 
-// The morning has few slots, documents and tasks, so that actions often meet.
+// The morning has few slots, documents and tasks, so that actions often meet. A gap of one slot is
+// a pause, and a gap of two isn't.
 const slot_count = 8
-const slot_minutes = 7
+const slot_minutes = 5
 
 pub type Slot = Int where 0 <= it < slot_count
 pub type Few = Int where 0 <= it <= 2
@@ -44,6 +45,17 @@ fn time_of(slot: Int) -> Text { "09:{(slot * slot_minutes).zero_pad(2)}" }
 
 fn Model.is_billed(self, work: Work) -> Bool { @billed.any(entry => entry.work == work) }
 
+fn Model.is_pause(self, slot: Int) -> Bool {
+  0 < slot < slot_count - 1
+    and @documents[slot].is_empty()
+    and not (@documents[slot - 1].is_empty() or @documents[slot + 1].is_empty())
+}
+
+fn Model.evidence(self, slot: Int) -> Set<Text> {
+  is_sitting = @is_pause(slot) and @documents[slot - 1] == @documents[slot + 1]
+  @documents[if is_sitting { slot - 1 } else { slot }]
+}
+
 // Takes the action on both the server and the model, and expects them to agree on whether it's
 // done.
 pub fn Model.act(edit self, ann: TestClient, clerk: TestClient, action: Action) {
@@ -56,7 +68,7 @@ pub fn Model.act(edit self, ann: TestClient, clerk: TestClient, action: Action) 
     :give(first, extra, work) => {
       end = min(first + extra + 1, slot_count)
       is_free = every slot in first..end {
-        @answers[slot] is none and @documents[slot] == @documents[first]
+        @answers[slot] is none and @evidence(slot) == @evidence(first)
       }
 
       reply = answer(ann, time_of(first), time_of(end), work.matter, work.task)
@@ -121,20 +133,23 @@ pub fn Model.expect_entries(self, clerk: TestClient) {
   }
 }
 
-// Returns each run of unanswered slots that have the same documents, as its start and its minutes.
-fn Model.open_stretches(self) -> List<(Text, Int)> {
+// Returns each run of unanswered slots that have the same evidence, as its start, its minutes and
+// its minutes of pause.
+fn Model.open_stretches(self) -> List<(Text, Int, Int)> {
   recorded = List
     .filled_by(slot_count, slot => slot)
     .filter(slot => @answers[slot] is not none or not @documents[slot].is_empty())
-  var open = List<(Text, Int)>()
+  var open = List<(Text, Int, Int)>()
   (first, last) = (recorded.first() else return [], recorded.last() else return [])
   for slot in first..=last {
     if @answers[slot] is not none { continue }
-    if slot > first and @answers[slot - 1] is none and @documents[slot - 1] == @documents[slot] {
+    if slot > first and @answers[slot - 1] is none and @evidence(slot - 1) == @evidence(slot) {
       open[open.size - 1].1 += slot_minutes
     } else {
-      open.push((at(time_of(slot)), slot_minutes))
+      open.push((at(time_of(slot)), slot_minutes, 0))
     }
+
+    if @is_pause(slot) { open[open.size - 1].2 += slot_minutes }
   }
 
   open
@@ -150,11 +165,16 @@ pub fn Model.expect_questions(self, ann: TestClient) {
     }
 
     expect reply.json_at("questions.{i}.doubtful") == "{confidence < 75}"
-    (confidence >= 75, -reply.int_at("questions.{i}.minutes"), reply.text_at("questions.{i}.start"))
+    (
+      confidence >= 75,
+      -reply.int_at("questions.{i}.minutes"),
+      reply.text_at("questions.{i}.start"),
+      reply.int_at("questions.{i}.pause_minutes"),
+    )
   })
 
   open = @open_stretches()
   expect asked.is_sorted()
-  expect asked.map(((_, size, start_text)) => (start_text, -size)).sorted() == open
+  expect asked.map(((_, size, start_text, paused)) => (start_text, -size, paused)).sorted() == open
   expect reply.int_at("open_minutes") == open.sum(stretch => stretch.1)
 }

@@ -16,6 +16,7 @@ pub fn add_routes(edit router: http.Router<Text>) { router.read("GET /questions"
 data Question {
   date: WorkDate,
   span: Span,
+  pause_minutes: Int,
   is_doubtful: Bool,
   guesses: List<Guess>,
   trace_ids: List<Text>,
@@ -60,6 +61,7 @@ fn questions_about(day: Day, rebuilt: Rebuilt, now: Moment) -> List<Question> {
     Question {
       date: day.date,
       span: stretch.span,
+      pause_minutes: stretch.pause_minutes,
       is_doubtful: guessing.is_doubtful(guesses),
       guesses,
       trace_ids: stretch.traces.first_items(max_traces_shown).map(at => rebuilt.trace_ids[at]),
@@ -82,6 +84,7 @@ data QuestionView is Json {
   start: Text,
   end: Text,
   minutes: Int,
+  pause_minutes: Int,
   doubtful: Bool,
   guesses: List<Guess>,
   traces: List<TraceView>,
@@ -155,6 +158,7 @@ fn view(state: State, lawyer: Lawyer, question: Question) -> QuestionView {
     start: day.format(question.span.start),
     end: day.format(question.span.end),
     minutes: question.span.minutes(),
+    pause_minutes: question.pause_minutes,
     doubtful: question.is_doubtful,
     guesses: question.guesses,
     traces: question.trace_ids.map(id => {

@@ -40,7 +40,9 @@ pub fn Rebuilt.new(state: State, lawyer: Lawyer, day: Day) -> Rebuilt {
 }
 
 pub fn Rebuilt.guesses(self, stretch: Stretch) -> List<Guess> {
-  if stretch.answer is none { guessing.guesses(@opinions, stretch.subjects) } else { [] }
+  if stretch.answer is not none { return [] }
+  if stretch.traces.is_empty() and stretch.pause_minutes > 0 { return [guessing.pause_guess] }
+  guessing.guesses(@opinions, stretch.subjects)
 }
 
 // A keyword that more matters share than this says too little about any of them.

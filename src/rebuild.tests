@@ -89,10 +89,11 @@ fn names_in(trace: Trace) -> List<Text> {
   names
 }
 
-// Returns the matters that she has answered with while a trace had this document or contact.
+// Returns the matters that she has answered with while a trace had this document or contact. A
+// pause doesn't count.
 fn Rebuilt.answers_for(self, name: Text) -> List<Text?> {
   @stretches
-    .filter(stretch => stretch.traces.any(at => names_in(@traces[at]).has(name)))
+    .filter(stretch => @traces.any(it => it.span.overlaps(stretch.span) and names_in(it).has(name)))
     .filter_map(stretch => stretch.answer)
     .map(answer => answer.task?.matter)
 }

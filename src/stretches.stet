@@ -3,12 +3,21 @@ import ./clock { Minute, Span }
 import ./evidence { Trace }
 import ./sheet { Answer }
 
-// `traces` has the positions of those that overlap the stretch, in the list that it was cut from.
+// `traces` has the positions of those that its minutes have, in the list that it was cut from.
 // `subjects` has the position of one trace for each thing that they're about.
-pub data Stretch { span: Span, traces: List<Size>, subjects: List<Size>, answer: Answer? }
+pub data Stretch {
+  span: Span,
+  traces: List<Size>,
+  subjects: List<Size>,
+  pause_minutes: Int,
+  answer: Answer?,
+}
+
+// A gap between traces is a pause if it's no longer than this.
+const max_pause_minutes = 5
 
 // What's known about one minute.
-data Cell { traces: List<Size> = [], answer: Size? = none }
+data Cell { traces: List<Size> = [], is_pause: Bool = false, answer: Size? = none }
 
 // Returns stretches that cover the whole day, in order.
 pub fn cut(length: Minute, traces: [Trace], answers: [Answer]) -> List<Stretch> {
@@ -17,11 +26,8 @@ pub fn cut(length: Minute, traces: [Trace], answers: [Answer]) -> List<Stretch> 
   // A stretch is open just if she has answered for none of it, and settled if for all of it.
   claim every stretch in result { is_marked_truly(stretch, answers) }
 
-  var cells = List.filled(length, Cell {})
-  for at, trace in traces {
-    for minute in trace.span.start..trace.span.end { cells[minute].traces.push(at) }
-  }
-
+  subjects = subject_numbers(traces)
+  var cells = unanswered_cells(length, traces, subjects)
   for at, answer in answers {
     invariant every m in 0..length {
       (cells[m].answer is not none) == is_answered(answers[..at], m)
@@ -30,7 +36,6 @@ pub fn cut(length: Minute, traces: [Trace], answers: [Answer]) -> List<Stretch> 
     for minute in answer.span.start..answer.span.end { cells[minute].answer = at }
   }
 
-  subjects = subject_numbers(traces)
   var stretches = List<Stretch>(), start: Minute = 0
   for end in 1..length + 1 {
     invariant start < end and covers(stretches, start) and (end <= length or start == length)
@@ -42,6 +47,7 @@ pub fn cut(length: Minute, traces: [Trace], answers: [Answer]) -> List<Stretch> 
       span: Span { start, end },
       subjects: Set.of(positions.map(at => subjects[at])).keys(),
       traces: positions,
+      pause_minutes: cells[start..end].count(cell => cell.is_pause),
       answer: cells[start].answer.map(at => answers[at]),
     })
 
@@ -49,6 +55,37 @@ pub fn cut(length: Minute, traces: [Trace], answers: [Answer]) -> List<Stretch> 
   }
 
   stretches
+}
+
+// Gives each minute its traces. A pause has those of the minute before it, if the minute after it
+// has the same evidence.
+fn unanswered_cells(length: Minute, traces: [Trace], subjects: [Size]) -> List<Cell> {
+  claim result.size == length and every cell in result { cell.answer is none }
+
+  var cells = List.filled(length, Cell {})
+  for at, trace in traces {
+    for minute in trace.span.start..trace.span.end { cells[minute].traces.push(at) }
+  }
+
+  var last_traced: Size? = none
+  for minute in 0..length {
+    if cells[minute].traces.is_empty() { continue }
+    if last_traced is some(last) and 1 <= minute - last - 1 <= max_pause_minutes {
+      is_sitting = continues(subjects, cells[last], cells[minute])
+      pause = Cell { traces: if is_sitting { cells[last].traces } else { [] }, is_pause: true }
+      for paused in last + 1..minute { cells[paused] = pause }
+    }
+
+    last_traced = minute
+  }
+
+  cells
+}
+
+// Returns whether this trace can change where the span is cut, as one across a pause from it can.
+pub fn bears_on(trace: Trace, span: Span) -> Bool {
+  trace.span.start < span.end + max_pause_minutes
+    and span.start - max_pause_minutes < trace.span.end
 }
 
 // Each stretch begins where the one before it ends, from the first minute up to `end`.

@@ -19,6 +19,15 @@ test "one sitting is one stretch, however many traces it left" {
   expect outline(working_hours(cut(1440, traces, []))) == ["0..30 [0, 1, 2]"]
 }
 
+test "a gap of up to five minutes is a pause, which joins a sitting and nothing else" {
+  traces = [editing("a", 2, 10), editing("a", 15, 20), editing("a", 26, 30), editing("b", 31, 38)]
+  found = cut(40, traces, [])
+  expect outline(found) == [
+    "0..2 []", "2..20 [0, 1]", "20..26 []", "26..30 [2]", "30..31 []", "31..38 [3]", "38..40 []",
+  ]
+  expect found.map(stretch => stretch.pause_minutes) == [0, 5, 0, 0, 1, 0, 0]
+}
+
 expect working_hours(cut(1440, [], [])).is_empty()
 
 // A short day with few documents, so that things often overlap and touch.
@@ -48,26 +57,66 @@ test "the stretches match a look at each minute" (
 
     for minute in start..end {
       expect stretch.answer == sheet.answers.first_where(answer => has(answer.span, minute))
-      if stretch.answer is none { expect open_at(traces, minute) == open_at(traces, start) }
+      if stretch.answer is none {
+        expect evidence_at(traces, minute) == evidence_at(traces, start)
+      }
     }
 
+    minutes = List.filled_by(end - start, i => start + i)
+    expect stretch.pause_minutes == minutes.count(minute => pause_at(traces, minute) is not none)
+    sources = minutes.map(minute => source_of(traces, minute))
     for at, trace in traces {
-      expect stretch.traces.has(at) == trace.span.overlaps(stretch.span)
+      expect stretch.traces.has(at) == sources.any(minute => has(trace.span, minute))
     }
 
     // No cut is made without a reason.
     if stretch.answer is some(answer) {
       expect answer.span == stretch.span
     } else if end < 30 and not sheet.answers.any(answer => has(answer.span, end)) {
-      expect open_at(traces, end) != open_at(traces, start)
+      expect evidence_at(traces, end) != evidence_at(traces, start)
     }
   }
 
   expect reached == 30
 }
 
+test "a span is cut in the same places by just the traces that bear on it" (
+  edits: List<(Bool, Early, Length)>,
+  first: Early,
+  size: Length,
+) {
+  traces = edits.map(((is_a, start, length)) => {
+    editing(if is_a { "a" } else { "b" }, 2 * start, 2 * start + length)
+  })
+
+  span = Span { start: first + 5, end: first + 5 + size }
+  expect cuts_in(span, traces.filter(trace => bears_on(trace, span))) == cuts_in(span, traces)
+}
+
+fn cuts_in(span: Span, traces: [Trace]) -> List<Minute> {
+  cut(50, traces, []).map(it => it.span.start).filter(minute => span.start < minute < span.end)
+}
+
 fn has(span: Span, minute: Int) -> Bool { span.start <= minute < span.end }
 
 fn open_at(traces: [Trace], minute: Int) -> Set<Text> {
   Set.of(traces.filter(trace => has(trace.span, minute)).filter_map(trace => trace.document))
+}
+
+// If this minute is in a pause, returns the minutes just before and after that.
+fn pause_at(traces: [Trace], minute: Int) -> (Int, Int)? {
+  if not open_at(traces, minute).is_empty() { return none }
+  before = try traces.map(trace => trace.span.end - 1).filter(last => last < minute).max()
+  after = try traces.map(trace => trace.span.start).filter(first => first > minute).min()
+  if after - before <= 6 { (before, Int(after)) } else { none }
+}
+
+// Returns the minute whose traces this one has.
+fn source_of(traces: [Trace], minute: Int) -> Int {
+  (before, after) = pause_at(traces, minute) else return minute
+  if open_at(traces, before) == open_at(traces, after) { before } else { minute }
+}
+
+fn evidence_at(traces: [Trace], minute: Int) -> Set<Text> {
+  open_at(traces, source_of(traces, minute))
 }
