@@ -1,6 +1,6 @@
 // Traces: the calendar entries, calls and document edits that a lawyer submits.
 import unicode
-import ./clock { Span }
+import ./clock { Minute, Span }
 import ./wording
 
 pub type Kind = calendar | call | document
@@ -14,6 +14,11 @@ pub type Contacts = List<Reference> where it.size <= 50
 
 // One day's part of what was submitted.
 pub data Trace { kind: Kind, span: Span, title: Title, document: Reference?, contacts: Contacts }
+
+// Such an entry says where she was, and not what she worked on, so it suggests and teaches nothing.
+pub fn Trace.is_all_day(self, day_length: Minute) -> Bool {
+  @kind == :calendar and @span.minutes() == day_length
+}
 
 // These bound the work of rebuilding one day.
 pub const max_traces_per_day = 1_000

@@ -3,6 +3,7 @@
 import error
 import time { Date }
 import ./access { Lawyer }
+import ./clock { Day }
 import ./evidence { Clue, Trace }
 import ./learning { History }
 import ./pairing
@@ -41,7 +42,20 @@ pub fn remove_trace(edit state: State, lawyer: Lawyer, date: Date, id: Str) {
 fn taught_by(state: State, lawyer: Lawyer, date: Date, traces: [Trace]) -> Map<Clue, History> {
   answers = lawyer.sheet(state, date).answers
   if answers.is_empty() or traces.is_empty() { return Map() }
-  learning.lessons_added(traces, lawyer.traces(state, date).values(), answers)
+  others = teaching(lawyer, date, lawyer.traces(state, date).values())
+  learning.lessons_added(teaching(lawyer, date, traces), others, answers)
+}
+
+// Returns what these answers teach, with the traces that are saved for the day.
+fn lessons_of(state: State, lawyer: Lawyer, date: Date, answers: [Answer]) -> Map<Clue, History> {
+  learning.lessons(teaching(lawyer, date, lawyer.traces(state, date).values()), answers)
+}
+
+// Leaves out the all-day entries.
+fn teaching(lawyer: Lawyer, date: Date, take traces: List<Trace>) -> List<Trace> {
+  length = Day(lawyer.zone, date).length
+  traces.retain(trace => not trace.is_all_day(length))
+  traces
 }
 
 pub fn settle(edit state: State, lawyer: Lawyer, date: Date, answer: Answer) {
@@ -56,7 +70,7 @@ pub fn settle(edit state: State, lawyer: Lawyer, date: Date, answer: Answer) {
   var sheet = lawyer.sheet(state, date)
   sheet.settle(answer) catch refusal { fail refusal.to_error() }
   lawyer.save_sheet(edit state, date, sheet)
-  learn(edit state, lawyer, learning.lessons(lawyer.traces(state, date).values(), [answer]), 1)
+  learn(edit state, lawyer, lessons_of(state, lawyer, date, [answer]), 1)
 }
 
 pub fn withdraw(edit state: State, lawyer: Lawyer, date: Date, id: Str) {
@@ -72,15 +86,14 @@ pub fn withdraw(edit state: State, lawyer: Lawyer, date: Date, id: Str) {
   var sheet = lawyer.sheet(state, date)
   answer = sheet.withdraw(id) catch refusal { fail refusal.to_error() }
   lawyer.save_sheet(edit state, date, sheet)
-  learn(edit state, lawyer, learning.lessons(lawyer.traces(state, date).values(), [answer]), -1)
+  learn(edit state, lawyer, lessons_of(state, lawyer, date, [answer]), -1)
 }
 
 // Adds all that one day teaches, to histories that have none of it.
 pub fn learn_day(edit state: State, lawyer: Lawyer, date: Date) {
   claim differs_only_in_her_evidence(state, old state, lawyer.id())
 
-  (traces, answers) = (lawyer.traces(state, date).values(), lawyer.sheet(state, date).answers)
-  learn(edit state, lawyer, learning.lessons(traces, answers), 1)
+  learn(edit state, lawyer, lessons_of(state, lawyer, date, lawyer.sheet(state, date).answers), 1)
 }
 
 fn learn(edit state: State, lawyer: Lawyer, lessons: Map<Clue, History>, sign: Int) {

@@ -9,9 +9,11 @@ import ./state { Person }
 type Few = Int where 0 <= it <= 2
 type Early = Int where 0 <= it < 12
 data Place { start: Early, extra: Early, name: Few }
-data Logged { place: Place, kind: Kind, has_document: Bool, contact: Few? }
+data Logged { place: Place, kind: Kind, has_document: Bool, contact: Few?, fills_day: Bool }
 type Batch = List<Logged> where it.size <= 3
 type Step = submit(Few, Batch) | answer(Few, Place) | delete(Few, Few) | retract(Few, Few)
+
+const whole_day = Span { start: 0, end: 1_440 }
 
 fn date_of(day: Few) -> Date { Date { year: 2027, month: 2, day: day % 2 + 1 } }
 fn Place.span(self) -> Span { Span { start: @start, end: @start + 1 + @extra } }
@@ -20,7 +22,7 @@ fn Logged.to_trace(self) -> Trace {
   contacts: List<Reference> = if @contact is some(name) { ["guest {name}"] } else { [] }
   Trace {
     kind: @kind,
-    span: @place.span(),
+    span: if @fills_day { whole_day } else { @place.span() },
     title: "",
     document: if @has_document { "file {@place.name}" } else { none },
     contacts,
@@ -53,11 +55,14 @@ fn take_step(edit state: State, lawyer: Lawyer, id: Str, step: Step) {
   }
 }
 
-// Counts, minute by minute, how she has answered for the time when some trace had this clue.
+// Counts, minute by minute, how she has answered for the time when some trace had this clue. An
+// all-day entry doesn't count.
 fn recount(state: State, lawyer: Lawyer, clue: Clue) -> History {
   var history = History {}
   for date in [date_of(0), date_of(1)] {
-    traces = lawyer.traces(state, date).values()
+    traces = lawyer.traces(state, date)
+      .values()
+      .filter(trace => trace.kind != :calendar or trace.span != whole_day)
     for answer in lawyer.sheet(state, date).answers {
       for minute in answer.span.start..answer.span.end {
         open = traces.filter(trace => trace.span.start <= minute < trace.span.end)

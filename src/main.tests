@@ -605,6 +605,56 @@ test "answers neither make nor unmake a pause, and a pause teaches nothing" with
   })
 }
 
+// ## All-day entries
+
+fn trial(start: Str, end: Str) -> Text {
+  contacts: List<Text> = ["Fay"]
+  entry = json.object().put("kind", "calendar").put("start", start).put("end", end)
+  entry.put("title", "ACME-1 trial").put("contacts", contacts).finish()
+}
+
+test "an all-day entry suggests and teaches nothing, and gives way to other traces" with scenarios {
+  in_plain_firm(ann => {
+    _ = submit(ann, [
+      trial(at("00:00"), at("25T00:00")),
+      edit_of("memo.docx", "09:00", "09:30"),
+      edit_of("memo.docx", "09:32", "10:00"),
+      call_with("Fay", "25T09:00", "25T09:10"),
+    ])
+    expect asked(ann) == "1440? 60? 10?"
+    reply = ann.get(this_week)
+    expect column(reply, "questions", "pause_minutes") == "0 2 0"
+    expect column(reply, "questions", "guesses") == "[] [] []"
+    expect column(reply, "questions", "traces.0.kind") == `"calendar" "document" "call"`
+    expect ann.get(tuesday).text_at("traces.0.title") == "ACME-1 trial"
+
+    expect answer(ann, "24T09:00", "24T17:00", "ACME-1").status() == 201
+    expect column(ann.get(this_week), "questions", "guesses") == "[] [] [] []"
+  })
+}
+
+test "a shorter entry still suggests its matter, even beside an all-day one like it"
+    with scenarios {
+  in_plain_firm(ann => {
+    _ = submit(ann, [trial(at("00:00"), at("24T23:59")), trial(at("09:00"), at("10:00"))])
+    expect asked(ann) == "1439 60"
+  })
+}
+
+test "an entry is all-day by the length of its own day, when the clocks change" with scenarios {
+  in_plain_firm(ann => {
+    for (date, start, end, guesses) in [
+      ("2026-03-08", "2026-03-08T00:00:00-05:00", "2026-03-09T00:00:00-04:00", 0),
+      ("2026-11-01", "2026-11-01T00:00:00-04:00", "2026-11-02T00:00:00-05:00", 0),
+      // 24 of 25 hours
+      ("2025-11-02", "2025-11-02T00:00:00-04:00", "2025-11-03T00:00:00-04:00", 1),
+    ] {
+      _ = submit(ann, [trial(start, end)])
+      expect ann.get("/days/{date}").int_at("stretches.0.guesses.size") == guesses
+    }
+  })
+}
+
 // ## Entries
 
 fn time_json(worked: Int, rounding: Int, billed: Int, increment: Int) -> Text {

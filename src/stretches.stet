@@ -4,7 +4,8 @@ import ./evidence { Trace }
 import ./sheet { Answer }
 
 // `traces` has the positions of those that its minutes have, in the list that it was cut from.
-// `subjects` has the position of one trace for each thing that they're about.
+// `subjects` has the position of one trace for each thing that they're about, apart from all-day
+// entries.
 pub data Stretch {
   span: Span,
   traces: List<Size>,
@@ -43,9 +44,10 @@ pub fn cut(length: Minute, traces: [Trace], answers: [Answer]) -> List<Stretch> 
 
     if end < length and continues(subjects, cells[end - 1], cells[end]) { continue }
     positions = Set.of(cells[start..end].flat_map(cell => cell.traces)).keys()
+    telling = positions.filter(at => not traces[at].is_all_day(length))
     stretches.push(Stretch {
       span: Span { start, end },
-      subjects: Set.of(positions.map(at => subjects[at])).keys(),
+      subjects: Set.of(telling.map(at => subjects[at])).keys(),
       traces: positions,
       pause_minutes: cells[start..end].count(cell => cell.is_pause),
       answer: cells[start].answer.map(at => answers[at]),
@@ -58,12 +60,14 @@ pub fn cut(length: Minute, traces: [Trace], answers: [Answer]) -> List<Stretch> 
 }
 
 // Gives each minute its traces. A pause has those of the minute before it, if the minute after it
-// has the same evidence.
+// has the same evidence. All-day entries are left out, unless the day has nothing else.
 fn unanswered_cells(length: Minute, traces: [Trace], subjects: [Size]) -> List<Cell> {
   claim result.size == length and every cell in result { cell.answer is none }
 
   var cells = List.filled(length, Cell {})
+  has_others = traces.any(trace => not trace.is_all_day(length))
   for at, trace in traces {
+    if has_others and trace.is_all_day(length) { continue }
     for minute in trace.span.start..trace.span.end { cells[minute].traces.push(at) }
   }
 

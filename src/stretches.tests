@@ -80,6 +80,21 @@ test "the stretches match a look at each minute" (
   expect reached == 30
 }
 
+fn all_day(length: Minute) -> Trace { Trace { ..editing("a", 0, length), kind: :calendar } }
+
+test "an all-day entry changes nothing on a day that has another trace" (
+  edits: List<(Bool, Early, Length)>,
+) {
+  traces =
+    edits.map(((is_a, start, size)) => editing(if is_a { "a" } else { "b" }, start, start + size))
+  found = cut(30, traces + [all_day(30), all_day(30)], [])
+  if traces.is_empty() {
+    expect outline(found) == ["0..30 [0, 1]"] and found[0].subjects.is_empty()
+  } else {
+    expect found == cut(30, traces, [])
+  }
+}
+
 test "a span is cut in the same places by just the traces that bear on it" (
   edits: List<(Bool, Early, Length)>,
   first: Early,
@@ -90,7 +105,9 @@ test "a span is cut in the same places by just the traces that bear on it" (
   })
 
   span = Span { start: first + 5, end: first + 5 + size }
-  expect cuts_in(span, traces.filter(trace => bears_on(trace, span))) == cuts_in(span, traces)
+  for day in [traces, traces + [all_day(50)]] {
+    expect cuts_in(span, day.filter(trace => bears_on(trace, span))) == cuts_in(span, day)
+  }
 }
 
 fn cuts_in(span: Span, traces: [Trace]) -> List<Minute> {
