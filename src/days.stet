@@ -22,10 +22,15 @@ pub fn add_routes(edit router: http.Router<Text>) {
 }
 
 // An answer without a matter says that the time isn't billable.
-data AnswerView is Json { id: Text, matter: Text?, task: Text? }
+pub data AnswerView is Json { id: Text, matter: Text?, task: Text?, batch: Text? }
 
-fn answer_view(given: Answer) -> AnswerView {
-  AnswerView { id: given.id, matter: given.task?.matter, task: given.task?.name }
+pub fn answer_view(given: Answer) -> AnswerView {
+  AnswerView {
+    id: given.id,
+    matter: given.task?.matter,
+    task: given.task?.name,
+    batch: given.batch,
+  }
 }
 
 data StretchView is Json {
@@ -73,7 +78,7 @@ pub fn task_named(matter: Str, name: TaskName) -> Task {
 }
 
 // Leaving the matter out isn't enough to write time off, since that could be a slip.
-data NewAnswer is Json {
+pub data NewAnswer is Json {
   start: Instant,
   end: Instant,
   matter: Code?,
@@ -81,10 +86,12 @@ data NewAnswer is Json {
   not_billable: Bool = false,
 } where (matter is none) == not_billable, "needs either a matter or not_billable"
 
+// `tx.new_id` counts up while the clock is behind, so an entry's id would tell billing how many
+// answers came before it.
+pub fn new_id() -> Text { codec.hex(Random.bytes(16)) }
+
 fn answer(caller: SignedIn<Text>, request: Request, date: WorkDate, new: NewAnswer) -> Response {
-  // `tx.new_id` counts up while the clock is behind, so an entry's id would tell billing how many
-  // answers came before it.
-  id = codec.hex(Random.bytes(16))
+  id = new_id()
   database.write(request, caller, (state, tx) => {
     lawyer = access.writer_for(state, tx)
     given = save_answer(edit state, lawyer, date, id, new, tx.now)
@@ -112,6 +119,16 @@ fn save_answer(
   claim state.sheets.differs_only_at(old state.sheets, key)
 
   day = Day(lawyer.zone, date)
+  given = answer_for(state, day, id, new, now)
+  journal.settle(edit state, lawyer, date, [given])
+  nearby =
+    lawyer.traces(state, date).values().filter(trace => stretches.bears_on(trace, given.span))
+  check_one_stretch(stretches.cut(day.length, nearby, []).map(stretch => stretch.span), given.span)
+  given
+}
+
+// Makes the checks that don't depend on her traces or her other answers.
+pub fn answer_for(state: State, day: Day, id: Str, new: NewAnswer, now: Moment) -> Answer {
   span = day.span(new.start, new.end)
     else fail error.bad_request("give whole minutes of that day, in order", code: "bad_times")
   if new.end > now {
@@ -119,20 +136,16 @@ fn save_answer(
   }
 
   if new.matter is some(code) { clients.check_matter(state, code) }
+  Answer { id, span, task: new.matter.map(code => task_named(code, new.task)) }
+}
 
-  answers = lawyer.sheet(state, date).answers
-  nearby = lawyer.traces(state, date).values().filter(trace => stretches.bears_on(trace, span))
-  all = stretches.cut(day.length, nearby, answers)
-  given = Answer { id, span, task: new.matter.map(code => task_named(code, new.task)) }
-  journal.settle(edit state, lawyer, date, given)
-  if all.count(stretch => stretch.span.overlaps(span)) > 1 {
+pub fn check_one_stretch(all: [Span], span: Span) {
+  if all.count(stretch => stretch.overlaps(span)) > 1 {
     fail error.conflict(
       "an answer settles one stretch, or a part of one",
       code: "several_stretches",
     )
   }
-
-  given
 }
 
 fn withdraw(caller: SignedIn<Text>, request: Request, date: WorkDate, id: Str) -> Response {

@@ -51,7 +51,7 @@ test "a task is billed once, for all of its fragments, however each was spelled"
   lawyer = access.writer_for(state, saved_state.fake_tx("ann", Moment.epoch()))
   for at, piece in pieces {
     span = Span { start: 10 * at, end: 10 * at + piece.minutes }
-    journal.settle(edit state, lawyer, date, Answer { id: "{at}", span, task: piece.task() })
+    journal.settle(edit state, lawyer, date, [Answer { id: "{at}", span, task: piece.task() }])
   }
 
   for work in Set.of(pieces.map(piece => piece.work)) {
@@ -73,7 +73,7 @@ test "a task is billed once, for all of its fragments, however each was spelled"
     expect hand_over(edit state, lawyer, date, "again", again) fails _
     task = days.task_named("M", again.task)
     extra = Answer { id: "late", span: Span { start: 100, end: 101 }, task }
-    expect journal.settle(edit state, lawyer, date, extra) fails error.Error { status: 409, .. }
+    expect journal.settle(edit state, lawyer, date, [extra]) fails error.Error { status: 409, .. }
     for at, piece in pieces {
       if piece.work != work { continue }
       expect journal.withdraw(edit state, lawyer, date, "{at}") fails error.Error {

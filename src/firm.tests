@@ -109,11 +109,24 @@ pub fn submit(lawyer: TestClient, traces: [Text]) -> Reply {
 }
 
 // A matter of "" says that the time isn't billable.
-pub fn answer(lawyer: TestClient, start: Str, end: Str, matter: Str, task: Str = "") -> Reply {
+fn answer_body(start: Str, end: Str, matter: Str, task: Str) -> json.Writer {
   times =
     json.object().put("start", at(start)).put("end", at(end)).put("not_billable", matter == "")
   body = if matter == "" { times } else { times.put("matter", matter) }
-  lawyer.post("/days/{at(start)[..10]}/answers", body.put("task", task).finish())
+  body.put("task", task)
+}
+
+pub fn answer(lawyer: TestClient, start: Str, end: Str, matter: Str, task: Str = "") -> Reply {
+  lawyer.post("/days/{at(start)[..10]}/answers", answer_body(start, end, matter, task).finish())
+}
+
+// The same answer, as a batch takes it.
+pub fn dated(start: Str, end: Str, matter: Str, task: Str = "") -> Text {
+  answer_body(start, end, matter, task).put("date", at(start)[..10]).finish()
+}
+
+pub fn send_batch(lawyer: TestClient, answers: [Text]) -> Reply {
+  lawyer.post("/batches", "\{\"answers\":[{answers.join(",")}]}")
 }
 
 // Confirms one of the Tuesday's tasks.

@@ -58,19 +58,22 @@ fn teaching(lawyer: Lawyer, date: Date, take traces: List<Trace>) -> List<Trace>
   traces
 }
 
-pub fn settle(edit state: State, lawyer: Lawyer, date: Date, answer: Answer) {
+pub fn settle(edit state: State, lawyer: Lawyer, date: Date, answers: [Answer]) {
   spec day = (lawyer.id(), date)
   claim if succeeds {
-    state.answers_on(day) == (old state).answers_on(day) + [answer]
+    state.answers_on(day) == (old state).answers_on(day) + answers
   }
 
   claim state.sheets.differs_only_at(old state.sheets, day)
   claim if succeeds and pairing.holds(old state) { pairing.holds(state) }
 
   var sheet = lawyer.sheet(state, date)
-  sheet.settle(answer) catch refusal { fail refusal.to_error() }
+  for answer in answers {
+    sheet.settle(answer) catch refusal { fail refusal.to_error() }
+  }
+
   lawyer.save_sheet(edit state, date, sheet)
-  learn(edit state, lawyer, lessons_of(state, lawyer, date, [answer]), 1)
+  learn(edit state, lawyer, lessons_of(state, lawyer, date, answers), 1)
 }
 
 pub fn withdraw(edit state: State, lawyer: Lawyer, date: Date, id: Str) {

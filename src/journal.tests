@@ -40,12 +40,9 @@ fn take_step(edit state: State, lawyer: Lawyer, id: Str, step: Step) {
       traces = List.filled_by(batch.size, at => ("{id} {at}", batch[at].to_trace()))
       add_traces(edit state, lawyer, date_of(day), Map.of_pairs(traces))
     }
-    :answer(day, place) => settle(
-      edit state,
-      lawyer,
-      date_of(day),
+    :answer(day, place) => settle(edit state, lawyer, date_of(day), [
       place.to_answer(id),
-    ) catch error.Error { status: 409, .. } {}
+    ]) catch error.Error { status: 409, .. } {}
     :delete(day, at) => if lawyer.traces(state, date_of(day)).keys().get(at) is some(chosen) {
       remove_trace(edit state, lawyer, date_of(day), chosen)
     }

@@ -12,6 +12,7 @@ import server/private_rows
 import server/saved_state
 import ./accounts
 import ./access
+import ./batches
 import ./billing
 import ./clients
 import ./days
@@ -37,9 +38,9 @@ claim never uses private_rows.read_as except [
 // Without her being signed in, they're opened only to work out her own histories again.
 claim never uses access.stand_in_for except [relearning.run]
 
-// No guess is billed. Each of these four changes to a sheet has just one route, and a route that
+// No guess is billed. Each of these four changes to a sheet has just these routes, and a route that
 // saves anything never works out a guess.
-claim never uses sheet.Sheet.settle except [days.answer]
+claim never uses sheet.Sheet.settle except [days.answer, batches.give]
 claim never uses sheet.Sheet.withdraw except [days.withdraw]
 claim never uses sheet.Sheet.confirm except [entries.confirm]
 claim never uses sheet.Sheet.recall except [entries.recall]
@@ -51,6 +52,7 @@ fn add_routes(edit router: http.Router<Text>) {
   clients.add_routes(edit router)
   traces.add_routes(edit router)
   days.add_routes(edit router)
+  batches.add_routes(edit router)
   questions.add_routes(edit router)
   entries.add_routes(edit router)
   billing.add_routes(edit router)

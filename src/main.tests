@@ -9,7 +9,8 @@ import server/scenarios {
 import server/two_worlds
 import ./firm {
   answer, appoint, at, call_with, confirm, edit_of, hire_lawyer, meeting, submit, tuesday, hire,
-  join, log_in, manager_settings, meeting_with, open_firm, change_password, try_password,
+  join, log_in, manager_settings, meeting_with, open_firm, change_password, try_password, dated,
+  send_batch,
 }
 import ./model { Actions, Model }
 
@@ -655,6 +656,89 @@ test "an entry is all-day by the length of its own day, when the clocks change" 
   })
 }
 
+// ## Batches
+
+fn refusal(reply: Reply) -> Text {
+  "{reply.status()} {reply.text_at("error")} at {reply.int_at("index")}"
+}
+
+test "a batch saves its answers in order, on any days, and they teach as any do" with scenarios {
+  in_plain_firm(ann => {
+    submit_lease_morning(ann)
+    _ = answer(ann, "10:03", "10:33", "BIRCH-1")
+    saved = send_batch(ann, [
+      dated("10:00", "10:03", ""),
+      dated("22T09:00", "22T09:10", "BIRCH-1"),
+      dated("09:00", "09:40", "ACME-1", "Draft  Lease"),
+    ])
+    expect saved.status() == 201 and saved.int_at("answers.size") == 3
+    expect saved.text_at("answers.2.task") == "draft lease"
+    expect saved.text_at("answers.2.batch") == saved.text_at("id")
+
+    day = ann.get(tuesday)
+    expect day.json_at("stretches.0.answer") == saved.json_at("answers.2")
+    expect day.json_at("stretches.3.answer") == saved.json_at("answers.0")
+    expect ann.get("/days/2027-02-22").json_at("stretches.0.answer") == saved.json_at("answers.1")
+    expect not day.json_at("stretches.4.answer").contains("batch")
+    expect day.json_at("stretches.2.guesses") == `[{"matter":"ACME-1","confidence":80}]`
+  })
+}
+
+test "a batch with a refused answer saves none, and says which was the first" with scenarios {
+  in_plain_firm(ann => {
+    submit_lease_morning(ann)
+    _ = answer(ann, "08:00", "08:10", "ACME-1", "billed")
+    _ = confirm(ann, "ACME-1", 10, "Advice", "billed")
+    before = ann.get(tuesday).body
+    good = [dated("09:00", "09:40", "ACME-1"), dated("10:03", "10:33", "BIRCH-1")]
+    free = dated("09:46", "10:00", "ACME-1")
+    future = `{"date":"2027-03-02","start":"2027-03-02T15:00:00Z","end":"2027-03-02T16:00:00Z","matter":"12"}`
+    for (bad, expected) in [
+      (dated("09:30", "09:35", "BIRCH-1"), "409 already_settled"),
+      (dated("09:30", "09:50", "BIRCH-1"), "409 already_settled"),
+      (dated("09:40", "09:50", "ACME-1", "Billed"), "409 already_confirmed"),
+      (dated("09:40", "09:50", "ACME-1"), "409 several_stretches"),
+      (copy future, "409 not_over"),
+      (dated("09:30", "09:35", "NOPE"), "400 unknown_matter"),
+      (dated("09:46", "24T09:00", "ACME-1"), "400 bad_times"),
+      (dated("09:46", "10:00", "ACME-1", "x".repeat(201)), "400 bad_request"),
+      (free.replace("false", "true"), "400 bad_request"),
+      (free.replace("date", "day"), "400 bad_request"),
+      (free.replace("task", "tusk"), "400 unknown_name"),
+      ("null", "400 bad_request"),
+    ] {
+      expect refusal(send_batch(ann, good + [bad, "\{}"])) == "{expected} at 2"
+    }
+
+    for size in [0, 501] {
+      expect send_batch(ann, List.filled(size, free)).status() == 400
+    }
+
+    for other in [log_in("clerk"), log_in("boss")] {
+      expect send_batch(other, good).status() == 403
+    }
+
+    expect ann.get(tuesday).body == before
+  })
+}
+
+test "when two batches race for a minute, one is saved whole and the other not at all"
+    with scenarios {
+  in_plain_firm(ann => {
+    replies = simulate(only: [], () => tasks.map_index(2, i => {
+      send_batch(ann, [
+        dated("2{4 + i}T09:00", "2{4 + i}T10:00", ""),
+        dated("09:00", "09:0{i + 1}", ""),
+      ])
+    }))
+
+    expect replies.count(reply => reply.status() == 201) == 1
+    for i, reply in replies {
+      expect ann.get("/days/2027-02-2{4 + i}").contains("batch") == (reply.status() == 201)
+    }
+  })
+}
+
 // ## Entries
 
 fn time_json(worked: Int, rounding: Int, billed: Int, increment: Int) -> Text {
@@ -910,6 +994,7 @@ fn set_up_lawyer(name: Str) -> Customer {
   _ = confirm(lawyer, "ACME-2", 30, "More drafting by {name}")
   withdrawn = answer(lawyer, "11:00", "11:05", "").text_at("id")
   _ = lawyer.delete("{tuesday}/answers/{withdrawn}")
+  _ = send_batch(lawyer, [dated("08:00", "08:10", "ACME-1", "{name} batch")])
   _ = answer(lawyer, "11:05", "11:10", "CEDAR-1")
   coded = `{"matter":"CEDAR-1","worked_minutes":5,"description":"Call","activity_code":"A106"}`
   recalled = lawyer.post("{tuesday}/entries", coded).text_at("confirmed.id")
@@ -920,7 +1005,7 @@ fn set_up_lawyer(name: Str) -> Customer {
     people: [lawyer],
     staff: [log_in("boss"), clerk],
     staff_only: ["/people/*", "/entries/*", "PUT /clients/:code", "PUT /matters/:code"],
-    refused: [(clerk, "/days/*"), (clerk, "/questions"), (clerk, "/traces")],
+    refused: [(clerk, "/days/*"), (clerk, "/questions"), (clerk, "/traces"), (clerk, "/batches/*")],
     leavers: [(spare, spare.new_request("POST", "/logout", ""))],
   }
 }
@@ -954,6 +1039,10 @@ test "nobody else can tell that Ann has traces or answers" with scenarios {
     })
 
     for outsider in outsiders { _ = confirm(outsider, "ACME-1", 10, "Call about the lease") }
+    for outsider in outsiders {
+      _ = send_batch(outsider, [dated("10:00", "10:05", "ACME-1")])
+    }
+
     for outsider in outsiders {
       _ = change_password(outsider, "ann password", "a better secret")
     }
@@ -996,6 +1085,10 @@ test "nobody else can tell what's behind a confirmed entry" with scenarios {
     expect clerk.get("/entries").text_at("items.0.id") == id
     for step in ["accept", "release"] {
       expect clerk.post("/entries/{id}/{step}", "").status() == 200
+    }
+
+    for outsider in outsiders {
+      _ = send_batch(outsider, [dated("09:00", "09:20", "ACME-1")])
     }
 
     for outsider in outsiders {

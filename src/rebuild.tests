@@ -72,12 +72,9 @@ fn day_of(log: [Logged], sayings: [Said]) -> Rebuilt {
   var state = empty
   for at, logged in log { submit(edit state, lawyer, "{at}", logged) }
   for at, said in sayings {
-    journal.settle(
-      edit state,
-      lawyer,
-      date,
+    journal.settle(edit state, lawyer, date, [
       said.to_answer("{at}"),
-    ) catch error.Error { status: 409, .. } {}
+    ]) catch error.Error { status: 409, .. } {}
   }
 
   Rebuilt(state, lawyer, Day(lawyer.zone, date))
@@ -139,11 +136,11 @@ test "her guesses depend on what she has now, and not on what came first or has 
   day = day_of(log, sayings)
   (empty, lawyer) = new_firm()
   var state = empty
-  journal.settle(edit state, lawyer, date, withdrawn.to_answer("withdrawn"))
+  journal.settle(edit state, lawyer, date, [withdrawn.to_answer("withdrawn")])
   for at, logged in deleted { submit(edit state, lawyer, "deleted {at}", logged) }
   journal.withdraw(edit state, lawyer, date, "withdrawn")
   for answer in day.stretches.filter_map(stretch => stretch.answer).reversed() {
-    journal.settle(edit state, lawyer, date, answer)
+    journal.settle(edit state, lawyer, date, [answer])
   }
 
   for at, logged in log.reversed() { submit(edit state, lawyer, "{at}", logged) }

@@ -21,8 +21,8 @@ fn Task.matches(self, other: Task?) -> Bool {
   task == self or (task.matter == @matter and tidied(task.name) == tidied(@name))
 }
 
-// `task` is none for time that isn't billable.
-pub data Answer { id: Text, span: Span, task: Task? }
+// `task` is none for time that isn't billable, and `batch` for an answer that was given singly.
+pub data Answer { id: Text, span: Span, task: Task?, batch: Text? = none }
 
 // A task whose entry is with billing. The entry has the fragments that are spelled in one of these
 // ways. That's all of the task's, unless an earlier release confirmed one spelling by itself.

@@ -225,14 +225,14 @@ pub State is saved_state.Stored {
     // So an answer never comes or goes as a side effect of a trace or an entry, and none is edited.
     does_nothing_else = traces.all_changes(before.traces, (_, _, _) => false)
       and entries.all_changes(before.entries, (_, _, _) => false)
-    one_answer = sheets.all_changes(before.sheets, (_, earlier, new) => {
+    only_answers = sheets.all_changes(before.sheets, (_, earlier, new) => {
       (was, now) = (answers_in(earlier, reader), answers_in(new, reader))
-      now == was or (does_nothing_else and (has_one_more(now, was) or has_one_more(was, now)))
+      now == was or (does_nothing_else and (has_more(now, was) or has_more(was, now)))
     })
 
-    kept_one_answer =
-      tx.keeps_rule("answers are given or withdrawn singly, and by themselves", one_answer)
-    proved require kept_one_answer
+    kept_only_answers =
+      tx.keeps_rule("answers are given or withdrawn by themselves, and never edited", only_answers)
+    proved require kept_only_answers
 
     entries_match = entries.all_changes(before.entries, (id, earlier, new) => match (earlier, new) {
       (none, some(entry)) => after.confirmed(reader, entry.date).any(task => task.entry_id == id)
@@ -268,12 +268,11 @@ fn answers_in(stored: Private<Sheet>?, reader: Reader) -> List<Answer> {
   (stored else return []).read(reader)?.answers else []
 }
 
-// Returns whether `longer` is `shorter` with one answer put in somewhere.
-fn has_one_more(longer: [Answer], shorter: [Answer]) -> Bool {
-  if longer.size != shorter.size + 1 { return false }
-  var at = 0
-  while at < shorter.size and longer[at] == shorter[at] { at += 1 }
-  longer[at + 1..] == shorter[at..]
+// Returns whether `longer` has all of `shorter`'s answers, and more.
+fn has_more(longer: [Answer], shorter: [Answer]) -> Bool {
+  if longer.size <= shorter.size { return false }
+  known = Set.of(longer)
+  shorter.all(answer => known.has(answer))
 }
 
 fn State.confirmed(self, reader: Reader, date: Date) -> List<Confirmation> {

@@ -134,40 +134,40 @@ fn recall_hour(edit state: State) {
   state.entries.remove("e")
 }
 
-const singly = "answers are given or withdrawn singly, and by themselves"
+const by_themselves = "answers are given or withdrawn by themselves, and never edited"
 
-test "answers are given or withdrawn singly, and none is edited" {
+test "answers are given or withdrawn, but none is edited or swapped for another" {
   a = first_hour
   b = Answer { id: "b", span: Span { start: 60, end: 70 }, task: none }
   c = Answer { id: "c", span: Span { start: 70, end: 80 }, task: advice }
   d = Answer { id: "d", span: Span { start: 80, end: 90 }, task: advice }
-  fair: List<List<Answer>> = [[a, b, c, d], [b, c], [a, c], [a, b]]
+  fair: List<List<Answer>> = [[a, b, c, d], [b, c], [a, c], [a, b], [a], [b]]
   for answers in fair {
     expect is_allowed_from(answered([a, b, c]), "ann", state => put_answers(edit state, answers))
   }
 
   billed = Answer { ..b, task: advice }
-  unfair: List<List<Answer>> = [[a], [a, b, d], [a, billed, c], [a, billed], [a, billed, c, d]]
+  unfair: List<List<Answer>> = [[a, d], [a, b, d], [a, billed, c], [a, billed], [a, billed, c, d]]
   for answers in unfair {
     expect broken_rule(answered([a, b, c]), "ann", state => put_answers(edit state, answers))
-      == singly
+      == by_themselves
   }
 
-  expect broken_rule(firm(), "ann", state => put_answers(edit state, [a, b])) == singly
-  expect broken_rule(answered([a, b]), "ann", state => state.sheets.remove(("ann", date))) == singly
+  expect is_allowed("ann", state => put_answers(edit state, [a, b]))
+  expect is_allowed_from(answered([a, b]), "ann", state => state.sheets.remove(("ann", date)))
 }
 
 test "an answer doesn't come or go with a trace or an entry" {
-  expect broken_rule(firm(), "ann", state => confirm_hour(edit state, entry)) == singly
+  expect broken_rule(firm(), "ann", state => confirm_hour(edit state, entry)) == by_themselves
   expect broken_rule(firm(), "ann", state => {
     state.traces.put(("ann", date, "new"), Private("ann", call))
     put_answers(edit state, [first_hour])
-  }) == singly
+  }) == by_themselves
 
   expect broken_rule(answered([first_hour]), "ann", state => {
     state.traces.remove(("ann", date, "t"))
     state.sheets.remove(("ann", date))
-  }) == singly
+  }) == by_themselves
 }
 
 test "only its lawyer adds or recalls an entry, and not once it's accepted" {

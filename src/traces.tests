@@ -48,11 +48,8 @@ fn day_from(batch: Batch) -> List<(Span, List<Guess>)> {
   known = [Work.known_document.logged(monday, 0, 10), Work.known_contacts.logged(monday, 0, 10)]
   _ = add_batch(edit state, lawyer, copy known[..])
   task = Task { matter: "ACME-1", name: "" }
-  journal.settle(edit state, lawyer, monday, Answer {
-    id: "1",
-    span: Span { start: 0, end: 10 },
-    task,
-  })
+  answer = Answer { id: "1", span: Span { start: 0, end: 10 }, task }
+  journal.settle(edit state, lawyer, monday, [answer])
 
   _ = add_batch(edit state, lawyer, batch)
   rebuilt = Rebuilt(state, lawyer, Day(lawyer.zone, tuesday))

@@ -1,0 +1,114 @@
+// The routes by which a lawyer gives many answers together.
+import error
+import format { Flat }
+import json { Json, RawJson }
+import server/http { Request, Response, SignedIn }
+import server/verbs { Verbs }
+import ./access { Lawyer }
+import ./clock { Day, Span, WorkDate }
+import ./days { AnswerView, NewAnswer }
+import ./journal
+import ./sheet { Answer, Sheet }
+import ./state { database, State }
+import ./stretches
+
+pub fn add_routes(edit router: http.Router<Text>) {
+  // The body has room for the longest task names, even if each of their characters is escaped.
+  router.with(http.Options { max_body: 2 << 20 }, group => group.write("POST /batches", give))
+}
+
+pub const max_answers = 500
+
+// Each answer is read in its turn, so that a malformed one is refused with its index.
+type Unread = List<RawJson> where 1 <= it.size <= max_answers
+data NewBatch is Json { answers: Unread }
+
+data Sent is Json { date: WorkDate, fields: Flat<NewAnswer> }
+data Checked { date: WorkDate, answer: Answer }
+
+data Refused { index: Int, reason: error.Error }
+data RefusalView is Json { error: Text, message: Text, index: Int }
+
+data BatchView is Json { id: Text, answers: List<AnswerView> }
+
+pub fn give(caller: SignedIn<Text>, request: Request, new: NewBatch) -> Response {
+  id = days.new_id()
+  database.write(request, caller, (state, tx) => {
+    lawyer = access.writer_for(state, tx)
+    checked = check_all(state, lawyer, id, new.answers, tx.now) catch Refused { index, reason } {
+      view = RefusalView { error: reason.client_code(), message: reason.public_message(), index }
+      return http.json(reason.status, json.encode(view))
+    }
+
+    save_all(edit state, lawyer, checked)
+    http.json_of(201, BatchView { id, answers: checked.map(it => days.answer_view(it.answer)) })
+  })
+}
+
+// One day, as the answers that have been checked so far would leave it. Answers elsewhere don't
+// move the cuts in free time, so `stretches` leaves them all out.
+data Trial { sheet: Sheet, stretches: List<Span> }
+
+fn check_all(
+  state: State,
+  lawyer: Lawyer,
+  batch: Str,
+  unread: [RawJson],
+  now: Moment,
+) -> List<Checked> {
+  var trials = Map<WorkDate, Trial>(), checked = List<Checked>()
+  for index, raw in unread {
+    next = check_one(state, lawyer, edit trials, batch, index, decoded(raw), now) catch reason {
+      fail Refused { index, reason }
+    }
+
+    checked.push(next)
+  }
+
+  checked
+}
+
+// Fails with the code that the server gives a single answer's body.
+fn decoded(raw: RawJson) -> Sent {
+  json.decode_strict<Sent>(raw.text()) catch fault {
+    var code: error.Sentence = "unknown_name"
+    _ = json.decode_strict<Sent>(raw.text(), ignores_unknown_names: true) catch _ {
+      code = "bad_request"
+    }
+
+    fail fault.copy_path_to(error.bad_request(fault.reason_as_sentence(), code))
+  }
+}
+
+// Makes a single answer's checks, in the same order.
+fn check_one(
+  state: State,
+  lawyer: Lawyer,
+  edit trials: Map<WorkDate, Trial>,
+  batch: Str,
+  index: Int,
+  sent: Sent,
+  now: Moment,
+) -> Checked {
+  day = Day(lawyer.zone, sent.date)
+  single = days.answer_for(state, day, "{batch}-{index}", sent.fields.value, now)
+  answer = Answer { ..single, batch }
+
+  edit trial = trials.get_or_insert_by(sent.date, () => Trial {
+    sheet: lawyer.sheet(state, sent.date),
+    stretches: stretches.cut(day.length, lawyer.traces(state, sent.date).values(), [])
+      .map(it => it.span),
+  })
+
+  trial.sheet.settle(answer) catch refusal { fail refusal.to_error() }
+  days.check_one_stretch(trial.stretches, answer.span)
+  Checked { date: sent.date, answer }
+}
+
+// Each day is saved, and learned from, just once.
+fn save_all(edit state: State, lawyer: Lawyer, checked: [Checked]) {
+  for date in Set.of(checked.map(it => it.date)).keys() {
+    answers = checked.filter(it => it.date == date).map(it => it.answer)
+    journal.settle(edit state, lawyer, date, answers)
+  }
+}
