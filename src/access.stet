@@ -113,6 +113,12 @@ pub fn Lawyer.save_sheet(self, edit state: State, date: Date, take sheet: Sheet)
   }
 }
 
+// Returns the days on which she still has an answer from that batch.
+pub fn Lawyer.dates_of_batch(self, state: State, batch: Text) -> List<Date> {
+  dates = state.sheets.keys_in(:under(@id())).map(key => key.1)
+  dates.filter(date => @sheet(state, date).answers.any(answer => answer.batch == some(batch)))
+}
+
 // Keys aren't private, so this one has a hash in place of the document's or the contact's name.
 fn Lawyer.history_key(self, clue: Clue) -> (Text, [u8; 32]) { (@id(), sha256.sha256(Text(clue))) }
 

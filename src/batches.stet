@@ -1,4 +1,4 @@
-// The routes by which a lawyer gives many answers together.
+// The routes by which a lawyer gives many answers together, and takes them back.
 import error
 import format { Flat }
 import json { Json, RawJson }
@@ -15,6 +15,7 @@ import ./stretches
 pub fn add_routes(edit router: http.Router<Text>) {
   // The body has room for the longest task names, even if each of their characters is escaped.
   router.with(http.Options { max_body: 2 << 20 }, group => group.write("POST /batches", give))
+  router.write("DELETE /batches/:id", undo)
 }
 
 pub const max_answers = 500
@@ -31,7 +32,7 @@ data RefusalView is Json { error: Text, message: Text, index: Int }
 
 data BatchView is Json { id: Text, answers: List<AnswerView> }
 
-pub fn give(caller: SignedIn<Text>, request: Request, new: NewBatch) -> Response {
+fn give(caller: SignedIn<Text>, request: Request, new: NewBatch) -> Response {
   id = days.new_id()
   database.write(request, caller, (state, tx) => {
     lawyer = access.writer_for(state, tx)
@@ -111,4 +112,19 @@ fn save_all(edit state: State, lawyer: Lawyer, checked: [Checked]) {
     answers = checked.filter(it => it.date == date).map(it => it.answer)
     journal.settle(edit state, lawyer, date, answers)
   }
+}
+
+fn undo(caller: SignedIn<Text>, request: Request, id: Text) -> Response {
+  database.write(request, caller, (state, tx) => {
+    lawyer = access.writer_for(state, tx)
+    withdraw_all(edit state, lawyer, id)
+    http.empty(204)
+  })
+}
+
+// If a later day refuses, the store discards what was done to the earlier ones.
+fn withdraw_all(edit state: State, lawyer: Lawyer, batch: Text) {
+  dates = lawyer.dates_of_batch(state, batch)
+  if dates.is_empty() { fail error.not_found() }
+  for date in dates { journal.withdraw_batch(edit state, lawyer, date, batch) }
 }

@@ -92,6 +92,21 @@ pub fn withdraw(edit state: State, lawyer: Lawyer, date: Date, id: Str) {
   learn(edit state, lawyer, lessons_of(state, lawyer, date, [answer]), -1)
 }
 
+pub fn withdraw_batch(edit state: State, lawyer: Lawyer, date: Date, batch: Text) {
+  spec day = (lawyer.id(), date)
+  claim if succeeds {
+    state.answers_on(day) == (old state).answers_on(day).filter(it => it.batch != some(batch))
+  }
+
+  claim state.sheets.differs_only_at(old state.sheets, day)
+  claim if succeeds and pairing.holds(old state) { pairing.holds(state) }
+
+  var sheet = lawyer.sheet(state, date)
+  answers = sheet.withdraw_batch(batch) catch refusal { fail refusal.to_error() }
+  lawyer.save_sheet(edit state, date, sheet)
+  learn(edit state, lawyer, lessons_of(state, lawyer, date, answers), -1)
+}
+
 // Adds all that one day teaches, to histories that have none of it.
 pub fn learn_day(edit state: State, lawyer: Lawyer, date: Date) {
   claim differs_only_in_her_evidence(state, old state, lawyer.id())

@@ -11,7 +11,15 @@ type Early = Int where 0 <= it < 12
 data Place { start: Early, extra: Early, name: Few }
 data Logged { place: Place, kind: Kind, has_document: Bool, contact: Few?, fills_day: Bool }
 type Batch = List<Logged> where it.size <= 3
-type Step = submit(Few, Batch) | answer(Few, Place) | delete(Few, Few) | retract(Few, Few)
+type Places = List<Place> where 1 <= it.size <= 3
+
+type Step =
+  | submit(Few, Batch)
+  | answer(Few, Place)
+  | answer_together(Few, Places, Few)
+  | delete(Few, Few)
+  | retract(Few, Few)
+  | undo(Few, Few)
 
 const whole_day = Span { start: 0, end: 1_440 }
 
@@ -43,6 +51,14 @@ fn take_step(edit state: State, lawyer: Lawyer, id: Str, step: Step) {
     :answer(day, place) => settle(edit state, lawyer, date_of(day), [
       place.to_answer(id),
     ]) catch error.Error { status: 409, .. } {}
+    :answer_together(day, places, batch) => {
+      answers = List.filled_by(places.size, at => {
+        Answer { ..places[at].to_answer("{id} {at}"), batch: "{batch}" }
+      })
+
+      settle(edit state, lawyer, date_of(day), answers) catch error.Error { status: 409, .. } {}
+    }
+    :undo(day, batch) => withdraw_batch(edit state, lawyer, date_of(day), "{batch}")
     :delete(day, at) => if lawyer.traces(state, date_of(day)).keys().get(at) is some(chosen) {
       remove_trace(edit state, lawyer, date_of(day), chosen)
     }

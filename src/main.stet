@@ -38,10 +38,11 @@ claim never uses private_rows.read_as except [
 // Without her being signed in, they're opened only to work out her own histories again.
 claim never uses access.stand_in_for except [relearning.run]
 
-// No guess is billed. Each of these four changes to a sheet has just these routes, and a route that
+// No guess is billed. Each of these five changes to a sheet has just these routes, and a route that
 // saves anything never works out a guess.
 claim never uses sheet.Sheet.settle except [days.answer, batches.give]
 claim never uses sheet.Sheet.withdraw except [days.withdraw]
+claim never uses sheet.Sheet.withdraw_batch except [batches.undo]
 claim never uses sheet.Sheet.confirm except [entries.confirm]
 claim never uses sheet.Sheet.recall except [entries.recall]
 claim never uses guessing.guesses except [days.show, questions.ask]

@@ -739,6 +739,71 @@ test "when two batches race for a minute, one is saved whole and the other not a
   })
 }
 
+// All that she can see of the week's first two days, and of their guesses.
+fn all_seen(lawyer: TestClient) -> List<Text> {
+  ["/days/2027-02-22", tuesday, "{tuesday}/entries", this_week].map(path => lawyer.get(path).body)
+}
+
+test "undoing a batch withdraws all that remain of it, or none if one is in an entry"
+    with scenarios {
+  in_plain_firm(ann => {
+    submit_lease_morning(ann)
+    _ = answer(ann, "09:00", "09:40", "ACME-1", "draft lease")
+    _ = send_batch(ann, [dated("10:03", "10:13", "BIRCH-1")])
+    before = all_seen(ann)
+    saved = send_batch(ann, [
+      dated("22T09:00", "22T09:10", "BIRCH-1"),
+      dated("09:46", "10:00", "ACME-1", "draft lease"),
+      dated("10:00", "10:03", ""),
+      dated("10:13", "10:23", "12"),
+    ])
+
+    batch = "/batches/{saved.text_at("id")}"
+    entry = confirm(ann, "ACME-1", 54, "Drafting", "draft lease").text_at("confirmed.id")
+    billed = all_seen(ann)
+    refused = ann.delete(batch)
+    expect refused.status() == 409 and refused.text_at("error") == "already_confirmed"
+    expect all_seen(ann) == billed
+
+    expect ann.delete("{tuesday}/entries/{entry}").status() == 204
+    expect ann.delete("{tuesday}/answers/{saved.text_at("answers.2.id")}").status() == 204
+    kill()
+    scenarios.start([])
+    expect hire_lawyer("bo").delete(batch).status() == 404
+    for other in [log_in("clerk"), log_in("boss")] { expect other.delete(batch).status() == 403 }
+    expect ann.delete(batch).status() == 204
+    expect all_seen(ann) == before
+    for path in [batch, "/batches/unknown"] { expect ann.delete(path).status() == 404 }
+  })
+}
+
+test "a batch is gone once its last answer is, and leaves no day behind" with scenarios {
+  in_plain_firm(ann => {
+    first = send_batch(ann, [dated("09:00", "09:10", "")])
+    second = send_batch(ann, [dated("24T09:00", "24T09:10", "")])
+    _ = ann.delete("{tuesday}/answers/{first.text_at("answers.0.id")}")
+    expect ann.delete("/batches/{first.text_at("id")}").status() == 404
+    expect ann.delete("/batches/{second.text_at("id")}").status() == 204
+    expect ann.put("/time-zone", `{"name":"UTC"}`).status() == 200
+  })
+}
+
+test "when an undo races with a confirmation, just one of them succeeds" with scenarios {
+  in_plain_firm(ann => {
+    id = send_batch(ann, [dated("09:00", "09:10", "ACME-1")]).text_at("id")
+    statuses = simulate(only: [], () => tasks.map_index(2, i => {
+      if i == 0 {
+        ann.delete("/batches/{id}").status()
+      } else {
+        confirm(ann, "ACME-1", 10, "Advice").status()
+      }
+    }))
+
+    expect statuses == [204, 409] or statuses == [409, 201]
+    expect log_in("clerk").get("/entries").contains("Advice") == ann.get(tuesday).contains(id)
+  })
+}
+
 // ## Entries
 
 fn time_json(worked: Int, rounding: Int, billed: Int, increment: Int) -> Text {
@@ -995,6 +1060,8 @@ fn set_up_lawyer(name: Str) -> Customer {
   withdrawn = answer(lawyer, "11:00", "11:05", "").text_at("id")
   _ = lawyer.delete("{tuesday}/answers/{withdrawn}")
   _ = send_batch(lawyer, [dated("08:00", "08:10", "ACME-1", "{name} batch")])
+  undone = send_batch(lawyer, [dated("08:10", "08:20", "")]).text_at("id")
+  _ = lawyer.delete("/batches/{undone}")
   _ = answer(lawyer, "11:05", "11:10", "CEDAR-1")
   coded = `{"matter":"CEDAR-1","worked_minutes":5,"description":"Call","activity_code":"A106"}`
   recalled = lawyer.post("{tuesday}/entries", coded).text_at("confirmed.id")
@@ -1124,5 +1191,23 @@ test "whatever fails, a confirmed entry reaches billing exactly once" with scena
     // A client that got no reply can't tell if its entry was saved, so it tries again.
     for i in 0..2 { expect confirm_once(ann, i).status() == 201 }
     expect clerk.get("/entries").int_at("items.size") == 2
+  })
+}
+
+test "whatever fails, a batch is saved or undone on all of its days or on none" with scenarios {
+  set_time_limit(5m)
+  in_plain_firm(ann => {
+    earlier = send_batch(ann, [dated("09:00", "09:10", ""), dated("24T09:00", "24T09:10", "")])
+    (undone, saved) = simulate(
+      () => (
+        ann.delete("/batches/{earlier.text_at("id")}"),
+        send_batch(ann, [dated("25T09:00", "25T09:10", ""), dated("26T09:00", "26T09:10", "")]),
+      )
+    )
+
+    has_answer = [23, 24, 25, 26].map(day => ann.get("/days/2027-02-{day}").contains("batch"))
+    expect has_answer[0] == has_answer[1] and has_answer[2] == has_answer[3]
+    if undone.end is :status(204) { expect not has_answer[0] }
+    if saved.end is :status(201) { expect has_answer[2] }
   })
 }

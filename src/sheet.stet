@@ -63,7 +63,7 @@ pub type Sheet {
     every i in 0..j { not @confirmed[i].overlaps(@confirmed[j]) }
   }
   // Nothing else changes an answer or a confirmation, including a method that's added later.
-  claim every method except [settle, withdraw] { @answers == old @answers }
+  claim every method except [settle, withdraw, withdraw_batch] { @answers == old @answers }
   claim every method except [confirm, recall] { @confirmed == old @confirmed }
 
 pub Sheet is store.Row
@@ -115,6 +115,29 @@ pub fn Sheet.withdraw(edit self, id: Str) -> Answer {
   at = @answers.find_where(answer => answer.id == id) else fail Refusal.no_such_answer
   if @confirmed.any(entry => entry.covers(@answers[at].task)) { fail Refusal.already_confirmed }
   @answers.remove(at)
+}
+
+// Withdraws all of this day's answers that came in that batch, and returns them.
+pub fn Sheet.withdraw_batch(edit self, batch: Text) -> List<Answer> {
+  // They can be withdrawn unless one is in an entry, and no other answer is touched.
+  spec found = (old @answers).filter(answer => answer.batch == some(batch))
+  claim succeeds == every answer in found {
+    every entry in @confirmed { not entry.covers(answer.task) }
+  }
+
+  claim if succeeds {
+    result == found and @answers == (old @answers).filter(answer => answer.batch != some(batch))
+  } else {
+    @answers == old @answers
+  }
+
+  withdrawn = @answers.filter(answer => answer.batch == some(batch))
+  if withdrawn.any(answer => @confirmed.any(entry => entry.covers(answer.task))) {
+    fail Refusal.already_confirmed
+  }
+
+  @answers.retain(answer => answer.batch != some(batch))
+  withdrawn
 }
 
 fn Sheet.is_confirmed(self, task: Task?) -> Bool { @confirmed.any(entry => entry.matches(task)) }
