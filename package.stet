@@ -7,7 +7,7 @@ limits src/main.stet
   // `including` lets an operator link a subfolder to another disk, which they name in MORE_DATA.
   may edit ($DATA or data) including $MORE_DATA
   // Billing's routes, among others, have no way to a lawyer's private rows.
-  only src/batches, src/days, src/entries, src/questions, src/traces may use src/access.reader_for, src/access.writer_for
+  only src/batches, src/days, src/entries, src/proposals, src/questions, src/traces may use src/access.reader_for, src/access.writer_for
   // An Operator can act for anyone, so only main has one, for relearning before it serves.
   only src/main may use saved_state.OpenStore.operator, src/relearning.run
   only src/access, src/relearning may use saved_state.Tx.act_for

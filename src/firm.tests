@@ -129,6 +129,12 @@ pub fn send_batch(lawyer: TestClient, answers: [Text]) -> Reply {
   lawyer.post("/batches", "\{\"answers\":[{answers.join(",")}]}")
 }
 
+pub const proposed_this_week = "/proposals?first=2027-02-22&last=2027-02-26"
+
+pub fn send_back(lawyer: TestClient, proposals: Reply) -> Reply {
+  lawyer.post("/batches", "\{\"answers\":{proposals.json_at("answers")}}")
+}
+
 // Confirms one of the Tuesday's tasks.
 pub fn confirm(
   lawyer: TestClient,

@@ -19,6 +19,7 @@ import ./days
 import ./entries
 import ./guessing
 import ./privacy
+import ./proposals
 import ./questions
 import ./rebuild
 import ./relearning
@@ -45,8 +46,8 @@ claim never uses sheet.Sheet.withdraw except [days.withdraw]
 claim never uses sheet.Sheet.withdraw_batch except [batches.undo]
 claim never uses sheet.Sheet.confirm except [entries.confirm]
 claim never uses sheet.Sheet.recall except [entries.recall]
-claim never uses guessing.guesses except [days.show, questions.ask]
-claim never uses rebuild.Rebuilt.guesses except [days.show, questions.ask]
+claim never uses guessing.guesses except [days.show, questions.ask, proposals.propose]
+claim never uses rebuild.Rebuilt.guesses except [days.show, questions.ask, proposals.propose]
 
 fn add_routes(edit router: http.Router<Text>) {
   accounts.add_routes(edit router)
@@ -55,6 +56,7 @@ fn add_routes(edit router: http.Router<Text>) {
   days.add_routes(edit router)
   batches.add_routes(edit router)
   questions.add_routes(edit router)
+  proposals.add_routes(edit router)
   entries.add_routes(edit router)
   billing.add_routes(edit router)
   router.health("/healthz", () => true)

@@ -10,7 +10,7 @@ import server/two_worlds
 import ./firm {
   answer, appoint, at, call_with, confirm, edit_of, hire_lawyer, meeting, submit, tuesday, hire,
   join, log_in, manager_settings, meeting_with, open_firm, change_password, try_password, dated,
-  send_batch,
+  send_batch, proposed_this_week, send_back,
 }
 import ./model { Actions, Model }
 
@@ -631,6 +631,7 @@ test "an all-day entry suggests and teaches nothing, and gives way to other trac
 
     expect answer(ann, "24T09:00", "24T17:00", "ACME-1").status() == 201
     expect column(ann.get(this_week), "questions", "guesses") == "[] [] [] []"
+    expect proposed(ann).is_empty()
   })
 }
 
@@ -741,7 +742,8 @@ test "when two batches race for a minute, one is saved whole and the other not a
 
 // All that she can see of the week's first two days, and of their guesses.
 fn all_seen(lawyer: TestClient) -> List<Text> {
-  ["/days/2027-02-22", tuesday, "{tuesday}/entries", this_week].map(path => lawyer.get(path).body)
+  paths = ["/days/2027-02-22", tuesday, "{tuesday}/entries", this_week, proposed_this_week]
+  paths.map(path => lawyer.get(path).body)
 }
 
 test "undoing a batch withdraws all that remain of it, or none if one is in an entry"
@@ -801,6 +803,152 @@ test "when an undo races with a confirmation, just one of them succeeds" with sc
 
     expect statuses == [204, 409] or statuses == [409, 201]
     expect log_in("clerk").get("/entries").contains("Advice") == ann.get(tuesday).contains(id)
+  })
+}
+
+// ## Proposals
+
+// Returns the week's proposals, each as its times, its matter and its task.
+fn proposed(lawyer: TestClient) -> List<Text> {
+  reply = lawyer.get(proposed_this_week)
+  List.filled_by(reply.int_at("answers.size"), i => {
+    (start, end) = (reply.text_at("answers.{i}.start"), reply.text_at("answers.{i}.end"))
+    is_billable = reply.json_at("answers.{i}.not_billable") == "false"
+    matter = if is_billable { reply.text_at("answers.{i}.matter") } else { "not billable" }
+    copy "{start[11..16]}-{end[11..16]} {matter} {reply.text_at("answers.{i}.task")}".trim()
+  })
+}
+
+test "she sends her proposals back as a batch, and nothing reaches billing" with scenarios {
+  in_plain_firm(ann => {
+    submit_lease_morning(ann)
+    _ = answer(ann, "09:00", "09:40", "ACME-1", "draft lease")
+    before = all_seen(ann)
+    expect proposed(ann) == ["09:46-10:00 ACME-1 draft lease", "10:00-10:03 not billable"]
+    proposals = ann.get(proposed_this_week)
+    expect proposals.json_at("more") == "false" and proposals.json_at("held") == "[]"
+    expect all_seen(ann) == before
+
+    expect send_back(ann, proposals).status() == 201
+    sheet = ann.get("{tuesday}/entries")
+    expect column(sheet, "entries", "time") == time_json(54, 0, 54, 6)
+    expect log_in("clerk").get("/entries").body == `{"items":[]}`
+    expect proposed(ann).is_empty()
+    expect refusal(send_back(ann, proposals)) == "409 already_settled at 0"
+  })
+}
+
+test "proposals that a new trace has overtaken are refused" with scenarios {
+  in_plain_firm(ann => {
+    submit_lease_morning(ann)
+    _ = answer(ann, "09:00", "09:40", "ACME-1", "draft lease")
+    proposals = ann.get(proposed_this_week)
+    _ = submit(ann, [call_with("Erik", "09:50", "09:52")])
+    expect refusal(send_back(ann, proposals)) == "409 several_stretches at 0"
+    expect ann.get(tuesday).body.count(`"answer"`) == 1
+  })
+}
+
+test "a proposal takes the task of her nearest answer about the same thing" with scenarios {
+  in_plain_firm(ann => {
+    _ = submit(ann, [
+      edit_of("lease.docx", "09:00", "09:10"),
+      edit_of("lease.docx", "10:00", "10:10"),
+      edit_of("lease.docx", "11:00", "11:10"),
+      edit_of("lease.docx", "11:30", "11:40"),
+      call_with("Dana", "10:10", "10:20"),
+      edit_of("ACME-1-notes.docx", "12:00", "12:10"),
+      edit_of("lease.docx", "24T09:00", "24T09:10"),
+    ])
+    _ = answer(ann, "11:00", "11:10", "ACME-1", "revise")
+    _ = answer(ann, "10:10", "10:20", "ACME-1", "phone")
+    _ = answer(ann, "09:00", "09:10", "ACME-1", "draft")
+    expect proposed(ann) == [
+      "10:00-10:10 ACME-1 draft",
+      "11:30-11:40 ACME-1 revise",
+      "12:00-12:10 ACME-1",
+      "09:00-09:10 ACME-1",
+    ]
+  })
+}
+
+test "a stretch of over four hours, or of a confirmed task, is held and still asked about"
+    with scenarios {
+  in_plain_firm(ann => {
+    _ = submit(ann, [
+      edit_of("ACME-1-brief.docx", "22T08:00", "22T12:01"),
+      edit_of("ACME-1-brief.docx", "09:00", "10:00"),
+      edit_of("ACME-1-brief.docx", "11:00", "12:00"),
+      edit_of("ACME-1-brief.docx", "24T08:00", "24T12:00"),
+    ])
+    _ = answer(ann, "09:00", "10:00", "ACME-1")
+    _ = confirm(ann, "ACME-1", 60, "Drafting")
+    expect proposed(ann) == ["08:00-12:00 ACME-1"]
+    expect asked(ann) == "60? 241 240 60"
+    reply = ann.get(proposed_this_week)
+    expect column(reply, "held", "reason") == `"too_long" "already_confirmed"`
+    expect reply.json_at("held.0")
+      == `{"date":"2027-02-22","start":"2027-02-22T08:00:00-05:00",`
+        + `"end":"2027-02-22T12:01:00-05:00","matter":"ACME-1","reason":"too_long"}`
+
+    // Its length is the first reason.
+    _ = submit(ann, [edit_of("ACME-1-brief.docx", "12:05", "15:01")])
+    expect column(ann.get(proposed_this_week), "held", "reason") == `"too_long" "too_long"`
+  })
+}
+
+test "proposals are for lawyers, about at most a month, and about time that has passed"
+    with scenarios {
+  in_plain_firm(ann => {
+    for other in [log_in("clerk"), log_in("boss")] {
+      expect other.get(proposed_this_week).status() == 403
+    }
+
+    expect ann.get("/proposals?first=2027-01-01&last=2027-01-31").status() == 200
+    expect ann.get("/proposals?first=2027-01-01&last=2027-02-01").text_at("error") == "bad_range"
+    expect ann.get("/proposals?first=2027-01-02&last=2027-01-01").text_at("error") == "bad_range"
+
+    _ = submit(ann, [
+      trial("2027-03-01T09:00:00Z", "2027-03-01T10:00:00Z"),
+      trial("2027-03-01T11:00:00Z", "2027-03-01T16:00:00Z"),
+    ])
+    for (pause, answers, held) in [(0s, 0, 0), (1h, 1, 0), (6h, 1, 1)] {
+      wait(pause)
+      reply = ann.get("/proposals?first=2027-03-01&last=2027-03-01")
+      expect reply.int_at("answers.size") == answers and reply.int_at("held.size") == held
+    }
+  })
+}
+
+// Fills the day's first minutes with traces of a minute each, every one a stretch by itself.
+fn submit_minutes(lawyer: TestClient, day: Int, count: Int) {
+  _ = submit(lawyer, List.filled_by(count, i => {
+    edit_of("ACME-1-{i % 2}.docx", minute_of(day, i), minute_of(day, i + 1))
+  }))
+}
+
+fn minute_of(day: Int, minute: Int) -> Text {
+  "{day}T{(minute / 60).zero_pad(2)}:{(minute % 60).zero_pad(2)}"
+}
+
+test "the earliest 500 are proposed, and the earliest 500 held" with scenarios {
+  in_plain_firm(ann => {
+    _ = answer(ann, "23:00", "23:10", "ACME-1")
+    _ = confirm(ann, "ACME-1", 10, "Drafting")
+    submit_minutes(ann, 22, 500)
+    submit_minutes(ann, 23, 501)
+    expect ann.get(proposed_this_week).json_at("more") == "false"
+
+    submit_minutes(ann, 24, 1)
+    reply = ann.get(proposed_this_week)
+    expect reply.json_at("more") == "true"
+    for (list, day) in [("answers", 22), ("held", 23)] {
+      expect reply.int_at("{list}.size") == 500
+      expect reply.text_at("{list}.499.end") == at(minute_of(day, 500))
+    }
+
+    expect send_back(ann, reply).int_at("answers.size") == 500
+    expect proposed(ann) == ["00:00-00:01 ACME-1"]
   })
 }
 
@@ -1049,8 +1197,9 @@ fn set_up_lawyer(name: Str) -> Customer {
     meeting("{name} meeting", "09:00", "10:00"),
     edit_of("{name}.docx", "10:00", "11:00"),
     call_with("{name} contact", "11:00", "11:10"),
+    edit_of("{name} BIRCH-1.docx", "24T09:00", "24T10:00"),
   ])
-  for path in [tuesday, "{tuesday}/traces", this_week] { _ = lawyer.get(path) }
+  for path in [tuesday, "{tuesday}/traces", this_week, proposed_this_week] { _ = lawyer.get(path) }
   _ = answer(lawyer, "09:00", "10:00", "ACME-1", "{name} task")
   _ = answer(lawyer, "10:00", "10:30", "BIRCH-1")
   _ = answer(lawyer, "10:30", "11:00", "ACME-2")
@@ -1072,7 +1221,13 @@ fn set_up_lawyer(name: Str) -> Customer {
     people: [lawyer],
     staff: [log_in("boss"), clerk],
     staff_only: ["/people/*", "/entries/*", "PUT /clients/:code", "PUT /matters/:code"],
-    refused: [(clerk, "/days/*"), (clerk, "/questions"), (clerk, "/traces"), (clerk, "/batches/*")],
+    refused: [
+      (clerk, "/days/*"),
+      (clerk, "/questions"),
+      (clerk, "/proposals"),
+      (clerk, "/traces"),
+      (clerk, "/batches/*"),
+    ],
     leavers: [(spare, spare.new_request("POST", "/logout", ""))],
   }
 }
@@ -1114,7 +1269,13 @@ test "nobody else can tell that Ann has traces or answers" with scenarios {
       _ = change_password(outsider, "ann password", "a better secret")
     }
 
-    worlds.also_get([tuesday, "{tuesday}/traces", "{tuesday}/entries", this_week])
+    worlds.also_get([
+      tuesday,
+      "{tuesday}/traces",
+      "{tuesday}/entries",
+      this_week,
+      proposed_this_week,
+    ])
   })
 }
 
@@ -1167,6 +1328,7 @@ test "nobody else can tell what's behind a confirmed entry" with scenarios {
       "{tuesday}/traces",
       "{tuesday}/entries",
       this_week,
+      proposed_this_week,
       "/entries?client=ACME&first=2027-02-23&last=2027-02-23&limit=1",
     ])
   })

@@ -76,6 +76,12 @@ fn open_questions(state: State, lawyer: Lawyer, date: WorkDate, now: Moment) -> 
 
 const max_days = 31
 
+pub fn check_range(first: WorkDate, last: WorkDate) {
+  if not (0 <= time.days_between(first, last) < max_days) {
+    fail error.bad_request("ask about 1 to {max_days} days", code: "bad_range")
+  }
+}
+
 type Limit = Int where 1 <= it <= 100
 data Wanted is http.Query { first: WorkDate, last: WorkDate, limit: Limit = 10 }
 
@@ -97,10 +103,7 @@ fn ask(caller: SignedIn<Text>, request: Request, wanted: Wanted) -> Questions {
   now = Clock.now()
   database.read(request, state => {
     lawyer = access.reader_for(state, caller)
-    if not (0 <= time.days_between(wanted.first, wanted.last) < max_days) {
-      fail error.bad_request("ask about 1 to {max_days} days", code: "bad_range")
-    }
-
+    check_range(wanted.first, wanted.last)
     reply(state, lawyer, open_in_range(state, lawyer, wanted, now), wanted.limit)
   })
 }

@@ -140,7 +140,9 @@ pub fn Sheet.withdraw_batch(edit self, batch: Text) -> List<Answer> {
   withdrawn
 }
 
-fn Sheet.is_confirmed(self, task: Task?) -> Bool { @confirmed.any(entry => entry.matches(task)) }
+pub fn Sheet.is_confirmed(self, task: Task?) -> Bool {
+  @confirmed.any(entry => entry.matches(task))
+}
 
 // Closes a task to changes, and returns what to bill for it.
 pub fn Sheet.confirm(edit self, task: Task, entry_id: Str, increment: Increment) -> Charge {
