@@ -44,10 +44,20 @@ pub fn most_at_once(spans: [Span]) -> Int {
 pub type Clue = distinct Text
 
 pub fn Trace.clues(self) -> Set<Clue> {
-  var clues = Set.of(@contacts.map(contact => Clue("contact {contact_key(contact)}")))
+  var clues = Set.of(@contacts.map(contact => contact_clue(contact)))
   if @document_clue() is some(clue) { clues.add(clue) }
   clues
 }
+
+// Returns the document and then the contacts, each with its spelling in this trace.
+pub fn Trace.named_clues(self) -> List<(Clue, Text)> {
+  var named = List<(Clue, Text)>()
+  if @document is some(name) and @document_clue() is some(clue) { named.push((clue, name)) }
+  for contact in @contacts { named.push((contact_clue(contact), contact)) }
+  named
+}
+
+fn contact_clue(contact: Str) -> Clue { Clue("contact {contact_key(contact)}") }
 
 pub fn Trace.document_clue(self) -> Clue? { Clue("document {unicode.name_key(try @document)}") }
 

@@ -827,6 +827,10 @@ test "she sends her proposals back as a batch, and nothing reaches billing" with
     expect proposed(ann) == ["09:46-10:00 ACME-1 draft lease", "10:00-10:03 not billable"]
     proposals = ann.get(proposed_this_week)
     expect proposals.json_at("more") == "false" and proposals.json_at("held") == "[]"
+    expect proposals.json_at("totals")
+      == `[{"date":"2027-02-23","matter":"ACME-1","task":"draft lease","minutes":14,`
+        + `"pause_minutes":0,"evidence":["lease.docx"]},`
+        + `{"date":"2027-02-23","matter":null,"task":"","minutes":3,"pause_minutes":3,"evidence":[]}]`
     expect all_seen(ann) == before
 
     expect send_back(ann, proposals).status() == 201
@@ -869,6 +873,27 @@ test "a proposal takes the task of her nearest answer about the same thing" with
       "12:00-12:10 ACME-1",
       "09:00-09:10 ACME-1",
     ]
+  })
+}
+
+test "a total adds up a day's task, with its first ten different documents and contacts"
+    with scenarios {
+  in_plain_firm(ann => {
+    _ = submit(ann, [
+      edit_of("BIRCH-1 plan", "08:00", "08:10"),
+      edit_of("ACME-1 Lease", "08:10", "08:20"),
+      edit_of("acme-1 lease", "08:22", "08:30"),
+      meeting_with(["acme-1", "+1 555 0100", "1-555-0100", "ACME-1"], "08:31", "08:40"),
+      meeting_with(List.filled_by(9, i => "ACME-1 {i}"), "08:42", "09:00"),
+      edit_of("ACME-1 Lease", "24T08:00", "24T08:05"),
+    ])
+    reply = ann.get(proposed_this_week)
+    expect column(reply, "totals", "matter") == `"BIRCH-1" "ACME-1" null "ACME-1"`
+    expect column(reply, "totals", "minutes") == "10 47 3 5"
+    expect column(reply, "totals", "pause_minutes") == "0 2 3 0"
+    first: List<Text> = ["ACME-1 Lease", "acme-1", "+1 555 0100"]
+    expect reply.json_at("totals.1.evidence")
+      == json.encode(first + List.filled_by(7, i => "ACME-1 {i}"))
   })
 }
 
@@ -942,6 +967,7 @@ test "the earliest 500 are proposed, and the earliest 500 held" with scenarios {
     submit_minutes(ann, 24, 1)
     reply = ann.get(proposed_this_week)
     expect reply.json_at("more") == "true"
+    expect column(reply, "totals", "minutes") == "500"
     for (list, day) in [("answers", 22), ("held", 23)] {
       expect reply.int_at("{list}.size") == 500
       expect reply.text_at("{list}.499.end") == at(minute_of(day, 500))
