@@ -129,7 +129,14 @@ pub fn send_batch(lawyer: TestClient, answers: [Text]) -> Reply {
   lawyer.post("/batches", "\{\"answers\":[{answers.join(",")}]}")
 }
 
+pub const this_week = "/questions?first=2027-02-22&last=2027-02-26"
 pub const proposed_this_week = "/proposals?first=2027-02-22&last=2027-02-26"
+
+// All that she can see of the week's first two days, and of the week's guesses.
+pub fn all_seen(lawyer: TestClient) -> List<Text> {
+  paths = ["/days/2027-02-22", tuesday, "{tuesday}/entries", this_week, proposed_this_week]
+  paths.map(path => lawyer.get(path).body)
+}
 
 pub fn send_back(lawyer: TestClient, proposals: Reply) -> Reply {
   lawyer.post("/batches", "\{\"answers\":{proposals.json_at("answers")}}")

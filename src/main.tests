@@ -10,7 +10,7 @@ import server/two_worlds
 import ./firm {
   answer, appoint, at, call_with, confirm, edit_of, hire_lawyer, meeting, submit, tuesday, hire,
   join, log_in, manager_settings, meeting_with, open_firm, change_password, try_password, dated,
-  send_batch, proposed_this_week, send_back,
+  send_batch, proposed_this_week, send_back, this_week, all_seen,
 }
 import ./model { Actions, Model }
 
@@ -427,8 +427,6 @@ test "the end of a stranger's phone number isn't a matter's code" with scenarios
 
 // ## Questions
 
-const this_week = "/questions?first=2027-02-22&last=2027-02-26"
-
 // Returns each question's length, with a "?" if it's doubtful.
 fn asked(lawyer: TestClient) -> Text {
   reply = lawyer.get(this_week)
@@ -738,12 +736,6 @@ test "when two batches race for a minute, one is saved whole and the other not a
       expect ann.get("/days/2027-02-2{4 + i}").contains("batch") == (reply.status() == 201)
     }
   })
-}
-
-// All that she can see of the week's first two days, and of their guesses.
-fn all_seen(lawyer: TestClient) -> List<Text> {
-  paths = ["/days/2027-02-22", tuesday, "{tuesday}/entries", this_week, proposed_this_week]
-  paths.map(path => lawyer.get(path).body)
 }
 
 test "undoing a batch withdraws all that remain of it, or none if one is in an entry"

@@ -1,7 +1,10 @@
 // A plain model of Ann's Tuesday, written from the spec. It shares no code with the server, and
 // main.tests runs the two side by side.
-import server/scenarios { TestClient, kill, start }
-import ./firm { answer, at, confirm, edit_of, submit, tuesday }
+import server/scenarios { Reply, TestClient, kill, start }
+import ./firm {
+  all_seen, answer, at, confirm, dated, edit_of, proposed_this_week, send_back, send_batch, submit,
+  tuesday,
+}
 
 // The morning has few slots, documents and tasks, so that actions often meet. A gap of one slot is
 // a pause, and a gap of two isn't.
@@ -15,13 +18,20 @@ pub table Work | matter: Str | task: Str | increment: Int {
   lease        | "ACME-1"    | "lease"   | 6
   calls        | "ACME-1"    | "calls"   | 6
   merger       | "BIRCH-1"   | "lease"   | 15
+  unnamed      | "ACME-1"    | ""        | 6
+  other        | "BIRCH-1"   | ""        | 15
   lunch        | ""          | ""        | 1
 }
+
+pub data Said { first: Slot, extra: Few, work: Work }
 
 // A `Slot` and a `Few` are where something starts, and how many more slots it takes.
 pub type Action =
   | edit_document(Slot, Few, Bool)
   | give(Slot, Few, Work)
+  | give_together(Said, Said?, Said?)
+  | accept_proposals
+  | undo(Few)
   | withdraw(Slot)
   | hand_over(Slot)
   | recall(Few)
@@ -30,13 +40,14 @@ pub type Action =
 
 pub type Actions = List<Action> where it.size <= 24
 
-data Given { id: Text, work: Work }
+data Given { id: Text, work: Work, batch: Text? = none }
 data Billed { id: Text, work: Work, minutes: Int, is_accepted: Bool = false }
 
 pub type Model {
   documents: List<Set<Text>> = List.filled(slot_count, Set()),
   answers: List<Given?> = List.filled(slot_count, none),
   billed: List<Billed> = [],
+  batches: List<Text> = [],
 }
 
 pub fn Model.new() -> Model { Model {} }
@@ -56,6 +67,18 @@ fn Model.evidence(self, slot: Int) -> Set<Text> {
   @documents[if is_sitting { slot - 1 } else { slot }]
 }
 
+// Returns the code that refuses this answer, if any does.
+fn Model.refusal(self, first: Int, end: Int, work: Work) -> Text? {
+  if @answers[first..end].any(given => given is not none) { return "already_settled" }
+  if @is_billed(work) { return "already_confirmed" }
+  is_one_stretch = every slot in first..end { @evidence(slot) == @evidence(first) }
+  if is_one_stretch { none } else { "several_stretches" }
+}
+
+fn Model.record(edit self, first: Int, end: Int, given: Given) {
+  for slot in first..end { @answers[slot] = given }
+}
+
 // Takes the action on both the server and the model, and expects them to agree on whether it's
 // done.
 pub fn Model.act(edit self, ann: TestClient, clerk: TestClient, action: Action) {
@@ -67,14 +90,51 @@ pub fn Model.act(edit self, ann: TestClient, clerk: TestClient, action: Action) 
     }
     :give(first, extra, work) => {
       end = min(first + extra + 1, slot_count)
-      is_free = every slot in first..end {
-        @answers[slot] is none and @evidence(slot) == @evidence(first)
-      }
-
       reply = answer(ann, time_of(first), time_of(end), work.matter, work.task)
-      expect reply.status() == if is_free and not @is_billed(work) { 201 } else { 409 }
-      if reply.status() != 201 { return }
-      for slot in first..end { @answers[slot] = Given { id: reply.text_at("id"), work } }
+      if @refusal(first, end, work) is some(code) {
+        expect reply.status() == 409 and reply.text_at("error") == code
+      } else {
+        expect reply.status() == 201
+        @record(first, end, Given { id: reply.text_at("id"), work })
+      }
+    }
+    :give_together(one, second, third) => {
+      batch = [some(one), second, third].filter_map(said => said)
+      sent = batch.map(
+        (Said { first, extra, work }) => (Int(first), min(first + extra + 1, slot_count), work)
+      )
+      bodies = sent.map(
+        ((first, end, work)) => dated(time_of(first), time_of(end), work.matter, work.task)
+      )
+
+      // It's first tried and undone, which has to leave no mark.
+      before = all_seen(ann)
+      tried = send_batch(ann, bodies)
+      if tried.status() == 201 { _ = ann.delete("/batches/{tried.text_at("id")}") }
+      expect all_seen(ann) == before
+      @expect_batch(sent, send_batch(ann, bodies))
+    }
+    :accept_proposals => {
+      proposals = ann.get(proposed_this_week)
+      sent = List.filled_by(proposals.int_at("answers.size"), i => proposal(proposals, i))
+      likely = ann.get("/questions?first=2027-02-23&last=2027-02-23").body.count(`"doubtful":false`)
+      expect sent.size + proposals.int_at("held.size") == likely
+      if sent.is_empty() { return }
+      reply = send_back(ann, proposals)
+      expect reply.status() == 201
+      @expect_batch(sent, reply)
+    }
+    :undo(which) => {
+      if @batches.is_empty() { return }
+      id = copy @batches[which % @batches.size]
+      left = @answers.filter_map(given => given).filter(given => given.batch == some(id))
+      status = ann.delete("/batches/{id}").status()
+      is_billed = left.any(given => @is_billed(given.work))
+      expect status == if left.is_empty() { 404 } else if is_billed { 409 } else { 204 }
+      if status != 204 { return }
+      for edit each in @answers {
+        if each?.batch == some(id) { each = none }
+      }
     }
     :withdraw(slot) => {
       given = copy @answers[slot] else return
@@ -114,6 +174,39 @@ pub fn Model.act(edit self, ann: TestClient, clerk: TestClient, action: Action) 
       start([])
     }
   }
+}
+
+// A batch is as its answers would be one by one, unless one of them is refused.
+fn Model.expect_batch(edit self, sent: [(Int, Int, Work)], reply: Reply) {
+  var trial = copy self
+  for index, (first, end, work) in sent {
+    if trial.refusal(first, end, work) is some(code) {
+      expect reply.status() == 409 and reply.text_at("error") == code
+      expect reply.int_at("index") == index
+      return
+    }
+
+    trial.record(first, end, Given { id: "", work })
+  }
+
+  expect reply.status() == 201
+  batch = reply.text_at("id")
+  @batches.push(batch)
+  for index, (first, end, work) in sent {
+    @record(first, end, Given { id: reply.text_at("answers.{index}.id"), work, batch })
+  }
+}
+
+fn proposal(reply: Reply, i: Int) -> (Int, Int, Work) {
+  slots = List.filled_by(slot_count + 1, slot => at(time_of(slot)))
+  is_billable = reply.json_at("answers.{i}.not_billable") == "false"
+  matter = if is_billable { reply.text_at("answers.{i}.matter") } else { "" }
+  task = reply.text_at("answers.{i}.task")
+  (
+    slots.find(reply.text_at("answers.{i}.start")) else panic("it starts between slots"),
+    slots.find(reply.text_at("answers.{i}.end")) else panic("it ends between slots"),
+    Work.all.first_where(it => it.matter == matter and it.task == task) else panic("no such task"),
+  )
 }
 
 pub fn Model.expect_entries(self, clerk: TestClient) {
