@@ -110,3 +110,5 @@
 - Questions cover up to 31 days at a time, and each shows up to 10 of its traces.
 - Proposals cover up to 31 days too, with the earliest 500 answers and the earliest 500 held stretches.
 - A batch has 1 to 500 answers, on any days, and up to 2 MiB, which is room for any proposals.
+  Other people's writes wait while it's saved or undone. That takes seconds only if its traces have
+  tens of thousands of different documents and contacts.

@@ -13,9 +13,13 @@ import ./state { database, State }
 import ./stretches
 
 pub fn add_routes(edit router: http.Router<Text>) {
-  // The body has room for the longest task names, even if each of their characters is escaped.
-  router.with(http.Options { max_body: 2 << 20 }, group => group.write("POST /batches", give))
-  router.write("DELETE /batches/:id", undo)
+  // Any proposals have to be accepted. So the body has room for the longest task names, even if
+  // each character is escaped, and there's time and memory to learn 2,550 names from each answer.
+  options = http.Options { max_body: 2 << 20, time_limit: 5m, cpu: 5s, memory: 2 << 30 }
+  router.with(options, group => {
+    group.write("POST /batches", give)
+    group.write("DELETE /batches/:id", undo)
+  })
 }
 
 pub const max_answers = 500

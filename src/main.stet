@@ -81,7 +81,9 @@ fn main() {
 
   // Check the settings first, since opening the data may upgrade it, and that can't be undone.
   http_config.validate(host)
-  opened = database.open()
+
+  // One batch can change over a million histories, which is more than the default allows.
+  opened = database.open(saved_state.Options { max_change_bytes: 1 << 30 })
   operator = opened.operator()
   with saved_state.Store = take opened {
     relearning.run(operator)

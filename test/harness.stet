@@ -41,3 +41,9 @@ pub fn enter(path: Url, name: Str) -> (Text, web.Client) {
 pub fn send(api: web.Client, method: Str, path: Url, body: Str) {
   _ = api.request(path, web.Request { method, body: :bytes("application/json", copy body.bytes) })
 }
+
+pub fn hire(boss: web.Client, name: Str, role: Str) -> web.Client {
+  (id, api) = enter("/join", name)
+  send(boss, "PUT", "/people/{id}", json.object().put("role", role).finish())
+  api
+}

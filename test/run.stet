@@ -4,13 +4,7 @@ import exec
 import json { Json }
 import time
 import web
-import ./harness { enter, send, start }
-
-fn hire(boss: web.Client, name: Str, role: Str) -> web.Client {
-  (id, api) = enter("/join", name)
-  send(boss, "PUT", "/people/{id}", json.object().put("role", role).finish())
-  api
-}
+import ./harness { enter, hire, send, start }
 
 fn at(minute: Int) -> Text {
   time.format(time.Date { year: 2025, month: 3, day: 4 }.start_of_day() + 1m * minute)
