@@ -47,3 +47,7 @@ pub fn hire(boss: web.Client, name: Str, role: Str) -> web.Client {
   send(boss, "PUT", "/people/{id}", json.object().put("role", role).finish())
   api
 }
+
+pub fn expect_text(found: Str, wanted: Str) {
+  if found != wanted { panic("expected \"{wanted}\", but found \"{found}\"") }
+}

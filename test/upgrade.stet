@@ -15,13 +15,9 @@ import exec
 import io
 import json { Json }
 import web
-import ./harness { enter, send, start }
+import ./harness { enter, expect_text, send, start }
 
 const earlier_data = embed "earlier_data/"
-
-fn expect_text(found: Str, wanted: Str) {
-  if found != wanted { panic("expected \"{wanted}\", but found \"{found}\"") }
-}
 
 data Time is Json { worked_minutes: Int, billed_minutes: Int }
 data Confirmed is Json { id: Text }
