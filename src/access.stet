@@ -115,6 +115,11 @@ pub fn Lawyer.save_sheet(self, edit state: State, date: Date, take sheet: Sheet)
 
 // Returns the days on which she still has an answer from that batch.
 pub fn Lawyer.dates_of_batch(self, state: State, batch: Text) -> List<Date> {
+  claim every date: Date {
+    result.has(date)
+      == any answer in state.answers_on((@id(), date)) { answer.batch == some(batch) }
+  }
+
   dates = state.sheets.keys_in(:under(@id())).map(key => key.1)
   dates.filter(date => @sheet(state, date).answers.any(answer => answer.batch == some(batch)))
 }

@@ -2,13 +2,15 @@
 import error
 import format { Flat }
 import json { Json, RawJson }
+import time { Date }
 import server/http { Request, Response, SignedIn }
 import server/verbs { Verbs }
 import ./access { Lawyer }
 import ./clock { Day, Span, WorkDate }
 import ./days { AnswerView, NewAnswer }
 import ./journal
-import ./sheet { Answer, Sheet }
+import ./pairing
+import ./sheet { Answer, Sheet, tidied }
 import ./state { database, State }
 import ./stretches
 
@@ -61,6 +63,13 @@ fn check_all(
   unread: [RawJson],
   now: Moment,
 ) -> List<Checked> {
+  // There's one answer for each that she sent, in order, with its own date, time, matter and task.
+  claim if succeeds {
+    result.size == unread.size and every i in 0..unread.size {
+      is_as_sent(result[i], decoded(unread[i]), lawyer) and result[i].answer.batch == some(batch)
+    }
+  }
+
   var trials = Map<WorkDate, Trial>(), checked = List<Checked>()
   for index, raw in unread {
     next = check_one(state, lawyer, edit trials, batch, index, decoded(raw), now) catch reason {
@@ -71,6 +80,14 @@ fn check_all(
   }
 
   checked
+}
+
+spec fn is_as_sent(checked: Checked, sent: Sent, lawyer: Lawyer) -> Bool {
+  (answer, new) = (checked.answer, sent.fields.value)
+  checked.date == sent.date
+    and Day(lawyer.zone, sent.date).span(new.start, new.end) == answer.span
+    and answer.task?.matter == new.matter
+    and if answer.task is some(task) { task.name == tidied(new.task) }
 }
 
 // Fails with the code that the server gives a single answer's body.
@@ -112,10 +129,32 @@ fn check_one(
 
 // Each day is saved, and learned from, just once.
 fn save_all(edit state: State, lawyer: Lawyer, checked: [Checked]) {
-  for date in Set.of(checked.map(it => it.date)).keys() {
+  // Each of her days gains just its own answers, and nobody else's gains any.
+  claim if succeeds {
+    every day: (Text, Date) {
+      added = if day.0 == lawyer.id() { given_on(checked, day.1) } else { [] }
+      state.answers_on(day) == (old state).answers_on(day) + added
+    }
+  }
+
+  claim journal.differs_only_in_her_answers(state, old state, lawyer.id())
+  claim if succeeds and pairing.holds(old state) { pairing.holds(state) }
+
+  dates = Set.of(checked.map(it => it.date)).keys()
+  for done, date in dates {
+    invariant every day: (Text, Date) {
+      is_done = day.0 == lawyer.id() and any i in 0..done { dates[i] == day.1 }
+      added = if is_done { given_on(checked, day.1) } else { [] }
+      state.answers_on(day) == (old state).answers_on(day) + added
+    }
+
     answers = checked.filter(it => it.date == date).map(it => it.answer)
     journal.settle(edit state, lawyer, date, answers)
   }
+}
+
+spec fn given_on(checked: [Checked], date: Date) -> [Answer] {
+  checked.filter(it => it.date == date).map(it => it.answer)
 }
 
 fn undo(caller: SignedIn<Text>, request: Request, id: Text) -> Response {
@@ -128,7 +167,27 @@ fn undo(caller: SignedIn<Text>, request: Request, id: Text) -> Response {
 
 // If a later day refuses, the store discards what was done to the earlier ones.
 fn withdraw_all(edit state: State, lawyer: Lawyer, batch: Text) {
+  // Each of her days loses all of its answers from that batch, and no day loses any other.
+  claim if succeeds {
+    every day: (Text, Date) {
+      was = (old state).answers_on(day)
+      state.answers_on(day)
+        == if day.0 == lawyer.id() { was.filter(it => it.batch != some(batch)) } else { was }
+    }
+  }
+
+  claim journal.differs_only_in_her_answers(state, old state, lawyer.id())
+  claim if succeeds and pairing.holds(old state) { pairing.holds(state) }
+
   dates = lawyer.dates_of_batch(state, batch)
   if dates.is_empty() { fail error.not_found() }
-  for date in dates { journal.withdraw_batch(edit state, lawyer, date, batch) }
+  for done, date in dates {
+    invariant every day: (Text, Date) {
+      is_done = day.0 == lawyer.id() and any i in 0..done { dates[i] == day.1 }
+      was = (old state).answers_on(day)
+      state.answers_on(day) == if is_done { was.filter(it => it.batch != some(batch)) } else { was }
+    }
+
+    journal.withdraw_batch(edit state, lawyer, date, batch)
+  }
 }

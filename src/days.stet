@@ -129,6 +129,13 @@ fn save_answer(
 
 // Makes the checks that don't depend on her traces or her other answers.
 pub fn answer_for(state: State, day: Day, id: Str, new: NewAnswer, now: Moment) -> Answer {
+  claim if succeeds {
+    day.span(new.start, new.end) == result.span
+      and result.task?.matter == new.matter
+      and (if result.task is some(task) { task.name == tidied(new.task) })
+      and new.end <= now
+  }
+
   span = day.span(new.start, new.end)
     else fail error.bad_request("give whole minutes of that day, in order", code: "bad_times")
   if new.end > now {

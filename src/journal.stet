@@ -24,6 +24,20 @@ pub spec fn differs_only_in_her_evidence(state: State, before: State, lawyer_id:
     }
 }
 
+// Nothing differs but that lawyer's own sheets and histories. So no trace or entry does.
+pub spec fn differs_only_in_her_answers(state: State, before: State, lawyer_id: Str) -> Bool {
+  identical(state, State { ..before, sheets: state.sheets, histories: state.histories })
+    and (every key: (Text, Date) {
+      identical(state.sheets.row(key), before.sheets.row(key))
+        or (key.0 == lawyer_id and if state.sheets.row(key) is some(row) { row.owner == lawyer_id })
+    })
+    and every key: (Text, [u8; 32]) {
+      identical(state.histories.row(key), before.histories.row(key))
+        or (key.0 == lawyer_id
+          and if state.histories.row(key) is some(row) { row.owner == lawyer_id })
+    }
+}
+
 // `traces` are by id, and mustn't be saved already.
 pub fn add_traces(edit state: State, lawyer: Lawyer, date: Date, traces: Map<Text, Trace>) {
   claim differs_only_in_her_evidence(state, old state, lawyer.id())
@@ -64,6 +78,7 @@ pub fn settle(edit state: State, lawyer: Lawyer, date: Date, answers: [Answer]) 
     state.answers_on(day) == (old state).answers_on(day) + answers
   }
 
+  claim differs_only_in_her_answers(state, old state, lawyer.id())
   claim state.sheets.differs_only_at(old state.sheets, day)
   claim if succeeds and pairing.holds(old state) { pairing.holds(state) }
 
@@ -98,6 +113,7 @@ pub fn withdraw_batch(edit state: State, lawyer: Lawyer, date: Date, batch: Text
     state.answers_on(day) == (old state).answers_on(day).filter(it => it.batch != some(batch))
   }
 
+  claim differs_only_in_her_answers(state, old state, lawyer.id())
   claim state.sheets.differs_only_at(old state.sheets, day)
   claim if succeeds and pairing.holds(old state) { pairing.holds(state) }
 

@@ -270,6 +270,8 @@ fn answers_in(stored: Private<Sheet>?, reader: Reader) -> List<Answer> {
 
 // Returns whether `longer` has all of `shorter`'s answers, and more.
 fn has_more(longer: [Answer], shorter: [Answer]) -> Bool {
+  claim result == (longer.size > shorter.size and every answer in shorter { longer.has(answer) })
+
   if longer.size <= shorter.size { return false }
   known = Set.of(longer)
   shorter.all(answer => known.has(answer))
