@@ -2,8 +2,9 @@
 
 An HTTP service that rebuilds one firm's timesheets. A lawyer submits her calendar entries, calls
 and document editing times. The service cuts her days into stretches, guesses their matters, and
-asks about the largest doubtful one first. It adds up each task's fragments, rounds the total by the
-client's terms, and hands the entries that she confirms to the billing staff.
+asks about the largest doubtful one first. She can look over the likely ones and accept them together.
+It adds up each task's fragments, rounds the total by the client's terms, and hands the entries that
+she confirms to the billing staff.
 
 ## Running it
 
@@ -46,7 +47,11 @@ That release can't open the data afterward, so keep a copy of the folder if you 
     api $ann POST /days/2026-12-01/answers '{"start":"2026-12-01T13:00:00Z","end":"2026-12-01T14:35:00Z","matter":"ACME-1"}'
     api $ann GET '/questions?first=2026-11-30&last=2026-12-04&limit=1'
     api $ann POST /days/2026-12-01/answers '{"start":"2026-12-01T14:35:00Z","end":"2026-12-01T14:45:00Z","not_billable":true}'
-    api $ann POST /days/2026-12-01/answers '{"start":"2026-12-01T14:45:00Z","end":"2026-12-01T15:05:00Z","matter":"ACME-1"}'
+
+    # The later edit is proposed. She sends the proposals' answers back as a batch.
+    api $ann GET '/proposals?first=2026-11-30&last=2026-12-04'
+    api $ann POST /batches '{"answers":[
+      {"date":"2026-12-01","start":"2026-12-01T14:45:00Z","end":"2026-12-01T15:05:00Z","matter":"ACME-1"}]}'
 
     # She confirms the entry. Billing sees 115 minutes worked, 5 of rounding and 120 billed.
     api $ann POST /days/2026-12-01/entries '{"matter":"ACME-1","worked_minutes":115,"description":"Revised the warehouse lease"}'
@@ -71,10 +76,13 @@ makes it safe to repeat. Lists that have `items` take `limit`, and the last page
 | | `POST /traces` | `traces`, each with `kind` (`calendar`, `call` or `document`), `start`, `end`, `title`?, `document`?, `contacts`? |
 | | `GET /days/:date/traces` | |
 | | `DELETE /days/:date/traces/:id` | |
-| | `GET /days/:date` | The day's stretches, each with its guesses or its answer |
+| | `GET /days/:date` | The day's stretches, each with its `pause_minutes`, and its guesses or its answer |
 | | `GET /questions` | `first` and `last` dates, `limit`?. The open stretches, in asking order |
 | | `POST /days/:date/answers` | `start`, `end`, and either `matter` and `task`?, or `not_billable` |
 | | `DELETE /days/:date/answers/:id` | Withdraws the answer |
+| | `GET /proposals` | `first` and `last` dates. Returns `answers` for the likely stretches, `more`, their `totals`, and the stretches that are `held` |
+| | `POST /batches` | `answers`: 1 to 500, each with a `date` and a single answer's fields. Saves all or none. Returns `id` and `answers`, or a failure with the `index` of the first that's refused |
+| | `DELETE /batches/:id` | Withdraws all that remain of the batch, unless one is in a confirmed entry |
 | | `GET /days/:date/entries` | Each task's fragments and rounding, and its client's terms |
 | | `POST /days/:date/entries` | Confirms a task: `matter`, `task`?, `worked_minutes`, `description`, `activity_code`? |
 | | `DELETE /days/:date/entries/:id` | Recalls an entry that billing hasn't accepted |
@@ -85,12 +93,13 @@ makes it safe to repeat. Lists that have `items` take `limit`, and the last page
 | | `POST /entries/:id/release` | Lets its lawyer recall it again |
 
 A guess has a `confidence` in percent. A guess whose `matter` is null is that the time isn't
-billable. NOTES.md has the finer rules, and the limits.
+billable. An answer that came in a batch has its `batch`. NOTES.md has the finer rules, including those
+for pauses and all-day entries, and the limits.
 
 ## Where a likely guess can still be wrong
 
-A guess of 75% or more is likely, and its stretch is asked about last. Two rules hold guesses back,
-and neither makes them all right. No guess is billed until she answers and confirms.
+A guess of 75% or more is likely, and its stretch is proposed and asked about last. Two rules hold
+guesses back, and neither makes them all right. No guess is billed until she answers and confirms.
 
 **A stretch with a document or a contact that she has never answered for stays doubtful,** unless the
 matter's code is written in its traces.
@@ -106,6 +115,17 @@ matter's code is written in its traces.
   its minutes during calls, even if she really did work on it then.
 - A weak guess can become likely if a keyword, a code or another of her answers agrees with it.
 
+**A proposal's task name is a guess too.** It's that of her nearest answer that day with the same matter
+and a document or a contact in common, so she should read the totals before she sends them back.
+- Two tasks on one document aren't told apart. The stretch joins the nearer, however far off that is,
+  and even if it was a call that she took with the document open.
+- One task on two documents isn't joined, and no name comes from another day or another proposal.
+  Such a stretch is unnamed, so it's rounded apart from the named task unless she edits it.
+
+**A pause is judged only by the minutes on each side of it.** Five minutes on something else that left
+no trace are proposed with the sitting around them. Five minutes of work between two different
+traces are proposed as not billable. The totals show `pause_minutes`.
+
 ## How sure it is
 
 The numbers are those of the rules in NOTES.md. The proofs trust sign-in, the store, and the
@@ -117,7 +137,7 @@ to refuse every request, so that a good one is accepted is only tested.
    and no time is accepted under two dates of one zone, however its clocks change. Her zone can't
    change while she has saved days, and a matter never moves to another client. Looking up her zone
    is only tested.
-2. Only she changes her answers, one at a time, and never along with a trace or an entry. Giving
+2. Only she changes her answers, and never along with a trace or an entry. None is edited. Giving
    one adds the matter and time that she sent, and withdrawing one removes just that one. No route
    that saves works out a guess. Billing has one entry for each task that was confirmed, and no
    others, with the same lawyer, date, matter and minutes.
@@ -140,9 +160,15 @@ to refuse every request, so that a good one is accepted is only tested.
    her working hours that's over is a question, on every day that she asks about. The reply counts
    them all, and starts from the first: doubtful ones, then larger, then earlier. Each of these
    steps is proved by itself. Passing one's result to the next, loading the day's rows, where a day
-   is cut, and which stretches are doubtful are only tested.
+   is cut, what's a pause, and which stretches are doubtful are only tested.
 7. Only its lawyer adds or recalls an entry, and she can't recall an accepted one. Only billing
    staff edit an entry, and only its status.
+
+For rules 10 and 11, it's proved that a batch that passes its checks has one answer for each that she
+sent, with that date, time, matter and tidied task name, and that saving adds just those to her days.
+Undoing it removes all of its answers, and no others. Reading the request, passing the checked
+answers on to be saved, that a refusal changes nothing, and that undoing puts her guesses back are
+only tested. So is rule 12. Rule 13 is proved under 2.
 
 It's also proved that a lawyer changes only her own traces, answers and zone, that only the manager
 gives out roles, and that only billing staff edit clients and matters.
@@ -152,10 +178,13 @@ gives out roles, and that only billing staff edit clients and matters.
   and confirmations pair off starts from a new firm, so it takes older data to have passed this check.
 
 **Only tested**
-- The whole server, against a plain model of one morning: which answers, confirmations and recalls
-  are accepted, what billing's list shows, and what's asked in what order.
-- Cutting a day, and learning from answers, against minute-by-minute models. The guesses' numbers, by
-  examples.
+- The whole server, against a plain model of one morning: which answers, batches, undos,
+  confirmations and recalls are accepted, what billing's list shows, and what's asked in what order.
+  There, proposals that are sent back are accepted, and an undone batch changes nothing that she sees.
+- Which stretches are proposed or held, and the totals, by examples. A proposal's task name, against a
+  plain search.
+- Cutting a day, with its pauses and all-day entries, and learning from answers, against
+  minute-by-minute models. The guesses' numbers, by examples.
 - On drawn days: the two rules that hold guesses back, which codes a trace names, and that no guess
   depends on the order in which traces and answers came and went.
 - That a day's stretches and guesses don't depend on how many traces a sitting left that day, on the
@@ -167,5 +196,6 @@ gives out roles, and that only billing staff edit clients and matters.
   reply to anyone else, ids included, shows a confirmed entry's traces, task name, fragments or time
   of day.
 - Changing a password, including races with a login or another change, restarts, and wrong guesses.
-- Opening the previous release's data, on the built server: its tasks, entries and guesses.
-- Races, crashes and disk faults, in simulation, and the fullest day, on the built server.
+- Opening two earlier releases' data, on the built server: their answers, tasks, entries and guesses.
+- Races, crashes and disk faults, in simulation, and the fullest day and large batches, on the built
+  server. slow/batches.stet sends the largest proposals, and is run by hand.
