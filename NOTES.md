@@ -1,9 +1,10 @@
 # Notes
 
 ## Open questions about the spec
-- **Is a calendar entry from Monday noon to Wednesday noon all-day on Monday and Wednesday too?** It's
-  saved as one part for each day, and each part is judged by itself. So only Tuesday's is all-day, and
-  the other two still suggest and teach a matter.
+- **Which day has the hours between two zones' midnights?** The ticket keeps the earlier days as they
+  were, and every minute answerable. So a move's first day begins when the day before it ends. From
+  London to Los Angeles it has 32 hours, and its first eight show as the evening before. Going back it
+  has 16, and London's first eight hours of that date are on the day before.
 
 ## Rules that must always hold
 1. None of my minutes is assigned to two clients.
@@ -21,6 +22,8 @@
 11. Undoing a batch leaves my days and guesses as if I'd never sent it.
 12. Any proposals that I send back unedited are accepted, if nothing has changed meanwhile.
 13. Answers never come or go along with a trace or an entry, and saving never works out a guess.
+14. A move leaves my earlier days as they were, with their traces, answers and entries.
+15. After a move, I can still submit and answer for every minute that I work.
 
 ## Other rules
 - One server is one firm. Anyone who can reach it may join, and can do nothing without a role.
@@ -30,7 +33,12 @@
   account gets one try every 30 seconds, whoever sends it, and the rest get 429.
 - A thief who has her password can change it first, and shut her out. With only a token he can use up
   the account's tries, and so delay her change. The manager can close her traces by taking her role away.
-- A lawyer's time zone can change only while she has no traces and no answers.
+- A move puts her days from its `from` on in its zone, and replaces any move from the same or a later
+  date. Without `from`, the zone is for all her days. Either is refused if she has a trace or an answer
+  on any of those days, unless it would change no day's zone. A move needs a zone to move from.
+- `from` is in the years 2000 to 2999, as any date is. Zones are compared by name, so GB isn't Europe/London.
+- Each day begins when the one before it ends, and ends at midnight in its own zone. So a move's first
+  day can have up to 50 hours, or none if that midnight has already passed.
 - A trace's ends round to the nearest minute. One that's left with no minute is counted in the reply
   as `too_short`, and isn't kept. One that crosses midnight is split, and each part is deleted by itself.
 - Sending a trace again adds nothing. One that has changed is a new trace, so she deletes the old one.
@@ -44,7 +52,9 @@
 - An all-day entry is a calendar entry that covers every minute of a day in her zone, however long that
   day is. It suggests and teaches nothing. If the day has any trace that isn't one, even another
   calendar entry, it belongs to no stretch and hides no pause. It's still listed, and counts toward
-  the day's limits.
+  the day's limits. On a move's first day, it needn't cover the hours before the new zone's midnight.
+- Each day's part of a calendar entry is judged by itself. One from Monday noon to Wednesday noon is
+  all-day only on Tuesday, and its other two parts suggest and teach a matter.
 - An answer covers whole minutes that have passed, in one stretch. It may be just a part of it.
 - A trace that's added or deleted later never changes an answer.
 - Documents, contacts and task names match whatever their case. Turkish İ and ı don't match i and I.
@@ -58,7 +68,8 @@
 - A contact that has only digits and a phone number's punctuation matches by its digits, and is one
   word. It's saved in ASCII, with a hyphen for a dash or a slash. A keyword of digits and hyphens
   also matches without its hyphens.
-- Her answers teach only her own guesses. Withdrawing an answer, or deleting its traces, undoes that.
+- Her answers teach only her own guesses, in any zone. Withdrawing an answer, or deleting its traces,
+  undoes that.
 - An answered minute teaches each document or contact once, however many traces cover it.
 - Minutes that she answers for during a call give only a weak guess for a document in another trace.
   By themselves, all of a stretch's weak guesses come to 50% at most. Such a document does count as
