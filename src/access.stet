@@ -3,8 +3,6 @@
 import error
 import sha256
 import time { Date }
-import tzdata
-import zone { Zone }
 import server/http { SignedIn }
 import server/private_rows { Private, Reader }
 import server/saved_state { Operator, Tx }
@@ -12,6 +10,7 @@ import ./evidence { Clue, Trace }
 import ./learning { History }
 import ./sheet { Sheet }
 import ./state { Entry, State }
+import ./zones { Zones }
 
 // Lawyers and billing staff may both read the firm's clients and matters.
 pub fn permit_colleague(state: State, user_id: Str) {
@@ -37,7 +36,7 @@ pub fn permit_lawyer(state: State, user_id: Str) {
 }
 
 // The right to read one lawyer's private rows.
-pub check Lawyer { reader: Reader, pub readonly zone: Zone }
+pub check Lawyer { reader: Reader, pub readonly zones: Zones }
 
 pub fn reader_for(state: State, caller: SignedIn<Text>) -> Lawyer {
   claim if succeeds {
@@ -45,7 +44,7 @@ pub fn reader_for(state: State, caller: SignedIn<Text>) -> Lawyer {
   }
 
   permit_lawyer(state, caller.id)
-  Lawyer { reader: private_rows.read_as(caller.id), zone: zone_of(state, caller.id) }
+  Lawyer { reader: private_rows.read_as(caller.id), zones: zones_of(state, caller.id) }
 }
 
 // The same, inside a change.
@@ -55,7 +54,7 @@ pub fn writer_for(state: State, tx: Tx) -> Lawyer {
   }
 
   permit_lawyer(state, tx.user_id)
-  Lawyer { reader: private_rows.read_as(tx.user_id), zone: zone_of(state, tx.user_id) }
+  Lawyer { reader: private_rows.read_as(tx.user_id), zones: zones_of(state, tx.user_id) }
 }
 
 // The same, for a change that the server makes in her name as it starts, even if she has lost her
@@ -64,13 +63,13 @@ pub fn stand_in_for(state: State, edit tx: Tx, operator: Operator, lawyer_id: St
   claim if succeeds { result.reader.owner == tx.user_id }
 
   tx.act_for(operator, lawyer_id)
-  Lawyer { reader: private_rows.read_as(tx.user_id), zone: zone_of(state, tx.user_id) }
+  Lawyer { reader: private_rows.read_as(tx.user_id), zones: zones_of(state, tx.user_id) }
 }
 
-fn zone_of(state: State, user_id: Str) -> Zone {
+fn zones_of(state: State, user_id: Str) -> Zones {
   name = state.time_zones.get(user_id)
     else fail error.conflict("first set your zone with PUT /time-zone", code: "no_time_zone")
-  tzdata.load(name) else panic("a zone's name is checked before it's saved")
+  Zones(name)
 }
 
 pub fn Lawyer.id(self) -> Str { @reader.owner }

@@ -85,7 +85,7 @@ fn check_all(
 spec fn is_as_sent(checked: Checked, sent: Sent, lawyer: Lawyer) -> Bool {
   (answer, new) = (checked.answer, sent.fields.value)
   checked.date == sent.date
-    and Day(lawyer.zone, sent.date).span(new.start, new.end) == answer.span
+    and Day(lawyer.zones, sent.date).span(new.start, new.end) == answer.span
     and answer.task?.matter == new.matter
     and if answer.task is some(task) { task.name == tidied(new.task) }
 }
@@ -112,7 +112,7 @@ fn check_one(
   sent: Sent,
   now: Moment,
 ) -> Checked {
-  day = Day(lawyer.zone, sent.date)
+  day = Day(lawyer.zones, sent.date)
   single = days.answer_for(state, day, "{batch}-{index}", sent.fields.value, now)
   answer = Answer { ..single, batch }
 

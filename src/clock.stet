@@ -1,10 +1,11 @@
-// A lawyer's day, and the minutes in it. Minutes are counted from her local midnight as they really
-// pass, so each has one number on one date, even when the clocks change.
+// A lawyer's day, and the minutes in it. Minutes are counted from the day's start as they really
+// pass, so each has one number on one date, even when the clocks change or she moves.
 import time { Date }
 import zone { Zone }
+import ./zones { Zones }
 
-// A day has 1,440 minutes unless the clocks change. None since 2000 has had more than this.
-pub type Minute = Int where 0 <= it <= 27 * 60
+// A day has 1,440 minutes unless the clocks change or she moves. Zones are up to 26 hours apart.
+pub type Minute = Int where 0 <= it <= (24 + 26) * 60
 
 const minute_micros = 60_000_000
 
@@ -33,23 +34,43 @@ pub type Day {
   zone: read Zone,
 }
 
-pub fn Day.new(zone: Zone, date: WorkDate) -> Day {
-  // It begins when its date does, and is over by the time that the next one begins.
-  claim result.date == date and result.starts == zone.start_of_day(date)
-  claim date.plus_days(1) is some(next)
-    and result.starts.micros() + result.length * minute_micros <= zone.start_of_day(next).micros()
+pub fn Day.new(zones: Zones, date: WorkDate) -> Day {
+  // It begins just when the day before it ends, and lasts until its own end.
+  claim result.date == date and result.starts == end_of(zones, days_after(date, -1))
+  claim result.is_at(result.length, end_of(zones, date))
 
-  starts = zone.start_of_day(date)
-  ends = zone.start_of_day(date.plus_days(1) else panic("a work date has a next day"))
-  Day { date, length: (ends - starts).seconds() / 60, starts, zone }
+  starts = end_of(zones, days_after(date, -1))
+  length = (end_of(zones, date) - starts).seconds() / 60
+  Day { date, length, starts, zone: zones.on(date) }
 }
 
-pub fn day_of(zone: Zone, moment: Moment) -> Day {
-  // Some zones have put their clocks back across midnight. The repeated time then shows the earlier
-  // date, but it comes after the later one has begun.
-  day = Day(zone, zone.to_local(moment).date)
-  if moment < day.moment(day.length) { return day }
-  Day(zone, day.date.plus_days(1) else panic("a work date has a next day"))
+// A day ends at midnight in its own zone, whatever zone comes next. After a move far to the east,
+// that may have passed before the day begins, which leaves it no minutes.
+fn end_of(zones: Zones, date: Date) -> Moment {
+  max(midnight_after(zones, date), midnight_after(zones, days_after(date, -1)))
+}
+
+fn midnight_after(zones: Zones, date: Date) -> Moment {
+  next = days_after(date, 1)
+  midnight = zones.on(date).start_of_day(next)
+  offset = (midnight - next.start_of_day()).micros()
+  if offset % minute_micros != 0 or offset.abs() >= 24 * 60 * minute_micros {
+    panic("since 2000, every zone is whole minutes from UTC, and less than a day")
+  }
+
+  midnight
+}
+
+fn days_after(date: Date, days: Int) -> Date {
+  date.plus_days(days) else panic("a work date is far from the first and last dates")
+}
+
+pub fn day_of(zones: Zones, moment: Moment) -> Day {
+  // A clock's date may not be her day's, since she may have moved, and some zones have put their
+  // clocks back across midnight. But her day's is within one of UTC's.
+  var day = Day(zones, days_after(time.date(moment), -1))
+  while moment >= day.moment(day.length) { day = Day(zones, days_after(day.date, 1)) }
+  day
 }
 
 pub fn Day.moment(self, minute: Minute) -> Moment {
@@ -93,12 +114,12 @@ pub fn Day.format(self, minute: Minute) -> Text {
 }
 
 // Rounds both ends to the nearest minute, so that many short traces don't gain time, and splits the
-// result at each midnight. It's empty if the ends round to the same minute.
-pub fn split_by_day(zone: Zone, start: Instant, end: Instant) -> List<(WorkDate, Span)> {
+// result where each day ends. It's empty if the ends round to the same minute.
+pub fn split_by_day(zones: Zones, start: Instant, end: Instant) -> List<(WorkDate, Span)> {
   var parts = List<(WorkDate, Span)>(), at = nearest_minute(start)
   last = nearest_minute(end)
   while at < last {
-    day = day_of(zone, at)
+    day = day_of(zones, at)
     span = Span {
       start: (at - day.starts).seconds() / 60,
       end: min((last - day.starts).seconds() / 60, day.length),
@@ -115,12 +136,12 @@ fn nearest_minute(moment: Moment) -> Moment {
   Moment.from_seconds((moment + 30s).seconds().floor_div(60) * 60)
 }
 
-// However a zone's clocks change, time that's accepted under one date is over before any that's
-// accepted under a later one.
-pub proof fn no_time_has_two_dates(zone: Zone, earlier: Asked, later: Asked) {
+// However she moves and the clocks change, time that's accepted under one date is over before any
+// that's accepted under a later one.
+pub proof fn no_time_has_two_dates(zones: Zones, earlier: Asked, later: Asked) {
   require earlier.date.is_before(later.date)
-  claim if Day(zone, earlier.date).span(earlier.start, earlier.end) is not none
-      and Day(zone, later.date).span(later.start, later.end) is not none {
+  claim if Day(zones, earlier.date).span(earlier.start, earlier.end) is not none
+      and Day(zones, later.date).span(later.start, later.end) is not none {
     earlier.end <= later.start
   }
 }

@@ -48,7 +48,7 @@ data DayView is Json { date: WorkDate, stretches: List<StretchView>, traces: Lis
 fn show(caller: SignedIn<Text>, request: Request, date: WorkDate) -> DayView {
   database.read(request, state => {
     lawyer = access.reader_for(state, caller)
-    day = Day(lawyer.zone, date)
+    day = Day(lawyer.zones, date)
     rebuilt = Rebuilt(state, lawyer, day)
     DayView {
       date,
@@ -112,13 +112,13 @@ fn save_answer(
   claim if succeeds {
     state.answers_on(key) == (old state).answers_on(key) + [result]
       and result.task?.matter == new.matter
-      and Day(lawyer.zone, date).span(new.start, new.end) == result.span
+      and Day(lawyer.zones, date).span(new.start, new.end) == result.span
       and new.end <= now
   }
 
   claim state.sheets.differs_only_at(old state.sheets, key)
 
-  day = Day(lawyer.zone, date)
+  day = Day(lawyer.zones, date)
   given = answer_for(state, day, id, new, now)
   journal.settle(edit state, lawyer, date, [given])
   nearby =

@@ -58,7 +58,7 @@ data Timesheet is Json { entries: List<TaskView>, terms: Map<Text, Terms> }
 fn list(caller: SignedIn<Text>, request: Request, date: WorkDate) -> Timesheet {
   database.read(request, state => {
     lawyer = access.reader_for(state, caller)
-    day = Day(lawyer.zone, date)
+    day = Day(lawyer.zones, date)
     lines = lawyer.sheet(state, date).lines()
     Timesheet {
       entries: lines.map(line => task_view(state, day, line)),
@@ -122,7 +122,7 @@ fn confirm(caller: SignedIn<Text>, request: Request, date: WorkDate, new: NewEnt
 
     lines = lawyer.sheet(state, date).lines()
     line = lines.first_where(each => each.entry_id == some(id)) else panic("it was just confirmed")
-    http.json_of(201, task_view(state, Day(lawyer.zone, date), line))
+    http.json_of(201, task_view(state, Day(lawyer.zones, date), line))
   })
 }
 

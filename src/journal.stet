@@ -67,7 +67,7 @@ fn lessons_of(state: State, lawyer: Lawyer, date: Date, answers: [Answer]) -> Ma
 
 // Leaves out the all-day entries.
 fn teaching(lawyer: Lawyer, date: Date, take traces: List<Trace>) -> List<Trace> {
-  length = Day(lawyer.zone, date).length
+  length = Day(lawyer.zones, date).length
   traces.retain(trace => not trace.is_all_day(length))
   traces
 }

@@ -38,7 +38,7 @@ fn day_of(log: [Logged], said: [(Place, Few)]) -> Rebuilt {
   }
 
   lawyer.save_sheet(edit state, date, sheet)
-  Rebuilt(state, lawyer, Day(lawyer.zone, date))
+  Rebuilt(state, lawyer, Day(lawyer.zones, date))
 }
 
 fn share_a_name(day: Rebuilt, one: Stretch, other: Stretch) -> Bool {

@@ -69,7 +69,7 @@ fn propose(caller: SignedIn<Text>, request: Request, wanted: Wanted) -> Proposal
 }
 
 fn Proposals.add_day(edit self, state: State, lawyer: Lawyer, date: WorkDate, now: Moment) {
-  day = Day(lawyer.zone, date)
+  day = Day(lawyer.zones, date)
   (rebuilt, sheet) = (Rebuilt(state, lawyer, day), lawyer.sheet(state, date))
   namer = Namer(rebuilt)
   var by_task = Map<Task?, List<Stretch>>()

@@ -70,7 +70,7 @@ fn questions_about(day: Day, rebuilt: Rebuilt, now: Moment) -> List<Question> {
 }
 
 fn open_questions(state: State, lawyer: Lawyer, date: WorkDate, now: Moment) -> List<Question> {
-  day = Day(lawyer.zone, date)
+  day = Day(lawyer.zones, date)
   questions_about(day, Rebuilt(state, lawyer, day), now)
 }
 
@@ -152,10 +152,10 @@ spec fn QuestionView.shows(self, question: Question) -> Bool {
 
 fn view(state: State, lawyer: Lawyer, question: Question) -> QuestionView {
   claim result.shows(question)
-  claim result.start == Day(lawyer.zone, question.date).format(question.span.start)
-  claim result.end == Day(lawyer.zone, question.date).format(question.span.end)
+  claim result.start == Day(lawyer.zones, question.date).format(question.span.start)
+  claim result.end == Day(lawyer.zones, question.date).format(question.span.end)
 
-  day = Day(lawyer.zone, question.date)
+  day = Day(lawyer.zones, question.date)
   QuestionView {
     date: question.date,
     start: day.format(question.span.start),

@@ -77,7 +77,7 @@ fn day_of(log: [Logged], sayings: [Said]) -> Rebuilt {
     ]) catch error.Error { status: 409, .. } {}
   }
 
-  Rebuilt(state, lawyer, Day(lawyer.zone, date))
+  Rebuilt(state, lawyer, Day(lawyer.zones, date))
 }
 
 fn names_in(trace: Trace) -> List<Text> {
@@ -148,7 +148,7 @@ test "her guesses depend on what she has now, and not on what came first or has 
     journal.remove_trace(edit state, lawyer, date, "deleted {at}")
   }
 
-  expect Rebuilt(state, lawyer, Day(lawyer.zone, date)).outline() == day.outline()
+  expect Rebuilt(state, lawyer, Day(lawyer.zones, date)).outline() == day.outline()
 }
 
 // A document that's open all morning, beside the calls that she answers for.

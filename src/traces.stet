@@ -4,7 +4,6 @@ import error
 import json { Json }
 import sha256
 import tzdata
-import zone { Zone }
 import server/http { Request, Response, SignedIn }
 import server/verbs { Verbs }
 import ./access { Lawyer }
@@ -14,6 +13,7 @@ import ./evidence {
 }
 import ./journal
 import ./state { database, State }
+import ./zones { Zones }
 
 pub fn add_routes(edit router: http.Router<Text>) {
   router.write("PUT /time-zone", set_time_zone)
@@ -67,7 +67,7 @@ fn submit(caller: SignedIn<Text>, request: Request, submission: Submission) -> R
 fn add_batch(edit state: State, lawyer: Lawyer, batch: Batch) -> Receipt {
   claim journal.differs_only_in_her_evidence(state, old state, lawyer.id())
 
-  (by_day, too_short) = split_into_days(lawyer.zone, batch)
+  (by_day, too_short) = split_into_days(lawyer.zones, batch)
   var receipt = Receipt { too_short }
   for date, traces in by_day {
     added = new_traces(state, lawyer, date, traces)
@@ -80,11 +80,11 @@ fn add_batch(edit state: State, lawyer: Lawyer, batch: Batch) -> Receipt {
 }
 
 // Returns each day's traces, and how many were too short to have a minute.
-fn split_into_days(zone: Zone, batch: Batch) -> (Map<WorkDate, List<Trace>>, Int) {
+fn split_into_days(zones: Zones, batch: Batch) -> (Map<WorkDate, List<Trace>>, Int) {
   var by_day = Map<WorkDate, List<Trace>>(), too_short = 0
   for new in batch {
     NewTrace { kind, start, end, title, document, contacts } = new
-    parts = clock.split_by_day(zone, start, end)
+    parts = clock.split_by_day(zones, start, end)
     if parts.is_empty() { too_short += 1 }
     for (date, span) in parts {
       by_day.get_or_insert(date, []).push(Trace { kind, span, title, document, contacts })
@@ -163,7 +163,7 @@ data TraceList is Json { traces: List<TraceView> }
 fn list(caller: SignedIn<Text>, request: Request, date: WorkDate) -> TraceList {
   database.read(request, state => {
     lawyer = access.reader_for(state, caller)
-    day = Day(lawyer.zone, date)
+    day = Day(lawyer.zones, date)
     in_order = lawyer.traces(state, date).entry_list().sorted_by(entry => entry.value.span.start)
     TraceList { traces: in_order.map(entry => view(day, entry.key, entry.value)) }
   })

@@ -52,7 +52,7 @@ fn day_from(batch: Batch) -> List<(Span, List<Guess>)> {
   journal.settle(edit state, lawyer, monday, [answer])
 
   _ = add_batch(edit state, lawyer, batch)
-  rebuilt = Rebuilt(state, lawyer, Day(lawyer.zone, tuesday))
+  rebuilt = Rebuilt(state, lawyer, Day(lawyer.zones, tuesday))
   rebuilt.stretches.map(stretch => (stretch.span, rebuilt.guesses(stretch)))
 }
 
