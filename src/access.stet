@@ -69,7 +69,7 @@ pub fn stand_in_for(state: State, edit tx: Tx, operator: Operator, lawyer_id: St
 fn zones_of(state: State, user_id: Str) -> Zones {
   name = state.time_zones.get(user_id)
     else fail error.conflict("first set your zone with PUT /time-zone", code: "no_time_zone")
-  Zones(name)
+  Zones(name, state.moves_of(user_id))
 }
 
 pub fn Lawyer.id(self) -> Str { @reader.owner }

@@ -24,6 +24,8 @@ pub fn Span.overlaps(self, other: Span) -> Bool {
 
 pub type WorkDate = Date where 2000 <= it.year <= 2999, "must be in the years 2000 to 2999"
 
+pub const first_date: WorkDate = Date { year: 2000, month: 1, day: 1 }
+
 pub type Instant = Moment
   where 2000 < time.date(it).year < 2999, "must be in the years 2001 to 2998"
 
@@ -107,6 +109,8 @@ fn Day.is_whole_minute(self, moment: Moment) -> Bool {
 pub spec fn Day.is_at(self, minute: Int, moment: Moment) -> Bool {
   moment.micros() == @starts.micros() + minute * minute_micros
 }
+
+pub fn Day.zone_name(self) -> Str { @zone.name() else panic("her zones are loaded by name") }
 
 // Returns the minute as RFC 3339 text, in local time.
 pub fn Day.format(self, minute: Minute) -> Text {

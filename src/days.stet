@@ -43,7 +43,12 @@ data StretchView is Json {
   answer: AnswerView?,
 }
 
-data DayView is Json { date: WorkDate, stretches: List<StretchView>, traces: List<TraceView> }
+data DayView is Json {
+  date: WorkDate,
+  time_zone: Text,
+  stretches: List<StretchView>,
+  traces: List<TraceView>,
+}
 
 fn show(caller: SignedIn<Text>, request: Request, date: WorkDate) -> DayView {
   database.read(request, state => {
@@ -52,6 +57,7 @@ fn show(caller: SignedIn<Text>, request: Request, date: WorkDate) -> DayView {
     rebuilt = Rebuilt(state, lawyer, day)
     DayView {
       date,
+      time_zone: day.zone_name(),
       stretches: rebuilt.stretches.map(stretch => StretchView {
         start: day.format(stretch.span.start),
         end: day.format(stretch.span.end),

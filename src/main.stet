@@ -18,6 +18,7 @@ import ./clients
 import ./days
 import ./entries
 import ./guessing
+import ./moves
 import ./privacy
 import ./proposals
 import ./questions
@@ -52,6 +53,7 @@ claim never uses rebuild.Rebuilt.guesses except [days.show, questions.ask, propo
 fn add_routes(edit router: http.Router<Text>) {
   accounts.add_routes(edit router)
   clients.add_routes(edit router)
+  moves.add_routes(edit router)
   traces.add_routes(edit router)
   days.add_routes(edit router)
   batches.add_routes(edit router)

@@ -1176,6 +1176,179 @@ test "when two acceptances race with a recall, just one of the three succeeds" w
   })
 }
 
+// ## Moves
+
+// Runs a scene for a lawyer in London, and passes it her and the billing clerk.
+fn in_london(scene: fn(TestClient, TestClient)) {
+  in_plain_firm(ann => {
+    expect set_zone(ann, "Europe/London").body == `{"name":"Europe/London"}`
+    scene(ann, log_in("clerk"))
+  })
+}
+
+fn set_zone(lawyer: TestClient, name: Str) -> Reply {
+  lawyer.put("/time-zone", json.object().put("name", name).finish())
+}
+
+fn move(lawyer: TestClient, name: Str, from: Str) -> Reply {
+  lawyer.put("/time-zone", json.object().put("name", name).put("from", from).finish())
+}
+
+fn outcome(reply: Reply) -> Text { "{reply.status()} {reply.text_at("error")}" }
+
+// Returns the city of each of those days' zones, in December 2026.
+fn cities(lawyer: TestClient, dates: [Int]) -> Text {
+  names = dates.map(day => lawyer.get("/days/2026-12-{day.zero_pad(2)}").text_at("time_zone"))
+  names.map(name => name.cut('/').1 else name).join(" ")
+}
+
+// Turns "04T23:47" into that time in UTC, in December 2026.
+fn utc(time: Str) -> Text { "2026-12-{time}:00Z" }
+
+fn timed(start: Str, end: Str) -> json.Writer { json.object().put("start", start).put("end", end) }
+
+fn lease(start: Str, end: Str) -> Text {
+  timed(utc(start), utc(end)).put("kind", "document").put("document", "lease.docx").finish()
+}
+
+fn answer_on(lawyer: TestClient, date: Str, start: Str, end: Str) -> Reply {
+  body = timed(utc(start), utc(end)).put("matter", "ACME-1")
+  lawyer.post("/days/2026-12-{date}/answers", body.finish())
+}
+
+test "she moves to Los Angeles and on to New York, and her earlier days stay in London"
+    with scenarios {
+  in_london((ann, clerk) => {
+    _ = submit(ann, [lease("01T09:00", "01T10:00")])
+    _ = answer_on(ann, "01", "01T09:00", "01T10:00")
+    entry = `{"matter":"ACME-1","worked_minutes":60,"description":"Revised the lease"}`
+    id = ann.post("/days/2026-12-01/entries", entry).text_at("confirmed.id")
+    expect clerk.post("/entries/{id}/accept", "").status() == 200
+    (first, billed) = (ann.get("/days/2026-12-01").body, clerk.get("/entries?status=accepted").body)
+
+    expect outcome(set_zone(ann, "America/Los_Angeles")) == "409 time_zone_in_use"
+    expect outcome(move(ann, "America/Los_Angeles", "2026-12-01")) == "409 time_zone_in_use"
+    moved = move(ann, "America/Los_Angeles", "2026-12-03")
+    expect moved.status() == 200
+    expect moved.body == `{"name":"America/Los_Angeles","from":"2026-12-03"}`
+    expect cities(ann, [1, 2, 3]) == "London London Los_Angeles"
+    expect ann.get("/days/2026-12-01").body == first
+    expect clerk.get("/entries?status=accepted").body == billed
+
+    // An edit across London's midnight is now one entry, which her answer in London has taught.
+    expect submit(ann, [lease("04T23:47", "05T00:13")]).int_at("added") == 1
+    open = ann.get("/questions?first=2026-12-01&last=2026-12-31")
+    expect column(open, "questions", "date") == `"2026-12-04"`
+    expect open.text_at("questions.0.start") == "2026-12-04T15:47:00-08:00"
+    expect open.int_at("questions.0.minutes") == 26
+    expect open.json_at("questions.0.guesses") == `[{"matter":"ACME-1","confidence":80}]`
+    expect send_back(ann, ann.get("/proposals?first=2026-12-04&last=2026-12-04")).status() == 201
+    for _ in 0..2 {
+      fourth = ann.get("/days/2026-12-04/entries")
+      expect column(fourth, "entries", "time.worked_minutes") == "26"
+      expect column(fourth, "entries", "time.billed_minutes") == "30"
+      expect cities(ann, [1, 2, 3, 4]) == "London London Los_Angeles Los_Angeles"
+      expect ann.get("/days/2026-12-01").body == first
+      kill()
+      scenarios.start([])
+    }
+
+    call = timed("2026-11-30T23:30:00Z", utc("01T00:30")).put("kind", "call")
+    contacts: List<Text> = ["Dana"]
+    expect submit(ann, [call.put("contacts", contacts).finish()]).int_at("added") == 2
+    for date in ["2026-11-30", "2026-12-01"] {
+      expect ann.get("/days/{date}").int_at("stretches.0.minutes") == 30
+    }
+
+    expect move(ann, "America/Los_Angeles", "2026-12-03").status() == 200
+    expect outcome(move(ann, "America/New_York", "2026-12-04")) == "409 time_zone_in_use"
+    expect move(ann, "America/New_York", "2026-12-07").status() == 200
+    in_court = timed(utc("10T05:00"), utc("11T05:00")).put("kind", "calendar")
+    expect submit(ann, [in_court.put("title", "ACME-1 trial").finish()]).int_at("added") == 1
+    tenth = ann.get("/questions?first=2026-12-07&last=2026-12-31")
+    expect column(tenth, "questions", "date") == `"2026-12-10"`
+    expect tenth.int_at("questions.0.minutes") == 1_440
+    expect tenth.json_at("questions.0.guesses") == "[]"
+  })
+}
+
+test "a move replaces those from the same or a later date, and one zone replaces them all"
+    with scenarios {
+  in_london((ann, _) => {
+    bo = hire_lawyer("bo")
+    for lawyer in [ann, bo] {
+      expect move(lawyer, "America/Los_Angeles", "2026-12-10").status() == 200
+      expect move(lawyer, "Asia/Tokyo", "2026-12-20").status() == 200
+    }
+
+    expect cities(ann, [9, 10, 19, 20]) == "London Los_Angeles Los_Angeles Tokyo"
+    expect move(ann, "Asia/Seoul", "2026-12-20").status() == 200
+    expect cities(ann, [9, 10, 19, 20]) == "London Los_Angeles Los_Angeles Seoul"
+    expect move(ann, "America/New_York", "2026-12-08").status() == 200
+    expect cities(ann, [7, 8, 10, 20]) == "London New_York New_York New_York"
+    expect set_zone(ann, "Europe/Paris").status() == 200
+    expect cities(ann, [7, 8, 10, 20]) == "Paris Paris Paris Paris"
+    expect cities(bo, [7, 8, 10, 20]) == "New_York New_York Los_Angeles Tokyo"
+  })
+}
+
+test "a move needs a known zone, a real date, and a lawyer who has a zone" with scenarios {
+  in_london((ann, clerk) => {
+    expect outcome(move(ann, "Mars/Olympus", "2026-12-03")) == "400 unknown_time_zone"
+    for from in ["2026-02-30", "", "1999-12-31", utc("03T00:00")] {
+      expect move(ann, "Asia/Tokyo", from).status() == 400
+    }
+
+    expect cities(ann, [2, 3]) == "London London"
+    bo = hire("bo", "lawyer")
+    expect outcome(move(bo, "Asia/Tokyo", "2026-12-03")) == "409 no_time_zone"
+    expect outcome(bo.get("/days/2026-12-03")) == "409 no_time_zone"
+    expect move(clerk, "Asia/Tokyo", "2026-12-03").status() == 403
+  })
+}
+
+test "a trace or an answer stops any move from its date or before that would change a day's zone"
+    with scenarios {
+  in_london((ann, _) => {
+    _ = move(ann, "Europe/Paris", "2026-12-03")
+    _ = move(ann, "Asia/Tokyo", "2026-12-20")
+    if each(true, false) {
+      expect submit(ann, [lease("10T09:00", "10T10:00")]).status() == 200
+    } else {
+      expect answer_on(ann, "10", "10T09:00", "10T10:00").status() == 201
+    }
+
+    // The last two would leave the 10th as it is, but not the 20th.
+    for reply in [
+      set_zone(ann, "Europe/London"),
+      move(ann, "Europe/London", "2026-12-02"),
+      move(ann, "Asia/Tokyo", "2026-12-10"),
+      move(ann, "Europe/Paris", "2026-12-03"),
+      move(ann, "Europe/Paris", "2026-12-10"),
+    ] {
+      expect outcome(reply) == "409 time_zone_in_use"
+    }
+
+    expect cities(ann, [2, 3, 19, 20]) == "London Paris Paris Tokyo"
+    for from in ["11", "10", "03"] {
+      expect move(ann, "Europe/Paris", "2026-12-{from}").status() == 200
+      expect cities(ann, [2, 3, 19, 20]) == "London Paris Paris Paris"
+    }
+
+    expect outcome(move(ann, "Europe/Paris", "2026-12-02")) == "409 time_zone_in_use"
+    expect move(ann, "Asia/Tokyo", "2999-12-31").status() == 200
+  })
+}
+
+test "a move from the first date leaves no day in the zone before it" with scenarios {
+  in_london((ann, _) => {
+    expect move(ann, "Europe/Paris", "2000-01-01").status() == 200
+    _ = submit(ann, [lease("10T09:00", "10T10:00")])
+    expect set_zone(ann, "Europe/Paris").status() == 200
+    expect outcome(set_zone(ann, "Europe/London")) == "409 time_zone_in_use"
+  })
+}
+
 // ## The whole server against a model
 
 test "billing's entries and Ann's questions agree with a plain model" (actions: Actions)
@@ -1217,6 +1390,7 @@ fn set_up_lawyer(name: Str) -> Customer {
     call_with("{name} contact", "11:00", "11:10"),
     edit_of("{name} BIRCH-1.docx", "24T09:00", "24T10:00"),
   ])
+  _ = move(lawyer, "America/Los_Angeles", "2027-02-25")
   for path in [tuesday, "{tuesday}/traces", this_week, proposed_this_week] { _ = lawyer.get(path) }
   _ = answer(lawyer, "09:00", "10:00", "ACME-1", "{name} task")
   _ = answer(lawyer, "10:00", "10:30", "BIRCH-1")

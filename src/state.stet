@@ -73,7 +73,10 @@ pub type State {
   pub people: store.Table<Text, Person> = store.Table(),  // by account id
   pub clients: store.Table<Text, Client> = store.Table(),  // by code
   pub matters: store.Table<Text, Matter, store.InMemory, MatterIndexes> = store.Table(),  // by code
-  pub time_zones: store.Table<Text, Text> = store.Table(),  // by lawyer
+  pub time_zones: store.Table<Text, Text> = store.Table(),  // by lawyer, for before any move
+
+  // The zone of her days until her next move, by lawyer and the first of those days.
+  pub moves: store.Table<(Text, Date), Text> = store.Table(),
 
   // By lawyer, date and id.
   pub traces: store.Table<(Text, Date, Text), Private<Trace>> = store.Table(),
@@ -112,6 +115,16 @@ pub fn State.has_days(self, lawyer_id: Str) -> Bool {
   @traces.count_under(lawyer_id) > 0 or @sheets.count_under(lawyer_id) > 0
 }
 
+pub fn State.has_days_from(self, lawyer_id: Str, from: Date) -> Bool {
+  @traces.all().under(lawyer_id).from((lawyer_id, from)).count() > 0
+    or @sheets.all().under(lawyer_id).from((lawyer_id, from)).count() > 0
+}
+
+// Returns each move's first date and zone, in order of date.
+pub fn State.moves_of(self, lawyer_id: Str) -> List<(Date, Text)> {
+  @moves.all().under(lawyer_id).to_list().map((((_, from), name)) => (from, name))
+}
+
 pub State is saved_state.Stored {
   keeps_members = true
 
@@ -123,6 +136,7 @@ pub State is saved_state.Stored {
       clients,
       matters,
       time_zones,
+      moves,
       traces,
       sheets,
       histories,
@@ -161,6 +175,17 @@ pub State is saved_state.Stored {
     kept_is_zone_free =
       tx.keeps_rule("a lawyer sets her own zone, and only while she has no days", is_zone_free)
     proved require kept_is_zone_free
+
+    // Adding or dropping a move changes no day before its own date.
+    is_move_free = moves.all_changes(before.moves, ((id, from), _, _) => {
+      id == tx.user_id
+        and before.traces.all().under(id).from((id, from)).count() == 0
+        and before.sheets.all().under(id).from((id, from)).count() == 0
+    })
+
+    kept_is_move_free =
+      tx.keeps_rule("a lawyer changes her own moves, and only after her last day", is_move_free)
+    proved require kept_is_move_free
 
     own_rows = traces.all_changes(before.traces, (key, _, new) => is_own(tx, key.0, new?.owner))
       and sheets.all_changes(before.sheets, (key, _, new) => is_own(tx, key.0, new?.owner))

@@ -70,6 +70,22 @@ test "a lawyer sets her own zone, and only while she has no days" {
   expect not is_allowed_from(only_answers, "ann", state => state.time_zones.put("ann", "UTC"))
 }
 
+test "a lawyer changes her own moves, and only after her last day" {
+  (earlier, later) = (Date { ..date, day: 22 }, Date { ..date, day: 24 })
+  expect is_allowed("bo", state => state.moves.put(("bo", earlier), "UTC"))
+  expect not is_allowed("ann", state => state.moves.put(("bo", later), "UTC"))
+
+  var only_answers = answered([first_hour])
+  only_answers.traces.remove(("ann", date, "t"))
+  var before = each(firm(), only_answers)
+  from = each(earlier, date, later)
+  key: (Text, Date) = ("ann", from)
+  expect is_allowed_from(before, "ann", state => state.moves.put(key, "UTC")) == (from == later)
+  before.moves.put(key, "UTC")
+  expect is_allowed_from(before, "ann", state => state.moves.put(key, "GB")) == (from == later)
+  expect is_allowed_from(before, "ann", state => state.moves.remove(key)) == (from == later)
+}
+
 test "a lawyer changes only her own private rows" {
   expect is_allowed("ann", state => state.traces.remove(("ann", date, "t")))
   expect not is_allowed("bo", state => state.sheets.put(("ann", date), Private("ann", Sheet())))

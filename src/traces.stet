@@ -3,7 +3,6 @@ import codec
 import error
 import json { Json }
 import sha256
-import tzdata
 import server/http { Request, Response, SignedIn }
 import server/verbs { Verbs }
 import ./access { Lawyer }
@@ -16,28 +15,9 @@ import ./state { database, State }
 import ./zones { Zones }
 
 pub fn add_routes(edit router: http.Router<Text>) {
-  router.write("PUT /time-zone", set_time_zone)
   router.read("GET /days/:date/traces", list)
   router.write("DELETE /days/:date/traces/:id", delete)
   router.with(http.Options { max_body: 1 << 20 }, group => group.write("POST /traces", submit))
-}
-
-data TimeZone is Json { name: Text }
-
-fn set_time_zone(caller: SignedIn<Text>, request: Request, new: TimeZone) -> Response {
-  database.write(request, caller, (state, tx) => {
-    access.permit_lawyer(state, tx.user_id)
-    if tzdata.load(new.name) is none {
-      fail error.bad_request("use an IANA name, such as Europe/London", code: "unknown_time_zone")
-    }
-
-    if state.time_zones.get(tx.user_id) != some(new.name) and state.has_days(tx.user_id) {
-      fail error.conflict("your saved days are cut by your present zone", code: "time_zone_in_use")
-    }
-
-    state.time_zones.put(tx.user_id, new.name)
-    http.json_of(200, new)
-  })
 }
 
 data NewTrace is Json {
