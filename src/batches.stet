@@ -118,7 +118,7 @@ fn check_one(
 
   edit trial = trials.get_or_insert_by(sent.date, () => Trial {
     sheet: lawyer.sheet(state, sent.date),
-    stretches: stretches.cut(day.length, lawyer.traces(state, sent.date).values(), [])
+    stretches: stretches.cut(day.length, day.midnight, lawyer.traces(state, sent.date).values(), [])
       .map(it => it.span),
   })
 

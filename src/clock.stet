@@ -32,6 +32,7 @@ pub type Instant = Moment
 pub type Day {
   pub readonly date: WorkDate,
   pub readonly length: Minute,
+  pub readonly midnight: Minute,  // This is 0, unless a move to the west began the day early.
   pub readonly starts: Moment,
   zone: read Zone,
 }
@@ -43,7 +44,9 @@ pub fn Day.new(zones: Zones, date: WorkDate) -> Day {
 
   starts = end_of(zones, days_after(date, -1))
   length = (end_of(zones, date) - starts).seconds() / 60
-  Day { date, length, starts, zone: zones.on(date) }
+  zone = zones.on(date)
+  midnight = (max(zone.start_of_day(date), starts) - starts).seconds() / 60
+  Day { date, length, midnight, starts, zone }
 }
 
 // A day ends at midnight in its own zone, whatever zone comes next. After a move far to the east,

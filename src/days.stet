@@ -127,9 +127,10 @@ fn save_answer(
   day = Day(lawyer.zones, date)
   given = answer_for(state, day, id, new, now)
   journal.settle(edit state, lawyer, date, [given])
-  nearby =
-    lawyer.traces(state, date).values().filter(trace => stretches.bears_on(trace, given.span))
-  check_one_stretch(stretches.cut(day.length, nearby, []).map(stretch => stretch.span), given.span)
+  saved = lawyer.traces(state, date).values()
+  nearby = stretches.bearing_on(given.span, day.length, day.midnight, saved)
+  cut = stretches.cut(day.length, day.midnight, nearby, [])
+  check_one_stretch(cut.map(stretch => stretch.span), given.span)
   given
 }
 

@@ -16,8 +16,9 @@ pub type Contacts = List<Reference> where it.size <= 50
 pub data Trace { kind: Kind, span: Span, title: Title, document: Reference?, contacts: Contacts }
 
 // Such an entry says where she was, and not what she worked on, so it suggests and teaches nothing.
-pub fn Trace.is_all_day(self, day_length: Minute) -> Bool {
-  @kind == :calendar and @span.minutes() == day_length
+// Her calendar knows nothing of the hours that a move puts before the day's `midnight`.
+pub fn Trace.is_all_day(self, day_length: Minute, midnight: Minute) -> Bool {
+  @kind == :calendar and @span.start <= midnight and @span.end == day_length
 }
 
 // These bound the work of rebuilding one day.

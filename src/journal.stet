@@ -67,8 +67,8 @@ fn lessons_of(state: State, lawyer: Lawyer, date: Date, answers: [Answer]) -> Ma
 
 // Leaves out the all-day entries.
 fn teaching(lawyer: Lawyer, date: Date, take traces: List<Trace>) -> List<Trace> {
-  length = Day(lawyer.zones, date).length
-  traces.retain(trace => not trace.is_all_day(length))
+  day = Day(lawyer.zones, date)
+  traces.retain(trace => not trace.is_all_day(day.length, day.midnight))
   traces
 }
 

@@ -655,6 +655,14 @@ test "an entry is all-day by the length of its own day, when the clocks change" 
   })
 }
 
+test "each day's part of an overnight entry is judged by itself" with scenarios {
+  in_plain_firm(ann => {
+    _ = submit(ann, [trial(at("21:00"), at("25T12:00"))])
+    expect asked(ann) == "1440? 720 180"
+    expect proposed(ann) == ["21:00-00:00 ACME-1"]
+  })
+}
+
 // ## Batches
 
 fn refusal(reply: Reply) -> Text {
@@ -1346,6 +1354,24 @@ test "a move from the first date leaves no day in the zone before it" with scena
     _ = submit(ann, [lease("10T09:00", "10T10:00")])
     expect set_zone(ann, "Europe/Paris").status() == 200
     expect outcome(set_zone(ann, "Europe/London")) == "409 time_zone_in_use"
+  })
+}
+
+test "an entry from midnight to midnight in her new zone is all-day on the day that she moves"
+    with scenarios {
+  in_london((ann, _) => {
+    _ = move(ann, "America/Los_Angeles", "2026-12-03")
+    _ = submit(ann, [trial(utc("03T08:00"), utc("04T08:00"))])
+    day = ann.get("/days/2026-12-03")
+    expect column(day, "stretches", "minutes") == "1440"
+    expect column(day, "stretches", "guesses") == "[]"
+
+    // Once it gives way to another trace, it doesn't cut the day at midnight. Nor does it teach.
+    _ = submit(ann, [lease("03T17:00", "03T18:00")])
+    expect column(ann.get("/days/2026-12-03"), "stretches", "minutes") == "60"
+    expect answer_on(ann, "03", "03T07:00", "03T09:00").status() == 201
+    _ = submit(ann, [call_with("Fay", "09:00", "09:10")])
+    expect ann.get(tuesday).json_at("stretches.0.guesses") == "[]"
   })
 }
 

@@ -21,14 +21,14 @@ const max_pause_minutes = 5
 data Cell { traces: List<Size> = [], is_pause: Bool = false, answer: Size? = none }
 
 // Returns stretches that cover the whole day, in order.
-pub fn cut(length: Minute, traces: [Trace], answers: [Answer]) -> List<Stretch> {
+pub fn cut(length: Minute, midnight: Minute, traces: [Trace], answers: [Answer]) -> List<Stretch> {
   claim covers(result, length)
 
   // A stretch is open just if she has answered for none of it, and settled if for all of it.
   claim every stretch in result { is_marked_truly(stretch, answers) }
 
   subjects = subject_numbers(traces)
-  var cells = unanswered_cells(length, traces, subjects)
+  var cells = unanswered_cells(length, midnight, traces, subjects)
   for at, answer in answers {
     invariant every m in 0..length {
       (cells[m].answer is not none) == is_answered(answers[..at], m)
@@ -44,7 +44,7 @@ pub fn cut(length: Minute, traces: [Trace], answers: [Answer]) -> List<Stretch> 
 
     if end < length and continues(subjects, cells[end - 1], cells[end]) { continue }
     positions = Set.of(cells[start..end].flat_map(cell => cell.traces)).keys()
-    telling = positions.filter(at => not traces[at].is_all_day(length))
+    telling = positions.filter(at => not traces[at].is_all_day(length, midnight))
     stretches.push(Stretch {
       span: Span { start, end },
       subjects: Set.of(telling.map(at => subjects[at])).keys(),
@@ -61,13 +61,18 @@ pub fn cut(length: Minute, traces: [Trace], answers: [Answer]) -> List<Stretch> 
 
 // Gives each minute its traces. A pause has those of the minute before it, if the minute after it
 // has the same evidence. All-day entries are left out, unless the day has nothing else.
-fn unanswered_cells(length: Minute, traces: [Trace], subjects: [Size]) -> List<Cell> {
+fn unanswered_cells(
+  length: Minute,
+  midnight: Minute,
+  traces: [Trace],
+  subjects: [Size],
+) -> List<Cell> {
   claim result.size == length and every cell in result { cell.answer is none }
 
   var cells = List.filled(length, Cell {})
-  has_others = traces.any(trace => not trace.is_all_day(length))
+  has_others = traces.any(trace => not trace.is_all_day(length, midnight))
   for at, trace in traces {
-    if has_others and trace.is_all_day(length) { continue }
+    if has_others and trace.is_all_day(length, midnight) { continue }
     for minute in trace.span.start..trace.span.end { cells[minute].traces.push(at) }
   }
 
@@ -86,10 +91,14 @@ fn unanswered_cells(length: Minute, traces: [Trace], subjects: [Size]) -> List<C
   cells
 }
 
-// Returns whether this trace can change where the span is cut, as one across a pause from it can.
-pub fn bears_on(trace: Trace, span: Span) -> Bool {
-  trace.span.start < span.end + max_pause_minutes
-    and span.start - max_pause_minutes < trace.span.end
+// Returns the traces that can change where the span is cut, as one across a pause from it can.
+pub fn bearing_on(span: Span, length: Minute, midnight: Minute, traces: [Trace]) -> List<Trace> {
+  has_others = traces.any(trace => not trace.is_all_day(length, midnight))
+  traces.filter(trace => {
+    trace.span.start < span.end + max_pause_minutes
+      and span.start - max_pause_minutes < trace.span.end
+      and not (has_others and trace.is_all_day(length, midnight))
+  })
 }
 
 // Each stretch begins where the one before it ends, from the first minute up to `end`.

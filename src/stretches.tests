@@ -10,25 +10,25 @@ fn outline(stretches: [Stretch]) -> List<Text> {
 
 test "a day is cut where its evidence changes, and a gap is a stretch too" {
   traces = [editing("a", 60, 120), editing("b", 80, 90), editing("c", 200, 210)]
-  expect outline(working_hours(cut(1440, traces, [])))
+  expect outline(working_hours(cut(1440, 0, traces, [])))
     == ["60..80 [0]", "80..90 [0, 1]", "90..120 [0]", "120..200 []", "200..210 [2]"]
 }
 
 test "one sitting is one stretch, however many traces it left" {
   traces = [editing("a", 0, 10), editing("a", 10, 20), editing("a", 15, 30)]
-  expect outline(working_hours(cut(1440, traces, []))) == ["0..30 [0, 1, 2]"]
+  expect outline(working_hours(cut(1440, 0, traces, []))) == ["0..30 [0, 1, 2]"]
 }
 
 test "a gap of up to five minutes is a pause, which joins a sitting and nothing else" {
   traces = [editing("a", 2, 10), editing("a", 15, 20), editing("a", 26, 30), editing("b", 31, 38)]
-  found = cut(40, traces, [])
+  found = cut(40, 0, traces, [])
   expect outline(found) == [
     "0..2 []", "2..20 [0, 1]", "20..26 []", "26..30 [2]", "30..31 []", "31..38 [3]", "38..40 []",
   ]
   expect found.map(stretch => stretch.pause_minutes) == [0, 5, 0, 0, 1, 0, 0]
 }
 
-expect working_hours(cut(1440, [], [])).is_empty()
+expect working_hours(cut(1440, 0, [], [])).is_empty()
 
 // A short day with few documents, so that things often overlap and touch.
 type Early = Int where 0 <= it < 20
@@ -50,7 +50,7 @@ test "the stretches match a look at each minute" (
   }
 
   var reached = 0
-  for stretch in cut(30, traces, sheet.answers) {
+  for stretch in cut(30, 0, traces, sheet.answers) {
     Span { start, end } = stretch.span
     expect start == reached
     reached = end
@@ -87,11 +87,11 @@ test "an all-day entry changes nothing on a day that has another trace" (
 ) {
   traces =
     edits.map(((is_a, start, size)) => editing(if is_a { "a" } else { "b" }, start, start + size))
-  found = cut(30, traces + [all_day(30), all_day(30)], [])
+  found = cut(30, 0, traces + [all_day(30), all_day(30)], [])
   if traces.is_empty() {
     expect outline(found) == ["0..30 [0, 1]"] and found[0].subjects.is_empty()
   } else {
-    expect found == cut(30, traces, [])
+    expect found == cut(30, 0, traces, [])
   }
 }
 
@@ -99,19 +99,24 @@ test "a span is cut in the same places by just the traces that bear on it" (
   edits: List<(Bool, Early, Length)>,
   first: Early,
   size: Length,
+  midnight: Early,
 ) {
   traces = edits.map(((is_a, start, length)) => {
     editing(if is_a { "a" } else { "b" }, 2 * start, 2 * start + length)
   })
 
   span = Span { start: first + 5, end: first + 5 + size }
-  for day in [traces, traces + [all_day(50)]] {
-    expect cuts_in(span, day.filter(trace => bears_on(trace, span))) == cuts_in(span, day)
+  from_midnight = Trace { ..all_day(50), span: Span { start: midnight, end: 50 } }
+  for day in [traces, traces + [all_day(50)], traces + [from_midnight]] {
+    nearby = bearing_on(span, 50, midnight, day)
+    expect cuts_in(span, midnight, nearby) == cuts_in(span, midnight, day)
   }
 }
 
-fn cuts_in(span: Span, traces: [Trace]) -> List<Minute> {
-  cut(50, traces, []).map(it => it.span.start).filter(minute => span.start < minute < span.end)
+fn cuts_in(span: Span, midnight: Minute, traces: [Trace]) -> List<Minute> {
+  cut(50, midnight, traces, [])
+    .map(it => it.span.start)
+    .filter(minute => span.start < minute < span.end)
 }
 
 fn has(span: Span, minute: Int) -> Bool { span.start <= minute < span.end }
