@@ -1375,6 +1375,76 @@ test "an entry from midnight to midnight in her new zone is all-day on the day t
   })
 }
 
+test "every minute around a move is asked about, and can be answered for on just one date"
+    with scenarios {
+  (home, away, wanted) = each(
+    ("Europe/London", "America/Los_Angeles", "720 1920 960"),
+    ("America/Los_Angeles", "Europe/London", "1200 960 1440"),
+    ("Pacific/Kiritimati", "Etc/GMT+12", "2880 720"),
+    ("Etc/GMT+12", "Pacific/Kiritimati", "1440 1320 840"),
+  )
+  in_plain_firm(ann => {
+    expect set_zone(ann, home).status() == 200 and move(ann, away, "2026-12-03").status() == 200
+    _ = submit(ann, [lease("02T12:00", "05T00:00")])
+    in_december = "/questions?first=2026-12-01&last=2026-12-31"
+    open = ann.get(in_december)
+    expect open.int_at("open_minutes") == 60 * 60
+
+    var minutes = List<Text>()
+    for day in 1..=6 {
+      shown = ann.get("/days/2026-12-0{day}")
+      if shown.int_at("stretches.size") == 0 { continue }
+      minutes.push(column(shown, "stretches", "minutes"))
+      stretch = timed(shown.text_at("stretches.0.start"), shown.text_at("stretches.0.end"))
+      body = stretch.put("matter", "ACME-1").finish()
+      for date in 1..=6 {
+        expect ann.post("/days/2026-12-0{date}/answers", body).status()
+          == if date == day { 201 } else { 400 }
+      }
+    }
+
+    expect minutes.join(" ") == wanted
+    expect ann.get(in_december).int_at("open_minutes") == 0
+  })
+}
+
+test "the hours between two midnights are proposed and billed on the day that she moves"
+    with scenarios {
+  in_london((ann, _) => {
+    _ = submit(ann, [lease("02T23:00", "03T00:00")])
+    _ = answer_on(ann, "02", "02T23:00", "03T00:00")
+    second = ann.get("/days/2026-12-02").body
+    expect move(ann, "America/Los_Angeles", "2026-12-03").status() == 200
+
+    again = submit(ann, [lease("02T23:00", "03T00:20"), lease("04T07:50", "04T08:00")])
+    expect again.body == `{"added":2,"already_known":1,"too_short":0}`
+    proposals = ann.get("/proposals?first=2026-12-02&last=2026-12-04")
+    expect column(proposals, "answers", "start")
+      == `"2026-12-02T16:00:00-08:00" "2026-12-03T23:50:00-08:00"`
+    expect send_back(ann, proposals).status() == 201
+
+    entry = `{"matter":"ACME-1","worked_minutes":30,"description":"Revised the lease"}`
+    expect ann.post("/days/2026-12-03/entries", entry).int_at("time.billed_minutes") == 30
+    expect ann.get("/days/2026-12-02").body == second
+  })
+}
+
+test "when a move races with a trace, the trace keeps its time" with scenarios {
+  in_london((ann, _) => {
+    statuses = simulate(only: [], () => tasks.map_index(2, i => {
+      if i == 0 {
+        move(ann, "America/Los_Angeles", "2026-12-03").status()
+      } else {
+        submit(ann, [lease("04T12:00", "04T13:00")]).status()
+      }
+    }))
+
+    expect statuses == [200, 200] or statuses == [409, 200]
+    expect ann.get("/days/2026-12-04").text_at("traces.0.start")
+      == if statuses[0] == 200 { "2026-12-04T04:00:00-08:00" } else { "2026-12-04T12:00:00+00:00" }
+  })
+}
+
 // ## The whole server against a model
 
 test "billing's entries and Ann's questions agree with a plain model" (actions: Actions)
