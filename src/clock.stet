@@ -41,6 +41,7 @@ pub fn Day.new(zones: Zones, date: WorkDate) -> Day {
   // It begins just when the day before it ends, and lasts until its own end.
   claim result.date == date and result.starts == end_of(zones, days_after(date, -1))
   claim result.is_at(result.length, end_of(zones, date))
+  claim result.starts.micros() % minute_micros == 0
 
   starts = end_of(zones, days_after(date, -1))
   length = (end_of(zones, date) - starts).seconds() / 60
@@ -67,15 +68,23 @@ fn midnight_after(zones: Zones, date: Date) -> Moment {
 }
 
 fn days_after(date: Date, days: Int) -> Date {
+  claim time.days_between(date, result) == days
+
   date.plus_days(days) else panic("a work date is far from the first and last dates")
 }
 
 pub fn day_of(zones: Zones, moment: Moment) -> Day {
+  claim identical(result, Day(zones, result.date))
+  claim result.starts <= moment < result.moment(result.length)
+
+  // The harm that a move could do: no whole minute is left without a day that accepts it.
+  claim if moment.micros() % minute_micros == 0 { result.span(moment, moment + 1m) is not none }
+
   // A clock's date may not be her day's, since she may have moved, and some zones have put their
   // clocks back across midnight. But her day's is within one of UTC's.
-  var day = Day(zones, days_after(time.date(moment), -1))
-  while moment >= day.moment(day.length) { day = Day(zones, days_after(day.date, 1)) }
-  day
+  day = Day(zones, time.date(moment))
+  if moment < day.starts { return Day(zones, days_after(day.date, -1)) }
+  if moment < day.moment(day.length) { day } else { Day(zones, days_after(day.date, 1)) }
 }
 
 pub fn Day.moment(self, minute: Minute) -> Moment {
@@ -151,6 +160,16 @@ pub proof fn no_time_has_two_dates(zones: Zones, earlier: Asked, later: Asked) {
       and Day(zones, later.date).span(later.start, later.end) is not none {
     earlier.end <= later.start
   }
+}
+
+// A day before a move has the same zone, start and length as it had.
+pub proof fn earlier_days_stay(before: Zones, after: Zones, from: Date, date: WorkDate) {
+  require before.agree_before(after, from) and date < from
+  claim if Day(before, date) returns was and Day(after, date) returns now { identical(now, was) }
+
+  zones.earlier_days_keep_their_zone(before, after, from, date)
+  zones.earlier_days_keep_their_zone(before, after, from, days_after(date, -1))
+  zones.earlier_days_keep_their_zone(before, after, from, days_after(days_after(date, -1), -1))
 }
 
 pub spec data Asked { date: WorkDate, start: Moment, end: Moment }

@@ -32,14 +32,24 @@ fn set_time_zone(caller: SignedIn<Text>, request: Request, new: TimeZone) -> Res
 }
 
 fn move(edit state: State, lawyer_id: Str, name: Str, from: WorkDate) {
+  // Only moves change, and just hers from that date on. So no trace, answer or entry does.
+  claim identical(state, State { ..old state, moves: state.moves })
+  claim every key: (Text, Date) {
+    state.moves.row(key) == (old state).moves.row(key)
+      or (succeeds
+        and key.0 == lawyer_id
+        and key.1 >= from
+        and (old state).is_blank_from(lawyer_id, from))
+  }
+
   if not state.time_zones.has(lawyer_id) {
     fail error.conflict("first set a zone without `from`", code: "no_time_zone")
   }
 
   if is_zone_from(state, lawyer_id, name, from) { return }
   if state.has_days_from(lawyer_id, from) { fail in_use() }
-  for key in state.moves.all().under(lawyer_id).from((lawyer_id, from)).keys() {
-    state.moves.remove(key)
+  for key in state.moves.keys_in(:under(lawyer_id)) {
+    if key.1 >= from { state.moves.remove(key) }
   }
 
   state.moves.put((lawyer_id, from), name)

@@ -116,8 +116,20 @@ pub fn State.has_days(self, lawyer_id: Str) -> Bool {
 }
 
 pub fn State.has_days_from(self, lawyer_id: Str, from: Date) -> Bool {
-  @traces.all().under(lawyer_id).from((lawyer_id, from)).count() > 0
-    or @sheets.all().under(lawyer_id).from((lawyer_id, from)).count() > 0
+  claim result == not @is_blank_from(lawyer_id, from)
+
+  @traces.all().under(lawyer_id).reversed().limit(1).keys().any(last => last.1 >= from)
+    or @sheets.all().under(lawyer_id).reversed().limit(1).keys().any(last => last.1 >= from)
+}
+
+// She has no trace and no answer on that date or a later one.
+pub spec fn State.is_blank_from(self, lawyer_id: Str, from: Date) -> Bool {
+  (every key: (Text, Date, Text) {
+    @traces.row(key) is none or key.0 != lawyer_id or key.1 < from
+  })
+    and every key: (Text, Date) {
+      @sheets.row(key) is none or key.0 != lawyer_id or key.1 < from
+    }
 }
 
 // Returns each move's first date and zone, in order of date.
@@ -176,11 +188,10 @@ pub State is saved_state.Stored {
       tx.keeps_rule("a lawyer sets her own zone, and only while she has no days", is_zone_free)
     proved require kept_is_zone_free
 
-    // Adding or dropping a move changes no day before its own date.
+    // Adding or dropping a move changes no day before its own date. `has_days_from` has its own
+    // claim.
     is_move_free = moves.all_changes(before.moves, ((id, from), _, _) => {
-      id == tx.user_id
-        and before.traces.all().under(id).from((id, from)).count() == 0
-        and before.sheets.all().under(id).from((id, from)).count() == 0
+      id == tx.user_id and not before.has_days_from(id, from)
     })
 
     kept_is_move_free =

@@ -25,6 +25,40 @@ fn load(name: Str) -> Frozen<Zone> {
 }
 
 pub fn Zones.on(self, date: Date) -> read Zone {
+  // It's the zone of her last move on or before that date.
+  claim if @is_in_order() {
+    identical(
+      result,
+      if @moves.last_where(move => move.from <= date) is some(last) {
+        last.zone.value
+      } else {
+        @first.value
+      },
+    )
+  }
+
   made = @moves.partition_point(move => move.from <= date)
   if made == 0 { @first.value } else { @moves[made - 1].zone.value }
+}
+
+spec fn Zones.is_in_order(self) -> Bool {
+  every j in 0..@moves.size {
+    every i in 0..j { @moves[i].from < @moves[j].from }
+  }
+}
+
+// These differ only in their moves from that date on.
+pub spec fn Zones.agree_before(self, other: Zones, from: Date) -> Bool {
+  @is_in_order()
+    and other.is_in_order()
+    and identical(@first, other.first)
+    and identical(
+      @moves.filter(move => move.from < from),
+      other.moves.filter(move => move.from < from),
+    )
+}
+
+pub proof fn earlier_days_keep_their_zone(before: Zones, after: Zones, from: Date, date: Date) {
+  require before.agree_before(after, from) and date < from
+  claim identical(after.on(date), before.on(date))
 }
