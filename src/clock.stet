@@ -162,6 +162,19 @@ pub proof fn no_time_has_two_dates(zones: Zones, earlier: Asked, later: Asked) {
   }
 }
 
+// Once she has been in a zone for two days, each day runs from its midnight to the next.
+pub proof fn days_follow_her_zone(zones: Zones, date: WorkDate) {
+  require every recent: Date {
+    if 0 <= time.days_between(recent, date) <= 2 { identical(zones.on(recent), zones.on(date)) }
+  }
+
+  claim if Day(zones, date) returns day {
+    day.starts == zones.on(date).start_of_day(date)
+      and date.plus_days(1) is some(next)
+      and day.is_at(day.length, zones.on(date).start_of_day(next))
+  }
+}
+
 // A day before a move has the same zone, start and length as it had.
 pub proof fn earlier_days_stay(before: Zones, after: Zones, from: Date, date: WorkDate) {
   require before.agree_before(after, from) and date < from
