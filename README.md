@@ -16,7 +16,8 @@ The two settings above make the manager's account, which gives out roles. They'r
 they don't undo a change of his password.
 
 On data from an earlier release, the first start learns all the saved answers again before it serves.
-That release can't open the data afterward, so keep a copy of the folder if you may go back.
+That release can't open the data afterward, so keep a copy of the folder if you may go back. The last
+release without moves needs no relearning, but can't open the data once anyone has moved.
 
 ## A first timesheet
 
@@ -59,7 +60,7 @@ That release can't open the data afterward, so keep a copy of the folder if you 
 
 ## Routes
 
-A field marked ? is optional. Times are RFC 3339, and a date is a day in the lawyer's own zone.
+A field marked ? is optional. Times are RFC 3339, and a date is a day in the lawyer's zone for that date.
 A failure is `{"error": code, "message": …}`. A write may carry an `Idempotency-Key` header, which
 makes it safe to repeat. Lists that have `items` take `limit`, and the last page's `next` as `cursor`.
 
@@ -72,11 +73,11 @@ makes it safe to repeat. Lists that have `items` take `limit`, and the last page
 | Manager | `PUT /people/:id` | `role`: `lawyer`, `billing` or `no_access` |
 | | `GET /people` | |
 | Lawyers and billing | `GET /clients`, `/matters` | |
-| Lawyer | `PUT /time-zone` | `name`, from the IANA database. She sets this first |
+| Lawyer | `PUT /time-zone` | `name`, from the IANA database, and `from`?, the first date of a move. She sets a zone without `from` first. Returns what she sent |
 | | `POST /traces` | `traces`, each with `kind` (`calendar`, `call` or `document`), `start`, `end`, `title`?, `document`?, `contacts`? |
 | | `GET /days/:date/traces` | |
 | | `DELETE /days/:date/traces/:id` | |
-| | `GET /days/:date` | The day's stretches, each with its `pause_minutes`, and its guesses or its answer |
+| | `GET /days/:date` | The day's `time_zone`, and its stretches, each with its `pause_minutes`, and its guesses or its answer |
 | | `GET /questions` | `first` and `last` dates, `limit`?. The open stretches, in asking order |
 | | `POST /days/:date/answers` | `start`, `end`, and either `matter` and `task`?, or `not_billable` |
 | | `DELETE /days/:date/answers/:id` | Withdraws the answer |
@@ -95,6 +96,16 @@ makes it safe to repeat. Lists that have `items` take `limit`, and the last page
 A guess has a `confidence` in percent. A guess whose `matter` is null is that the time isn't
 billable. An answer that came in a batch has its `batch`. NOTES.md has the finer rules, including those
 for pauses and all-day entries, and the limits.
+
+## Moving to another zone
+
+    api $ann PUT /time-zone '{"name":"America/Los_Angeles","from":"2026-12-03"}'
+
+Her days from the 3rd on are then in Los Angeles, and the earlier ones stay in London. She has to move
+before she submits or answers anything on those days, or it gets 409 `time_zone_in_use`.
+
+The 3rd begins when London's 2nd ends, so it has 32 hours, and its first eight show as the evening of
+the 2nd. A move to the east shortens its first day instead, since the day before keeps its hours.
 
 ## Where a likely guess can still be wrong
 
@@ -122,6 +133,11 @@ and a document or a contact in common, so she should read the totals before she 
 - One task on two documents isn't joined, and no name comes from another day or another proposal.
   Such a stretch is unnamed, so it's rounded apart from the named task unless she edits it.
 
+**Each day's part of a calendar entry is judged by itself.** Only a part that covers its whole day is
+all-day, and the others suggest and teach a matter. So an entry that runs overnight can get late evening
+hours proposed: "ACME-1 trial" from Monday 21:00 to Wednesday noon has Monday's three hours proposed.
+The same goes for an all-day entry that a move splits between two of her days.
+
 **A pause is judged only by the minutes on each side of it.** Five minutes on something else that left
 no trace are proposed with the sitting around them. Five minutes of work between two different
 traces are proposed as not billable. The totals show `pause_minutes`.
@@ -134,9 +150,9 @@ to refuse every request, so that a good one is accepted is only tested.
 
 **Proved**
 1. No minute of a lawyer's day has two answers. An answer gets exactly the minutes that she sent,
-   and no time is accepted under two dates of one zone, however its clocks change. Her zone can't
-   change while she has saved days, and a matter never moves to another client. Looking up her zone
-   is only tested.
+   and no time is accepted under two dates, however she moves and the clocks change. Her first zone
+   can't change while she has saved days, nor can a move come or go while she has any from its date
+   on. A matter never moves to another client. Loading her zones is only tested.
 2. Only she changes her answers, and never along with a trace or an entry. None is edited. Giving
    one adds the matter and time that she sent, and withdrawing one removes just that one. No route
    that saves works out a guess. Billing has one entry for each task that was confirmed, and no
@@ -170,7 +186,13 @@ Undoing it removes all of its answers, and no others. Reading the request, passi
 answers on to be saved, that a refusal changes nothing, and that undoing puts her guesses back are
 only tested. So is rule 12. Rule 13 is proved under 2.
 
-It's also proved that a lawyer changes only her own traces, answers and zone, that only the manager
+For rule 14, it's proved that a move changes nothing that's saved but her moves from its date on, and
+that an earlier day's zone, start and length don't depend on those. For rule 15, it's proved that every
+whole minute has a day that accepts it. Splitting a trace among those days, and that a good move is
+accepted and takes effect, are only tested. The proofs about days rest on every zone being whole
+minutes from UTC, and less than a day, which is checked on every call.
+
+It's also proved that a lawyer changes only her own traces, answers and zones, that only the manager
 gives out roles, and that only billing staff edit clients and matters.
 
 **Checked at every change,** which is refused if it fails
@@ -191,11 +213,13 @@ gives out roles, and that only billing staff edit clients and matters.
   case or order of its documents and contacts, or on how a phone number is punctuated.
 - That a task's name, as it's shown, is accepted and leads back to that task.
 - Placing traces in days, around each change of the clocks in every zone from 2001 to 2029.
+- Moves, against a plain list of each day's zone, and placing traces around drawn moves, including
+  those between the farthest zones.
 - That no invisible character counts as a word or hides one.
 - That no reply to the manager or another lawyer depends on her traces or her answers, and that no
   reply to anyone else, ids included, shows a confirmed entry's traces, task name, fragments or time
   of day.
 - Changing a password, including races with a login or another change, restarts, and wrong guesses.
-- Opening two earlier releases' data, on the built server: their answers, tasks, entries and guesses.
-- Races, crashes and disk faults, in simulation, and the fullest day and large batches, on the built
-  server. slow/batches.stet sends the largest proposals, and is run by hand.
+- Opening three earlier releases' data, on the built server: their answers, tasks, entries and guesses.
+- Races, crashes and disk faults, in simulation, and the fullest and longest days and large batches,
+  on the built server. slow/batches.stet sends the largest proposals, and is run by hand.
