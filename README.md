@@ -144,60 +144,58 @@ traces are proposed as not billable. The totals show `pause_minutes`.
 
 ## How sure it is
 
-The numbers are those of the rules in NOTES.md. The proofs trust sign-in, the store, and the
-libraries for time zones and Unicode. They cover the calls that don't panic. They'd allow a route
-to refuse every request, so that a good one is accepted is only tested.
+The numbers are those of the rules in NOTES.md. Rules 8, 9 and 12 are only tested. All the proofs share
+these limits:
+- They trust sign-in, the store, and the libraries for time zones and Unicode.
+- They'd allow a request to be refused or to crash. That a good one is accepted is only tested.
+- Most are about one step of a request. Reading the request, loading her zones and traces, passing one
+  step's result to the next, and showing the result in a reply are only tested.
+- Which task names match, whatever their case, spacing and apostrophes, is only tested.
 
 **Proved**
-1. No minute of a lawyer's day has two answers. An answer gets exactly the minutes that she sent,
-   and no time is accepted under two dates, however she moves and the clocks change. Her first zone
-   can't change while she has saved days, nor can a move come or go while she has any from its date
-   on. A matter never moves to another client. Loading her zones is only tested.
-2. Only she changes her answers, and never along with a trace or an entry. None is edited. Giving
-   one adds the matter and time that she sent, and withdrawing one removes just that one. No route
-   that saves works out a guess. Billing has one entry for each task that was confirmed, and no
-   others, with the same lawyer, date, matter and minutes.
-3. A task's time is the exact sum of the fragments that she answered for, rounded up once, by less
-   than one increment. A task is confirmed at most once, and its confirmed minutes always equal
-   that sum. The exception is an entry that an earlier release made for one spelling of a task,
-   which keeps just that spelling's fragments. Matching task names, whatever their case, spacing
-   and apostrophes, and grouping fragments into the drafts that she's shown, are only tested.
-4. A new entry has its matter's client and that client's increment. It has enough words, no banned
-   phrase, and an activity code that the client accepts, and the description check refuses nothing
-   else. Splitting a description or a phrase into words is only tested.
-5. Traces and answers are opened only for their own signed-in lawyer, by the store's rules, or to
-   learn her answers again as the server starts, which changes only her own rows.
-   A new entry holds only what she sent to confirm it, and the client's code and rounding. Billing's
-   replies and refusals about entries, clients and matters depend on no trace or answer beyond that.
-   That's proved of the functions that those routes call. It doesn't cover an entry's id, how long
-   a reply takes, or the store's files, which aren't encrypted. That only billing staff may list
-   entries, and that the list shows them as they're saved, is only tested.
-6. A day's stretches cover it, and are open just where she hasn't answered. Each open stretch of
-   her working hours that's over is a question, on every day that she asks about. The reply counts
-   them all, and starts from the first: doubtful ones, then larger, then earlier. Each of these
-   steps is proved by itself. Passing one's result to the next, loading the day's rows, where a day
-   is cut, what's a pause, and which stretches are doubtful are only tested.
-7. Only its lawyer adds or recalls an entry, and she can't recall an accepted one. Only billing
-   staff edit an entry, and only its status.
+- **One client for each minute (1).** No minute of a lawyer's day has two answers, and no time is
+  accepted under two dates, however she moves and the clocks change. A matter never moves to another client.
+- **No guess is billed (2, 13).** An answer has exactly the matter and minutes that she sent, and
+  withdrawing one removes just that one. Answers are never edited, and never come or go along with a
+  trace or an entry. No request that saves anything works out a guess. Each confirmed task has one entry,
+  with the same lawyer, date, matter and minutes, and there are no other entries.
+- **Rounding (3).** An entry's time is always the exact sum of its task's fragments, rounded up once, by
+  less than one increment. A confirmed task can't be confirmed again until she recalls it. An entry that
+  an earlier release made for one spelling of a task keeps just that spelling's fragments. Grouping
+  fragments into the drafts that she's shown is only tested.
+- **The client's terms (4).** A new entry has its matter's client, that client's increment, enough words,
+  no banned phrase, and an activity code just as the client requires. The check of its description
+  refuses nothing else. Splitting a description or a phrase into words is only tested.
+- **Privacy (5).** A lawyer's traces and answers are opened only for her own requests, to check her own
+  changes, and to relearn her answers when the server starts. A new entry holds only who she is, what she
+  sent to confirm it, and the client's code and rounding. What billing staff are told about entries,
+  clients and matters, refusals included, shows nothing more of her day. That doesn't cover an entry's
+  id, how long a reply takes, or the store's files, which aren't encrypted. That only billing staff may
+  list entries is only tested.
+- **The order of questions (6).** Every minute of a day is in one stretch, and is open exactly when
+  she hasn't answered for it. Each open stretch that's over is a question, apart from the empty time at each
+  end of the day. None of the days that she asks about is left out. The reply counts all the questions,
+  and gives the doubtful ones first, then the larger, then the earlier. Where a day is cut, which answer
+  a stretch shows, what's a pause, the guesses, and which stretches are doubtful are only tested.
+- **Accepted entries (7).** Only its lawyer adds or recalls an entry, and she can't recall it while it's
+  marked accepted. Only billing staff edit an entry, and only its status. That accepting an entry marks
+  it so, and that only releasing it takes the mark off, is only tested.
+- **Batches (10, 11).** A batch that passes its checks has one answer for each that she sent, with that
+  date, time, matter and task, and saving it adds just those. Undoing it removes all of its answers, and
+  no others. That a refused batch or undo changes nothing, and that undoing puts her guesses back, are
+  only tested.
+- **Moves (14, 15).** A move changes no trace, answer or entry, and no earlier day's zone, start or length.
+  It can't be added or dropped while she has a trace or an answer from its date on, and her first zone
+  can't change while she has any. Every whole minute belongs to one of her days. That a move takes
+  effect, and that a trace is split among the right days, are only tested.
+- **Who may change what.** Only a lawyer herself changes her traces, answers and zones. Only the manager
+  gives out roles, and only billing staff edit clients and matters.
 
-For rules 10 and 11, it's proved that a batch that passes its checks has one answer for each that she
-sent, with that date, time, matter and tidied task name, and that saving adds just those to her days.
-Undoing it removes all of its answers, and no others. Reading the request, passing the checked
-answers on to be saved, that a refusal changes nothing, and that undoing puts her guesses back are
-only tested. So is rule 12. Rule 13 is proved under 2.
-
-For rule 14, it's proved that a move changes nothing that's saved but her moves from its date on, and
-that an earlier day's zone, start and length don't depend on those. For rule 15, it's proved that every
-whole minute has a day that accepts it. Splitting a trace among those days, and that a good move is
-accepted and takes effect, are only tested. The proofs about days rest on every zone being whole
-minutes from UTC, and less than a day, which is checked on every call.
-
-It's also proved that a lawyer changes only her own traces, answers and zones, that only the manager
-gives out roles, and that only billing staff edit clients and matters.
-
-**Checked at every change,** which is refused if it fails
-- All the rules in src/state.stet, as well as being proved for every route. The proof that entries
-  and confirmations pair off starts from a new firm, so it takes older data to have passed this check.
+**Checked as it runs,** and the request fails if a check does
+- Every change is checked against the rules in src/state.stet, which are also proved for every route.
+  The proof that each confirmed task has one entry starts from a new firm, so older data relies on this check.
+- The proofs about days need each zone to be a whole number of minutes from UTC, and less than 24 hours
+  from it, and no day to last over 50 hours. That's checked whenever a day is used.
 
 **Only tested**
 - The whole server, against a plain model of one morning: which answers, batches, undos,
