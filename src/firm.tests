@@ -25,9 +25,18 @@ pub fn change_password(client: TestClient, current: Str, new: Str) -> Reply {
   client.post("/password", body.finish())
 }
 
-pub fn appoint(id: Str, role: Str) -> Reply {
-  log_in("boss").put("/people/{id}", "\{\"role\":\"{role}\"}")
+// Restarts the server with that `MANAGER_NAME`, and logs in by it.
+pub fn restart_with_manager(name: Str) -> Account {
+  scenarios.start(["MANAGER_NAME={name}", "MANAGER_PASSWORD={name} password"])
+  reply = try_password(name, "{name} password")
+  Account { id: reply.text_at("id"), client: as_user(name).with_login(reply) }
 }
+
+pub fn give_role(giver: TestClient, id: Str, role: Str) -> Reply {
+  giver.put("/people/{id}", "\{\"role\":\"{role}\"}")
+}
+
+pub fn appoint(id: Str, role: Str) -> Reply { give_role(log_in("boss"), id, role) }
 
 pub fn hire(name: Str, role: Str) -> TestClient {
   account = join(name)

@@ -10,7 +10,7 @@ import server/two_worlds
 import ./firm {
   answer, appoint, at, call_with, confirm, edit_of, hire_lawyer, meeting, submit, tuesday, hire,
   join, log_in, manager_settings, meeting_with, open_firm, change_password, try_password, dated,
-  send_batch, proposed_this_week, send_back, this_week, all_seen,
+  send_batch, proposed_this_week, send_back, this_week, all_seen, give_role, restart_with_manager,
 }
 import ./model { Actions, Model }
 
@@ -56,6 +56,43 @@ test "the manager sees who has a role, and can take it away" with scenarios {
     expect people.int_at("items.size") == 2 and people.text_at("items.1.name") == "ann"
     _ = appoint(people.text_at("items.1.id"), "no_access")
     expect ann.get(tuesday).status() == 403
+  })
+}
+
+// Returns each person's name and role, and whether they're a manager.
+fn people_seen_by(manager: TestClient) -> List<Text> {
+  reply = manager.get("/people")
+  List.filled_by(reply.int_at("items.size"), i => {
+    (name, role) = (reply.text_at("items.{i}.name"), reply.text_at("items.{i}.role"))
+    "{name} {role} {reply.json_at("items.{i}.manager")}"
+  })
+}
+
+test "a later manager removes an earlier one for good, and not the other way round" with scenarios {
+  with_server(() => {
+    boss = restart_with_manager("boss")
+    _ = hire("ann", "lawyer")
+    newboss = restart_with_manager("newboss")
+    expect give_role(boss.client, newboss.id, "no_access").status() == 403
+    expect people_seen_by(boss.client)
+      == ["boss no_access true", "ann lawyer false", "newboss no_access true"]
+
+    for role in ["billing", "no_access"] {
+      expect give_role(newboss.client, newboss.id, role).json_at("manager") == "true"
+    }
+
+    expect give_role(newboss.client, boss.id, "no_access").json_at("manager") == "false"
+    for _ in 0..2 {
+      for removed in [boss.client, log_in("boss")] {
+        expect removed.get("/people").status() == 403
+        expect give_role(removed, boss.id, "billing").status() == 403
+        expect removed.get("/entries").status() == 403
+      }
+
+      expect people_seen_by(newboss.client)
+        == ["boss no_access false", "ann lawyer false", "newboss no_access true"]
+      _ = restart_with_manager("boss")
+    }
   })
 }
 
