@@ -13,6 +13,7 @@ import ./firm {
   send_batch, proposed_this_week, send_back, this_week, all_seen, give_role, restart_with_manager,
 }
 import ./model { Actions, Model }
+import ./staffing { Events, Staffing }
 
 fn with_server(scene: fn()) { scenarios.run(main, settings: manager_settings, scene) }
 
@@ -93,6 +94,38 @@ test "a later manager removes an earlier one for good, and not the other way rou
         == ["boss no_access false", "ann lawyer false", "newboss no_access true"]
       _ = restart_with_manager("boss")
     }
+  })
+}
+
+test "however managers come and go, everyone can do just what they're listed for" (events: Events)
+    with scenarios {
+  set_time_limit(120s)
+  with_server(() => {
+    var staffing = Staffing()
+    staffing.act(:restart(:second))
+    for event in events {
+      staffing.act(event)
+      staffing.expect_powers()
+    }
+  })
+}
+
+test "a manager who fights his removal is left with nothing, even by repeating a request"
+    with scenarios {
+  with_server(() => {
+    (boss, newboss) = (restart_with_manager("boss"), restart_with_manager("newboss"))
+    repeating = boss.client.with_header("idempotency-key", "1")
+    expect give_role(repeating, boss.id, "billing").status() == 200
+
+    statuses = simulate(only: [], () => tasks.map_index(3, i => match i {
+      0 => give_role(newboss.client, boss.id, "no_access").status()
+      1 => give_role(boss.client, newboss.id, "no_access").status()
+      else => give_role(boss.client, boss.id, "billing").status()
+    }))
+
+    expect statuses[0] == 200 and statuses[1] == 403
+    expect give_role(repeating, boss.id, "billing").status() == 403
+    expect people_seen_by(newboss.client) == ["boss no_access false", "newboss no_access true"]
   })
 }
 
