@@ -24,9 +24,14 @@
 13. Answers never come or go along with a trace or an entry, and saving never works out a guess.
 14. A move leaves my earlier days as they were, with their traces, answers and entries.
 15. After a move, I can still submit and answer for every minute that I work.
+16. A removed manager can do nothing without a new role, and the firm always has a manager.
 
 ## Other rules
 - One server is one firm. Anyone who can reach it may join, and can do nothing without a role.
+- A manager who's given `no_access` by a later one stops being a manager, at once and for good. The
+  other way round it gets 403 `outranked`. No other change of role makes or removes a manager.
+- A firm has no manager until it's started with `MANAGER_NAME`. A removed manager can still log in and
+  change his password, as anyone without a role can.
 - Accounts can't be deleted. Anyone who's signed in can change their own password, by giving the old
   one. Nobody can set another's, so a forgotten one can't be reset.
 - Wrong old passwords are limited as wrong logins are, but counted apart from them. After ten, the

@@ -12,12 +12,24 @@ she confirms to the billing staff.
     MANAGER_NAME=boss MANAGER_PASSWORD='a long password' tmp/main
 
 It listens on `HOST` and `PORT` (127.0.0.1:8080), and keeps its data in the folder `DATA` (data).
-The two settings above make the manager's account, which gives out roles. They're used once, so
-they don't undo a change of his password.
+The two settings above make a manager's account, which gives out roles. Each name is used once, so
+they don't undo a change of his password, or bring him back once he's removed.
 
 On data from an earlier release, the first start learns all the saved answers again before it serves.
 That release can't open the data afterward, so keep a copy of the folder if you may go back. The last
 release without moves needs no relearning, but can't open the data once anyone has moved.
+
+## Replacing a manager
+
+1. Restart with a new `MANAGER_NAME` and `MANAGER_PASSWORD`. That adds a manager, and removes nobody.
+   If an account already has the name, the server only logs a warning, so choose another.
+2. Log in as the new manager, and find the old one's `id` in `GET /people`.
+3. Send `PUT /people/:id` with `{"role":"no_access"}`. The reply has `"manager":false`.
+4. Read the rest of the list, since the roles that he gave out stay.
+
+Only a later manager can remove an earlier one, so the newest always remains. Managers that earlier
+releases made can't remove each other, but a new one can remove any of them. One who was given
+`no_access` on such a release is still a manager, until that's done again by these steps.
 
 ## A first timesheet
 
@@ -70,8 +82,8 @@ makes it safe to repeat. Lists that have `items` take `limit`, and the last page
 | | `GET /healthz` | |
 | Signed in | `POST /logout` | |
 | | `POST /password` | `old_password`, `new_password`. Ends all the account's sessions, and returns a new `token` |
-| Manager | `PUT /people/:id` | `role`: `lawyer`, `billing` or `no_access` |
-| | `GET /people` | |
+| Manager | `PUT /people/:id` | `role`: `lawyer`, `billing` or `no_access`, which also removes an earlier manager |
+| | `GET /people` | The managers, and everyone whose role has been set, each with `id`, `name`, `role` and `manager` |
 | Lawyers and billing | `GET /clients`, `/matters` | |
 | Lawyer | `PUT /time-zone` | `name`, from the IANA database, and `from`?, the first date of a move. She sets a zone without `from` first. Returns what she sent |
 | | `POST /traces` | `traces`, each with `kind` (`calendar`, `call` or `document`), `start`, `end`, `title`?, `document`?, `contacts`? |
@@ -144,7 +156,7 @@ traces are proposed as not billable. The totals show `pause_minutes`.
 
 ## How sure it is
 
-The numbers are those of the rules in NOTES.md. Rules 8, 9 and 12 are only tested. All the proofs share
+The numbers are those of the rules in NOTES.md. Rules 8, 9, 12 and 16 are only tested. All the proofs share
 these limits:
 - They trust sign-in, the store, and the libraries for time zones and Unicode.
 - They'd allow a request to be refused or to crash. That a good one is accepted is only tested.
@@ -188,7 +200,7 @@ these limits:
   It can't be added or dropped while she has a trace or an answer from its date on, and her first zone
   can't change while she has any. Every whole minute belongs to one of her days. That a move takes
   effect, and that a trace is split among the right days, are only tested.
-- **Who may change what.** Only a lawyer herself changes her traces, answers and zones. Only the manager
+- **Who may change what.** Only a lawyer herself changes her traces, answers and zones. Only a manager
   gives out roles, and only billing staff edit clients and matters.
 
 **Checked as it runs,** and the request fails if a check does
@@ -217,6 +229,7 @@ these limits:
 - That no reply to the manager or another lawyer depends on her traces or her answers, and that no
   reply to anyone else, ids included, shows a confirmed entry's traces, task name, fragments or time
   of day.
+- Who may do what as managers come and go, against a plain model, and a removal that's fought.
 - Changing a password, including races with a login or another change, restarts, and wrong guesses.
 - Opening three earlier releases' data, on the built server: their answers, tasks, entries and guesses.
 - Races, crashes and disk faults, in simulation, and the fullest and longest days and large batches,

@@ -13,5 +13,7 @@ limits src/main.stet
   only src/access, src/relearning may use saved_state.Tx.act_for
   // People set only their own passwords, by members.new_password.
   nobody may use members.set_password, server/password_reset
+  // So only a manager who outranks another can remove him, and the firm always has one.
+  nobody may use members.allowed_by_app, members.as_self, members.delete_account
   // So the store's proved rules cover every change.
   nobody may use saved_state.Tx.skip_proof

@@ -4,10 +4,11 @@ import error
 import json { Json }
 import server/account
 import server/http { Anyone, NoLimit, Request, Response, SignedIn, Staff }
-import server/members
+import server/members { Member }
+import server/rules
 import server/verbs { Verbs }
 import ./paging { Listing, Wanted }
-import ./state { database, Person, Role }
+import ./state { database, manager_role, Person, Role }
 
 pub fn add_routes(edit router: http.Router<Text>) {
   router.write("POST /logout", log_out)
@@ -42,27 +43,54 @@ fn change_password(caller: SignedIn<Text>, request: Request) -> Response {
   members.new_password(request, caller, current, new, database, (_, member) => member.to_response())
 }
 
-data Appointment is Json { role: Role }
-data PersonView is Json { id: Text, name: Text, role: Role }
+fn is_manager(member: Member) -> Bool { member.role >= manager_role }
 
-// Lists everyone whose role has been set.
-fn list(_: Staff<Text>, request: Request, wanted: Wanted) -> Listing<PersonView> {
-  database.read(request, state => {
-    page = state.people.all().page(wanted.cursor, wanted.limit, (id, person) => {
-      PersonView { id, name: person.name, role: person.role }
+// Makes the manager whom the settings name, unless that name has been used. He outranks all those
+// before him, so he can remove them, and the newest can't be removed. Call this before serving.
+pub fn set_up_managers() {
+  highest = database.members().list().items.map(member => member.role).max() else 0
+  members.add_admin_from_env("MANAGER_NAME", "MANAGER_PASSWORD", database, role: highest + 1)
+
+  // Each has to be listed, so that the next one can find him.
+  for member in database.members().list().items {
+    if not is_manager(member) or database.state().people.has(member.id) { continue }
+    database.change(rules.no_caller(), (state, _) => {
+      state.people.insert(member.id, Person { name: member.name, role: :no_access })
     })
+  }
+}
 
-    Listing { items: page.items, next: page.next }
+data Appointment is Json { role: Role }
+data PersonView is Json { id: Text, name: Text, role: Role, manager: Bool }
+
+fn view(accounts: members.Members, id: Str, person: Person) -> PersonView {
+  member = accounts.get(id) else panic("an account is never removed")
+  PersonView { id, name: person.name, role: person.role, manager: is_manager(member) }
+}
+
+// Lists the managers, and everyone whose role has been set.
+fn list(_: Staff<Text>, request: Request, wanted: Wanted) -> Listing<PersonView> {
+  page = database.read(request, state => {
+    state.people.all().page(wanted.cursor, wanted.limit, (id, person) => (copy id, copy person))
   })
+
+  accounts = database.members()
+  Listing { items: page.items.map(((id, person)) => view(accounts, id, person)), next: page.next }
 }
 
 fn appoint(caller: Staff<Text>, request: Request, id: Str, new: Appointment) -> Response {
   database.write(request, caller, (state, tx) => {
-    name = error.found(tx.members.get(id)).name
-    state.people.put(id, Person { name, role: new.role })
+    member = error.found(tx.members.get(id))
+    if new.role == :no_access and is_manager(member) and id != tx.user_id {
+      // This fails with 403 unless the caller outranks him.
+      members.set_role(edit tx, id, 0, members.as_staff(caller), database)
+    }
+
+    person = Person { name: member.name, role: new.role }
+    state.people.put(id, person)
 
     // Otherwise a repeated request could replay a reply that their old role allowed.
     tx.withhold_stored_responses(id)
-    http.json_of(200, PersonView { id, name, role: new.role })
+    http.json_of(200, view(tx.members, id, person))
   })
 }

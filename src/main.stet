@@ -69,7 +69,7 @@ fn sign_in(request: http.SignInRequest) -> auth.SignIn<Text> {
 }
 
 // HOST and PORT say where to listen, and DATA is the folder for the data. MANAGER_NAME and
-// MANAGER_PASSWORD make the account that gives out roles.
+// MANAGER_PASSWORD make a manager, who gives out roles.
 fn main() {
   system.private_file_modes()  // so that this machine's other users can't read what it saves
   host = settings.host("HOST") else "127.0.0.1"
@@ -89,7 +89,7 @@ fn main() {
   operator = opened.operator()
   with saved_state.Store = take opened {
     relearning.run(operator)
-    members.add_admin_from_env("MANAGER_NAME", "MANAGER_PASSWORD", database, role: manager_role)
+    accounts.set_up_managers()
     cores.each(config.core_count(port), _ => {
       http.serve(
         host,

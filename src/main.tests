@@ -54,8 +54,8 @@ test "the manager sees who has a role, and can take it away" with scenarios {
   in_firm((ann, _) => {
     expect ann.get("/people").status() == 403
     people = log_in("boss").get("/people")
-    expect people.int_at("items.size") == 2 and people.text_at("items.1.name") == "ann"
-    _ = appoint(people.text_at("items.1.id"), "no_access")
+    expect people.int_at("items.size") == 3 and people.text_at("items.2.name") == "ann"
+    _ = appoint(people.text_at("items.2.id"), "no_access")
     expect ann.get(tuesday).status() == 403
   })
 }

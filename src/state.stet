@@ -12,7 +12,7 @@ import ./terms { Charge, Narrative, Terms }
 
 pub type Role = lawyer | billing | no_access
 
-// What the manager has decided about an account. An account without a row has no access.
+// What a manager has decided about an account. An account without a row has no access.
 pub data Person { name: Text, role: Role }
 
 // Names a client or a matter, as in "ACME-1". It's in capitals so that it has one spelling.
@@ -96,7 +96,7 @@ pub State is store.Tables
 
 pub const database = saved_state.Database<State>.new()
 
-// The manager's role in server/members. Every other account has 0.
+// A manager's role in server/members is this or higher. Every other account has 0.
 pub const manager_role = 1
 
 pub fn State.role_of(self, user_id: Str) -> Role {
@@ -158,7 +158,12 @@ pub State is saved_state.Stored {
 
     is_billing = before.role_of(tx.user_id) == :billing
 
-    set_by_manager = people.all_changes(before.people, (_, _, _) => tx.role >= manager_role)
+    // The server lists each manager as it starts, which gives him no role.
+    set_by_manager = people.all_changes(before.people, (_, earlier, new) => {
+      tx.role >= manager_role
+        or (tx.user_id == "" and earlier is none and new?.role == some(Role.no_access))
+    })
+
     kept_set_by_manager = tx.keeps_rule("only the manager gives out roles", set_by_manager)
     proved require kept_set_by_manager
 

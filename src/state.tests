@@ -46,6 +46,14 @@ test "only the manager gives out roles" {
   expect not is_allowed("ann", state => state.people.remove("bo"))
 }
 
+test "the server can list someone, but can't give or take a role" {
+  (id, person) = (each("new", "bo"), Person { name: "someone", role: each(Role.all) })
+  expect is_allowed("", state => state.people.put(id, person))
+    == (id == "new" and person.role == :no_access)
+  expect not is_allowed("ann", state => state.people.put(id, person))
+  expect not is_allowed("", state => state.people.remove("bo"))
+}
+
 test "only billing staff edit clients and matters, and never remove one" {
   expect is_allowed("cy", state => state.clients.put("NEW", client))
   expect not is_allowed("ann", state => state.clients.put("NEW", client))
