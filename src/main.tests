@@ -495,6 +495,82 @@ test "the end of a stranger's phone number isn't a matter's code" with scenarios
   })
 }
 
+// Runs a scene for a lawyer in UTC, and passes it her and the billing clerk. Two of the firm's
+// matters have keywords, and the rest are numbered.
+fn in_numbered_firm(scene: fn(TestClient, TestClient)) {
+  with_server(() => {
+    (clerk, ann) = (hire("clerk", "billing"), hire("ann", "lawyer"))
+    expect set_zone(ann, "UTC").status() == 200
+    _ = clerk.put("/clients/C", `{"name":"A client","terms":{"increment_minutes":6}}`)
+    put_matter(clerk, "ACME-1", ["warehouse", "lease", "tenant", "zoning"])
+    put_matter(clerk, "BIRCH-1", ["appeal", "brief", "court"])
+    for code in ["2026", "12", "2104", "1042-001"] { put_matter(clerk, code, []) }
+    scene(ann, clerk)
+  })
+}
+
+fn put_matter(clerk: TestClient, code: Str, keywords: [Text]) {
+  body = json.object().put("client", "C").put("name", "A matter").put("keywords", keywords)
+  expect clerk.put("/matters/{code}", body.finish()).status() == 200
+}
+
+// A trace from 09:00 to 12:00, on that day of December 2026.
+fn morning(day: Str, kind: Str) -> json.Writer {
+  timed(utc("{day}T09:00"), utc("{day}T12:00")).put("kind", kind)
+}
+
+// Returns the guesses for that day's first stretch, and whether the day has a proposal.
+fn guessed(lawyer: TestClient, day: Str) -> Text {
+  reply = lawyer.get("/days/2026-12-{day}")
+  guesses = List.filled_by(reply.int_at("stretches.0.guesses.size"), i => {
+    guess = "stretches.0.guesses.{i}"
+    "{reply.text_at("{guess}.matter")} {reply.int_at("{guess}.confidence")}%"
+  })
+
+  proposals = lawyer.get("/proposals?first=2026-12-{day}&last=2026-12-{day}")
+  "{guesses.join(", ")}{if proposals.int_at("answers.size") > 0 { " proposed" } else { "" }}"
+}
+
+test "a date, a time or a phone number is only a keyword of the matter with that number"
+    with scenarios {
+  in_numbered_firm((ann, _) => {
+    contacts: List<Text> = ["Dana (555) 010 2104"]
+    _ = submit(ann, [
+      morning("01", "document").put("document", "lease 2026_11_30.docx").finish(),
+      morning("02", "document").put("document", "lease 30 November 2026").finish(),
+      morning("03", "document").put("document", "lease 2026-11-30.docx").finish(),
+      morning("04", "calendar").put("title", "Lunch at 12:30").finish(),
+      morning("05", "call").put("contacts", contacts).finish(),
+    ])
+    for day in ["01", "02"] { expect guessed(ann, day) == "2026 33%, ACME-1 33%" }
+    expect guessed(ann, "03") == "ACME-1 66%"
+    expect guessed(ann, "04") == "12 66%"
+    expect guessed(ann, "05") == "2104 66%"
+  })
+}
+
+test "any other code outweighs a number, which becomes likely once she answers for it"
+    with scenarios {
+  in_numbered_firm((ann, _) => {
+    for (day, document) in [
+      ("01", "2026 draft.docx"),
+      ("02", "2026 draft.docx"),
+      ("03", "ACME-1 2026_11_30.docx"),
+      ("04", "1042-001 draft.docx"),
+    ] {
+      _ = submit(ann, [morning(day, "document").put("document", document).finish()])
+    }
+
+    expect guessed(ann, "03") == "ACME-1 80% proposed"
+    expect guessed(ann, "04") == "1042-001 80% proposed"
+    for day in ["01", "02"] { expect guessed(ann, day) == "2026 66%" }
+
+    body = timed(utc("01T09:00"), utc("01T12:00")).put("matter", "2026").finish()
+    expect ann.post("/days/2026-12-01/answers", body).status() == 201
+    expect guessed(ann, "02") == "2026 85% proposed"
+  })
+}
+
 // ## Questions
 
 // Returns each question's length, with a "?" if it's doubtful.
