@@ -6,7 +6,7 @@ import ./clock { Span }
 import ./evidence { Kind }
 import ./journal
 import ./sheet { Answer, Task }
-import ./state { Matter, Person }
+import ./state { Keywords, Matter, Person }
 
 const date = Date { year: 2027, month: 2, day: 23 }
 
@@ -258,4 +258,58 @@ test "a trace names the codes that are written in it, and not those inside a lon
   ] {
     expect Set.of(look_up(state, trace, []).codes) == codes_written(text, codes)
   }
+}
+
+// Returns the guesses for a stretch of calls with these titles, in a firm with these matters.
+fn guesses_among(matters: [(Text, Keywords)], titles: [Text]) -> List<Guess> {
+  (_, lawyer) = new_firm()
+  var state = State {}
+  for (code, keywords) in matters {
+    state.matters.put(code, Matter { client: "C", name: "M", keywords })
+  }
+
+  span = Span { start: 0, end: 1 }
+  for title in titles {
+    call = Trace { kind: :call, span, title, document: none, contacts: [] }
+    lawyer.save_trace(edit state, date, title, call)
+  }
+
+  Rebuilt(state, lawyer, Day(lawyer.zones, date)).outline()[0].1
+}
+
+table Term | written: Str {
+  year     | "2026"
+  hour     | "12"
+  padded   | "010"
+  keyword  | "lease"
+  code     | "M1"
+}
+
+type Break = Int where 0 <= it < 6
+type Terms = List<Term> where it.size <= 3
+type Phrase = List<(Term, Break)> where it.size <= 6
+
+test "a number counts just as a keyword of its matter would, and is never enough by itself" (
+  phrase: Phrase,
+  of_numbered: Terms,
+  of_other: Terms,
+) {
+  breaks = [" ", "_", ":", ".", "/", ") "]
+  title = phrase.map(((term, at)) => "{term.written}{breaks[at]}").join("")
+  own: Keywords = of_numbered.map(term => copy term.written)
+  other: (Text, Keywords) = ("M1", of_other.map(term => copy term.written))
+
+  // In the twin firm, each number is a keyword, and its matter's code is never written.
+  var numbered: List<(Text, Keywords)> = [other], twin: List<(Text, Keywords)> = [other]
+  for number in ["2026", "12", "010"] {
+    numbered.push((number, own))
+    twin.push(("{number}-X", own + [number]))
+  }
+
+  found = guesses_among(numbered, [title])
+  expect found == guesses_among(twin, [title]).map(guess => {
+    Guess { ..guess, matter: guess.matter.map(code => copy code.trim_suffix("-X")) }
+  })
+
+  expect guessing.is_doubtful(found) == not title.contains("M1")
 }
