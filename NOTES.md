@@ -85,7 +85,9 @@
   matters share is ignored. A stretch has up to three guesses.
 - A code that has a letter is also found where a hyphen joins it to other text, as in
   BIRCH-1-draft.docx. One that's inside a longer code in the same place doesn't count. A code without
-  a letter has to be a whole word, hyphens included, so that a date doesn't name a matter.
+  a letter has to be a whole word, hyphens included, so 2026-11-30 doesn't have the code 2026.
+- A code of digits alone counts only as one of its matter's keywords, and never as a code. So its matter
+  shares it with any that have that keyword, and is one of the 50.
 - Traces with the same kind, title, document and contacts are the same evidence. They don't cut a
   stretch, and count once toward its guesses. The order of the contacts doesn't matter.
 - A stretch is doubtful unless a guess has 75% confidence. Likely stretches are asked about last, and

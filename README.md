@@ -138,6 +138,14 @@ matter's code is written in its traces.
   its minutes during calls, even if she really did work on it then.
 - A weak guess can become likely if a keyword, a code or another of her answers agrees with it.
 
+**A code of digits alone counts only as a keyword,** since nobody can tell it from a date, a time or a
+phone number. A code with a letter or a hyphen counts in full.
+- A number that really is the code gets no more. `2026 draft.docx` is doubtful until she has answered
+  for it, and beside another matter's code the number doesn't count at all.
+- A number that isn't the code is still a guess: "Lunch at 12:30" has a matter `12` at 66%. As any
+  keyword can, it becomes likely if a second trace at the same time agrees with it.
+- A date or a phone number that's written just like a code with a hyphen, such as `2026-11`, names it.
+
 **A proposal's task name is a guess too.** It's that of her nearest answer that day with the same matter
 and a document or a contact in common, so she should read the totals before she sends them back.
 - Two tasks on one document aren't told apart. The stretch joins the nearer, however far off that is,
@@ -217,8 +225,8 @@ these limits:
   plain search.
 - Cutting a day, with its pauses and all-day entries, and learning from answers, against
   minute-by-minute models. The guesses' numbers, by examples.
-- On drawn days: the two rules that hold guesses back, which codes a trace names, and that no guess
-  depends on the order in which traces and answers came and went.
+- On drawn days: the two rules that hold guesses back, which codes a trace names, that a number counts
+  as a keyword, and that no guess depends on the order in which traces and answers came and went.
 - That a day's stretches and guesses don't depend on how many traces a sitting left that day, on the
   case or order of its documents and contacts, or on how a phone number is punctuated.
 - That a task's name, as it's shown, is accepted and leads back to that task.

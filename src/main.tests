@@ -417,7 +417,7 @@ test "a code is found where a hyphen joins it to a file's name, unless it has no
       ("ACME-1-A-draft.docx", `[{"matter":"ACME-1-A","confidence":80}]`),
       ("ACME-12-draft.docx", "[]"),
       ("2026-12-01-notes.docx", "[]"),
-      ("notes 12.docx", `[{"matter":"12","confidence":80}]`),
+      ("notes 12.docx", `[{"matter":"12","confidence":66}]`),
     ] {
       _ = submit(ann, [edit_of(document, "0{hour}:00", "0{hour + 1}:00")])
       expect ann.get(tuesday).json_at("stretches.{hour}.guesses") == guesses

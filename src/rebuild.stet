@@ -55,10 +55,13 @@ fn look_up(state: State, trace: Trace, take clues: List<Opinion>) -> Findings {
   // A phone number is one word, or its last four digits could be taken for a matter's code.
   contacts = trace.contacts.map(contact => evidence.contact_key(contact))
   text = "{unicode.name_key("{trace.title} {trace.document else ""}")} {contacts.join(" ")}"
-  var codes = Set<Text>(), words = Set<Text>()
+  var codes = Set<Text>(), numbered = Set<Text>(), words = Set<Text>()
   for word in unicode.split_where(text, c => not is_word_char(c)) {
     if word.is_empty() or not words.add(word) { continue }
-    codes.extend(codes_in(state, word.upper_ascii()))
+    for code in codes_in(state, word.upper_ascii()) {
+      // Digits alone may as well be a date, a time or a phone number, so they're only a keyword.
+      _ = if code.bytes.all(c => c.is_digit()) { numbered.add(code) } else { codes.add(code) }
+    }
   }
 
   // "acme-lease" has the keyword "acme".
@@ -66,16 +69,20 @@ fn look_up(state: State, trace: Trace, take clues: List<Opinion>) -> Findings {
     for part in word.split('-') { _ = words.add(part) }
   }
 
-  counted = words.map(word => (state.matters.count_by(it => it.keyword, word), word))
-  rarest = counted.filter(((count, _)) => 1 <= count <= max_matters_per_keyword).sorted()
-  keywords = rarest.first_items(max_keywords_per_trace)
-    .map(((_, word)) => state.matters.all_with_key(it => it.keyword, word).keys())
+  var found = List<(Int, Text, List<Text>)>()
+  for word in words {
+    if state.matters.count_by(it => it.keyword, word) > max_matters_per_keyword { continue }
+    var matters = state.matters.all_with_key(it => it.keyword, word).keys()
+    if numbered.has(word) { matters.push_unique(word) }
+    if 1 <= matters.size <= max_matters_per_keyword { found.push((matters.size, word, matters)) }
+  }
 
+  keywords = found.sorted().first_items(max_keywords_per_trace).map(rare => rare.2)
   Findings { clues, codes: codes.keys(), keywords }
 }
 
 // Returns the codes among a word's hyphenated parts, apart from any that's inside a longer one. A
-// code without a letter has to be the whole word, or a date could name a matter.
+// code without a letter has to be the whole word, or 2026-11-30 could name a matter.
 fn codes_in(state: State, word: Str) -> List<Text> {
   if state.matters.has(word) { return [copy word] }
   if not word.has('-') { return [] }

@@ -256,7 +256,11 @@ test "a trace names the codes that are written in it, and not those inside a lon
     Trace { ..blank, document: name },
     Trace { ..blank, contacts: [name] },
   ] {
-    expect Set.of(look_up(state, trace, []).codes) == codes_written(text, codes)
+    Findings { codes: named, keywords, .. } = look_up(state, trace, [])
+    written = codes_written(text, codes).keys()
+    expect Set.of(named) == Set.of(written.filter(code => code.parse_digits(10) is none))
+    expect Set.of(keywords.flat_map(matters_with => matters_with))
+      == Set.of(written.filter(code => code.parse_digits(10) is not none))
   }
 }
 
