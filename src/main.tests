@@ -571,6 +571,26 @@ test "any other code outweighs a number, which becomes likely once she answers f
   })
 }
 
+test "all of a trace's keywords count, unless it has over 20" with scenarios {
+  in_numbered_firm((ann, clerk) => {
+    title = "Warehouse lease: tenant zoning appeal, court brief"
+    hour = timed(utc("01T09:00"), utc("01T10:00")).put("title", title)
+    _ = submit(ann, [hour.put("kind", "calendar").finish()])
+    expect guessed(ann, "01") == "ACME-1 38%, BIRCH-1 28%"
+    _ = submit(ann, [hour.put("kind", "call").finish()])
+    expect guessed(ann, "01") == "ACME-1 45%, BIRCH-1 34%"
+
+    keywords = List.filled_by(21, i => "k{(i + 1).zero_pad(2)}")
+    put_matter(clerk, "WORDY", keywords)
+    _ = submit(ann, [
+      morning("02", "calendar").put("title", keywords[..20].join(" ")).finish(),
+      morning("03", "calendar").put("title", keywords.join(" ")).finish(),
+    ])
+    expect guessed(ann, "02") == "WORDY 66%"
+    expect guessed(ann, "03") == ""
+  })
+}
+
 // ## Questions
 
 // Returns each question's length, with a "?" if it's doubtful.
