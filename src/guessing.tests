@@ -22,6 +22,13 @@ test "a code outweighs keywords, and an answer outweighs them too" {
   expect guess([Findings { keywords, clues: [clue([("C", 1)])] }]) == ["C 57", "B 21", "A 7"]
 }
 
+test "any number of keywords count for just as much as one, however many matters share them" {
+  matters = List.filled_by(each(1..=50), i => "M{i}")
+  hint = opinion_of_clue(History { beside_calls: Map.of_pairs([(some("M0"), 1)]) })
+  expect guess([Findings { clues: [hint], keywords: List.filled(each(2..=20), matters) }])
+    == guess([Findings { clues: [hint], keywords: [matters] }])
+}
+
 test "a trace with a new clue adds doubt, and one with no clue doesn't" {
   known = Findings { clues: [clue([("A", 5)])] }
   expect guess([known, Findings { clues: [clue([])] }]) == ["A 66"]

@@ -317,3 +317,50 @@ test "a number counts just as a keyword of its matter would, and is never enough
 
   expect guessing.is_doubtful(found) == not title.contains("M1")
 }
+
+// A keyword, given as the matters that have it.
+type Owner = Int where 0 <= it < 12
+type Owners = List<Owner> where 1 <= it.size <= 4
+type Vocabulary = List<Owners> where 1 <= it.size <= 22
+
+test "each of a trace's keywords has an equal share, whatever it and its matters are called" (
+  vocabulary: Vocabulary,
+  backed: Owner?,
+) {
+  // Each keyword is worth 12, which its matters can split evenly.
+  var matters = List.filled_by(12, owner => ("M{owner}", Keywords(["only{owner}"])))
+  var worth = List.filled(12, 0)
+  for at, owners in vocabulary {
+    for owner in Set.of(owners) {
+      matters[owner].1 = matters[owner].1 + ["k{at}"]
+      if vocabulary.size <= 20 { worth[owner] += 12 / Set.of(owners).size }
+    }
+  }
+
+  // Doubt is worth half as much as one trace's keywords. A second trace may back one matter.
+  all = 12 * vocabulary.size
+  var titles: List<Text> = [List.filled_by(vocabulary.size, at => "k{at}").join(" ")]
+  if backed is some(owner) {
+    titles.push("only{owner}")
+    worth[owner] += all
+  }
+
+  percents = worth.filter(it => it > 0).map(it => 100 * it / (worth.sum() + all / 2))
+  found = guesses_among(matters, titles)
+  expect found.map(guess => guess.confidence) == percents.sorted().reversed().first_items(3)
+  for guess in found {
+    owner = matters.find_where(matter => some(matter.0) == guess.matter) else panic("it's a matter")
+    expect guess.confidence == 100 * worth[owner] / (worth.sum() + all / 2)
+  }
+}
+
+test "a keyword that over 50 matters share isn't one of the 20, and none is counted twice" {
+  twenty: Keywords = List.filled_by(20, i => if i == 19 { "555-0142" } else { "k{i}" })
+  var matters = List.filled_by(50, i => ("M{i}", Keywords(["2026"])))
+  matters.push(("A", twenty))
+  title = "{twenty.join(" ")} K0 k0-k1 5550142 2026"
+  expect guesses_among(matters, [title]).is_empty()
+
+  matters.push(each(("B", Keywords(["2026"])), ("2026", Keywords([]))))
+  expect guesses_among(matters, [title]) == [Guess { matter: "A", confidence: 66 }]
+}
