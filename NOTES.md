@@ -83,6 +83,8 @@
   count for it.
 - Guesses also come from a matter's code or keywords, as words in a trace. A keyword that over 50
   matters share is ignored. A stretch has up to three guesses.
+- A trace's other keywords count equally, and together for as much as one. If it has over 20 different
+  ones, none counts. If they point to over 20 matters, only the 20 with the most count, and ties go by code.
 - A code that has a letter is also found where a hyphen joins it to other text, as in
   BIRCH-1-draft.docx. One that's inside a longer code in the same place doesn't count. A code without
   a letter has to be a whole word, hyphens included, so 2026-11-30 doesn't have the code 2026.

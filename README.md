@@ -226,7 +226,8 @@ these limits:
 - Cutting a day, with its pauses and all-day entries, and learning from answers, against
   minute-by-minute models. The guesses' numbers, by examples.
 - On drawn days: the two rules that hold guesses back, which codes a trace names, that a number counts
-  as a keyword, and that no guess depends on the order in which traces and answers came and went.
+  as a keyword, each keyword's share, and that no guess depends on the order in which traces and answers
+  came and went.
 - That a day's stretches and guesses don't depend on how many traces a sitting left that day, on the
   case or order of its documents and contacts, or on how a phone number is punctuated.
 - That a task's name, as it's shown, is accepted and leads back to that task.

@@ -21,6 +21,10 @@ const max_guesses = 3
 // colleague may be on hundreds, and each would be added up again for every stretch.
 const max_matters_per_opinion = 5
 
+// If a trace has more keywords than this, none counts. Its keywords' votes are kept for this many
+// matters, so that each can point to its own.
+pub const max_keywords = 20
+
 // What the firm and the lawyer know about one trace.
 pub data Findings {
   clues: List<Opinion> = [],
@@ -57,18 +61,36 @@ pub fn opinion_of_clue(history: History) -> Opinion {
 pub fn opinion_of_trace(findings: Findings) -> Opinion {
   var opinion = Opinion { codes: Set.of(findings.codes) }
   for clue in findings.clues { opinion.add(clue) }
+  var by_keywords = Tally {}
   if not findings.codes.is_empty() {
     opinion.tally.share(votes_of_a_code, evenly(findings.codes))
   } else {
-    for matters in findings.keywords {
-      opinion.tally.share(votes_of_keywords / findings.keywords.size, evenly(matters))
-    }
+    by_keywords.add_scaled(votes_of_keywords, shares_of(findings.keywords))
+    opinion.tally.add(by_keywords)
   }
 
   // A call from a stranger casts doubt on the document that was open at the time.
   if opinion.tally.cast == 0 and opinion.has_new_clue { opinion.tally.cast = votes_of_doubt }
   opinion.keep_best()
+  for (matter, count) in best(by_keywords.votes, max_keywords) {
+    _ = opinion.tally.votes.get_or_insert(matter, count)
+  }
+
   opinion
+}
+
+// Gives each keyword the same share, which its matters split. The parts are tiny and rounded up, so
+// that thirds still add up to a whole vote.
+fn shares_of(keywords: [List<Text>]) -> Tally {
+  parts = 1_000_000_000
+  var shares = Tally { cast: keywords.size * parts }
+  for matters in keywords {
+    for matter in matters {
+      shares.votes.get_or_insert(matter, 0) += parts.ceil_div(matters.size)
+    }
+  }
+
+  shares
 }
 
 fn Opinion.add(edit self, other: Opinion) {

@@ -48,9 +48,6 @@ pub fn Rebuilt.guesses(self, stretch: Stretch) -> List<Guess> {
 // A keyword that more matters share than this says too little about any of them.
 const max_matters_per_keyword = 50
 
-// Only a trace's rarest keywords are looked up, since they say the most.
-const max_keywords_per_trace = 3
-
 fn look_up(state: State, trace: Trace, take clues: List<Opinion>) -> Findings {
   // A phone number is one word, or its last four digits could be taken for a matter's code.
   contacts = trace.contacts.map(contact => evidence.contact_key(contact))
@@ -69,16 +66,24 @@ fn look_up(state: State, trace: Trace, take clues: List<Opinion>) -> Findings {
     for part in word.split('-') { _ = words.add(part) }
   }
 
-  var found = List<(Int, Text, List<Text>)>()
+  Findings { clues, codes: codes.keys(), keywords: keywords_in(state, words, numbered) }
+}
+
+// Returns each keyword's matters. `numbered` has the words that are also a matter's code.
+fn keywords_in(state: State, words: Set<Text>, numbered: Set<Text>) -> List<List<Text>> {
+  var found = List<(Text, List<Text>)>()
   for word in words {
     if state.matters.count_by(it => it.keyword, word) > max_matters_per_keyword { continue }
     var matters = state.matters.all_with_key(it => it.keyword, word).keys()
     if numbered.has(word) { matters.push_unique(word) }
-    if 1 <= matters.size <= max_matters_per_keyword { found.push((matters.size, word, matters)) }
+    if not (1 <= matters.size <= max_matters_per_keyword) { continue }
+
+    // A phone number is one keyword, even if it's written both with and without its hyphens.
+    found.push_unique((evidence.contact_key(word), matters))
+    if found.size > guessing.max_keywords { return [] }
   }
 
-  keywords = found.sorted().first_items(max_keywords_per_trace).map(rare => rare.2)
-  Findings { clues, codes: codes.keys(), keywords }
+  found.map(keyword => keyword.1)
 }
 
 // Returns the codes among a word's hyphenated parts, apart from any that's inside a longer one. A
