@@ -59,13 +59,12 @@ pub fn opinion_of_clue(history: History) -> Opinion {
 }
 
 pub fn opinion_of_trace(findings: Findings) -> Opinion {
-  var opinion = Opinion { codes: Set.of(findings.codes) }
+  var opinion = Opinion { codes: Set.of(findings.codes) }, by_keywords = Tally {}
   for clue in findings.clues { opinion.add(clue) }
-  var by_keywords = Tally {}
   if not findings.codes.is_empty() {
     opinion.tally.share(votes_of_a_code, evenly(findings.codes))
   } else {
-    by_keywords.add_scaled(votes_of_keywords, shares_of(findings.keywords))
+    by_keywords = tally_of_keywords(findings.keywords, opinion.tally.votes.keys())
     opinion.tally.add(by_keywords)
   }
 
@@ -77,6 +76,19 @@ pub fn opinion_of_trace(findings: Findings) -> Opinion {
   }
 
   opinion
+}
+
+// Keywords may point to 1,000 matters, so this leaves out all but the best, and those that the
+// trace's clues already point to.
+fn tally_of_keywords(keywords: [List<Text>], of_clues: [Text?]) -> Tally {
+  shares = shares_of(keywords)
+  var kept = Map.of_pairs(best(shares.votes, max_keywords)), tally = Tally {}
+  for matter in of_clues {
+    if shares.votes.get(matter) is some(share) { kept[matter] = share }
+  }
+
+  tally.add_scaled(votes_of_keywords, Tally { cast: shares.cast, votes: kept })
+  tally
 }
 
 // Gives each keyword the same share, which its matters split. The parts are tiny and rounded up, so
@@ -112,8 +124,18 @@ fn Opinion.keep_best(edit self) {
 
 // Ties go by code, so that the order doesn't depend on which answer came first.
 fn best(votes: Map<Text?, Int>, limit: Size) -> List<(Text?, Int)> {
-  ranked = votes.entry_list().sorted_by(entry => (-entry.value, entry.key else ""))
-  ranked.first_items(limit).map(entry => (entry.key, entry.value))
+  var ranked = List<(Text?, Int)>()
+  for matter, count in votes {
+    at = ranked.partition_point(other => {
+      other.1 > count or (other.1 == count and (other.0 else "") < (matter else ""))
+    })
+
+    if at >= limit { continue }
+    ranked.insert(at, (matter, count))
+    ranked.truncate(limit)
+  }
+
+  ranked
 }
 
 fn evenly(matters: [Text]) -> Map<Text?, Int> { Map.of(matters, matter => (some(matter), 1)) }

@@ -29,6 +29,11 @@ test "any number of keywords count for just as much as one, however many matters
     == guess([Findings { clues: [hint], keywords: [matters] }])
 }
 
+test "a keyword helps the matter that she answered with, however many come before it" {
+  keywords: List<List<Text>> = [List.filled_by(24, i => "M{i}") + ["Z"]]
+  expect guess([Findings { clues: [clue([("Z", 1)])], keywords }]) == ["Z 58", "M0 1", "M1 1"]
+}
+
 test "a trace with a new clue adds doubt, and one with no clue doesn't" {
   known = Findings { clues: [clue([("A", 5)])] }
   expect guess([known, Findings { clues: [clue([])] }]) == ["A 66"]
