@@ -799,6 +799,18 @@ test "an all-day entry suggests and teaches nothing, and gives way to other trac
   })
 }
 
+test "an entry that ends at 23:59 is all-day, and one that ends at 23:58 isn't" with scenarios {
+  in_numbered_firm((ann, _) => {
+    call = timed(utc("01T18:00"), utc("01T21:00")).put("kind", "call").put("title", "Mum")
+    _ = submit(ann, [trial(utc("01T00:00"), utc("01T23:59")), call.finish()])
+    reply = ann.get("/questions?first=2026-12-01&last=2026-12-01")
+    expect column(reply, "questions", "minutes") == "180" and guessed(ann, "01") == ""
+
+    _ = submit(ann, [trial(utc("02T00:00"), utc("02T23:58"))])
+    expect guessed(ann, "02") == "ACME-1 80%"
+  })
+}
+
 test "a shorter entry still suggests its matter, even beside an all-day one like it"
     with scenarios {
   in_plain_firm(ann => {
@@ -1538,6 +1550,44 @@ test "an entry from midnight to midnight in her new zone is all-day on the day t
     expect answer_on(ann, "03", "03T07:00", "03T09:00").status() == 201
     _ = submit(ann, [call_with("Fay", "09:00", "09:10")])
     expect ann.get(tuesday).json_at("stretches.0.guesses") == "[]"
+  })
+}
+
+// Runs a scene for a lawyer who moves from Los Angeles to New York on the 8th.
+fn moving_east(scene: fn(TestClient)) {
+  in_plain_firm(ann => {
+    expect set_zone(ann, "America/Los_Angeles").status() == 200
+    expect move(ann, "America/New_York", "2026-12-08").status() == 200
+    scene(ann)
+  })
+}
+
+test "an all-day entry's first hours are all-day too, when a move puts them on the day before"
+    with scenarios {
+  moving_east(ann => {
+    entry = trial("2026-12-08T00:00:00-05:00", "2026-12-10T00:00:00-05:00")
+    expect submit(ann, [entry]).int_at("added") == 3
+    for _ in 0..2 {
+      reply = ann.get("/questions?first=2026-12-01&last=2026-12-31")
+      expect column(reply, "questions", "date") == `"2026-12-09" "2026-12-08" "2026-12-07"`
+      expect column(reply, "questions", "minutes") == "1440 1260 180"
+      for day in ["07", "08", "09"] { expect guessed(ann, day) == "" }
+      expect submit(ann, [entry]).int_at("added") == 0
+      kill()
+      scenarios.start([])
+    }
+  })
+}
+
+test "an entry for just those hours is proposed, even beside an all-day one like it"
+    with scenarios {
+  moving_east(ann => {
+    prep = trial("2026-12-07T21:00:00-08:00", "2026-12-08T00:00:00-08:00")
+    all_day = trial("2026-12-08T00:00:00-05:00", "2026-12-09T00:00:00-05:00")
+    entries: List<Text> = each([prep], [prep, all_day], [all_day, prep])
+    for entry in entries { expect submit(ann, [entry]).int_at("already_known") == 0 }
+    expect column(ann.get("/days/2026-12-07"), "stretches", "minutes") == "180"
+    expect guessed(ann, "07") == "ACME-1 80% proposed"
   })
 }
 
