@@ -1,5 +1,6 @@
 // The same work gives the same day, however an export writes it down.
 import time
+import tzdata
 import unicode
 import server/saved_state
 import ./characters { in_category }
@@ -140,4 +141,58 @@ test "a phone number's guesses depend on its digits alone" {
     written = "1{area}5550142".bytes.map(digit => "{digits[digit - '0']}").join("")
     expect guesses_for_call(written) == expected
   }
+}
+
+// The farthest apart, two that are a day apart, an odd offset, and some whose clocks change on
+// 2026-03-08. Havana's skip midnight.
+const places: List<Text> = [
+  "Etc/GMT+12", "Pacific/Kiritimati", "Pacific/Honolulu", "Asia/Kathmandu", "America/Havana",
+  "America/Los_Angeles", "America/New_York",
+]
+
+type Place = Int where 0 <= it < 7
+type Few = Int where 0 <= it <= 2
+
+fn march(day: Int) -> WorkDate { time.Date { year: 2026, month: 3, day } }
+
+// Returns whether this entry suggests a matter, and whether answering for all of it teaches one.
+fn effects_of(home: Text, away: Text, from: WorkDate, start: Moment, end: Moment) -> (Bool, Bool) {
+  var state = State {}
+  state.people.put("ann", Person { name: "ann", role: :lawyer })
+  state.time_zones.put("ann", home)
+  state.moves.put(("ann", from), away)
+  state.matters.put("M1", Matter { client: "C", name: "Trial", keywords: [] })
+  lawyer = access.writer_for(state, saved_state.fake_tx("ann", Moment.epoch()))
+  entry = NewTrace { kind: :calendar, start, end, title: "M1", document: none, contacts: ["Fay"] }
+  _ = add_batch(edit state, lawyer, [entry])
+  expect add_batch(edit state, lawyer, [entry]).added == 0
+
+  var suggests = false
+  for (date, span) in clock.split_by_day(lawyer.zones, start, end) {
+    rebuilt = Rebuilt(state, lawyer, Day(lawyer.zones, date))
+    expect rebuilt.stretches.map(stretch => stretch.span) == [span]
+    if not rebuilt.guesses(rebuilt.stretches[0]).is_empty() { suggests = true }
+    task = Task { matter: "M1", name: "" }
+    journal.settle(edit state, lawyer, date, [Answer { id: "{date}", span, task }])
+  }
+
+  (suggests, state.histories.size() > 0)
+}
+
+test "whole days in her new zone suggest and teach nothing, wherever she has come from" (
+  home: Place,
+  away: Place,
+  early: Few,
+  later: Few,
+  extra_days: Few,
+  lacks_a_minute: Bool,
+) {
+  zone = tzdata.load(places[away]) else panic("no such zone")
+  (from, first) = (march(8 - early), 8 - early + later)
+  start = zone.start_of_day(march(first))
+  end = zone.start_of_day(march(first + 1 + extra_days)) - if lacks_a_minute { 1m } else { 0m }
+  expect effects_of(places[home], places[away], from, start, end) == (false, false)
+
+  // A morning isn't all-day, though it begins at midnight.
+  expect effects_of(places[home], places[away], from, start, start + 12h) == (true, true)
 }
