@@ -25,6 +25,7 @@
 14. A move leaves my earlier days as they were, with their traces, answers and entries.
 15. After a move, I can still submit and answer for every minute that I work.
 16. A removed manager can do nothing without a new role, and the firm always has a manager.
+17. An all-day entry suggests and teaches no matter.
 
 ## Other rules
 - One server is one firm. Anyone who can reach it may join, and can do nothing without a role.
@@ -55,11 +56,14 @@
   just before and after it have the same evidence, it has that too, and shows the traces of the minute
   before. Any other pause is guessed not billable, at 80%. A pause's minutes teach nothing.
 - An all-day entry is a calendar entry that covers every minute of a day in her zone, however long that
-  day is. It suggests and teaches nothing. If the day has any trace that isn't one, even another
+  day is, or every minute but the last. If the day has any trace that isn't one, even another
   calendar entry, it belongs to no stretch and hides no pause. It's still listed, and counts toward
   the day's limits. On a move's first day, it needn't cover the hours before the new zone's midnight.
 - Each day's part of a calendar entry is judged by itself. One from Monday noon to Wednesday noon is
   all-day only on Tuesday, and its other two parts suggest and teach a matter.
+- The exception is an entry that starts at a date's midnight, in that date's zone, and lasts until its
+  23:59 or longer. Any part that a move east puts on an earlier day is all-day too, even if the move is
+  then dropped. A part that an earlier release saved stays ordinary until she deletes it and sends it again.
 - An answer covers whole minutes that have passed, in one stretch. It may be just a part of it.
 - A trace that's added or deleted later never changes an answer.
 - Documents, contacts and task names match whatever their case. Turkish İ and ı don't match i and I.

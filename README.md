@@ -16,8 +16,7 @@ The two settings above make a manager's account, which gives out roles. Each nam
 they don't undo a change of his password, or bring him back once he's removed.
 
 On data from an earlier release, the first start learns all the saved answers again before it serves.
-That release can't open the data afterward, so keep a copy of the folder if you may go back. The last
-release without moves needs no relearning, but can't open the data once anyone has moved.
+That release may not open the data afterward, so keep a copy of the folder if you may go back.
 
 ## Replacing a manager
 
@@ -153,10 +152,12 @@ and a document or a contact in common, so she should read the totals before she 
 - One task on two documents isn't joined, and no name comes from another day or another proposal.
   Such a stretch is unnamed, so it's rounded apart from the named task unless she edits it.
 
-**Each day's part of a calendar entry is judged by itself.** Only a part that covers its whole day is
-all-day, and the others suggest and teach a matter. So an entry that runs overnight can get late evening
-hours proposed: "ACME-1 trial" from Monday 21:00 to Wednesday noon has Monday's three hours proposed.
-The same goes for an all-day entry that a move splits between two of her days.
+**Each day's part of a calendar entry is judged by itself.** Only a part that covers its whole day, to
+23:59 at least, is all-day, and the others suggest and teach a matter. So an entry that runs overnight can
+get late evening hours proposed: "ACME-1 trial" from Monday 21:00 to Wednesday noon has Monday's three
+hours proposed. An all-day entry that starts at the new zone's midnight is also all-day on the evening
+before a move east, unless an earlier release saved that part. But one that was written for another
+zone's midnights is judged by its parts.
 
 **A pause is judged only by the minutes on each side of it.** Five minutes on something else that left
 no trace are proposed with the sitting around them. Five minutes of work between two different
@@ -164,8 +165,8 @@ traces are proposed as not billable. The totals show `pause_minutes`.
 
 ## How sure it is
 
-The numbers are those of the rules in NOTES.md. Rules 8, 9, 12 and 16 are only tested. All the proofs share
-these limits:
+The numbers are those of the rules in NOTES.md. Rules 8, 9, 12, 16 and 17 are only tested. All the
+proofs share these limits:
 - They trust sign-in, the store, and the libraries for time zones and Unicode.
 - They'd allow a request to be refused or to crash. That a good one is accepted is only tested.
 - Most are about one step of a request. Reading the request, loading her zones and traces, passing one
@@ -233,7 +234,7 @@ these limits:
 - That a task's name, as it's shown, is accepted and leads back to that task.
 - Placing traces in days, around each change of the clocks in every zone from 2001 to 2029.
 - Moves, against a plain list of each day's zone, and placing traces around drawn moves, including
-  those between the farthest zones.
+  those between the farthest zones. That whole days in her new zone suggest and teach nothing.
 - That no invisible character counts as a word or hides one.
 - That no reply to the manager or another lawyer depends on her traces or her answers, and that no
   reply to anyone else, ids included, shows a confirmed entry's traces, task name, fragments or time

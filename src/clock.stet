@@ -148,6 +148,19 @@ pub fn split_by_day(zones: Zones, start: Instant, end: Instant) -> List<(WorkDat
   parts
 }
 
+// Returns the date at whose midnight this time starts, if it lasts until 23:59 or longer. That's by
+// the date's own zone, so after a move east the time may start on an earlier day of hers.
+pub fn whole_date_from(zones: Zones, start: Instant, end: Instant) -> Date? {
+  (first, last) = (nearest_minute(start), nearest_minute(end))
+  for date in [days_after(time.date(first), 1), time.date(first)] {
+    if first == zones.on(date).start_of_day(date) and last >= midnight_after(zones, date) - 1m {
+      return date
+    }
+  }
+
+  none
+}
+
 fn nearest_minute(moment: Moment) -> Moment {
   Moment.from_seconds((moment + 30s).seconds().floor_div(60) * 60)
 }

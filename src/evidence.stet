@@ -13,12 +13,24 @@ pub type Reference = Text
 pub type Contacts = List<Reference> where it.size <= 50
 
 // One day's part of what was submitted.
-pub data Trace { kind: Kind, span: Span, title: Title, document: Reference?, contacts: Contacts }
+pub data Trace {
+  kind: Kind,
+  span: Span,
+  title: Title,
+  document: Reference?,
+  contacts: Contacts,
+
+  // Whether these are an all-day entry's first hours, which a move east has put on an earlier day.
+  // It's none if an earlier release saved the trace.
+  leads_all_day: Bool? = none,
+}
 
 // Such an entry says where she was, and not what she worked on, so it suggests and teaches nothing.
-// Her calendar knows nothing of the hours that a move puts before the day's `midnight`.
+// Her calendar knows nothing of the hours that a move puts before the day's `midnight`, and may
+// end the day at 23:59.
 pub fn Trace.is_all_day(self, day_length: Minute, midnight: Minute) -> Bool {
-  @kind == :calendar and @span.start <= midnight and @span.end == day_length
+  @leads_all_day == some(true)
+    or (@kind == :calendar and @span.start <= midnight and @span.end >= day_length - 1)
 }
 
 // These bound the work of rebuilding one day.

@@ -5,7 +5,7 @@ import ./sheet { Answer }
 
 // Histories are saved as running totals. Raise this whenever the same traces and answers would
 // teach something else, and relearning.stet works them all out again.
-pub const edition = 3
+pub const edition = 4
 
 // Minutes for each matter. None stands for time that isn't billable.
 pub type Minutes = Map<Text?, Int>

@@ -814,8 +814,8 @@ test "an entry that ends at 23:59 is all-day, and one that ends at 23:58 isn't" 
 test "a shorter entry still suggests its matter, even beside an all-day one like it"
     with scenarios {
   in_plain_firm(ann => {
-    _ = submit(ann, [trial(at("00:00"), at("24T23:59")), trial(at("09:00"), at("10:00"))])
-    expect asked(ann) == "1439 60"
+    _ = submit(ann, [trial(at("00:00"), at("24T23:58")), trial(at("09:00"), at("10:00"))])
+    expect asked(ann) == "1438 60"
   })
 }
 

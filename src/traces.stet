@@ -66,8 +66,11 @@ fn split_into_days(zones: Zones, batch: Batch) -> (Map<WorkDate, List<Trace>>, I
     NewTrace { kind, start, end, title, document, contacts } = new
     parts = clock.split_by_day(zones, start, end)
     if parts.is_empty() { too_short += 1 }
+    all_day = if kind == :calendar { clock.whole_date_from(zones, start, end) } else { none }
     for (date, span) in parts {
-      by_day.get_or_insert(date, []).push(Trace { kind, span, title, document, contacts })
+      leads_all_day = all_day is some(whole) and date < whole
+      trace = Trace { kind, span, title, document, contacts, leads_all_day }
+      by_day.get_or_insert(date, []).push(trace)
     }
   }
 
@@ -86,7 +89,7 @@ fn new_traces(state: State, lawyer: Lawyer, date: WorkDate, traces: [Trace]) -> 
   var known = lawyer.traces(state, date), added = Map<Text, Trace>()
   for trace in traces {
     id = id_of(lawyer, date, trace)
-    if known.has(id) { continue }
+    if known.has(id) or is_saved_unmarked(known, lawyer, date, trace) { continue }
     known[id] = trace
     contacts = trace.contacts.map(contact => evidence.with_plain_number(contact))
     added[id] = Trace { ..trace, contacts }
@@ -104,12 +107,25 @@ fn new_traces(state: State, lawyer: Lawyer, date: WorkDate, traces: [Trace]) -> 
   added
 }
 
+// Earlier releases saved an all-day entry's first hours as they did any other part.
+fn is_saved_unmarked(
+  known: Map<Text, Trace>,
+  lawyer: Lawyer,
+  date: WorkDate,
+  trace: Trace,
+) -> Bool {
+  if trace.leads_all_day != some(true) { return false }
+  id = id_of(lawyer, date, Trace { ..trace, leads_all_day: none })
+  known.get(id) is some(saved) and saved.leads_all_day is none
+}
+
 // The id comes from the contents as they were sent, so that sending the same export again adds
 // nothing.
 fn id_of(lawyer: Lawyer, date: WorkDate, trace: Trace) -> Text {
-  Trace { kind, span, title, document, contacts } = trace
+  Trace { kind, span, title, document, contacts, leads_all_day } = trace
+  mark = if leads_all_day == some(true) { " leads" } else { "" }
   parts: List<Text> = [
-    "{lawyer.id()} {date} {span.start} {span.end} {kind.name}",
+    "{lawyer.id()} {date} {span.start} {span.end} {kind.name}{mark}",
     title,
     document else "",
   ]
