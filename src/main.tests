@@ -1238,6 +1238,26 @@ test "a task is one entry, whether its apostrophe is straight or curly" with sce
   })
 }
 
+test "the apostrophe ‘ doesn't get a description past its client's terms" with scenarios {
+  in_firm((ann, clerk) => {
+    ban = each("client's file", "client‘s file")
+    terms = "\{\"increment_minutes\":6,\"min_words\":3,\"banned_phrases\":[\"{ban}\",\"analyse\"]}"
+    expect clerk.put("/clients/ACME", "\{\"name\":\"Acme\",\"terms\":{terms}}").status() == 200
+    _ = answer(ann, "09:00", "10:00", "ACME-1")
+    for description in [
+      "client‘s lease",
+      "Read client‘s file now",
+      "Read client's file now",
+      "Read ‘analyse’ notes now",
+    ] {
+      expect confirm(ann, "ACME-1", 60, description).status() == 422
+    }
+
+    expect confirm(ann, "ACME-1", 60, "Read client‘s lease now").status() == 201
+    expect clerk.get("/entries").text_at("items.0.description") == "Read client‘s lease now"
+  })
+}
+
 test "a long task can be added to and confirmed by the name that her timesheet shows"
     with scenarios {
   in_firm((ann, _) => {
