@@ -83,3 +83,45 @@ test "a task is billed once, for all of its fragments, however each was spelled"
     }
   }
 }
+
+// Letters, an accent that joins the one before it, and what parts words. None is an apostrophe.
+type Glyph = Int where 0 <= it < 6
+type Curl = Int where 0 <= it < 3
+type Typed = List<(Glyph?, Curl)> where it.size <= 10
+
+fn written(typed: Typed, is_straight: Bool) -> Text {
+  (glyphs, apostrophes) = (["a", "S", "Σ", "\u{301}", " ", "-"], ["'", "‘", "’"])
+  typed
+    .map(((glyph, curl)) => {
+      if glyph is some(at) {
+        glyphs[at]
+      } else {
+        apostrophes[if is_straight { 0 } else { curl }]
+      }
+    })
+    .join("")
+}
+
+fn is_accepted(description: Text, banned: Text, min_words: terms.WordCount) -> Bool {
+  client = Terms { increment_minutes: 6, min_words, banned_phrases: [banned] }
+  Description.of(description) is not none
+    and client.problems_with(Narrative { description, activity_code: none }).is_empty()
+}
+
+test "which apostrophe is typed never decides whether a description is accepted" (
+  description: Typed,
+  banned: Typed,
+  fewest: Curl,
+) {
+  expect is_accepted(written(description, false), written(banned, false), fewest + 1)
+    == is_accepted(written(description, true), written(banned, true), fewest + 1)
+
+  // Nor does it matter when the ban and the description are the same words.
+  expect not is_accepted("a {written(banned, true)}a", "{written(banned, false)}a", 1)
+}
+
+test "nor does it decide whether a description is too long" {
+  words = "a{each("'", "‘", "’")}s ".repeat(1_000)
+  expect is_accepted(words, "misc", 1)
+  expect not is_accepted("{words}a", "misc", 1)
+}
