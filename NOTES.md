@@ -26,6 +26,7 @@
 15. After a move, I can still submit and answer for every minute that I work.
 16. A removed manager can do nothing without a new role, and the firm always has a manager.
 17. An all-day entry suggests and teaches no matter.
+18. Which apostrophe I type never decides whether a description is accepted.
 
 ## Other rules
 - One server is one firm. Anyone who can reach it may join, and can do nothing without a role.
@@ -123,6 +124,8 @@
 - New terms apply to entries that are confirmed afterward.
 - A description's words are split at spaces and punctuation, apart from apostrophes, and each needs
   a letter or a number. A banned phrase needs a word, and matches whole words, whatever their case.
+- In descriptions and banned phrases, ‘ and ’ count just as ' does. A description has up to 4,000 bytes,
+  and each of the three counts as one.
 - Text without spaces, such as Chinese, counts as one word, and a banned phrase inside it isn't found.
 - Invisible characters, such as a zero-width space, are ignored in matching task names and in
   checking a description. The description is saved as she wrote it.

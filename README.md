@@ -165,7 +165,7 @@ traces are proposed as not billable. The totals show `pause_minutes`.
 
 ## How sure it is
 
-The numbers are those of the rules in NOTES.md. Rules 8, 9, 12, 16 and 17 are only tested. All the
+The numbers are those of the rules in NOTES.md. Rules 8, 9, 12 and 16 to 18 are only tested. All the
 proofs share these limits:
 - They trust sign-in, the store, and the libraries for time zones and Unicode.
 - They'd allow a request to be refused or to crash. That a good one is accepted is only tested.
@@ -235,7 +235,8 @@ proofs share these limits:
 - Placing traces in days, around each change of the clocks in every zone from 2001 to 2029.
 - Moves, against a plain list of each day's zone, and placing traces around drawn moves, including
   those between the farthest zones. That whole days in her new zone suggest and teach nothing.
-- That no invisible character counts as a word or hides one.
+- That no invisible character counts as a word or hides one, and that a description is judged the same
+  with any of the apostrophes ', ‘ and ’.
 - That no reply to the manager or another lawyer depends on her traces or her answers, and that no
   reply to anyone else, ids included, shows a confirmed entry's traces, task name, fragments or time
   of day.

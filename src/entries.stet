@@ -12,6 +12,7 @@ import ./pairing
 import ./sheet { Line }
 import ./state { Code, database, Entry, State, Status }
 import ./terms { ActivityCode, Charge, Narrative, Problem, Terms }
+import ./wording
 
 pub fn add_routes(edit router: http.Router<Text>) {
   router.read("GET /days/:date/entries", list)
@@ -98,7 +99,9 @@ fn task_view(state: State, day: Day, line: Line) -> TaskView {
   }
 }
 
-type Description = Text where it.size <= 4_000
+// A curly apostrophe counts as one byte, as a straight one does.
+type Description = Text
+  where wording.straightened(it).size <= 4_000, "must have at most 4,000 bytes"
 
 // `worked_minutes` is what she saw, so that she can't confirm a total that has changed since. She
 // writes the description herself, because one made from her traces would show them to billing.

@@ -13,7 +13,7 @@ pub data Task { matter: Text, name: Text }
 // Case, spacing, invisible characters and the curl of an apostrophe are dropped, or "Draft lease"
 // and "draft  lease" would each be rounded.
 pub fn tidied(name: Str) -> Text {
-  unicode.words(wording.folded(name).replace("‘", "'").replace("’", "'")).join(" ")
+  unicode.words(wording.straightened(wording.folded(name))).join(" ")
 }
 
 fn Task.matches(self, other: Task?) -> Bool {

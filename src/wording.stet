@@ -11,6 +11,9 @@ pub fn folded(text: Str) -> Text {
   unicode.name_key(shown)
 }
 
+// Returns the text with each curly apostrophe as a straight one.
+pub fn straightened(text: Str) -> Text { text.replace("‘", "'").replace("’", "'") }
+
 pub fn is_invisible(c: Char) -> Bool {
   unicode.is_default_ignorable(c)
     or (unicode.category(c) is :control | :format and not c.is_space())
@@ -19,7 +22,7 @@ pub fn is_invisible(c: Char) -> Bool {
 // Splits text at spaces and at punctuation, apart from apostrophes, and drops its case. So
 // "Attention  to:" has the phrase "attention to". A word needs a letter or a number.
 pub fn words_of(text: Str) -> List<Text> {
-  joined = folded(text).replace("'", "").replace("’", "")
+  joined = straightened(folded(text)).replace("'", "")
   unicode
     .split_where(joined, c => not (is_letter_or_number(c) or is_mark(c)))
     .filter_map(part => if part.chars.any(is_letter_or_number) { some(copy part) } else { none })
