@@ -312,6 +312,16 @@ test "a submission with a bad trace, or too many at once, saves nothing" with sc
   })
 }
 
+test "a full day is named by its date, as the API writes dates" with scenarios {
+  in_numbered_firm((ann, _) => {
+    date = each("2026-01-05", "2026-10-30")
+    hour = timed("{date}T09:00:00Z", "{date}T10:00:00Z").put("kind", "document")
+    reply = submit(ann, List.filled_by(51, i => hour.put("document", "file {i}").finish()))
+    expect outcome(reply) == "409 day_full"
+    expect reply.text_at("message") == "{date} would have over 1000 traces, or 50 at once"
+  })
+}
+
 test "a lawyer sets her zone first, and keeps it once she has days" with scenarios {
   with_server(() => {
     ann = hire("ann", "lawyer")
