@@ -3,6 +3,7 @@ import codec
 import error
 import json { Json }
 import sha256
+import time { Date }
 import server/http { Request, Response, SignedIn }
 import server/verbs { Verbs }
 import ./access { Lawyer }
@@ -98,10 +99,11 @@ fn new_traces(state: State, lawyer: Lawyer, date: WorkDate, traces: [Trace]) -> 
   at_once = evidence.most_at_once(known.map((_, trace) => trace.span))
   if known.size > max_traces_per_day or at_once > max_traces_at_once {
     limits: error.Sentence = "{max_traces_per_day} traces, or {max_traces_at_once} at once"
-    fail error.conflict(
-      "{date.year}-{date.month}-{date.day} would have over {limits}",
-      code: "day_full",
-    )
+
+    // A Sentence takes numbers, but no date or padded text.
+    Date { year, month, day } = date
+    named: error.Sentence = "{year}-{month / 10}{month % 10}-{day / 10}{day % 10}"
+    fail error.conflict("{named} would have over {limits}", code: "day_full")
   }
 
   added
