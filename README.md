@@ -242,6 +242,7 @@ proofs share these limits:
   of day.
 - Who may do what as managers come and go, against a plain model, and a removal that's fought.
 - Changing a password, including races with a login or another change, restarts, and wrong guesses.
-- Opening three earlier releases' data, on the built server: their answers, tasks, entries and guesses.
+- Opening four earlier releases' data, on the built server: their answers, tasks, entries, guesses,
+  terms and managers.
 - Races, crashes and disk faults, in simulation, and the fullest and longest days and large batches,
   on the built server. slow/batches.stet sends the largest proposals, and is run by hand.

@@ -8,13 +8,13 @@ import web
 const password = "a long password"
 
 // Starts the server, and waits until it says that it's ready.
-pub fn start() -> exec.Child {
+pub fn start(manager: Str = "boss") -> exec.Child {
   program = settings.program("PROGRAM") else panic("PROGRAM isn't set")
   options = exec.Start {
     output: :pipe,
     error: :inherit,
     env: [
-      exec.Variable { name: "MANAGER_NAME", value: "boss" },
+      exec.Variable { name: "MANAGER_NAME", value: manager },
       exec.Variable { name: "MANAGER_PASSWORD", value: password },
     ],
     overrides: exec.any_environment(),

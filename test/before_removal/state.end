@@ -1,0 +1,3 @@
+
+758455189 10349 9 3 9002
+
