@@ -1,10 +1,8 @@
 # Notes
 
 ## Open questions about the spec
-- **Which day has the hours between two zones' midnights?** The ticket keeps the earlier days as they
-  were, and every minute answerable. So a move's first day begins when the day before it ends. From
-  London to Los Angeles it has 32 hours, and its first eight show as the evening before. Going back it
-  has 16, and London's first eight hours of that date are on the day before.
+- **Should other marks count as apostrophes?** The ticket names ', ‘ and ’, so rule 18 covers those three.
+  A look-alike, such as ʼ, ´ or `, isn't one, and `clientʼs file` still passes a ban on `client's file`.
 
 ## Rules that must always hold
 1. None of my minutes is assigned to two clients.

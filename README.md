@@ -118,6 +118,13 @@ before she submits or answers anything on those days, or it gets 409 `time_zone_
 The 3rd begins when London's 2nd ends, so it has 32 hours, and its first eight show as the evening of
 the 2nd. A move to the east shortens its first day instead, since the day before keeps its hours.
 
+That has a cost each way:
+- **Going west, an evening can be billed under the next date.** Her work at 17:00–19:00 on the 2nd in
+  Los Angeles reaches billing dated the 3rd.
+- **Going east, one sitting can be rounded twice.** After Los Angeles to Tokyo from the 3rd, the 2nd ends
+  at 17:00 on the 3rd in Tokyo. An edit at 16:47–17:13 is then two entries, dated the 2nd and the 3rd, and
+  in increments of 6 they're billed as 36 minutes and not 30.
+
 ## Where a likely guess can still be wrong
 
 A guess of 75% or more is likely, and its stretch is proposed and asked about last. Two rules hold
