@@ -129,6 +129,23 @@ test "a manager who fights his removal is left with nothing, even by repeating a
   })
 }
 
+test "a request that a manager began before his removal gets him nothing after it" with scenarios {
+  with_server(() => {
+    (boss, newboss) = (restart_with_manager("boss"), restart_with_manager("newboss"))
+    (method, path) = each(("GET", "/people"), ("PUT", "/people/{boss.id}"))
+    statuses = tasks.map_index(2, i => {
+      if i == 0 {
+        return boss.client.with_slow_body(1s).call(method, path, `{"role":"billing"}`).status()
+      }
+
+      wait(200ms)
+      give_role(newboss.client, boss.id, "no_access").status()
+    })
+
+    expect statuses == [403, 200]
+  })
+}
+
 // ## Passwords
 
 test "a new password ends her sessions, and lasts through a restart, as the manager's does"
