@@ -247,7 +247,7 @@ proofs share these limits:
 - That no reply to the manager or another lawyer depends on her traces or her answers, and that no
   reply to anyone else, ids included, shows a confirmed entry's traces, task name, fragments or time
   of day.
-- Who may do what as managers come and go, against a plain model, and a removal that's fought.
+- Who may do what as managers come and go, against a plain model, and races with a removal.
 - Changing a password, including races with a login or another change, restarts, and wrong guesses.
 - Opening four earlier releases' data, on the built server: their answers, tasks, entries, guesses,
   terms and managers.

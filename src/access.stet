@@ -4,13 +4,20 @@ import error
 import sha256
 import time { Date }
 import server/http { SignedIn }
+import server/members { Member, Members }
 import server/private_rows { Private, Reader }
 import server/saved_state { Operator, Tx }
 import ./evidence { Clue, Trace }
 import ./learning { History }
 import ./sheet { Sheet }
-import ./state { Entry, State }
+import ./state { Entry, manager_role, State }
 import ./zones { Zones }
+
+pub fn is_manager(member: Member) -> Bool { member.role >= manager_role }
+
+pub fn permit_manager(accounts: Members, user_id: Str) {
+  if not (accounts.get(user_id) is some(member) and is_manager(member)) { fail error.forbidden() }
+}
 
 // Lawyers and billing staff may both read the firm's clients and matters.
 pub fn permit_colleague(state: State, user_id: Str) {

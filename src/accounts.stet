@@ -4,11 +4,12 @@ import error
 import json { Json }
 import server/account
 import server/http { Anyone, NoLimit, Request, Response, SignedIn, Staff }
-import server/members { Member }
+import server/members
 import server/rules
 import server/verbs { Verbs }
+import ./access { is_manager }
 import ./paging { Listing, Wanted }
-import ./state { database, manager_role, Person, Role }
+import ./state { database, Person, Role }
 
 pub fn add_routes(edit router: http.Router<Text>) {
   router.write("POST /logout", log_out)
@@ -43,8 +44,6 @@ fn change_password(caller: SignedIn<Text>, request: Request) -> Response {
   members.new_password(request, caller, current, new, database, (_, member) => member.to_response())
 }
 
-fn is_manager(member: Member) -> Bool { member.role >= manager_role }
-
 // Makes the manager whom the settings name, unless that name has been used. He outranks all those
 // before him, so he can remove them, and the newest can't be removed. Call this before serving.
 pub fn set_up_managers() {
@@ -69,12 +68,14 @@ fn view(accounts: members.Members, id: Str, person: Person) -> PersonView {
 }
 
 // Lists the managers, and everyone whose role has been set.
-fn list(_: Staff<Text>, request: Request, wanted: Wanted) -> Listing<PersonView> {
+fn list(caller: Staff<Text>, request: Request, wanted: Wanted) -> Listing<PersonView> {
   page = database.read(request, state => {
     state.people.all().page(wanted.cursor, wanted.limit, (id, person) => (copy id, copy person))
   })
 
+  // He may have been removed since his request began, and the store only checks that for a write.
   accounts = database.members()
+  access.permit_manager(accounts, caller.id)
   Listing { items: page.items.map(((id, person)) => view(accounts, id, person)), next: page.next }
 }
 
