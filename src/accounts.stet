@@ -2,6 +2,7 @@
 // in as a lawyer. A new account can do nothing until the manager gives it a role.
 import error
 import json { Json }
+import settings
 import server/account
 import server/http { Anyone, NoLimit, Request, Response, SignedIn, Staff }
 import server/members
@@ -9,7 +10,7 @@ import server/rules
 import server/verbs { Verbs }
 import ./access { is_manager }
 import ./paging { Listing, Wanted }
-import ./state { database, Person, Role }
+import ./state { database, manager_role, Person, Role }
 
 pub fn add_routes(edit router: http.Router<Text>) {
   router.write("POST /logout", log_out)
@@ -47,8 +48,13 @@ fn change_password(caller: SignedIn<Text>, request: Request) -> Response {
 // Makes the manager whom the settings name, unless that name has been used. He outranks all those
 // before him, so he can remove them, and the newest can't be removed. Call this before serving.
 pub fn set_up_managers() {
-  highest = database.members().list().items.map(member => member.role).max() else 0
-  members.add_admin_from_env("MANAGER_NAME", "MANAGER_PASSWORD", database, role: highest + 1)
+  accounts = database.members()
+  highest = accounts.list().items.map(member => member.role).max() else 0
+
+  // A name that's taken adds nobody, but the library warns unless its owner has the role given.
+  is_taken = settings.text("MANAGER_NAME") is some(name) and accounts.by_name(name) is not none
+  role = if is_taken { manager_role } else { max(highest + 1, manager_role) }
+  members.add_admin_from_env("MANAGER_NAME", "MANAGER_PASSWORD", database, role)
 
   // Each has to be listed, so that the next one can find him.
   for member in database.members().list().items {

@@ -146,6 +146,25 @@ test "a request that a manager began before his removal gets him nothing after i
   })
 }
 
+test "a restart warns about the manager's name only if it isn't a manager's" with scenarios {
+  with_server(() => {
+    boss = restart_with_manager("boss")
+    _ = join("ann")
+    _ = restart_with_manager("deputy")
+    expect give_role(restart_with_manager("newboss").client, boss.id, "no_access").status() == 200
+    for (name, is_manager) in [
+      ("boss", false),
+      ("ann", false),
+      ("deputy", true),
+      ("newboss", true),
+    ] {
+      since = checkpoint()
+      expect (restart_with_manager(name).client.get("/people").status() == 200) == is_manager
+      expect since.was_logged("no working admin") == not is_manager
+    }
+  })
+}
+
 // ## Passwords
 
 test "a new password ends her sessions, and lasts through a restart, as the manager's does"
