@@ -7,35 +7,21 @@ import server/scenarios {
   Reply, TestClient, anonymous, as_user, checkpoint, kill, move_clock, wait,
 }
 import server/two_worlds
-import ./firm {
-  answer, appoint, at, call_with, confirm, edit_of, hire_lawyer, meeting, submit, tuesday, hire,
-  join, log_in, manager_settings, meeting_with, open_firm, change_password, try_password, dated,
-  send_batch, proposed_this_week, send_back, this_week, all_seen, give_role, restart_with_manager,
+import ./scenes/firm {
+  appoint, change_password, give_role, hire, hire_lawyer, in_firm, join, log_in, numbered_firm,
+  open_firm, plain_firm, put_matter, restart_with_manager, try_password, usual_firm, Firm,
 }
-import ./model { Actions, Model }
-import ./staffing { Events, Staffing }
-
-fn with_server(scene: fn()) { scenarios.run(main, settings: manager_settings, scene) }
-
-// Runs a scene in a firm that has its clients, and passes it Ann, a lawyer, and the billing clerk.
-fn in_firm(scene: fn(TestClient, TestClient)) {
-  with_server(() => {
-    clerk = open_firm()
-    scene(hire_lawyer("ann"), clerk)
-  })
+import ./scenes/model { Actions, Model }
+import ./scenes/replies { all_seen, asked, column, guessed, outcome, proposed, refusal, time_json }
+import ./scenes/requests {
+  answer, at, call_with, confirm, dated, edit_of, meeting, meeting_with, move, proposed_this_week,
+  send_back, send_batch, set_zone, submit, this_week, tuesday,
 }
+import ./scenes/staffing { Events, Staffing }
 
-// Runs a scene for a lawyer in a firm whose matters have no keywords.
-fn in_plain_firm(scene: fn(TestClient)) {
-  with_server(() => {
-    clerk = hire("clerk", "billing")
-    _ = clerk.put("/clients/C", `{"name":"A client","terms":{"increment_minutes":6}}`)
-    for code in ["ACME-1", "ACME-1-A", "BIRCH-1", "12"] {
-      expect clerk.put("/matters/{code}", `{"client":"C","name":"A matter"}`).status() == 200
-    }
-
-    scene(hire_lawyer("ann"))
-  })
+// Runs a scene on a new server, whose manager is "boss".
+pub fn with_server(scene: fn()) {
+  scenarios.run(main, settings: ["MANAGER_NAME=boss", "MANAGER_PASSWORD=boss password"], scene)
 }
 
 // ## People
@@ -51,7 +37,7 @@ test "only the manager gives out roles" with scenarios {
 }
 
 test "the manager sees who has a role, and can take it away" with scenarios {
-  in_firm((ann, _) => {
+  in_firm(usual_firm, (ann, _) => {
     expect ann.get("/people").status() == 403
     people = log_in("boss").get("/people")
     expect people.int_at("items.size") == 3 and people.text_at("items.2.name") == "ann"
@@ -291,7 +277,7 @@ test "when two changes of password race, only the one that succeeds opens her da
 
 test "billing staff keep the clients and matters, and lawyers read them" with scenarios {
   with_server(() => {
-    (clerk, ann, stranger) = (open_firm(), hire("ann", "lawyer"), join("zed").client)
+    (clerk, ann, stranger) = (open_firm(usual_firm), hire("ann", "lawyer"), join("zed").client)
     expect ann.get("/clients").int_at("items.1.terms.increment_minutes") == 15
     first = ann.get("/matters?limit=2")
     expect ann.get("/matters?cursor={first.text_at("next")}").text_at("items.0.code") == "BIRCH-1"
@@ -305,7 +291,7 @@ test "billing staff keep the clients and matters, and lawyers read them" with sc
 
 test "a matter needs a client, and stays with them" with scenarios {
   with_server(() => {
-    clerk = open_firm()
+    clerk = open_firm(usual_firm)
     expect clerk.put("/matters/X", `{"client":"X","name":"X"}`).text_at("error") == "unknown_client"
     expect clerk.put("/matters/ACME-1", `{"client":"BIRCH","name":"Lease"}`).status() == 409
     expect clerk.put("/matters/ACME-1", `{"client":"ACME","name":"New lease"}`).status() == 200
@@ -349,7 +335,7 @@ test "a submission with a bad trace, or too many at once, saves nothing" with sc
 }
 
 test "a full day is named by its date, as the API writes dates" with scenarios {
-  in_numbered_firm((ann, _) => {
+  in_firm(numbered_firm, (ann, _) => {
     date = each("2026-01-05", "2026-10-30")
     hour = timed("{date}T09:00:00Z", "{date}T10:00:00Z").put("kind", "document")
     reply = submit(ann, List.filled_by(51, i => hour.put("document", "file {i}").finish()))
@@ -375,7 +361,7 @@ test "a lawyer sets her zone first, and keeps it once she has days" with scenari
 // ## Answers
 
 test "an answer settles a stretch or a part of one, until it's withdrawn" with scenarios {
-  in_firm((ann, _) => {
+  in_firm(usual_firm, (ann, _) => {
     _ = submit(ann, [meeting("Board", "14:00", "16:00"), call_with("Dana", "15:00", "15:10")])
     expect ann.get(tuesday).int_at("stretches.size") == 3
     expect answer(ann, "14:00", "16:00", "ACME-1").text_at("error") == "several_stretches"
@@ -395,7 +381,7 @@ test "an answer settles a stretch or a part of one, until it's withdrawn" with s
 
 test "time without a trace can be answered for, and a late trace doesn't unsettle it"
     with scenarios {
-  in_firm((ann, _) => {
+  in_firm(usual_firm, (ann, _) => {
     expect answer(ann, "23:00", "24T00:00", "BIRCH-1").status() == 201
     expect ann.put("/time-zone", `{"name":"UTC"}`).status() == 409
     _ = submit(ann, [call_with("Dana", "23:10", "23:20")])
@@ -406,7 +392,7 @@ test "time without a trace can be answered for, and a late trace doesn't unsettl
 
 test "an answer needs a known matter, and whole minutes of its day that have passed"
     with scenarios {
-  in_firm((ann, _) => {
+  in_firm(usual_firm, (ann, _) => {
     expect answer(ann, "09:00", "10:00", "NOPE").text_at("error") == "unknown_matter"
     expect answer(ann, "09:00", "09:00", "ACME-1").text_at("error") == "bad_times"
     expect answer(ann, "23:00", "24T00:01", "ACME-1").text_at("error") == "bad_times"
@@ -421,7 +407,7 @@ test "an answer needs a known matter, and whole minutes of its day that have pas
 }
 
 test "when two answers race for a minute, one client gets it" with scenarios {
-  in_firm((ann, _) => {
+  in_firm(usual_firm, (ann, _) => {
     statuses = simulate(only: [], () => tasks.map_index(2, i => {
       if i == 0 {
         answer(ann, "09:00", "10:00", "ACME-1").status()
@@ -438,7 +424,7 @@ test "when two answers race for a minute, one client gets it" with scenarios {
 // ## Guesses
 
 test "a matter's code or keywords in a trace give a first guess" with scenarios {
-  in_firm((ann, _) => {
+  in_firm(usual_firm, (ann, _) => {
     _ = submit(ann, [
       meeting("Re: birch-1, with Acme", "09:00", "10:00"),
       edit_of("ACME-warehouse_v2.docx", "10:00", "11:00"),
@@ -456,7 +442,7 @@ test "a matter's code or keywords in a trace give a first guess" with scenarios 
 
 test "a code is found where a hyphen joins it to a file's name, unless it has no letter"
     with scenarios {
-  in_plain_firm(ann => {
+  in_firm(plain_firm, (ann, _) => {
     for hour, (document, guesses) in [
       ("BIRCH-1-draft.docx", `[{"matter":"BIRCH-1","confidence":80}]`),
       ("2026-12-01-birch-1.docx", `[{"matter":"BIRCH-1","confidence":80}]`),
@@ -473,7 +459,7 @@ test "a code is found where a hyphen joins it to a file's name, unless it has no
 
 test "an answer improves her guesses for the same document or contact, and nobody else's"
     with scenarios {
-  in_firm((ann, _) => {
+  in_firm(usual_firm, (ann, _) => {
     traces = [
       edit_of("draft.docx", "09:00", "10:00"),
       call_with("+1 212 555 0100", "10:00", "10:10"),
@@ -499,7 +485,7 @@ test "an answer improves her guesses for the same document or contact, and nobod
 }
 
 test "half an hour teaches as much in six overlapping traces as in one" with scenarios {
-  in_plain_firm(ann => {
+  in_firm(plain_firm, (ann, _) => {
     saves = List.filled_by(6, i => edit_of("memo.docx", "09:00", "09:{(5 * i + 5).zero_pad(2)}"))
     _ = submit(ann, saves)
     _ = submit(ann, [
@@ -522,7 +508,7 @@ test "half an hour teaches as much in six overlapping traces as in one" with sce
 }
 
 test "a phone number that's copied from an address book matches one that's typed" with scenarios {
-  in_firm((ann, _) => {
+  in_firm(usual_firm, (ann, _) => {
     _ = submit(ann, [
       call_with("+1 (212) 555-0100", "09:00", "09:10"),
       call_with("\u{202d}+1\u{a0}(212)\u{a0}555\u{2011}0100\u{202c}", "24T09:00", "24T09:10"),
@@ -534,30 +520,11 @@ test "a phone number that's copied from an address book matches one that's typed
 }
 
 test "the end of a stranger's phone number isn't a matter's code" with scenarios {
-  in_firm((ann, clerk) => {
+  in_firm(usual_firm, (ann, clerk) => {
     _ = clerk.put("/matters/0142", `{"client":"BIRCH","name":"Claim"}`)
     _ = submit(ann, [call_with("+1 212 555 0142", "09:00", "10:00")])
     expect ann.get(tuesday).json_at("stretches.0.guesses") == "[]"
   })
-}
-
-// Runs a scene for a lawyer in UTC, and passes it her and the billing clerk. Two of the firm's
-// matters have keywords, and the rest are numbered.
-fn in_numbered_firm(scene: fn(TestClient, TestClient)) {
-  with_server(() => {
-    (clerk, ann) = (hire("clerk", "billing"), hire("ann", "lawyer"))
-    expect set_zone(ann, "UTC").status() == 200
-    _ = clerk.put("/clients/C", `{"name":"A client","terms":{"increment_minutes":6}}`)
-    put_matter(clerk, "ACME-1", ["warehouse", "lease", "tenant", "zoning"])
-    put_matter(clerk, "BIRCH-1", ["appeal", "brief", "court"])
-    for code in ["2026", "12", "2104", "1042-001"] { put_matter(clerk, code, []) }
-    scene(ann, clerk)
-  })
-}
-
-fn put_matter(clerk: TestClient, code: Str, keywords: [Text]) {
-  body = json.object().put("client", "C").put("name", "A matter").put("keywords", keywords)
-  expect clerk.put("/matters/{code}", body.finish()).status() == 200
 }
 
 // A trace from 09:00 to 12:00, on that day of December 2026.
@@ -565,21 +532,9 @@ fn morning(day: Str, kind: Str) -> json.Writer {
   timed(utc("{day}T09:00"), utc("{day}T12:00")).put("kind", kind)
 }
 
-// Returns the guesses for that day's first stretch, and whether the day has a proposal.
-fn guessed(lawyer: TestClient, day: Str) -> Text {
-  reply = lawyer.get("/days/2026-12-{day}")
-  guesses = List.filled_by(reply.int_at("stretches.0.guesses.size"), i => {
-    guess = "stretches.0.guesses.{i}"
-    "{reply.text_at("{guess}.matter")} {reply.int_at("{guess}.confidence")}%"
-  })
-
-  proposals = lawyer.get("/proposals?first=2026-12-{day}&last=2026-12-{day}")
-  "{guesses.join(", ")}{if proposals.int_at("answers.size") > 0 { " proposed" } else { "" }}"
-}
-
 test "a date, a time or a phone number is only a keyword of the matter with that number"
     with scenarios {
-  in_numbered_firm((ann, _) => {
+  in_firm(numbered_firm, (ann, _) => {
     contacts: List<Text> = ["Dana (555) 010 2104"]
     _ = submit(ann, [
       morning("01", "document").put("document", "lease 2026_11_30.docx").finish(),
@@ -597,7 +552,7 @@ test "a date, a time or a phone number is only a keyword of the matter with that
 
 test "any other code outweighs a number, which becomes likely once she answers for it"
     with scenarios {
-  in_numbered_firm((ann, _) => {
+  in_firm(numbered_firm, (ann, _) => {
     for (day, document) in [
       ("01", "2026 draft.docx"),
       ("02", "2026 draft.docx"),
@@ -618,7 +573,7 @@ test "any other code outweighs a number, which becomes likely once she answers f
 }
 
 test "all of a trace's keywords count, unless it has over 20" with scenarios {
-  in_numbered_firm((ann, clerk) => {
+  in_firm(numbered_firm, (ann, clerk) => {
     title = "Warehouse lease: tenant zoning appeal, court brief"
     hour = timed(utc("01T09:00"), utc("01T10:00")).put("title", title)
     _ = submit(ann, [hour.put("kind", "calendar").finish()])
@@ -627,7 +582,7 @@ test "all of a trace's keywords count, unless it has over 20" with scenarios {
     expect guessed(ann, "01") == "ACME-1 45%, BIRCH-1 34%"
 
     keywords = List.filled_by(21, i => "k{(i + 1).zero_pad(2)}")
-    put_matter(clerk, "WORDY", keywords)
+    put_matter(clerk, firm.Matter { code: "WORDY", keywords })
     _ = submit(ann, [
       morning("02", "calendar").put("title", keywords[..20].join(" ")).finish(),
       morning("03", "calendar").put("title", keywords.join(" ")).finish(),
@@ -639,20 +594,9 @@ test "all of a trace's keywords count, unless it has over 20" with scenarios {
 
 // ## Questions
 
-// Returns each question's length, with a "?" if it's doubtful.
-fn asked(lawyer: TestClient) -> Text {
-  reply = lawyer.get(this_week)
-  List
-    .filled_by(reply.int_at("questions.size"), i => {
-      mark = if reply.json_at("questions.{i}.doubtful") == "true" { "?" } else { "" }
-      "{reply.int_at("questions.{i}.minutes")}{mark}"
-    })
-    .join(" ")
-}
-
 test "the week's largest doubtful stretch comes first, and an answer reorders the rest"
     with scenarios {
-  in_firm((ann, _) => {
+  in_firm(usual_firm, (ann, _) => {
     _ = submit(ann, [
       call_with("Dana", "12:00", "12:20"),
       edit_of("draft.docx", "13:00", "16:00"),
@@ -676,7 +620,7 @@ test "the week's largest doubtful stretch comes first, and an answer reorders th
 
 test "her own address on an invitation doesn't make a meeting with a stranger likely"
     with scenarios {
-  in_plain_firm(ann => {
+  in_firm(plain_firm, (ann, _) => {
     _ = submit(ann, [
       meeting_with(["ann@firm.example", "dana@acme.example"], "09:00", "10:00"),
       meeting_with(["ann@firm.example", "erik@birch.example"], "10:00", "13:00"),
@@ -692,7 +636,7 @@ test "her own address on an invitation doesn't make a meeting with a stranger li
 }
 
 test "a short call doesn't make hours of drafting likely" with scenarios {
-  in_plain_firm(ann => {
+  in_firm(plain_firm, (ann, _) => {
     _ = submit(ann, [
       edit_of("draft.docx", "09:00", "12:00"),
       call_with("Dana", "10:00", "10:01"),
@@ -716,7 +660,7 @@ test "a short call doesn't make hours of drafting likely" with scenarios {
 }
 
 test "a sitting that was saved twice is as doubtful as one that was saved once" with scenarios {
-  in_firm((ann, _) => {
+  in_firm(usual_firm, (ann, _) => {
     _ = submit(ann, [
       edit_of("warehouse.docx", "13:00", "14:30"),
       edit_of("warehouse.docx", "14:30", "16:00"),
@@ -727,7 +671,7 @@ test "a sitting that was saved twice is as doubtful as one that was saved once" 
 }
 
 test "a sitting is one question, though its document's name changes case" with scenarios {
-  in_firm((ann, _) => {
+  in_firm(usual_firm, (ann, _) => {
     _ = submit(ann, [
       edit_of("Brief.docx", "09:00", "10:00"),
       edit_of("brief.docx", "10:00", "11:00"),
@@ -740,7 +684,7 @@ test "a sitting is one question, though its document's name changes case" with s
 
 test "stretches of one size are asked about in order of time, whichever came in first"
     with scenarios {
-  in_firm((ann, _) => {
+  in_firm(usual_firm, (ann, _) => {
     for start in ["26T08", "23T11", "23T10", "22T15"] {
       _ = submit(ann, [call_with(start, "{start}:00", "{start}:30")])
     }
@@ -753,7 +697,7 @@ test "stretches of one size are asked about in order of time, whichever came in 
 }
 
 test "questions are about at most a month, and only about time that has passed" with scenarios {
-  in_firm((ann, _) => {
+  in_firm(usual_firm, (ann, _) => {
     expect ann.get("/questions?first=2027-01-01&last=2027-01-31").status() == 200
     expect ann.get("/questions?first=2027-01-01&last=2027-02-01").status() == 400
     expect ann.get("/questions?first=2027-01-02&last=2027-01-01").status() == 400
@@ -780,13 +724,8 @@ fn submit_lease_morning(lawyer: TestClient) {
   ])
 }
 
-// Returns that field of each item in one of the reply's lists, as JSON.
-fn column(reply: Reply, list: Str, field: Str) -> Text {
-  List.filled_by(reply.int_at("{list}.size"), i => reply.json_at("{list}.{i}.{field}")).join(" ")
-}
-
 test "a pause is part of its sitting, or else is guessed not billable" with scenarios {
-  in_plain_firm(ann => {
+  in_firm(plain_firm, (ann, _) => {
     submit_lease_morning(ann)
     expect asked(ann) == "40? 30? 14? 6? 3"
     reply = ann.get(this_week)
@@ -801,7 +740,7 @@ test "a pause is part of its sitting, or else is guessed not billable" with scen
 }
 
 test "answers neither make nor unmake a pause, and a pause teaches nothing" with scenarios {
-  in_plain_firm(ann => {
+  in_firm(plain_firm, (ann, _) => {
     submit_lease_morning(ann)
     for (start, end) in [("09:20", "09:24"), ("09:40", "09:42"), ("10:00", "10:01")] {
       expect answer(ann, start, end, "BIRCH-1").status() == 201
@@ -825,7 +764,7 @@ fn trial(start: Str, end: Str) -> Text {
 }
 
 test "an all-day entry suggests and teaches nothing, and gives way to other traces" with scenarios {
-  in_plain_firm(ann => {
+  in_firm(plain_firm, (ann, _) => {
     _ = submit(ann, [
       trial(at("00:00"), at("25T00:00")),
       edit_of("memo.docx", "09:00", "09:30"),
@@ -846,7 +785,7 @@ test "an all-day entry suggests and teaches nothing, and gives way to other trac
 }
 
 test "an entry that ends at 23:59 is all-day, and one that ends at 23:58 isn't" with scenarios {
-  in_numbered_firm((ann, _) => {
+  in_firm(numbered_firm, (ann, _) => {
     call = timed(utc("01T18:00"), utc("01T21:00")).put("kind", "call").put("title", "Mum")
     _ = submit(ann, [trial(utc("01T00:00"), utc("01T23:59")), call.finish()])
     reply = ann.get("/questions?first=2026-12-01&last=2026-12-01")
@@ -859,14 +798,14 @@ test "an entry that ends at 23:59 is all-day, and one that ends at 23:58 isn't" 
 
 test "a shorter entry still suggests its matter, even beside an all-day one like it"
     with scenarios {
-  in_plain_firm(ann => {
+  in_firm(plain_firm, (ann, _) => {
     _ = submit(ann, [trial(at("00:00"), at("24T23:58")), trial(at("09:00"), at("10:00"))])
     expect asked(ann) == "1438 60"
   })
 }
 
 test "an entry is all-day by the length of its own day, when the clocks change" with scenarios {
-  in_plain_firm(ann => {
+  in_firm(plain_firm, (ann, _) => {
     for (date, start, end, guesses) in [
       ("2026-03-08", "2026-03-08T00:00:00-05:00", "2026-03-09T00:00:00-04:00", 0),
       ("2026-11-01", "2026-11-01T00:00:00-04:00", "2026-11-02T00:00:00-05:00", 0),
@@ -880,7 +819,7 @@ test "an entry is all-day by the length of its own day, when the clocks change" 
 }
 
 test "each day's part of an overnight entry is judged by itself" with scenarios {
-  in_plain_firm(ann => {
+  in_firm(plain_firm, (ann, _) => {
     _ = submit(ann, [trial(at("21:00"), at("25T12:00"))])
     expect asked(ann) == "1440? 720 180"
     expect proposed(ann) == ["21:00-00:00 ACME-1"]
@@ -889,12 +828,8 @@ test "each day's part of an overnight entry is judged by itself" with scenarios 
 
 // ## Batches
 
-fn refusal(reply: Reply) -> Text {
-  "{reply.status()} {reply.text_at("error")} at {reply.int_at("index")}"
-}
-
 test "a batch saves its answers in order, on any days, and they teach as any do" with scenarios {
-  in_plain_firm(ann => {
+  in_firm(plain_firm, (ann, _) => {
     submit_lease_morning(ann)
     _ = answer(ann, "10:03", "10:33", "BIRCH-1")
     saved = send_batch(ann, [
@@ -916,7 +851,7 @@ test "a batch saves its answers in order, on any days, and they teach as any do"
 }
 
 test "a batch with a refused answer saves none, and says which was the first" with scenarios {
-  in_plain_firm(ann => {
+  in_firm(plain_firm, (ann, _) => {
     submit_lease_morning(ann)
     _ = answer(ann, "08:00", "08:10", "ACME-1", "billed")
     _ = confirm(ann, "ACME-1", 10, "Advice", "billed")
@@ -955,7 +890,7 @@ test "a batch with a refused answer saves none, and says which was the first" wi
 
 test "when two batches race for a minute, one is saved whole and the other not at all"
     with scenarios {
-  in_plain_firm(ann => {
+  in_firm(plain_firm, (ann, _) => {
     replies = simulate(only: [], () => tasks.map_index(2, i => {
       send_batch(ann, [
         dated("2{4 + i}T09:00", "2{4 + i}T10:00", ""),
@@ -972,7 +907,7 @@ test "when two batches race for a minute, one is saved whole and the other not a
 
 test "undoing a batch withdraws all that remain of it, or none if one is in an entry"
     with scenarios {
-  in_plain_firm(ann => {
+  in_firm(plain_firm, (ann, _) => {
     submit_lease_morning(ann)
     _ = answer(ann, "09:00", "09:40", "ACME-1", "draft lease")
     _ = send_batch(ann, [dated("10:03", "10:13", "BIRCH-1")])
@@ -1004,7 +939,7 @@ test "undoing a batch withdraws all that remain of it, or none if one is in an e
 }
 
 test "a batch is gone once its last answer is, and leaves no day behind" with scenarios {
-  in_plain_firm(ann => {
+  in_firm(plain_firm, (ann, _) => {
     first = send_batch(ann, [dated("09:00", "09:10", "")])
     second = send_batch(ann, [dated("24T09:00", "24T09:10", "")])
     _ = ann.delete("{tuesday}/answers/{first.text_at("answers.0.id")}")
@@ -1015,7 +950,7 @@ test "a batch is gone once its last answer is, and leaves no day behind" with sc
 }
 
 test "when an undo races with a confirmation, just one of them succeeds" with scenarios {
-  in_plain_firm(ann => {
+  in_firm(plain_firm, (ann, _) => {
     id = send_batch(ann, [dated("09:00", "09:10", "ACME-1")]).text_at("id")
     statuses = simulate(only: [], () => tasks.map_index(2, i => {
       if i == 0 {
@@ -1032,19 +967,8 @@ test "when an undo races with a confirmation, just one of them succeeds" with sc
 
 // ## Proposals
 
-// Returns the week's proposals, each as its times, its matter and its task.
-fn proposed(lawyer: TestClient) -> List<Text> {
-  reply = lawyer.get(proposed_this_week)
-  List.filled_by(reply.int_at("answers.size"), i => {
-    (start, end) = (reply.text_at("answers.{i}.start"), reply.text_at("answers.{i}.end"))
-    is_billable = reply.json_at("answers.{i}.not_billable") == "false"
-    matter = if is_billable { reply.text_at("answers.{i}.matter") } else { "not billable" }
-    copy "{start[11..16]}-{end[11..16]} {matter} {reply.text_at("answers.{i}.task")}".trim()
-  })
-}
-
 test "she sends her proposals back as a batch, and nothing reaches billing" with scenarios {
-  in_plain_firm(ann => {
+  in_firm(plain_firm, (ann, _) => {
     submit_lease_morning(ann)
     _ = answer(ann, "09:00", "09:40", "ACME-1", "draft lease")
     before = all_seen(ann)
@@ -1067,7 +991,7 @@ test "she sends her proposals back as a batch, and nothing reaches billing" with
 }
 
 test "proposals that a new trace has overtaken are refused" with scenarios {
-  in_plain_firm(ann => {
+  in_firm(plain_firm, (ann, _) => {
     submit_lease_morning(ann)
     _ = answer(ann, "09:00", "09:40", "ACME-1", "draft lease")
     proposals = ann.get(proposed_this_week)
@@ -1078,7 +1002,7 @@ test "proposals that a new trace has overtaken are refused" with scenarios {
 }
 
 test "a proposal takes the task of her nearest answer about the same thing" with scenarios {
-  in_plain_firm(ann => {
+  in_firm(plain_firm, (ann, _) => {
     _ = submit(ann, [
       edit_of("lease.docx", "09:00", "09:10"),
       edit_of("lease.docx", "10:00", "10:10"),
@@ -1102,7 +1026,7 @@ test "a proposal takes the task of her nearest answer about the same thing" with
 
 test "a total adds up a day's task, with its first ten different documents and contacts"
     with scenarios {
-  in_plain_firm(ann => {
+  in_firm(plain_firm, (ann, _) => {
     _ = submit(ann, [
       edit_of("BIRCH-1 plan", "08:00", "08:10"),
       edit_of("ACME-1 Lease", "08:10", "08:20"),
@@ -1123,7 +1047,7 @@ test "a total adds up a day's task, with its first ten different documents and c
 
 test "a stretch of over four hours, or of a confirmed task, is held and still asked about"
     with scenarios {
-  in_plain_firm(ann => {
+  in_firm(plain_firm, (ann, _) => {
     _ = submit(ann, [
       edit_of("ACME-1-brief.docx", "22T08:00", "22T12:01"),
       edit_of("ACME-1-brief.docx", "09:00", "10:00"),
@@ -1148,7 +1072,7 @@ test "a stretch of over four hours, or of a confirmed task, is held and still as
 
 test "proposals are for lawyers, about at most a month, and about time that has passed"
     with scenarios {
-  in_plain_firm(ann => {
+  in_firm(plain_firm, (ann, _) => {
     for other in [log_in("clerk"), log_in("boss")] {
       expect other.get(proposed_this_week).status() == 403
     }
@@ -1181,7 +1105,7 @@ fn minute_of(day: Int, minute: Int) -> Text {
 }
 
 test "the earliest 500 are proposed, and the earliest 500 held" with scenarios {
-  in_plain_firm(ann => {
+  in_firm(plain_firm, (ann, _) => {
     _ = answer(ann, "23:00", "23:10", "ACME-1")
     _ = confirm(ann, "ACME-1", 10, "Drafting")
     submit_minutes(ann, 22, 500)
@@ -1204,14 +1128,9 @@ test "the earliest 500 are proposed, and the earliest 500 held" with scenarios {
 
 // ## Entries
 
-fn time_json(worked: Int, rounding: Int, billed: Int, increment: Int) -> Text {
-  "\{\"worked_minutes\":{worked},\"rounding_minutes\":{rounding},"
-    + "\"billed_minutes\":{billed},\"increment_minutes\":{increment}}"
-}
-
 test "a task's fragments are added before they're rounded to its client's increment"
     with scenarios {
-  in_firm((ann, _) => {
+  in_firm(usual_firm, (ann, _) => {
     _ = submit(ann, [meeting("ACME-2 hearing", "16:00", "17:00")])  // only a guess
     _ = answer(ann, "11:00", "11:02", "ACME-1", "Draft lease")
     _ = answer(ann, "09:00", "09:07", "ACME-1", "draft  lease")
@@ -1233,7 +1152,7 @@ test "a task's fragments are added before they're rounded to its client's increm
 
 test "an entry needs an answer, the minutes that she saw, and a description that suits the client"
     with scenarios {
-  in_firm((ann, _) => {
+  in_firm(usual_firm, (ann, _) => {
     _ = submit(ann, [meeting("ACME-1 talks", "09:00", "09:20")])
     expect confirm(ann, "ACME-1", 20, "Negotiated the lease").text_at("error") == "nothing_to_bill"
     expect confirm(ann, "NOPE", 20, "Negotiated the lease").text_at("error") == "unknown_matter"
@@ -1251,7 +1170,7 @@ test "an entry needs an answer, the minutes that she saw, and a description that
 
 test "invisible characters don't split a task, or get a description past its client's terms"
     with scenarios {
-  in_firm((ann, clerk) => {
+  in_firm(usual_firm, (ann, clerk) => {
     _ = answer(ann, "09:00", "09:01", "ACME-1", "draft lease")
     _ = answer(ann, "10:00", "10:01", "ACME-1", "draft\u{200b} lea\u{ad}se")
     for description in ["\u{200b} \u{200b} \u{200b}", "Attention\u{200b} to the file"] {
@@ -1269,7 +1188,7 @@ test "invisible characters don't split a task, or get a description past its cli
 }
 
 test "a task is one entry, whether its apostrophe is straight or curly" with scenarios {
-  in_firm((ann, _) => {
+  in_firm(usual_firm, (ann, _) => {
     _ = answer(ann, "09:00", "09:02", "ACME-1", "client's lease")
     _ = answer(ann, "10:00", "10:02", "ACME-1", "client’s lease")
     sheet = ann.get("{tuesday}/entries")
@@ -1285,7 +1204,7 @@ test "a task is one entry, whether its apostrophe is straight or curly" with sce
 }
 
 test "the apostrophe ‘ doesn't get a description past its client's terms" with scenarios {
-  in_firm((ann, clerk) => {
+  in_firm(usual_firm, (ann, clerk) => {
     ban = each("client's file", "client‘s file")
     terms = "\{\"increment_minutes\":6,\"min_words\":3,\"banned_phrases\":[\"{ban}\",\"analyse\"]}"
     expect clerk.put("/clients/ACME", "\{\"name\":\"Acme\",\"terms\":{terms}}").status() == 200
@@ -1306,7 +1225,7 @@ test "the apostrophe ‘ doesn't get a description past its client's terms" with
 
 test "a long task can be added to and confirmed by the name that her timesheet shows"
     with scenarios {
-  in_firm((ann, _) => {
+  in_firm(usual_firm, (ann, _) => {
     // This has 200 bytes, and in lower case it has 201.
     expect answer(ann, "09:00", "09:05", "BIRCH-1", "İ" + "x".repeat(198)).status() == 201
     shown = ann.get("{tuesday}/entries").text_at("entries.0.task")
@@ -1316,7 +1235,7 @@ test "a long task can be added to and confirmed by the name that her timesheet s
 }
 
 test "a late fragment joins its task after a recall, and isn't rounded by itself" with scenarios {
-  in_firm((ann, _) => {
+  in_firm(usual_firm, (ann, _) => {
     first = answer(ann, "09:00", "09:05", "BIRCH-1").text_at("id")
     id = confirm(ann, "BIRCH-1", 5, "Calls").text_at("confirmed.id")
     expect answer(ann, "10:00", "10:05", "BIRCH-1").text_at("error") == "already_confirmed"
@@ -1330,7 +1249,7 @@ test "a late fragment joins its task after a recall, and isn't rounded by itself
 }
 
 test "new terms apply to drafts, and not to what's been confirmed" with scenarios {
-  in_firm((ann, clerk) => {
+  in_firm(usual_firm, (ann, clerk) => {
     _ = answer(ann, "09:00", "09:05", "BIRCH-1")
     _ = answer(ann, "10:00", "10:05", "BIRCH-1", "research")
     _ = confirm(ann, "BIRCH-1", 5, "Calls")
@@ -1352,7 +1271,7 @@ test "new terms apply to drafts, and not to what's been confirmed" with scenario
 
 test "billing gets an entry only once it's confirmed, and gets nothing else with it"
     with scenarios {
-  in_firm((ann, clerk) => {
+  in_firm(usual_firm, (ann, clerk) => {
     _ = submit(ann, [meeting("ACME-1 secret", "09:00", "09:20")])
     expect clerk.get("/entries").body == `{"items":[]}`
     _ = answer(ann, "09:00", "09:20", "ACME-1", "private name")
@@ -1377,7 +1296,7 @@ test "billing gets an entry only once it's confirmed, and gets nothing else with
 }
 
 test "an accepted entry can't be recalled until billing releases it" with scenarios {
-  in_firm((ann, clerk) => {
+  in_firm(usual_firm, (ann, clerk) => {
     _ = answer(ann, "09:00", "09:20", "BIRCH-1")
     id = confirm(ann, "BIRCH-1", 20, "Calls").text_at("confirmed.id")
     expect clerk.post("/entries/{id}/accept", "").status() == 200
@@ -1392,7 +1311,7 @@ test "an accepted entry can't be recalled until billing releases it" with scenar
 }
 
 test "billing can list by client and date, a page at a time" with scenarios {
-  in_firm((ann, clerk) => {
+  in_firm(usual_firm, (ann, clerk) => {
     for day in [24, 22, 23] {
       for (matter, hour) in [("ACME-1", 10), ("BIRCH-1", 11)] {
         _ = answer(ann, "{day}T{hour}:00", "{day}T{hour}:05", matter)
@@ -1412,7 +1331,7 @@ test "billing can list by client and date, a page at a time" with scenarios {
 }
 
 test "when two acceptances race with a recall, just one of the three succeeds" with scenarios {
-  in_firm((ann, clerk) => {
+  in_firm(usual_firm, (ann, clerk) => {
     _ = answer(ann, "09:00", "09:20", "BIRCH-1")
     id = confirm(ann, "BIRCH-1", 20, "Calls").text_at("confirmed.id")
     statuses = simulate(only: [], () => tasks.map_index(3, i => {
@@ -1432,21 +1351,11 @@ test "when two acceptances race with a recall, just one of the three succeeds" w
 
 // Runs a scene for a lawyer in London, and passes it her and the billing clerk.
 fn in_london(scene: fn(TestClient, TestClient)) {
-  in_plain_firm(ann => {
+  in_firm(plain_firm, (ann, clerk) => {
     expect set_zone(ann, "Europe/London").body == `{"name":"Europe/London"}`
-    scene(ann, log_in("clerk"))
+    scene(ann, clerk)
   })
 }
-
-fn set_zone(lawyer: TestClient, name: Str) -> Reply {
-  lawyer.put("/time-zone", json.object().put("name", name).finish())
-}
-
-fn move(lawyer: TestClient, name: Str, from: Str) -> Reply {
-  lawyer.put("/time-zone", json.object().put("name", name).put("from", from).finish())
-}
-
-fn outcome(reply: Reply) -> Text { "{reply.status()} {reply.text_at("error")}" }
 
 // Returns the city of each of those days' zones, in December 2026.
 fn cities(lawyer: TestClient, dates: [Int]) -> Text {
@@ -1621,7 +1530,7 @@ test "an entry from midnight to midnight in her new zone is all-day on the day t
 
 // Runs a scene for a lawyer who moves from Los Angeles to New York on the 8th.
 fn moving_east(scene: fn(TestClient)) {
-  in_plain_firm(ann => {
+  in_firm(plain_firm, (ann, _) => {
     expect set_zone(ann, "America/Los_Angeles").status() == 200
     expect move(ann, "America/New_York", "2026-12-08").status() == 200
     scene(ann)
@@ -1665,7 +1574,7 @@ test "every minute around a move is asked about, and can be answered for on just
     ("Pacific/Kiritimati", "Etc/GMT+12", "2880 720"),
     ("Etc/GMT+12", "Pacific/Kiritimati", "1440 1320 840"),
   )
-  in_plain_firm(ann => {
+  in_firm(plain_firm, (ann, _) => {
     expect set_zone(ann, home).status() == 200 and move(ann, away, "2026-12-03").status() == 200
     _ = submit(ann, [lease("02T12:00", "05T00:00")])
     in_december = "/questions?first=2026-12-01&last=2026-12-31"
@@ -1732,7 +1641,7 @@ test "when a move races with a trace, the trace keeps its time" with scenarios {
 test "billing's entries and Ann's questions agree with a plain model" (actions: Actions)
     with scenarios {
   set_time_limit(5m)
-  in_firm((ann, clerk) => {
+  in_firm(usual_firm, (ann, clerk) => {
     var model = Model()
     for action in actions {
       model.act(ann, clerk, action)
@@ -1744,15 +1653,15 @@ test "billing's entries and Ann's questions agree with a plain model" (actions: 
 
 // ## Privacy and failures
 
-// Runs a scene in a firm whose billing clerk can log in as "clerk".
-fn with_firm(scene: fn()) {
+// The searches below hire their own lawyers. Cedar's terms let them try an activity code.
+fn before_hiring(scene: fn()) {
+  cedar = firm.Client { code: "CEDAR", terms: `{"increment_minutes":6,"activity_codes":["A106"]}` }
   with_server(() => {
-    clerk = open_firm()
-    _ = clerk.put(
-      "/clients/CEDAR",
-      `{"name":"Cedar","terms":{"increment_minutes":6,"activity_codes":["A106"]}}`,
-    )
-    _ = clerk.put("/matters/CEDAR-1", `{"client":"CEDAR","name":"Claim"}`)
+    _ = open_firm(Firm {
+      clients: usual_firm.clients + [cedar],
+      matters: usual_firm.matters + [firm.Matter { code: "CEDAR-1", client: "CEDAR" }],
+    })
+
     scene()
   })
 }
@@ -1804,20 +1713,20 @@ fn set_up_lawyer(name: Str) -> Customer {
 
 test "each route keeps lawyers apart" with scenarios {
   set_time_limit(5m)
-  access_test.run(with_firm, set_up_lawyer, [
+  access_test.run(before_hiring, set_up_lawyer, [
     :shared_reply("GET /clients"),
     :shared_reply("GET /matters"),
   ])
 }
 
 test "no sequence of requests breaks a rule" (seed: request_search.Seed) with scenarios {
-  request_search.run(with_firm, seed, set_up_lawyer)
+  request_search.run(before_hiring, seed, set_up_lawyer)
 }
 
 // Ann has traces and answers in only one of two worlds, and the others try every route in both.
 test "nobody else can tell that Ann has traces or answers" with scenarios {
   set_time_limit(5m)
-  two_worlds.run(with_firm, worlds => {
+  two_worlds.run(before_hiring, worlds => {
     ann = hire_lawyer("ann")
     bo = hire_lawyer("bo")
     _ = submit(bo, [call_with("bo contact", "10:00", "10:10")])
@@ -1853,7 +1762,7 @@ test "nobody else can tell that Ann has traces or answers" with scenarios {
 // task's name, the number of fragments, the time of day, and what else she answered for.
 test "nobody else can tell what's behind a confirmed entry" with scenarios {
   set_time_limit(5m)
-  two_worlds.run(with_firm, worlds => {
+  two_worlds.run(before_hiring, worlds => {
     (ann, bo, clerk) = (hire_lawyer("ann"), hire_lawyer("bo"), log_in("clerk"))
     outsiders = [clerk, log_in("boss"), bo, anonymous()]
 
@@ -1911,7 +1820,7 @@ fn confirm_once(lawyer: TestClient, i: Int) -> Reply {
 // This runs many times, with a crash, a power loss or a disk fault at each write in turn.
 test "whatever fails, a confirmed entry reaches billing exactly once" with scenarios {
   set_time_limit(5m)
-  in_firm((ann, clerk) => {
+  in_firm(usual_firm, (ann, clerk) => {
     for i in 0..2 { _ = answer(ann, "1{i}:00", "1{i}:05", "BIRCH-1", "task {i}") }
     replies = simulate(() => tasks.map_index(2, i => confirm_once(ann, i)))
 
@@ -1928,7 +1837,7 @@ test "whatever fails, a confirmed entry reaches billing exactly once" with scena
 
 test "whatever fails, a batch is saved or undone on all of its days or on none" with scenarios {
   set_time_limit(5m)
-  in_plain_firm(ann => {
+  in_firm(plain_firm, (ann, _) => {
     earlier = send_batch(ann, [dated("09:00", "09:10", ""), dated("24T09:00", "24T09:10", "")])
     (undone, saved) = simulate(
       () => (

@@ -1,9 +1,9 @@
 // A plain model of Ann's Tuesday, written from the spec. It shares no code with the server, and
 // main.tests runs the two side by side.
 import server/scenarios { Reply, TestClient, kill, start }
-import ./firm {
-  all_seen, answer, at, confirm, dated, edit_of, proposed_this_week, send_back, send_batch, submit,
-  tuesday,
+import ./replies { all_seen }
+import ./requests {
+  answer, at, confirm, dated, edit_of, proposed_this_week, send_back, send_batch, submit, tuesday,
 }
 
 // The morning has few slots, documents and tasks, so that actions often meet. A gap of one slot is
