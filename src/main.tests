@@ -15,7 +15,8 @@ import ./scenes/model { Actions, Model }
 import ./scenes/replies { all_seen, asked, column, guessed, outcome, proposed, refusal, time_json }
 import ./scenes/requests {
   answer, at, call_with, confirm, dated, edit_of, meeting, meeting_with, move, proposed_this_week,
-  send_back, send_batch, set_zone, submit, this_week, tuesday,
+  send_back, send_batch, set_zone, submit, submit_lease_morning, this_week, trace_of, trial,
+  tuesday, answer_body,
 }
 import ./scenes/staffing { Events, Staffing }
 
@@ -337,8 +338,8 @@ test "a submission with a bad trace, or too many at once, saves nothing" with sc
 test "a full day is named by its date, as the API writes dates" with scenarios {
   in_firm(numbered_firm, (ann, _) => {
     date = each("2026-01-05", "2026-10-30")
-    hour = timed("{date}T09:00:00Z", "{date}T10:00:00Z").put("kind", "document")
-    reply = submit(ann, List.filled_by(51, i => hour.put("document", "file {i}").finish()))
+    crowd = List.filled_by(51, i => edit_of("file {i}", "{date}T09:00:00Z", "{date}T10:00:00Z"))
+    reply = submit(ann, crowd)
     expect outcome(reply) == "409 day_full"
     expect reply.text_at("message") == "{date} would have over 1000 traces, or 50 at once"
   })
@@ -527,21 +528,15 @@ test "the end of a stranger's phone number isn't a matter's code" with scenarios
   })
 }
 
-// A trace from 09:00 to 12:00, on that day of December 2026.
-fn morning(day: Str, kind: Str) -> json.Writer {
-  timed(utc("{day}T09:00"), utc("{day}T12:00")).put("kind", kind)
-}
-
 test "a date, a time or a phone number is only a keyword of the matter with that number"
     with scenarios {
   in_firm(numbered_firm, (ann, _) => {
-    contacts: List<Text> = ["Dana (555) 010 2104"]
     _ = submit(ann, [
-      morning("01", "document").put("document", "lease 2026_11_30.docx").finish(),
-      morning("02", "document").put("document", "lease 30 November 2026").finish(),
-      morning("03", "document").put("document", "lease 2026-11-30.docx").finish(),
-      morning("04", "calendar").put("title", "Lunch at 12:30").finish(),
-      morning("05", "call").put("contacts", contacts).finish(),
+      edit_of("lease 2026_11_30.docx", "Dec 01 09:00", "Dec 01 12:00"),
+      edit_of("lease 30 November 2026", "Dec 02 09:00", "Dec 02 12:00"),
+      edit_of("lease 2026-11-30.docx", "Dec 03 09:00", "Dec 03 12:00"),
+      meeting("Lunch at 12:30", "Dec 04 09:00", "Dec 04 12:00"),
+      call_with("Dana (555) 010 2104", "Dec 05 09:00", "Dec 05 12:00"),
     ])
     for day in ["01", "02"] { expect guessed(ann, day) == "2026 33%, ACME-1 33%" }
     expect guessed(ann, "03") == "ACME-1 66%"
@@ -559,15 +554,14 @@ test "any other code outweighs a number, which becomes likely once she answers f
       ("03", "ACME-1 2026_11_30.docx"),
       ("04", "1042-001 draft.docx"),
     ] {
-      _ = submit(ann, [morning(day, "document").put("document", document).finish()])
+      _ = submit(ann, [edit_of(document, "Dec {day} 09:00", "Dec {day} 12:00")])
     }
 
     expect guessed(ann, "03") == "ACME-1 80% proposed"
     expect guessed(ann, "04") == "1042-001 80% proposed"
     for day in ["01", "02"] { expect guessed(ann, day) == "2026 66%" }
 
-    body = timed(utc("01T09:00"), utc("01T12:00")).put("matter", "2026").finish()
-    expect ann.post("/days/2026-12-01/answers", body).status() == 201
+    expect answer(ann, "Dec 01 09:00", "Dec 01 12:00", "2026").status() == 201
     expect guessed(ann, "02") == "2026 85% proposed"
   })
 }
@@ -575,17 +569,16 @@ test "any other code outweighs a number, which becomes likely once she answers f
 test "all of a trace's keywords count, unless it has over 20" with scenarios {
   in_firm(numbered_firm, (ann, clerk) => {
     title = "Warehouse lease: tenant zoning appeal, court brief"
-    hour = timed(utc("01T09:00"), utc("01T10:00")).put("title", title)
-    _ = submit(ann, [hour.put("kind", "calendar").finish()])
+    _ = submit(ann, [meeting(title, "Dec 01 09:00", "Dec 01 10:00")])
     expect guessed(ann, "01") == "ACME-1 38%, BIRCH-1 28%"
-    _ = submit(ann, [hour.put("kind", "call").finish()])
+    _ = submit(ann, [trace_of("call", "Dec 01 09:00", "Dec 01 10:00", title)])
     expect guessed(ann, "01") == "ACME-1 45%, BIRCH-1 34%"
 
     keywords = List.filled_by(21, i => "k{(i + 1).zero_pad(2)}")
     put_matter(clerk, firm.Matter { code: "WORDY", keywords })
     _ = submit(ann, [
-      morning("02", "calendar").put("title", keywords[..20].join(" ")).finish(),
-      morning("03", "calendar").put("title", keywords.join(" ")).finish(),
+      meeting(keywords[..20].join(" "), "Dec 02 09:00", "Dec 02 12:00"),
+      meeting(keywords.join(" "), "Dec 03 09:00", "Dec 03 12:00"),
     ])
     expect guessed(ann, "02") == "WORDY 66%"
     expect guessed(ann, "03") == ""
@@ -714,16 +707,6 @@ test "questions are about at most a month, and only about time that has passed" 
 
 // ## Pauses
 
-// Two sittings at the lease, the first with a pause in it, and then a pause and a call.
-fn submit_lease_morning(lawyer: TestClient) {
-  _ = submit(lawyer, [
-    edit_of("lease.docx", "09:00", "09:20"),
-    edit_of("lease.docx", "09:25", "09:40"),
-    edit_of("lease.docx", "09:46", "10:00"),
-    call_with("Dana", "10:03", "10:33"),
-  ])
-}
-
 test "a pause is part of its sitting, or else is guessed not billable" with scenarios {
   in_firm(plain_firm, (ann, _) => {
     submit_lease_morning(ann)
@@ -757,16 +740,10 @@ test "answers neither make nor unmake a pause, and a pause teaches nothing" with
 
 // ## All-day entries
 
-fn trial(start: Str, end: Str) -> Text {
-  contacts: List<Text> = ["Fay"]
-  entry = json.object().put("kind", "calendar").put("start", start).put("end", end)
-  entry.put("title", "ACME-1 trial").put("contacts", contacts).finish()
-}
-
 test "an all-day entry suggests and teaches nothing, and gives way to other traces" with scenarios {
   in_firm(plain_firm, (ann, _) => {
     _ = submit(ann, [
-      trial(at("00:00"), at("25T00:00")),
+      trial("00:00", "25T00:00"),
       edit_of("memo.docx", "09:00", "09:30"),
       edit_of("memo.docx", "09:32", "10:00"),
       call_with("Fay", "25T09:00", "25T09:10"),
@@ -786,12 +763,12 @@ test "an all-day entry suggests and teaches nothing, and gives way to other trac
 
 test "an entry that ends at 23:59 is all-day, and one that ends at 23:58 isn't" with scenarios {
   in_firm(numbered_firm, (ann, _) => {
-    call = timed(utc("01T18:00"), utc("01T21:00")).put("kind", "call").put("title", "Mum")
-    _ = submit(ann, [trial(utc("01T00:00"), utc("01T23:59")), call.finish()])
+    call = trace_of("call", "Dec 01 18:00", "Dec 01 21:00", title: "Mum")
+    _ = submit(ann, [trial("Dec 01 00:00", "Dec 01 23:59"), call])
     reply = ann.get("/questions?first=2026-12-01&last=2026-12-01")
     expect column(reply, "questions", "minutes") == "180" and guessed(ann, "01") == ""
 
-    _ = submit(ann, [trial(utc("02T00:00"), utc("02T23:58"))])
+    _ = submit(ann, [trial("Dec 02 00:00", "Dec 02 23:58")])
     expect guessed(ann, "02") == "ACME-1 80%"
   })
 }
@@ -799,7 +776,7 @@ test "an entry that ends at 23:59 is all-day, and one that ends at 23:58 isn't" 
 test "a shorter entry still suggests its matter, even beside an all-day one like it"
     with scenarios {
   in_firm(plain_firm, (ann, _) => {
-    _ = submit(ann, [trial(at("00:00"), at("24T23:58")), trial(at("09:00"), at("10:00"))])
+    _ = submit(ann, [trial("00:00", "24T23:58"), trial("09:00", "10:00")])
     expect asked(ann) == "1438 60"
   })
 }
@@ -820,7 +797,7 @@ test "an entry is all-day by the length of its own day, when the clocks change" 
 
 test "each day's part of an overnight entry is judged by itself" with scenarios {
   in_firm(plain_firm, (ann, _) => {
-    _ = submit(ann, [trial(at("21:00"), at("25T12:00"))])
+    _ = submit(ann, [trial("21:00", "25T12:00")])
     expect asked(ann) == "1440? 720 180"
     expect proposed(ann) == ["21:00-00:00 ACME-1"]
   })
@@ -1363,25 +1340,11 @@ fn cities(lawyer: TestClient, dates: [Int]) -> Text {
   names.map(name => name.cut('/').1 else name).join(" ")
 }
 
-// Turns "04T23:47" into that time in UTC, in December 2026.
-fn utc(time: Str) -> Text { "2026-12-{time}:00Z" }
-
-fn timed(start: Str, end: Str) -> json.Writer { json.object().put("start", start).put("end", end) }
-
-fn lease(start: Str, end: Str) -> Text {
-  timed(utc(start), utc(end)).put("kind", "document").put("document", "lease.docx").finish()
-}
-
-fn answer_on(lawyer: TestClient, date: Str, start: Str, end: Str) -> Reply {
-  body = timed(utc(start), utc(end)).put("matter", "ACME-1")
-  lawyer.post("/days/2026-12-{date}/answers", body.finish())
-}
-
 test "she moves to Los Angeles and on to New York, and her earlier days stay in London"
     with scenarios {
   in_london((ann, clerk) => {
-    _ = submit(ann, [lease("01T09:00", "01T10:00")])
-    _ = answer_on(ann, "01", "01T09:00", "01T10:00")
+    _ = submit(ann, [edit_of("lease.docx", "Dec 01 09:00", "Dec 01 10:00")])
+    _ = answer(ann, "Dec 01 09:00", "Dec 01 10:00", "ACME-1")
     entry = `{"matter":"ACME-1","worked_minutes":60,"description":"Revised the lease"}`
     id = ann.post("/days/2026-12-01/entries", entry).text_at("confirmed.id")
     expect clerk.post("/entries/{id}/accept", "").status() == 200
@@ -1397,7 +1360,7 @@ test "she moves to Los Angeles and on to New York, and her earlier days stay in 
     expect clerk.get("/entries?status=accepted").body == billed
 
     // An edit across London's midnight is now one entry, which her answer in London has taught.
-    expect submit(ann, [lease("04T23:47", "05T00:13")]).int_at("added") == 1
+    expect submit(ann, [edit_of("lease.docx", "Dec 04 23:47", "Dec 05 00:13")]).int_at("added") == 1
     open = ann.get("/questions?first=2026-12-01&last=2026-12-31")
     expect column(open, "questions", "date") == `"2026-12-04"`
     expect open.text_at("questions.0.start") == "2026-12-04T15:47:00-08:00"
@@ -1414,9 +1377,8 @@ test "she moves to Los Angeles and on to New York, and her earlier days stay in 
       scenarios.start([])
     }
 
-    call = timed("2026-11-30T23:30:00Z", utc("01T00:30")).put("kind", "call")
-    contacts: List<Text> = ["Dana"]
-    expect submit(ann, [call.put("contacts", contacts).finish()]).int_at("added") == 2
+    call = call_with("Dana", "2026-11-30T23:30:00Z", "Dec 01 00:30")
+    expect submit(ann, [call]).int_at("added") == 2
     for date in ["2026-11-30", "2026-12-01"] {
       expect ann.get("/days/{date}").int_at("stretches.0.minutes") == 30
     }
@@ -1424,8 +1386,8 @@ test "she moves to Los Angeles and on to New York, and her earlier days stay in 
     expect move(ann, "America/Los_Angeles", "2026-12-03").status() == 200
     expect outcome(move(ann, "America/New_York", "2026-12-04")) == "409 time_zone_in_use"
     expect move(ann, "America/New_York", "2026-12-07").status() == 200
-    in_court = timed(utc("10T05:00"), utc("11T05:00")).put("kind", "calendar")
-    expect submit(ann, [in_court.put("title", "ACME-1 trial").finish()]).int_at("added") == 1
+    in_court = meeting("ACME-1 trial", "Dec 10 05:00", "Dec 11 05:00")
+    expect submit(ann, [in_court]).int_at("added") == 1
     tenth = ann.get("/questions?first=2026-12-07&last=2026-12-31")
     expect column(tenth, "questions", "date") == `"2026-12-10"`
     expect tenth.int_at("questions.0.minutes") == 1_440
@@ -1456,7 +1418,7 @@ test "a move replaces those from the same or a later date, and one zone replaces
 test "a move needs a known zone, a real date, and a lawyer who has a zone" with scenarios {
   in_london((ann, clerk) => {
     expect outcome(move(ann, "Mars/Olympus", "2026-12-03")) == "400 unknown_time_zone"
-    for from in ["2026-02-30", "", "1999-12-31", utc("03T00:00")] {
+    for from in ["2026-02-30", "", "1999-12-31", "2026-12-03T00:00:00Z"] {
       expect move(ann, "Asia/Tokyo", from).status() == 400
     }
 
@@ -1474,9 +1436,9 @@ test "a trace or an answer stops any move from its date or before that would cha
     _ = move(ann, "Europe/Paris", "2026-12-03")
     _ = move(ann, "Asia/Tokyo", "2026-12-20")
     if each(true, false) {
-      expect submit(ann, [lease("10T09:00", "10T10:00")]).status() == 200
+      expect submit(ann, [edit_of("lease.docx", "Dec 10 09:00", "Dec 10 10:00")]).status() == 200
     } else {
-      expect answer_on(ann, "10", "10T09:00", "10T10:00").status() == 201
+      expect answer(ann, "Dec 10 09:00", "Dec 10 10:00", "ACME-1").status() == 201
     }
 
     // The last two would leave the 10th as it is, but not the 20th.
@@ -1504,7 +1466,7 @@ test "a trace or an answer stops any move from its date or before that would cha
 test "a move from the first date leaves no day in the zone before it" with scenarios {
   in_london((ann, _) => {
     expect move(ann, "Europe/Paris", "2000-01-01").status() == 200
-    _ = submit(ann, [lease("10T09:00", "10T10:00")])
+    _ = submit(ann, [edit_of("lease.docx", "Dec 10 09:00", "Dec 10 10:00")])
     expect set_zone(ann, "Europe/Paris").status() == 200
     expect outcome(set_zone(ann, "Europe/London")) == "409 time_zone_in_use"
   })
@@ -1514,15 +1476,15 @@ test "an entry from midnight to midnight in her new zone is all-day on the day t
     with scenarios {
   in_london((ann, _) => {
     _ = move(ann, "America/Los_Angeles", "2026-12-03")
-    _ = submit(ann, [trial(utc("03T08:00"), utc("04T08:00"))])
+    _ = submit(ann, [trial("Dec 03 08:00", "Dec 04 08:00")])
     day = ann.get("/days/2026-12-03")
     expect column(day, "stretches", "minutes") == "1440"
     expect column(day, "stretches", "guesses") == "[]"
 
     // Once it gives way to another trace, it doesn't cut the day at midnight. Nor does it teach.
-    _ = submit(ann, [lease("03T17:00", "03T18:00")])
+    _ = submit(ann, [edit_of("lease.docx", "Dec 03 17:00", "Dec 03 18:00")])
     expect column(ann.get("/days/2026-12-03"), "stretches", "minutes") == "60"
-    expect answer_on(ann, "03", "03T07:00", "03T09:00").status() == 201
+    expect answer(ann, "Dec 03 07:00", "Dec 03 09:00", "ACME-1").status() == 201
     _ = submit(ann, [call_with("Fay", "09:00", "09:10")])
     expect ann.get(tuesday).json_at("stretches.0.guesses") == "[]"
   })
@@ -1576,7 +1538,7 @@ test "every minute around a move is asked about, and can be answered for on just
   )
   in_firm(plain_firm, (ann, _) => {
     expect set_zone(ann, home).status() == 200 and move(ann, away, "2026-12-03").status() == 200
-    _ = submit(ann, [lease("02T12:00", "05T00:00")])
+    _ = submit(ann, [edit_of("lease.docx", "Dec 02 12:00", "Dec 05 00:00")])
     in_december = "/questions?first=2026-12-01&last=2026-12-31"
     open = ann.get(in_december)
     expect open.int_at("open_minutes") == 60 * 60
@@ -1586,8 +1548,8 @@ test "every minute around a move is asked about, and can be answered for on just
       shown = ann.get("/days/2026-12-0{day}")
       if shown.int_at("stretches.size") == 0 { continue }
       minutes.push(column(shown, "stretches", "minutes"))
-      stretch = timed(shown.text_at("stretches.0.start"), shown.text_at("stretches.0.end"))
-      body = stretch.put("matter", "ACME-1").finish()
+      (start, end) = (shown.text_at("stretches.0.start"), shown.text_at("stretches.0.end"))
+      body = answer_body(start, end, "ACME-1").finish()
       for date in 1..=6 {
         expect ann.post("/days/2026-12-0{date}/answers", body).status()
           == if date == day { 201 } else { 400 }
@@ -1602,12 +1564,15 @@ test "every minute around a move is asked about, and can be answered for on just
 test "the hours between two midnights are proposed and billed on the day that she moves"
     with scenarios {
   in_london((ann, _) => {
-    _ = submit(ann, [lease("02T23:00", "03T00:00")])
-    _ = answer_on(ann, "02", "02T23:00", "03T00:00")
+    _ = submit(ann, [edit_of("lease.docx", "Dec 02 23:00", "Dec 03 00:00")])
+    _ = answer(ann, "Dec 02 23:00", "Dec 03 00:00", "ACME-1")
     second = ann.get("/days/2026-12-02").body
     expect move(ann, "America/Los_Angeles", "2026-12-03").status() == 200
 
-    again = submit(ann, [lease("02T23:00", "03T00:20"), lease("04T07:50", "04T08:00")])
+    again = submit(ann, [
+      edit_of("lease.docx", "Dec 02 23:00", "Dec 03 00:20"),
+      edit_of("lease.docx", "Dec 04 07:50", "Dec 04 08:00"),
+    ])
     expect again.body == `{"added":2,"already_known":1,"too_short":0}`
     proposals = ann.get("/proposals?first=2026-12-02&last=2026-12-04")
     expect column(proposals, "answers", "start")
@@ -1626,7 +1591,7 @@ test "when a move races with a trace, the trace keeps its time" with scenarios {
       if i == 0 {
         move(ann, "America/Los_Angeles", "2026-12-03").status()
       } else {
-        submit(ann, [lease("04T12:00", "04T13:00")]).status()
+        submit(ann, [edit_of("lease.docx", "Dec 04 12:00", "Dec 04 13:00")]).status()
       }
     }))
 
