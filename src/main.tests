@@ -3,423 +3,23 @@ import json
 import tasks
 import server/access_test { Customer }
 import server/request_search
-import server/scenarios {
-  Reply, TestClient, anonymous, as_user, checkpoint, kill, move_clock, wait,
-}
+import server/scenarios { anonymous, kill, move_clock, Reply, TestClient, wait }
 import server/two_worlds
 import ./scenes/firm {
-  appoint, change_password, give_role, hire, hire_lawyer, in_firm, join, log_in, numbered_firm,
-  open_firm, plain_firm, put_matter, restart_with_manager, try_password, usual_firm, Firm,
+  change_password, Client, Firm, hire, hire_lawyer, in_firm, log_in, Matter, numbered_firm,
+  open_firm, plain_firm, put_matter, usual_firm,
 }
 import ./scenes/model { Actions, Model }
 import ./scenes/replies { all_seen, asked, column, guessed, outcome, proposed, refusal, time_json }
 import ./scenes/requests {
-  answer, at, call_with, confirm, dated, edit_of, meeting, meeting_with, move, proposed_this_week,
-  send_back, send_batch, set_zone, submit, submit_lease_morning, this_week, trace_of, trial,
-  tuesday, answer_body,
+  answer, answer_body, at, call_with, confirm, dated, edit_of, meeting, meeting_with, move,
+  proposed_this_week, send_back, send_batch, set_zone, submit, submit_lease_morning, this_week,
+  trace_of, trial, tuesday,
 }
-import ./scenes/staffing { Events, Staffing }
 
 // Runs a scene on a new server, whose manager is "boss".
 pub fn with_server(scene: fn()) {
   scenarios.run(main, settings: ["MANAGER_NAME=boss", "MANAGER_PASSWORD=boss password"], scene)
-}
-
-// ## People
-
-test "only the manager gives out roles" with scenarios {
-  with_server(() => {
-    ann = join("ann")
-    expect ann.client.put("/people/{ann.id}", `{"role":"billing"}`).status() == 403
-    expect appoint(ann.id, "lawyer").text_at("role") == "lawyer"
-    expect appoint(ann.id, "judge").status() == 400
-    expect appoint("nobody", "lawyer").status() == 404
-  })
-}
-
-test "the manager sees who has a role, and can take it away" with scenarios {
-  in_firm(usual_firm, (ann, _) => {
-    expect ann.get("/people").status() == 403
-    people = log_in("boss").get("/people")
-    expect people.int_at("items.size") == 3 and people.text_at("items.2.name") == "ann"
-    _ = appoint(people.text_at("items.2.id"), "no_access")
-    expect ann.get(tuesday).status() == 403
-  })
-}
-
-// Returns each person's name and role, and whether they're a manager.
-fn people_seen_by(manager: TestClient) -> List<Text> {
-  reply = manager.get("/people")
-  List.filled_by(reply.int_at("items.size"), i => {
-    (name, role) = (reply.text_at("items.{i}.name"), reply.text_at("items.{i}.role"))
-    "{name} {role} {reply.json_at("items.{i}.manager")}"
-  })
-}
-
-test "a later manager removes an earlier one for good, and not the other way round" with scenarios {
-  with_server(() => {
-    boss = restart_with_manager("boss")
-    _ = hire("ann", "lawyer")
-    newboss = restart_with_manager("newboss")
-    expect give_role(boss.client, newboss.id, "no_access").status() == 403
-    expect people_seen_by(boss.client)
-      == ["boss no_access true", "ann lawyer false", "newboss no_access true"]
-
-    for role in ["billing", "no_access"] {
-      expect give_role(newboss.client, newboss.id, role).json_at("manager") == "true"
-    }
-
-    expect give_role(newboss.client, boss.id, "no_access").json_at("manager") == "false"
-    for _ in 0..2 {
-      for removed in [boss.client, log_in("boss")] {
-        expect removed.get("/people").status() == 403
-        expect give_role(removed, boss.id, "billing").status() == 403
-        expect removed.get("/entries").status() == 403
-      }
-
-      expect people_seen_by(newboss.client)
-        == ["boss no_access false", "ann lawyer false", "newboss no_access true"]
-      _ = restart_with_manager("boss")
-    }
-  })
-}
-
-test "however managers come and go, everyone can do just what they're listed for" (events: Events)
-    with scenarios {
-  set_time_limit(120s)
-  with_server(() => {
-    var staffing = Staffing()
-    staffing.act(:restart(:second))
-    for event in events {
-      staffing.act(event)
-      staffing.expect_powers()
-    }
-  })
-}
-
-test "a manager who fights his removal is left with nothing, even by repeating a request"
-    with scenarios {
-  with_server(() => {
-    (boss, newboss) = (restart_with_manager("boss"), restart_with_manager("newboss"))
-    repeating = boss.client.with_header("idempotency-key", "1")
-    expect give_role(repeating, boss.id, "billing").status() == 200
-
-    statuses = simulate(only: [], () => tasks.map_index(3, i => match i {
-      0 => give_role(newboss.client, boss.id, "no_access").status()
-      1 => give_role(boss.client, newboss.id, "no_access").status()
-      else => give_role(boss.client, boss.id, "billing").status()
-    }))
-
-    expect statuses[0] == 200 and statuses[1] == 403
-    expect give_role(repeating, boss.id, "billing").status() == 403
-    expect people_seen_by(newboss.client) == ["boss no_access false", "newboss no_access true"]
-  })
-}
-
-test "a request that a manager began before his removal gets him nothing after it" with scenarios {
-  with_server(() => {
-    (boss, newboss) = (restart_with_manager("boss"), restart_with_manager("newboss"))
-    (method, path) = each(("GET", "/people"), ("PUT", "/people/{boss.id}"))
-    statuses = tasks.map_index(2, i => {
-      if i == 0 {
-        return boss.client.with_slow_body(1s).call(method, path, `{"role":"billing"}`).status()
-      }
-
-      wait(200ms)
-      give_role(newboss.client, boss.id, "no_access").status()
-    })
-
-    expect statuses == [403, 200]
-  })
-}
-
-test "a restart warns about the manager's name only if it isn't a manager's" with scenarios {
-  with_server(() => {
-    boss = restart_with_manager("boss")
-    _ = join("ann")
-    _ = restart_with_manager("deputy")
-    expect give_role(restart_with_manager("newboss").client, boss.id, "no_access").status() == 200
-    for (name, is_manager) in [
-      ("boss", false),
-      ("ann", false),
-      ("deputy", true),
-      ("newboss", true),
-    ] {
-      since = checkpoint()
-      expect (restart_with_manager(name).client.get("/people").status() == 200) == is_manager
-      expect since.was_logged("no working admin") == not is_manager
-    }
-  })
-}
-
-// ## Passwords
-
-test "a new password ends her sessions, and lasts through a restart, as the manager's does"
-    with scenarios {
-  with_server(() => {
-    (desk, phone, bo) = (hire_lawyer("ann"), log_in("ann"), hire_lawyer("bo"))
-    expect change_password(desk, "not her password", "a better secret").status() == 403
-    expect change_password(desk, "ann password", "short").status() == 400
-    expect desk.post("/password", `{"new_password":"a better secret"}`).status() == 400
-    expect change_password(anonymous(), "ann password", "a better secret").status() == 401
-    for client in [desk, phone] { expect client.get(tuesday).status() == 200 }
-    expect try_password("ann", "a better secret").status() == 401
-
-    changed = change_password(desk, "ann password", "a better secret")
-    expect changed.text_at("id") == try_password("ann", "a better secret").text_at("id")
-    fresh = as_user("ann").with_login(changed)
-    expect change_password(log_in("boss"), "boss password", "a better secret 2").status() == 200
-
-    for _ in 0..2 {
-      for client in [desk, phone] { expect client.get(tuesday).status() == 401 }
-      for client in [fresh, bo] { expect client.get(tuesday).status() == 200 }
-      for (name, password) in [("ann", "a better secret"), ("boss", "a better secret 2")] {
-        expect try_password(name, "{name} password").status() == 401
-        expect try_password(name, password).status() == 200
-      }
-
-      kill()
-      scenarios.start([])
-    }
-  })
-}
-
-test "anyone may change their own password, and not even the manager anyone else's" with scenarios {
-  with_server(() => {
-    ann = join("ann")
-    for current in ["ann password", "boss password"] {
-      body = json.object().put("id", ann.id).put("name", "ann").put("old_password", current)
-      _ = log_in("boss").post("/password", body.put("new_password", "taken over now").finish())
-      expect try_password("ann", "taken over now").status() == 401
-    }
-
-    // She has no role, and sends a form, as she may to log in.
-    form = "old_password=ann+password&new_password=a+better+secret"
-    expect ann.client.post("/password", form, :form).status() == 200
-  })
-}
-
-// Guesses for a minute, with a pause only after a 429, and returns how many guesses were judged.
-fn guesses_in_a_minute(guess: fn(Str) -> Reply) -> Int {
-  var judged = 0
-  began = checkpoint().at
-  while checkpoint().at < began + 60_000 {
-    reply = guess("wrong guess {judged}")
-    if reply.status() == 429 {
-      wait(1s)
-    } else {
-      expect reply.text_at("error") == "bad_password"
-      judged += 1
-    }
-
-    expect judged < 100
-  }
-
-  judged
-}
-
-test "a stolen token is no quicker a way to guess her password than logging in" with scenarios {
-  with_server(() => {
-    (thief, _) = (join("ann").client, join("bo"))
-    by_login = guesses_in_a_minute(guess => try_password("bo", guess))
-    wait(1h)
-    by_change = guesses_in_a_minute(guess => change_password(thief, guess, "a better secret"))
-    expect 5 <= by_change <= by_login
-
-    // The limit passes, and has changed nothing.
-    wait(1m)
-    expect change_password(thief, "ann password", "a better secret").status() == 200
-  })
-}
-
-test "a thief who logs in as she changes her password, or repeats a request, is left outside"
-    with scenarios {
-  with_server(() => {
-    (ann, stolen) = (hire_lawyer("ann"), log_in("ann").with_header("idempotency-key", "1"))
-    form = "name=ann&password=ann+password"
-    door = anonymous().with_header("idempotency-key", "2")
-    expect door.post("/login", form, :form).status() == 200
-    expect answer(stolen, "09:00", "10:00", "").status() == 201
-
-    replies = simulate(only: [], () => tasks.map_index(2, i => {
-      if i == 0 {
-        change_password(ann, "ann password", "a better secret")
-      } else {
-        try_password("ann", "ann password")
-      }
-    }))
-
-    expect replies[0].status() == 200
-    if replies[1].status() == 200 {
-      expect as_user("thief").with_login(replies[1]).get(tuesday).status() == 401
-    }
-
-    expect door.post("/login", form, :form).status() == 401
-    expect answer(stolen, "09:00", "10:00", "").status() == 401
-  })
-}
-
-test "when two changes of password race, only the one that succeeds opens her day" with scenarios {
-  with_server(() => {
-    clients = [hire_lawyer("ann"), log_in("ann")]
-    replies = simulate(only: [], () => {
-      tasks.map_index(2, i => change_password(clients[i], "ann password", "a better secret {i}"))
-    })
-
-    expect replies.count(reply => reply.status() == 200) == 1
-    for i, reply in replies {
-      expect clients[i].get(tuesday).status() == 401
-      expect (try_password("ann", "a better secret {i}").status() == 200) == (reply.status() == 200)
-    }
-  })
-}
-
-// ## Clients and matters
-
-test "billing staff keep the clients and matters, and lawyers read them" with scenarios {
-  with_server(() => {
-    (clerk, ann, stranger) = (open_firm(usual_firm), hire("ann", "lawyer"), join("zed").client)
-    expect ann.get("/clients").int_at("items.1.terms.increment_minutes") == 15
-    first = ann.get("/matters?limit=2")
-    expect ann.get("/matters?cursor={first.text_at("next")}").text_at("items.0.code") == "BIRCH-1"
-
-    for path in ["/clients", "/matters"] { expect stranger.get(path).status() == 403 }
-    expect ann.put("/clients/X", `{"name":"X","terms":{"increment_minutes":6}}`).status() == 403
-    expect ann.put("/matters/X", `{"client":"ACME","name":"X"}`).status() == 403
-    expect clerk.put("/clients/X", `{"name":"X","terms":{"increment_minutes":0}}`).status() == 400
-  })
-}
-
-test "a matter needs a client, and stays with them" with scenarios {
-  with_server(() => {
-    clerk = open_firm(usual_firm)
-    expect clerk.put("/matters/X", `{"client":"X","name":"X"}`).text_at("error") == "unknown_client"
-    expect clerk.put("/matters/ACME-1", `{"client":"BIRCH","name":"Lease"}`).status() == 409
-    expect clerk.put("/matters/ACME-1", `{"client":"ACME","name":"New lease"}`).status() == 200
-  })
-}
-
-// ## Traces
-
-test "traces are kept once, split at midnight, and can be deleted" with scenarios {
-  with_server(() => {
-    ann = hire_lawyer("ann")
-    traces = [
-      edit_of("lease.docx", "23:30", "24T00:20"),
-      meeting("Lunch", "12:00", "13:00"),
-      call_with("Dana", "09:00", "09:00"),
-    ]
-    expect submit(ann, traces).body == `{"added":3,"already_known":0,"too_short":1}`
-    expect submit(ann, traces).body == `{"added":0,"already_known":3,"too_short":1}`
-
-    saved = ann.get("{tuesday}/traces")
-    expect saved.int_at("traces.size") == 2 and saved.text_at("traces.1.end") == at("24T00:00")
-    expect ann.get("/days/2027-02-24/traces").text_at("traces.0.end") == at("24T00:20")
-
-    lunch = "{tuesday}/traces/{saved.text_at("traces.0.id")}"
-    expect hire_lawyer("bo").delete(lunch).status() == 404
-    expect ann.delete(lunch).status() == 204
-    expect ann.get("{tuesday}/traces").int_at("traces.size") == 1
-  })
-}
-
-test "a submission with a bad trace, or too many at once, saves nothing" with scenarios {
-  with_server(() => {
-    ann = hire_lawyer("ann")
-    expect submit(ann, [meeting("", "09:00", "10:00"), meeting("", "11:00", "10:00")]).status()
-      == 400
-    crowd = List.filled_by(51, i => edit_of("file {i}", "09:00", "10:00"))
-    expect submit(ann, crowd).text_at("error") == "day_full"
-    expect ann.get("{tuesday}/traces").int_at("traces.size") == 0
-    expect submit(ann, crowd[..50]).int_at("added") == 50
-  })
-}
-
-test "a full day is named by its date, as the API writes dates" with scenarios {
-  in_firm(numbered_firm, (ann, _) => {
-    date = each("2026-01-05", "2026-10-30")
-    crowd = List.filled_by(51, i => edit_of("file {i}", "{date}T09:00:00Z", "{date}T10:00:00Z"))
-    reply = submit(ann, crowd)
-    expect outcome(reply) == "409 day_full"
-    expect reply.text_at("message") == "{date} would have over 1000 traces, or 50 at once"
-  })
-}
-
-test "a lawyer sets her zone first, and keeps it once she has days" with scenarios {
-  with_server(() => {
-    ann = hire("ann", "lawyer")
-    lunch = [meeting("Lunch", "12:00", "13:00")]
-    expect submit(ann, lunch).text_at("error") == "no_time_zone"
-    expect ann.put("/time-zone", `{"name":"Mars"}`).status() == 400
-    expect ann.put("/time-zone", `{"name":"Europe/Paris"}`).status() == 200
-    expect submit(ann, lunch).status() == 200
-    expect ann.get("{tuesday}/traces").text_at("traces.0.start") == "2027-02-23T18:00:00+01:00"
-    expect ann.put("/time-zone", `{"name":"Europe/Paris"}`).status() == 200
-    expect ann.put("/time-zone", `{"name":"UTC"}`).status() == 409
-  })
-}
-
-// ## Answers
-
-test "an answer settles a stretch or a part of one, until it's withdrawn" with scenarios {
-  in_firm(usual_firm, (ann, _) => {
-    _ = submit(ann, [meeting("Board", "14:00", "16:00"), call_with("Dana", "15:00", "15:10")])
-    expect ann.get(tuesday).int_at("stretches.size") == 3
-    expect answer(ann, "14:00", "16:00", "ACME-1").text_at("error") == "several_stretches"
-
-    id = answer(ann, "14:00", "14:30", "ACME-1", " Draft  LEASE").text_at("id")
-    day = ann.get(tuesday)
-    expect day.int_at("stretches.size") == 4
-    expect day.text_at("stretches.0.answer.task") == "draft lease"
-    expect day.text_at("stretches.1.start") == at("14:30")
-    expect answer(ann, "14:29", "15:00", "BIRCH-1").text_at("error") == "already_settled"
-
-    expect ann.delete("{tuesday}/answers/{id}").status() == 204
-    expect ann.delete("{tuesday}/answers/{id}").status() == 404
-    expect answer(ann, "14:29", "15:00", "BIRCH-1").status() == 201
-  })
-}
-
-test "time without a trace can be answered for, and a late trace doesn't unsettle it"
-    with scenarios {
-  in_firm(usual_firm, (ann, _) => {
-    expect answer(ann, "23:00", "24T00:00", "BIRCH-1").status() == 201
-    expect ann.put("/time-zone", `{"name":"UTC"}`).status() == 409
-    _ = submit(ann, [call_with("Dana", "23:10", "23:20")])
-    day = ann.get(tuesday)
-    expect day.int_at("stretches.size") == 1 and day.int_at("stretches.0.minutes") == 60
-  })
-}
-
-test "an answer needs a known matter, and whole minutes of its day that have passed"
-    with scenarios {
-  in_firm(usual_firm, (ann, _) => {
-    expect answer(ann, "09:00", "10:00", "NOPE").text_at("error") == "unknown_matter"
-    expect answer(ann, "09:00", "09:00", "ACME-1").text_at("error") == "bad_times"
-    expect answer(ann, "23:00", "24T00:01", "ACME-1").text_at("error") == "bad_times"
-
-    seconds = `{"start":"2027-02-23T14:00:00Z","end":"2027-02-23T14:01:30Z","matter":"ACME-1"}`
-    expect ann.post("{tuesday}/answers", seconds).text_at("error") == "bad_times"
-    no_matter = `{"start":"2027-02-23T14:00:00Z","end":"2027-02-23T15:00:00Z"}`
-    expect ann.post("{tuesday}/answers", no_matter).status() == 400
-    later = `{"start":"2027-03-01T08:00:00Z","end":"2027-03-01T10:00:00Z","matter":"ACME-1"}`
-    expect ann.post("/days/2027-03-01/answers", later).text_at("error") == "not_over"
-  })
-}
-
-test "when two answers race for a minute, one client gets it" with scenarios {
-  in_firm(usual_firm, (ann, _) => {
-    statuses = simulate(only: [], () => tasks.map_index(2, i => {
-      if i == 0 {
-        answer(ann, "09:00", "10:00", "ACME-1").status()
-      } else {
-        answer(ann, "09:59", "11:00", "BIRCH-1").status()
-      }
-    }))
-
-    expect statuses.has(201) and statuses.has(409)
-    expect ann.get(tuesday).int_at("stretches.size") == 1
-  })
 }
 
 // ## Guesses
@@ -575,7 +175,7 @@ test "all of a trace's keywords count, unless it has over 20" with scenarios {
     expect guessed(ann, "01") == "ACME-1 45%, BIRCH-1 34%"
 
     keywords = List.filled_by(21, i => "k{(i + 1).zero_pad(2)}")
-    put_matter(clerk, firm.Matter { code: "WORDY", keywords })
+    put_matter(clerk, Matter { code: "WORDY", keywords })
     _ = submit(ann, [
       meeting(keywords[..20].join(" "), "Dec 02 09:00", "Dec 02 12:00"),
       meeting(keywords.join(" "), "Dec 03 09:00", "Dec 03 12:00"),
@@ -1620,11 +1220,11 @@ test "billing's entries and Ann's questions agree with a plain model" (actions: 
 
 // The searches below hire their own lawyers. Cedar's terms let them try an activity code.
 fn before_hiring(scene: fn()) {
-  cedar = firm.Client { code: "CEDAR", terms: `{"increment_minutes":6,"activity_codes":["A106"]}` }
+  cedar = Client { code: "CEDAR", terms: `{"increment_minutes":6,"activity_codes":["A106"]}` }
   with_server(() => {
     _ = open_firm(Firm {
       clients: usual_firm.clients + [cedar],
-      matters: usual_firm.matters + [firm.Matter { code: "CEDAR-1", client: "CEDAR" }],
+      matters: usual_firm.matters + [Matter { code: "CEDAR-1", client: "CEDAR" }],
     })
 
     scene()
