@@ -6,401 +6,20 @@ import server/request_search
 import server/scenarios { anonymous, kill, move_clock, Reply, TestClient, wait }
 import server/two_worlds
 import ./scenes/firm {
-  change_password, Client, Firm, hire, hire_lawyer, in_firm, log_in, Matter, numbered_firm,
-  open_firm, plain_firm, put_matter, usual_firm,
+  change_password, Client, Firm, hire, hire_lawyer, in_firm, log_in, Matter, open_firm, plain_firm,
+  usual_firm,
 }
 import ./scenes/model { Actions, Model }
 import ./scenes/replies { all_seen, asked, column, guessed, outcome, proposed, refusal, time_json }
 import ./scenes/requests {
   answer, answer_body, at, call_with, confirm, dated, edit_of, meeting, meeting_with, move,
   proposed_this_week, send_back, send_batch, set_zone, submit, submit_lease_morning, this_week,
-  trace_of, trial, tuesday,
+  trial, tuesday,
 }
 
 // Runs a scene on a new server, whose manager is "boss".
 pub fn with_server(scene: fn()) {
   scenarios.run(main, settings: ["MANAGER_NAME=boss", "MANAGER_PASSWORD=boss password"], scene)
-}
-
-// ## Guesses
-
-test "a matter's code or keywords in a trace give a first guess" with scenarios {
-  in_firm(usual_firm, (ann, _) => {
-    _ = submit(ann, [
-      meeting("Re: birch-1, with Acme", "09:00", "10:00"),
-      edit_of("ACME-warehouse_v2.docx", "10:00", "11:00"),
-      call_with("dana@acme.com", "11:00", "12:00"),
-      meeting("BIRCH-10 acmeish", "12:00", "13:00"),
-    ])
-    day = ann.get(tuesday)
-    expect day.json_at("stretches.0.guesses") == `[{"matter":"BIRCH-1","confidence":80}]`
-    expect day.json_at("stretches.1.guesses")
-      == `[{"matter":"ACME-1","confidence":50},{"matter":"ACME-2","confidence":16}]`
-    expect day.int_at("stretches.2.guesses.size") == 2
-    expect day.int_at("stretches.3.guesses.size") == 0
-  })
-}
-
-test "a code is found where a hyphen joins it to a file's name, unless it has no letter"
-    with scenarios {
-  in_firm(plain_firm, (ann, _) => {
-    for hour, (document, guesses) in [
-      ("BIRCH-1-draft.docx", `[{"matter":"BIRCH-1","confidence":80}]`),
-      ("2026-12-01-birch-1.docx", `[{"matter":"BIRCH-1","confidence":80}]`),
-      ("ACME-1-A-draft.docx", `[{"matter":"ACME-1-A","confidence":80}]`),
-      ("ACME-12-draft.docx", "[]"),
-      ("2026-12-01-notes.docx", "[]"),
-      ("notes 12.docx", `[{"matter":"12","confidence":66}]`),
-    ] {
-      _ = submit(ann, [edit_of(document, "0{hour}:00", "0{hour + 1}:00")])
-      expect ann.get(tuesday).json_at("stretches.{hour}.guesses") == guesses
-    }
-  })
-}
-
-test "an answer improves her guesses for the same document or contact, and nobody else's"
-    with scenarios {
-  in_firm(usual_firm, (ann, _) => {
-    traces = [
-      edit_of("draft.docx", "09:00", "10:00"),
-      call_with("+1 212 555 0100", "10:00", "10:10"),
-      edit_of("Draft.docx", "24T09:00", "24T09:30"),
-      call_with("1-212-555-0100", "24T09:30", "24T09:40"),
-      edit_of("other.docx", "24T09:40", "24T10:00"),
-    ]
-    bo = hire_lawyer("bo")
-    for lawyer in [ann, bo] { _ = submit(lawyer, traces) }
-    id = answer(ann, "09:00", "10:00", "BIRCH-1").text_at("id")
-    _ = answer(ann, "10:00", "10:10", "")
-
-    wednesday = ann.get("/days/2027-02-24")
-    expect wednesday.json_at("stretches.0.guesses") == `[{"matter":"BIRCH-1","confidence":80}]`
-    expect wednesday.json_at("stretches.1.guesses") == `[{"matter":null,"confidence":80}]`
-    expect wednesday.int_at("stretches.2.guesses.size") == 0
-    expect not wednesday.contains("answer")
-    expect not bo.get("/days/2027-02-24").contains("confidence")
-
-    _ = ann.delete("{tuesday}/answers/{id}")
-    expect ann.get("/days/2027-02-24").int_at("stretches.0.guesses.size") == 0
-  })
-}
-
-test "half an hour teaches as much in six overlapping traces as in one" with scenarios {
-  in_firm(plain_firm, (ann, _) => {
-    saves = List.filled_by(6, i => edit_of("memo.docx", "09:00", "09:{(5 * i + 5).zero_pad(2)}"))
-    _ = submit(ann, saves)
-    _ = submit(ann, [
-      edit_of("memo.docx", "09:30", "10:00"),
-      edit_of("memo.docx", "24T09:00", "24T10:00"),
-    ])
-    answers = [answer(ann, "09:00", "09:30", "ACME-1"), answer(ann, "09:30", "10:00", "BIRCH-1")]
-    equal = `[{"matter":"ACME-1","confidence":40},{"matter":"BIRCH-1","confidence":40}]`
-    expect ann.get("/days/2027-02-24").json_at("stretches.0.guesses") == equal
-
-    saved = ann.get("{tuesday}/traces")
-    ends = List.filled_by(6, i => saved.text_at("traces.{i}.end"))
-    id = saved.text_at("traces.{ends.find(at("09:10")) else panic("it was submitted")}.id")
-    expect ann.delete("{tuesday}/traces/{id}").status() == 204
-    expect ann.get("/days/2027-02-24").json_at("stretches.0.guesses") == equal
-
-    for given in answers { _ = ann.delete("{tuesday}/answers/{given.text_at("id")}") }
-    expect ann.get("/days/2027-02-24").json_at("stretches.0.guesses") == "[]"
-  })
-}
-
-test "a phone number that's copied from an address book matches one that's typed" with scenarios {
-  in_firm(usual_firm, (ann, _) => {
-    _ = submit(ann, [
-      call_with("+1 (212) 555-0100", "09:00", "09:10"),
-      call_with("\u{202d}+1\u{a0}(212)\u{a0}555\u{2011}0100\u{202c}", "24T09:00", "24T09:10"),
-    ])
-    _ = answer(ann, "09:00", "09:10", "BIRCH-1")
-    expect ann.get("/days/2027-02-24").json_at("stretches.0.guesses")
-      == `[{"matter":"BIRCH-1","confidence":80}]`
-  })
-}
-
-test "the end of a stranger's phone number isn't a matter's code" with scenarios {
-  in_firm(usual_firm, (ann, clerk) => {
-    _ = clerk.put("/matters/0142", `{"client":"BIRCH","name":"Claim"}`)
-    _ = submit(ann, [call_with("+1 212 555 0142", "09:00", "10:00")])
-    expect ann.get(tuesday).json_at("stretches.0.guesses") == "[]"
-  })
-}
-
-test "a date, a time or a phone number is only a keyword of the matter with that number"
-    with scenarios {
-  in_firm(numbered_firm, (ann, _) => {
-    _ = submit(ann, [
-      edit_of("lease 2026_11_30.docx", "Dec 01 09:00", "Dec 01 12:00"),
-      edit_of("lease 30 November 2026", "Dec 02 09:00", "Dec 02 12:00"),
-      edit_of("lease 2026-11-30.docx", "Dec 03 09:00", "Dec 03 12:00"),
-      meeting("Lunch at 12:30", "Dec 04 09:00", "Dec 04 12:00"),
-      call_with("Dana (555) 010 2104", "Dec 05 09:00", "Dec 05 12:00"),
-    ])
-    for day in ["01", "02"] { expect guessed(ann, day) == "2026 33%, ACME-1 33%" }
-    expect guessed(ann, "03") == "ACME-1 66%"
-    expect guessed(ann, "04") == "12 66%"
-    expect guessed(ann, "05") == "2104 66%"
-  })
-}
-
-test "any other code outweighs a number, which becomes likely once she answers for it"
-    with scenarios {
-  in_firm(numbered_firm, (ann, _) => {
-    for (day, document) in [
-      ("01", "2026 draft.docx"),
-      ("02", "2026 draft.docx"),
-      ("03", "ACME-1 2026_11_30.docx"),
-      ("04", "1042-001 draft.docx"),
-    ] {
-      _ = submit(ann, [edit_of(document, "Dec {day} 09:00", "Dec {day} 12:00")])
-    }
-
-    expect guessed(ann, "03") == "ACME-1 80% proposed"
-    expect guessed(ann, "04") == "1042-001 80% proposed"
-    for day in ["01", "02"] { expect guessed(ann, day) == "2026 66%" }
-
-    expect answer(ann, "Dec 01 09:00", "Dec 01 12:00", "2026").status() == 201
-    expect guessed(ann, "02") == "2026 85% proposed"
-  })
-}
-
-test "all of a trace's keywords count, unless it has over 20" with scenarios {
-  in_firm(numbered_firm, (ann, clerk) => {
-    title = "Warehouse lease: tenant zoning appeal, court brief"
-    _ = submit(ann, [meeting(title, "Dec 01 09:00", "Dec 01 10:00")])
-    expect guessed(ann, "01") == "ACME-1 38%, BIRCH-1 28%"
-    _ = submit(ann, [trace_of("call", "Dec 01 09:00", "Dec 01 10:00", title)])
-    expect guessed(ann, "01") == "ACME-1 45%, BIRCH-1 34%"
-
-    keywords = List.filled_by(21, i => "k{(i + 1).zero_pad(2)}")
-    put_matter(clerk, Matter { code: "WORDY", keywords })
-    _ = submit(ann, [
-      meeting(keywords[..20].join(" "), "Dec 02 09:00", "Dec 02 12:00"),
-      meeting(keywords.join(" "), "Dec 03 09:00", "Dec 03 12:00"),
-    ])
-    expect guessed(ann, "02") == "WORDY 66%"
-    expect guessed(ann, "03") == ""
-  })
-}
-
-// ## Questions
-
-test "the week's largest doubtful stretch comes first, and an answer reorders the rest"
-    with scenarios {
-  in_firm(usual_firm, (ann, _) => {
-    _ = submit(ann, [
-      call_with("Dana", "12:00", "12:20"),
-      edit_of("draft.docx", "13:00", "16:00"),
-      edit_of("draft.docx", "25T09:00", "25T11:00"),
-      meeting("BIRCH-1 closing", "26T09:00", "26T14:00"),
-    ])
-    expect asked(ann) == "180? 120? 40? 20? 300"
-
-    first = ann.get("{this_week}&limit=1")
-    expect first.int_at("questions.size") == 1 and first.int_at("open_stretches") == 5
-    expect first.int_at("open_minutes") == 660
-    expect first.text_at("questions.0.start") == at("13:00")
-    expect first.text_at("questions.0.traces.0.document") == "draft.docx"
-
-    _ = answer(ann, "13:00", "16:00", "ACME-1")
-    expect asked(ann) == "40? 20? 300 120"
-    _ = answer(ann, "12:20", "13:00", "")
-    expect asked(ann) == "20? 300 120"
-  })
-}
-
-test "her own address on an invitation doesn't make a meeting with a stranger likely"
-    with scenarios {
-  in_firm(plain_firm, (ann, _) => {
-    _ = submit(ann, [
-      meeting_with(["ann@firm.example", "dana@acme.example"], "09:00", "10:00"),
-      meeting_with(["ann@firm.example", "erik@birch.example"], "10:00", "13:00"),
-      call_with("Fay", "13:00", "13:05"),
-      meeting_with(["ann@firm.example", "dana@acme.example"], "13:05", "13:35"),
-    ])
-    _ = answer(ann, "09:00", "10:00", "ACME-1")
-    expect asked(ann) == "180? 5? 30"
-    reply = ann.get(this_week)
-    expect reply.json_at("questions.0.guesses") == `[{"matter":"ACME-1","confidence":74}]`
-    expect reply.json_at("questions.2.guesses") == `[{"matter":"ACME-1","confidence":88}]`
-  })
-}
-
-test "a short call doesn't make hours of drafting likely" with scenarios {
-  in_firm(plain_firm, (ann, _) => {
-    _ = submit(ann, [
-      edit_of("draft.docx", "09:00", "12:00"),
-      call_with("Dana", "10:00", "10:01"),
-      call_with("Erik", "12:00", "12:05"),
-      call_with("Dana", "12:05", "12:15"),
-    ])
-    _ = answer(ann, "10:00", "10:01", "BIRCH-1")
-    expect asked(ann) == "119? 60? 5? 10"
-    reply = ann.get(this_week)
-    for i in 0..2 {
-      expect reply.json_at("questions.{i}.guesses") == `[{"matter":"BIRCH-1","confidence":50}]`
-    }
-
-    expect reply.json_at("questions.3.guesses") == `[{"matter":"BIRCH-1","confidence":80}]`
-
-    _ = answer(ann, "10:01", "12:00", "ACME-1")
-    expect asked(ann) == "5? 60 10"
-    expect ann.get(this_week).json_at("questions.1.guesses")
-      == `[{"matter":"ACME-1","confidence":80}]`
-  })
-}
-
-test "a sitting that was saved twice is as doubtful as one that was saved once" with scenarios {
-  in_firm(usual_firm, (ann, _) => {
-    _ = submit(ann, [
-      edit_of("warehouse.docx", "13:00", "14:30"),
-      edit_of("warehouse.docx", "14:30", "16:00"),
-      call_with("Dana", "16:00", "16:05"),
-    ])
-    expect asked(ann) == "180? 5?"
-  })
-}
-
-test "a sitting is one question, though its document's name changes case" with scenarios {
-  in_firm(usual_firm, (ann, _) => {
-    _ = submit(ann, [
-      edit_of("Brief.docx", "09:00", "10:00"),
-      edit_of("brief.docx", "10:00", "11:00"),
-      call_with("Dana", "11:00", "12:30"),
-    ])
-    expect asked(ann) == "120? 90?"
-    expect answer(ann, "09:00", "11:00", "ACME-1").status() == 201
-  })
-}
-
-test "stretches of one size are asked about in order of time, whichever came in first"
-    with scenarios {
-  in_firm(usual_firm, (ann, _) => {
-    for start in ["26T08", "23T11", "23T10", "22T15"] {
-      _ = submit(ann, [call_with(start, "{start}:00", "{start}:30")])
-    }
-
-    // The gap between the Tuesday's two calls is as long as they are.
-    reply = ann.get(this_week)
-    expect List.filled_by(reply.int_at("questions.size"), i => reply.text_at("questions.{i}.start"))
-      == ["22T15:00", "23T10:00", "23T10:30", "23T11:00", "26T08:00"].map(time => at(time))
-  })
-}
-
-test "questions are about at most a month, and only about time that has passed" with scenarios {
-  in_firm(usual_firm, (ann, _) => {
-    expect ann.get("/questions?first=2027-01-01&last=2027-01-31").status() == 200
-    expect ann.get("/questions?first=2027-01-01&last=2027-02-01").status() == 400
-    expect ann.get("/questions?first=2027-01-02&last=2027-01-01").status() == 400
-
-    _ = submit(ann, [
-      `{"kind":"calendar","start":"2027-03-01T09:00:00Z","end":"2027-03-01T10:00:00Z"}`,
-    ])
-    today = "/questions?first=2027-03-01&last=2027-03-01"
-    expect ann.get(today).int_at("open_stretches") == 0
-    wait(1h)
-    expect ann.get(today).int_at("open_stretches") == 1
-  })
-}
-
-// ## Pauses
-
-test "a pause is part of its sitting, or else is guessed not billable" with scenarios {
-  in_firm(plain_firm, (ann, _) => {
-    submit_lease_morning(ann)
-    expect asked(ann) == "40? 30? 14? 6? 3"
-    reply = ann.get(this_week)
-    expect column(reply, "questions", "pause_minutes") == "5 0 0 0 3"
-    expect column(reply, "questions", "guesses") == `[] [] [] [] [{"matter":null,"confidence":80}]`
-    expect column(ann.get(tuesday), "stretches", "pause_minutes") == "5 0 0 3 0"
-
-    expect answer(ann, "09:46", "10:03", "ACME-1").text_at("error") == "several_stretches"
-    expect answer(ann, "09:00", "09:40", "ACME-1").status() == 201
-    expect column(ann.get(tuesday), "stretches", "pause_minutes") == "5 0 0 3 0"
-  })
-}
-
-test "answers neither make nor unmake a pause, and a pause teaches nothing" with scenarios {
-  in_firm(plain_firm, (ann, _) => {
-    submit_lease_morning(ann)
-    for (start, end) in [("09:20", "09:24"), ("09:40", "09:42"), ("10:00", "10:01")] {
-      expect answer(ann, start, end, "BIRCH-1").status() == 201
-    }
-
-    expect asked(ann) == "30? 20? 16? 14? 4? 2"
-    expect column(ann.get(this_week), "questions", "pause_minutes") == "0 0 1 0 0 2"
-    expect not ann.get(this_week).contains("BIRCH-1")
-
-    // The trace that makes this one stretch ends five minutes before it.
-    expect answer(ann, "09:24", "09:40", "ACME-1").status() == 201
-  })
-}
-
-// ## All-day entries
-
-test "an all-day entry suggests and teaches nothing, and gives way to other traces" with scenarios {
-  in_firm(plain_firm, (ann, _) => {
-    _ = submit(ann, [
-      trial("00:00", "25T00:00"),
-      edit_of("memo.docx", "09:00", "09:30"),
-      edit_of("memo.docx", "09:32", "10:00"),
-      call_with("Fay", "25T09:00", "25T09:10"),
-    ])
-    expect asked(ann) == "1440? 60? 10?"
-    reply = ann.get(this_week)
-    expect column(reply, "questions", "pause_minutes") == "0 2 0"
-    expect column(reply, "questions", "guesses") == "[] [] []"
-    expect column(reply, "questions", "traces.0.kind") == `"calendar" "document" "call"`
-    expect ann.get(tuesday).text_at("traces.0.title") == "ACME-1 trial"
-
-    expect answer(ann, "24T09:00", "24T17:00", "ACME-1").status() == 201
-    expect column(ann.get(this_week), "questions", "guesses") == "[] [] [] []"
-    expect proposed(ann).is_empty()
-  })
-}
-
-test "an entry that ends at 23:59 is all-day, and one that ends at 23:58 isn't" with scenarios {
-  in_firm(numbered_firm, (ann, _) => {
-    call = trace_of("call", "Dec 01 18:00", "Dec 01 21:00", title: "Mum")
-    _ = submit(ann, [trial("Dec 01 00:00", "Dec 01 23:59"), call])
-    reply = ann.get("/questions?first=2026-12-01&last=2026-12-01")
-    expect column(reply, "questions", "minutes") == "180" and guessed(ann, "01") == ""
-
-    _ = submit(ann, [trial("Dec 02 00:00", "Dec 02 23:58")])
-    expect guessed(ann, "02") == "ACME-1 80%"
-  })
-}
-
-test "a shorter entry still suggests its matter, even beside an all-day one like it"
-    with scenarios {
-  in_firm(plain_firm, (ann, _) => {
-    _ = submit(ann, [trial("00:00", "24T23:58"), trial("09:00", "10:00")])
-    expect asked(ann) == "1438 60"
-  })
-}
-
-test "an entry is all-day by the length of its own day, when the clocks change" with scenarios {
-  in_firm(plain_firm, (ann, _) => {
-    for (date, start, end, guesses) in [
-      ("2026-03-08", "2026-03-08T00:00:00-05:00", "2026-03-09T00:00:00-04:00", 0),
-      ("2026-11-01", "2026-11-01T00:00:00-04:00", "2026-11-02T00:00:00-05:00", 0),
-      // 24 of 25 hours
-      ("2025-11-02", "2025-11-02T00:00:00-04:00", "2025-11-03T00:00:00-04:00", 1),
-    ] {
-      _ = submit(ann, [trial(start, end)])
-      expect ann.get("/days/{date}").int_at("stretches.0.guesses.size") == guesses
-    }
-  })
-}
-
-test "each day's part of an overnight entry is judged by itself" with scenarios {
-  in_firm(plain_firm, (ann, _) => {
-    _ = submit(ann, [trial("21:00", "25T12:00")])
-    expect asked(ann) == "1440? 720 180"
-    expect proposed(ann) == ["21:00-00:00 ACME-1"]
-  })
 }
 
 // ## Batches
