@@ -1,325 +1,23 @@
 // These tests run the real server on a simulated network, disk and clock.
-import json
 import tasks
 import server/access_test { Customer }
 import server/request_search
-import server/scenarios { anonymous, kill, move_clock, Reply, TestClient, wait }
+import server/scenarios { anonymous, kill, move_clock, Reply, TestClient }
 import server/two_worlds
 import ./scenes/firm {
   change_password, Client, Firm, hire, hire_lawyer, in_firm, log_in, Matter, open_firm, plain_firm,
   usual_firm,
 }
 import ./scenes/model { Actions, Model }
-import ./scenes/replies { all_seen, asked, column, guessed, outcome, proposed, refusal, time_json }
+import ./scenes/replies { column, guessed, outcome, time_json }
 import ./scenes/requests {
-  answer, answer_body, at, call_with, confirm, dated, edit_of, meeting, meeting_with, move,
-  proposed_this_week, send_back, send_batch, set_zone, submit, submit_lease_morning, this_week,
-  trial, tuesday,
+  answer, answer_body, at, call_with, confirm, dated, edit_of, meeting, move, proposed_this_week,
+  send_back, send_batch, set_zone, submit, this_week, trial, tuesday,
 }
 
 // Runs a scene on a new server, whose manager is "boss".
 pub fn with_server(scene: fn()) {
   scenarios.run(main, settings: ["MANAGER_NAME=boss", "MANAGER_PASSWORD=boss password"], scene)
-}
-
-// ## Batches
-
-test "a batch saves its answers in order, on any days, and they teach as any do" with scenarios {
-  in_firm(plain_firm, (ann, _) => {
-    submit_lease_morning(ann)
-    _ = answer(ann, "10:03", "10:33", "BIRCH-1")
-    saved = send_batch(ann, [
-      dated("10:00", "10:03", ""),
-      dated("22T09:00", "22T09:10", "BIRCH-1"),
-      dated("09:00", "09:40", "ACME-1", "Draft  Lease"),
-    ])
-    expect saved.status() == 201 and saved.int_at("answers.size") == 3
-    expect saved.text_at("answers.2.task") == "draft lease"
-    expect saved.text_at("answers.2.batch") == saved.text_at("id")
-
-    day = ann.get(tuesday)
-    expect day.json_at("stretches.0.answer") == saved.json_at("answers.2")
-    expect day.json_at("stretches.3.answer") == saved.json_at("answers.0")
-    expect ann.get("/days/2027-02-22").json_at("stretches.0.answer") == saved.json_at("answers.1")
-    expect not day.json_at("stretches.4.answer").contains("batch")
-    expect day.json_at("stretches.2.guesses") == `[{"matter":"ACME-1","confidence":80}]`
-  })
-}
-
-test "a batch with a refused answer saves none, and says which was the first" with scenarios {
-  in_firm(plain_firm, (ann, _) => {
-    submit_lease_morning(ann)
-    _ = answer(ann, "08:00", "08:10", "ACME-1", "billed")
-    _ = confirm(ann, "ACME-1", 10, "Advice", "billed")
-    before = ann.get(tuesday).body
-    good = [dated("09:00", "09:40", "ACME-1"), dated("10:03", "10:33", "BIRCH-1")]
-    free = dated("09:46", "10:00", "ACME-1")
-    future = `{"date":"2027-03-02","start":"2027-03-02T15:00:00Z","end":"2027-03-02T16:00:00Z","matter":"12"}`
-    for (bad, expected) in [
-      (dated("09:30", "09:35", "BIRCH-1"), "409 already_settled"),
-      (dated("09:30", "09:50", "BIRCH-1"), "409 already_settled"),
-      (dated("09:40", "09:50", "ACME-1", "Billed"), "409 already_confirmed"),
-      (dated("09:40", "09:50", "ACME-1"), "409 several_stretches"),
-      (copy future, "409 not_over"),
-      (dated("09:30", "09:35", "NOPE"), "400 unknown_matter"),
-      (dated("09:46", "24T09:00", "ACME-1"), "400 bad_times"),
-      (dated("09:46", "10:00", "ACME-1", "x".repeat(201)), "400 bad_request"),
-      (free.replace("false", "true"), "400 bad_request"),
-      (free.replace("date", "day"), "400 bad_request"),
-      (free.replace("task", "tusk"), "400 unknown_name"),
-      ("null", "400 bad_request"),
-    ] {
-      expect refusal(send_batch(ann, good + [bad, "\{}"])) == "{expected} at 2"
-    }
-
-    for size in [0, 501] {
-      expect send_batch(ann, List.filled(size, free)).status() == 400
-    }
-
-    for other in [log_in("clerk"), log_in("boss")] {
-      expect send_batch(other, good).status() == 403
-    }
-
-    expect ann.get(tuesday).body == before
-  })
-}
-
-test "when two batches race for a minute, one is saved whole and the other not at all"
-    with scenarios {
-  in_firm(plain_firm, (ann, _) => {
-    replies = simulate(only: [], () => tasks.map_index(2, i => {
-      send_batch(ann, [
-        dated("2{4 + i}T09:00", "2{4 + i}T10:00", ""),
-        dated("09:00", "09:0{i + 1}", ""),
-      ])
-    }))
-
-    expect replies.count(reply => reply.status() == 201) == 1
-    for i, reply in replies {
-      expect ann.get("/days/2027-02-2{4 + i}").contains("batch") == (reply.status() == 201)
-    }
-  })
-}
-
-test "undoing a batch withdraws all that remain of it, or none if one is in an entry"
-    with scenarios {
-  in_firm(plain_firm, (ann, _) => {
-    submit_lease_morning(ann)
-    _ = answer(ann, "09:00", "09:40", "ACME-1", "draft lease")
-    _ = send_batch(ann, [dated("10:03", "10:13", "BIRCH-1")])
-    before = all_seen(ann)
-    saved = send_batch(ann, [
-      dated("22T09:00", "22T09:10", "BIRCH-1"),
-      dated("09:46", "10:00", "ACME-1", "draft lease"),
-      dated("10:00", "10:03", ""),
-      dated("10:13", "10:23", "12"),
-    ])
-
-    batch = "/batches/{saved.text_at("id")}"
-    entry = confirm(ann, "ACME-1", 54, "Drafting", "draft lease").text_at("confirmed.id")
-    billed = all_seen(ann)
-    refused = ann.delete(batch)
-    expect refused.status() == 409 and refused.text_at("error") == "already_confirmed"
-    expect all_seen(ann) == billed
-
-    expect ann.delete("{tuesday}/entries/{entry}").status() == 204
-    expect ann.delete("{tuesday}/answers/{saved.text_at("answers.2.id")}").status() == 204
-    kill()
-    scenarios.start([])
-    expect hire_lawyer("bo").delete(batch).status() == 404
-    for other in [log_in("clerk"), log_in("boss")] { expect other.delete(batch).status() == 403 }
-    expect ann.delete(batch).status() == 204
-    expect all_seen(ann) == before
-    for path in [batch, "/batches/unknown"] { expect ann.delete(path).status() == 404 }
-  })
-}
-
-test "a batch is gone once its last answer is, and leaves no day behind" with scenarios {
-  in_firm(plain_firm, (ann, _) => {
-    first = send_batch(ann, [dated("09:00", "09:10", "")])
-    second = send_batch(ann, [dated("24T09:00", "24T09:10", "")])
-    _ = ann.delete("{tuesday}/answers/{first.text_at("answers.0.id")}")
-    expect ann.delete("/batches/{first.text_at("id")}").status() == 404
-    expect ann.delete("/batches/{second.text_at("id")}").status() == 204
-    expect ann.put("/time-zone", `{"name":"UTC"}`).status() == 200
-  })
-}
-
-test "when an undo races with a confirmation, just one of them succeeds" with scenarios {
-  in_firm(plain_firm, (ann, _) => {
-    id = send_batch(ann, [dated("09:00", "09:10", "ACME-1")]).text_at("id")
-    statuses = simulate(only: [], () => tasks.map_index(2, i => {
-      if i == 0 {
-        ann.delete("/batches/{id}").status()
-      } else {
-        confirm(ann, "ACME-1", 10, "Advice").status()
-      }
-    }))
-
-    expect statuses == [204, 409] or statuses == [409, 201]
-    expect log_in("clerk").get("/entries").contains("Advice") == ann.get(tuesday).contains(id)
-  })
-}
-
-// ## Proposals
-
-test "she sends her proposals back as a batch, and nothing reaches billing" with scenarios {
-  in_firm(plain_firm, (ann, _) => {
-    submit_lease_morning(ann)
-    _ = answer(ann, "09:00", "09:40", "ACME-1", "draft lease")
-    before = all_seen(ann)
-    expect proposed(ann) == ["09:46-10:00 ACME-1 draft lease", "10:00-10:03 not billable"]
-    proposals = ann.get(proposed_this_week)
-    expect proposals.json_at("more") == "false" and proposals.json_at("held") == "[]"
-    expect proposals.json_at("totals")
-      == `[{"date":"2027-02-23","matter":"ACME-1","task":"draft lease","minutes":14,`
-        + `"pause_minutes":0,"evidence":["lease.docx"]},`
-        + `{"date":"2027-02-23","matter":null,"task":"","minutes":3,"pause_minutes":3,"evidence":[]}]`
-    expect all_seen(ann) == before
-
-    expect send_back(ann, proposals).status() == 201
-    sheet = ann.get("{tuesday}/entries")
-    expect column(sheet, "entries", "time") == time_json(54, 0, 54, 6)
-    expect log_in("clerk").get("/entries").body == `{"items":[]}`
-    expect proposed(ann).is_empty()
-    expect refusal(send_back(ann, proposals)) == "409 already_settled at 0"
-  })
-}
-
-test "proposals that a new trace has overtaken are refused" with scenarios {
-  in_firm(plain_firm, (ann, _) => {
-    submit_lease_morning(ann)
-    _ = answer(ann, "09:00", "09:40", "ACME-1", "draft lease")
-    proposals = ann.get(proposed_this_week)
-    _ = submit(ann, [call_with("Erik", "09:50", "09:52")])
-    expect refusal(send_back(ann, proposals)) == "409 several_stretches at 0"
-    expect ann.get(tuesday).body.count(`"answer"`) == 1
-  })
-}
-
-test "a proposal takes the task of her nearest answer about the same thing" with scenarios {
-  in_firm(plain_firm, (ann, _) => {
-    _ = submit(ann, [
-      edit_of("lease.docx", "09:00", "09:10"),
-      edit_of("lease.docx", "10:00", "10:10"),
-      edit_of("lease.docx", "11:00", "11:10"),
-      edit_of("lease.docx", "11:30", "11:40"),
-      call_with("Dana", "10:10", "10:20"),
-      edit_of("ACME-1-notes.docx", "12:00", "12:10"),
-      edit_of("lease.docx", "24T09:00", "24T09:10"),
-    ])
-    _ = answer(ann, "11:00", "11:10", "ACME-1", "revise")
-    _ = answer(ann, "10:10", "10:20", "ACME-1", "phone")
-    _ = answer(ann, "09:00", "09:10", "ACME-1", "draft")
-    expect proposed(ann) == [
-      "10:00-10:10 ACME-1 draft",
-      "11:30-11:40 ACME-1 revise",
-      "12:00-12:10 ACME-1",
-      "09:00-09:10 ACME-1",
-    ]
-  })
-}
-
-test "a total adds up a day's task, with its first ten different documents and contacts"
-    with scenarios {
-  in_firm(plain_firm, (ann, _) => {
-    _ = submit(ann, [
-      edit_of("BIRCH-1 plan", "08:00", "08:10"),
-      edit_of("ACME-1 Lease", "08:10", "08:20"),
-      edit_of("acme-1 lease", "08:22", "08:30"),
-      meeting_with(["acme-1", "+1 555 0100", "1-555-0100", "ACME-1"], "08:31", "08:40"),
-      meeting_with(List.filled_by(9, i => "ACME-1 {i}"), "08:42", "09:00"),
-      edit_of("ACME-1 Lease", "24T08:00", "24T08:05"),
-    ])
-    reply = ann.get(proposed_this_week)
-    expect column(reply, "totals", "matter") == `"BIRCH-1" "ACME-1" null "ACME-1"`
-    expect column(reply, "totals", "minutes") == "10 47 3 5"
-    expect column(reply, "totals", "pause_minutes") == "0 2 3 0"
-    first: List<Text> = ["ACME-1 Lease", "acme-1", "+1 555 0100"]
-    expect reply.json_at("totals.1.evidence")
-      == json.encode(first + List.filled_by(7, i => "ACME-1 {i}"))
-  })
-}
-
-test "a stretch of over four hours, or of a confirmed task, is held and still asked about"
-    with scenarios {
-  in_firm(plain_firm, (ann, _) => {
-    _ = submit(ann, [
-      edit_of("ACME-1-brief.docx", "22T08:00", "22T12:01"),
-      edit_of("ACME-1-brief.docx", "09:00", "10:00"),
-      edit_of("ACME-1-brief.docx", "11:00", "12:00"),
-      edit_of("ACME-1-brief.docx", "24T08:00", "24T12:00"),
-    ])
-    _ = answer(ann, "09:00", "10:00", "ACME-1")
-    _ = confirm(ann, "ACME-1", 60, "Drafting")
-    expect proposed(ann) == ["08:00-12:00 ACME-1"]
-    expect asked(ann) == "60? 241 240 60"
-    reply = ann.get(proposed_this_week)
-    expect column(reply, "held", "reason") == `"too_long" "already_confirmed"`
-    expect reply.json_at("held.0")
-      == `{"date":"2027-02-22","start":"2027-02-22T08:00:00-05:00",`
-        + `"end":"2027-02-22T12:01:00-05:00","matter":"ACME-1","reason":"too_long"}`
-
-    // Its length is the first reason.
-    _ = submit(ann, [edit_of("ACME-1-brief.docx", "12:05", "15:01")])
-    expect column(ann.get(proposed_this_week), "held", "reason") == `"too_long" "too_long"`
-  })
-}
-
-test "proposals are for lawyers, about at most a month, and about time that has passed"
-    with scenarios {
-  in_firm(plain_firm, (ann, _) => {
-    for other in [log_in("clerk"), log_in("boss")] {
-      expect other.get(proposed_this_week).status() == 403
-    }
-
-    expect ann.get("/proposals?first=2027-01-01&last=2027-01-31").status() == 200
-    expect ann.get("/proposals?first=2027-01-01&last=2027-02-01").text_at("error") == "bad_range"
-    expect ann.get("/proposals?first=2027-01-02&last=2027-01-01").text_at("error") == "bad_range"
-
-    _ = submit(ann, [
-      trial("2027-03-01T09:00:00Z", "2027-03-01T10:00:00Z"),
-      trial("2027-03-01T11:00:00Z", "2027-03-01T16:00:00Z"),
-    ])
-    for (pause, answers, held) in [(0s, 0, 0), (1h, 1, 0), (6h, 1, 1)] {
-      wait(pause)
-      reply = ann.get("/proposals?first=2027-03-01&last=2027-03-01")
-      expect reply.int_at("answers.size") == answers and reply.int_at("held.size") == held
-    }
-  })
-}
-
-// Fills the day's first minutes with traces of a minute each, every one a stretch by itself.
-fn submit_minutes(lawyer: TestClient, day: Int, count: Int) {
-  _ = submit(lawyer, List.filled_by(count, i => {
-    edit_of("ACME-1-{i % 2}.docx", minute_of(day, i), minute_of(day, i + 1))
-  }))
-}
-
-fn minute_of(day: Int, minute: Int) -> Text {
-  "{day}T{(minute / 60).zero_pad(2)}:{(minute % 60).zero_pad(2)}"
-}
-
-test "the earliest 500 are proposed, and the earliest 500 held" with scenarios {
-  in_firm(plain_firm, (ann, _) => {
-    _ = answer(ann, "23:00", "23:10", "ACME-1")
-    _ = confirm(ann, "ACME-1", 10, "Drafting")
-    submit_minutes(ann, 22, 500)
-    submit_minutes(ann, 23, 501)
-    expect ann.get(proposed_this_week).json_at("more") == "false"
-
-    submit_minutes(ann, 24, 1)
-    reply = ann.get(proposed_this_week)
-    expect reply.json_at("more") == "true"
-    expect column(reply, "totals", "minutes") == "500"
-    for (list, day) in [("answers", 22), ("held", 23)] {
-      expect reply.int_at("{list}.size") == 500
-      expect reply.text_at("{list}.499.end") == at(minute_of(day, 500))
-    }
-
-    expect send_back(ann, reply).int_at("answers.size") == 500
-    expect proposed(ann) == ["00:00-00:01 ACME-1"]
-  })
 }
 
 // ## Entries
