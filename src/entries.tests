@@ -1,9 +1,8 @@
 import unicode
-import server/saved_state
 import ./clock { Span }
-import ./sheet { Answer, Task }
-import ./state { Client, Matter, Person }
+import ./fixtures { ann_in, firm_with }
 import ./journal
+import ./sheet { Answer, Task }
 
 const date = Date { year: 2027, month: 2, day: 23 }
 
@@ -43,12 +42,8 @@ test "a task is billed once, for all of its fragments, however each was spelled"
   confirming: Spelling,
   late: Spelling,
 ) {
-  var state = State {}
-  state.people.put("ann", Person { name: "ann", role: :lawyer })
-  state.time_zones.put("ann", "UTC")
-  state.clients.put("C", Client { name: "A client", terms: Terms { increment_minutes: 6 } })
-  state.matters.put("M", Matter { client: "C", name: "A matter", keywords: [] })
-  lawyer = access.writer_for(state, saved_state.fake_tx("ann", Moment.epoch()))
+  var state = firm_with([("M", [])])
+  lawyer = ann_in(state)
   for at, piece in pieces {
     span = Span { start: 10 * at, end: 10 * at + piece.minutes }
     journal.settle(edit state, lawyer, date, [Answer { id: "{at}", span, task: piece.task() }])

@@ -1,9 +1,8 @@
-import server/saved_state
 import ./clock { Span }
 import ./evidence { Clue, Kind, Reference }
+import ./fixtures { ann_in, firm_with }
 import ./learning { History }
 import ./sheet { Task }
-import ./state { Person }
 
 // Few days, minutes and names, so that steps often meet.
 type Few = Int where 0 <= it <= 2
@@ -98,10 +97,8 @@ fn recount(state: State, lawyer: Lawyer, clue: Clue) -> History {
 test "what's learned depends on today's traces and answers, and not on how they came" (
   steps: List<Step>,
 ) {
-  var state = State {}
-  state.people.put("ann", Person { name: "ann", role: :lawyer })
-  state.time_zones.put("ann", "UTC")
-  lawyer = access.writer_for(state, saved_state.fake_tx("ann", Moment.epoch()))
+  var state = firm_with()
+  lawyer = ann_in(state)
   for at, step in steps { take_step(edit state, lawyer, "{at}", step) }
 
   var rows = 0

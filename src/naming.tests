@@ -1,10 +1,8 @@
 import time { Date }
-import server/saved_state
-import ./access
 import ./clock { Day }
 import ./evidence { Reference, Trace }
+import ./fixtures { ann_in, firm_with }
 import ./sheet { Sheet }
-import ./state { Person, State }
 
 // Few minutes, names and matters, so that they often meet and tie.
 type Few = Int where 0 <= it <= 2
@@ -24,10 +22,8 @@ fn Logged.to_trace(self) -> Trace {
 // Each answer has a task of its own, whose name is saved as an earlier release might have.
 fn day_of(log: [Logged], said: [(Place, Few)]) -> Rebuilt {
   date = Date { year: 2027, month: 2, day: 23 }
-  var state = State {}, sheet = Sheet()
-  state.people.put("ann", Person { name: "ann", role: :lawyer })
-  state.time_zones.put("ann", "UTC")
-  lawyer = access.writer_for(state, saved_state.fake_tx("ann", Moment.epoch()))
+  var state = firm_with(), sheet = Sheet()
+  lawyer = ann_in(state)
   for at, logged in log {
     lawyer.save_trace(edit state, date, "{at}", logged.to_trace())
   }

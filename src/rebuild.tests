@@ -1,12 +1,12 @@
 // What a day's guesses may be, whatever its traces and answers are.
 import error
 import time { Date }
-import server/saved_state
 import ./clock { Span }
 import ./evidence { Kind }
+import ./fixtures { ann_in, firm_with }
 import ./journal
 import ./sheet { Answer, Task }
-import ./state { Keywords, Matter, Person }
+import ./state { Keywords }
 
 const date = Date { year: 2027, month: 2, day: 23 }
 
@@ -52,15 +52,7 @@ fn Said.to_answer(self, id: Str) -> Answer {
   Answer { id, span: Span { start: @start, end: @start + 1 + @extra }, task }
 }
 
-fn new_firm() -> (State, Lawyer) {
-  var state = State {}
-  state.people.put("ann", Person { name: "ann", role: :lawyer })
-  state.time_zones.put("ann", "UTC")
-  state.matters.put("M1", Matter { client: "C", name: "One", keywords: ["lease"] })
-  state.matters.put("M2", Matter { client: "C", name: "Two", keywords: [] })
-  lawyer = access.writer_for(state, saved_state.fake_tx("ann", Moment.epoch()))
-  (state, lawyer)
-}
+fn new_firm() -> State { firm_with([("M1", ["lease"]), ("M2", [])]) }
 
 fn submit(edit state: State, lawyer: Lawyer, id: Str, logged: Logged) {
   journal.add_traces(edit state, lawyer, date, Map.of_pairs([(copy id, logged.to_trace())]))
@@ -68,8 +60,8 @@ fn submit(edit state: State, lawyer: Lawyer, id: Str, logged: Logged) {
 
 // Submits the traces, and then gives each answer whose time is still free.
 fn day_of(log: [Logged], sayings: [Said]) -> Rebuilt {
-  (empty, lawyer) = new_firm()
-  var state = empty
+  var state = new_firm()
+  lawyer = ann_in(state)
   for at, logged in log { submit(edit state, lawyer, "{at}", logged) }
   for at, said in sayings {
     journal.settle(edit state, lawyer, date, [
@@ -134,8 +126,8 @@ test "her guesses depend on what she has now, and not on what came first or has 
   withdrawn: Said,
 ) {
   day = day_of(log, sayings)
-  (empty, lawyer) = new_firm()
-  var state = empty
+  var state = new_firm()
+  lawyer = ann_in(state)
   journal.settle(edit state, lawyer, date, [withdrawn.to_answer("withdrawn")])
   for at, logged in deleted { submit(edit state, lawyer, "deleted {at}", logged) }
   journal.withdraw(edit state, lawyer, date, "withdrawn")
@@ -236,11 +228,7 @@ test "a trace names the codes that are written in it, and not those inside a lon
   words: Several,
 ) {
   codes = matters.map(pieces => hyphenated(pieces)).filter(code => code != "")
-  var state = State {}
-  for code in codes {
-    state.matters.put(code, Matter { client: "C", name: "M", keywords: [] })
-  }
-
+  state = firm_with(codes.map(code => (code, Keywords([]))))
   text = words.map(pieces => hyphenated(pieces)).join("_")
   blank = Trace {
     kind: :call,
@@ -266,12 +254,8 @@ test "a trace names the codes that are written in it, and not those inside a lon
 
 // Returns the guesses for a stretch of calls with these titles, in a firm with these matters.
 fn guesses_among(matters: [(Text, Keywords)], titles: [Text]) -> List<Guess> {
-  (_, lawyer) = new_firm()
-  var state = State {}
-  for (code, keywords) in matters {
-    state.matters.put(code, Matter { client: "C", name: "M", keywords })
-  }
-
+  var state = firm_with(matters)
+  lawyer = ann_in(state)
   span = Span { start: 0, end: 1 }
   for title in titles {
     call = Trace { kind: :call, span, title, document: none, contacts: [] }

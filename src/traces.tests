@@ -2,13 +2,12 @@
 import time
 import tzdata
 import unicode
-import server/saved_state
 import ./characters { in_category }
 import ./clock { Span }
+import ./fixtures { ann_in, firm_with }
 import ./guessing { Guess }
 import ./rebuild { Rebuilt }
 import ./sheet { Answer, Task }
-import ./state { Matter, Person }
 
 const monday = time.Date { year: 2027, month: 2, day: 22 }
 const tuesday = time.Date { year: 2027, month: 2, day: 23 }
@@ -37,14 +36,13 @@ fn Work.logged(self, date: WorkDate, first: Int, end: Int) -> NewTrace {
 // Submits these traces of a lawyer's Tuesday, and returns its stretches and their guesses. She has
 // answered for Monday, when she worked on the known document and spoke to the known contacts.
 fn day_from(batch: Batch) -> List<(Span, List<Guess>)> {
-  var state = State {}
-  state.people.put("ann", Person { name: "ann", role: :lawyer })
-  state.time_zones.put("ann", "UTC")
-  state.matters.put("ACME-1", Matter { client: "ACME", name: "Lease", keywords: ["lease"] })
-  state.matters.put("BIRCH-1", Matter { client: "BIRCH", name: "Merger", keywords: [] })
-  state.matters.put("0142", Matter { client: "BIRCH", name: "Claim", keywords: ["555"] })
-  state.matters.put("0143", Matter { client: "BIRCH", name: "Will", keywords: ["1-646-555-0142"] })
-  lawyer = access.writer_for(state, saved_state.fake_tx("ann", Moment.epoch()))
+  var state = firm_with([
+    ("ACME-1", ["lease"]),
+    ("BIRCH-1", []),
+    ("0142", ["555"]),
+    ("0143", ["1-646-555-0142"]),
+  ])
+  lawyer = ann_in(state)
 
   known = [Work.known_document.logged(monday, 0, 10), Work.known_contacts.logged(monday, 0, 10)]
   _ = add_batch(edit state, lawyer, copy known[..])
@@ -157,12 +155,9 @@ fn march(day: Int) -> WorkDate { time.Date { year: 2026, month: 3, day } }
 
 // Returns whether this entry suggests a matter, and whether answering for all of it teaches one.
 fn effects_of(home: Text, away: Text, from: WorkDate, start: Moment, end: Moment) -> (Bool, Bool) {
-  var state = State {}
-  state.people.put("ann", Person { name: "ann", role: :lawyer })
-  state.time_zones.put("ann", home)
+  var state = firm_with([("M1", [])], home)
   state.moves.put(("ann", from), away)
-  state.matters.put("M1", Matter { client: "C", name: "Trial", keywords: [] })
-  lawyer = access.writer_for(state, saved_state.fake_tx("ann", Moment.epoch()))
+  lawyer = ann_in(state)
   entry = NewTrace { kind: :calendar, start, end, title: "M1", document: none, contacts: ["Fay"] }
   _ = add_batch(edit state, lawyer, [entry])
   expect add_batch(edit state, lawyer, [entry]).added == 0
