@@ -1,8 +1,9 @@
 // Giving and withdrawing single answers.
 import tasks
 import server/scenarios
-import ./firm { in_firm, usual_firm }
-import ./requests { answer, at, call_with, meeting, submit, tuesday }
+import ./firm { in_firm, plain_firm, usual_firm }
+import ./replies { outcome }
+import ./requests { answer, at, call_with, confirm, meeting, submit, submit_lease_morning, tuesday }
 
 test "an answer settles a stretch or a part of one, until it's withdrawn" with scenarios {
   in_firm(usual_firm, (ann, _) => {
@@ -47,6 +48,17 @@ test "an answer needs a known matter, and whole minutes of its day that have pas
     expect ann.post("{tuesday}/answers", no_matter).status() == 400
     later = `{"start":"2027-03-01T08:00:00Z","end":"2027-03-01T10:00:00Z","matter":"ACME-1"}`
     expect ann.post("/days/2027-03-01/answers", later).text_at("error") == "not_over"
+  })
+}
+
+test "an answer across several stretches is refused first for its time or its task" with scenarios {
+  in_firm(plain_firm, (ann, _) => {
+    submit_lease_morning(ann)
+    _ = answer(ann, "09:00", "09:10", "ACME-1")
+    _ = confirm(ann, "ACME-1", 10, "Advice")
+    expect outcome(answer(ann, "09:05", "09:50", "ACME-1")) == "409 already_settled"
+    expect outcome(answer(ann, "09:10", "09:50", "ACME-1")) == "409 already_confirmed"
+    expect outcome(answer(ann, "09:10", "09:50", "BIRCH-1")) == "409 several_stretches"
   })
 }
 

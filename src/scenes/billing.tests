@@ -1,8 +1,8 @@
 // What billing staff see, and what they do with an entry.
 import tasks
 import server/scenarios
-import ./firm { in_firm, log_in, usual_firm }
-import ./replies { time_json }
+import ./firm { in_firm, log_in, plain_firm, usual_firm }
+import ./replies { outcome, time_json }
 import ./requests { answer, confirm, meeting, submit, this_week, tuesday }
 
 test "billing gets an entry only once it's confirmed, and gets nothing else with it"
@@ -43,6 +43,16 @@ test "an accepted entry can't be recalled until billing releases it" with scenar
     expect clerk.post("/entries/{id}/release", "").status() == 200
     expect ann.delete("{tuesday}/entries/{id}").status() == 204
     expect clerk.post("/entries/{id}/accept", "").status() == 404
+  })
+}
+
+test "billing can't release an entry that's waiting, or accept one twice" with scenarios {
+  in_firm(plain_firm, (ann, clerk) => {
+    _ = answer(ann, "09:00", "09:10", "ACME-1")
+    id = confirm(ann, "ACME-1", 10, "Call").text_at("confirmed.id")
+    expect outcome(clerk.post("/entries/{id}/release", "")) == "409 same_status"
+    expect clerk.post("/entries/{id}/accept", "").status() == 200
+    expect outcome(clerk.post("/entries/{id}/accept", "")) == "409 same_status"
   })
 }
 

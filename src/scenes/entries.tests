@@ -1,6 +1,6 @@
 // Adding up a task's fragments, and confirming it by its client's terms.
 import server/scenarios
-import ./firm { hire_lawyer, in_firm, usual_firm }
+import ./firm { Client, hire_lawyer, in_firm, put_client, usual_firm, utc_firm }
 import ./replies { time_json }
 import ./requests { answer, at, confirm, meeting, submit, tuesday }
 
@@ -140,5 +140,21 @@ test "new terms apply to drafts, and not to what's been confirmed" with scenario
     expect confirm(ann, "BIRCH-1", 5, "Research", "research").status() == 422
     coded = `{"matter":"BIRCH-1","task":"research","worked_minutes":5,"description":"Law","activity_code":"A102"}`
     expect ann.post("{tuesday}/entries", coded).text_at("confirmed.activity_code") == "A102"
+  })
+}
+
+test "an entry has an activity code just if its client has some, and she's told which is wrong"
+    with scenarios {
+  in_firm(utc_firm, (ann, clerk) => {
+    _ = answer(ann, "Dec 01 09:00", "Dec 01 09:10", "ACME-1")
+    path = "/days/2026-12-01/entries"
+    body = `{"matter":"ACME-1","worked_minutes":10,"description":"Call","activity_code":"A101"}`
+    needless = ann.post(path, body)
+    expect needless.status() == 422
+    expect needless.json_at("problems") == `["leave out the activity code"]`
+
+    put_client(clerk, Client { terms: `{"increment_minutes":6,"activity_codes":["A102"]}` })
+    expect ann.post(path, body).json_at("problems") == `["give one of the client's activity codes"]`
+    expect ann.post(path, body.replace("A101", "A102")).status() == 201
   })
 }

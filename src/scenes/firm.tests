@@ -37,6 +37,8 @@ pub const plain_firm = Firm {
   matters: ["ACME-1", "ACME-1-A", "BIRCH-1", "12"].map(code => Matter { code }),
 }
 
+pub const utc_firm = Firm { ..plain_firm, zone: "UTC" }
+
 // Two matters have keywords, and the rest are numbered.
 pub const numbered_firm = Firm {
   matters: [

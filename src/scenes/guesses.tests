@@ -1,6 +1,8 @@
 // What codes, keywords and her answers suggest about a stretch.
 import server/scenarios
-import ./firm { hire_lawyer, in_firm, Matter, numbered_firm, plain_firm, put_matter, usual_firm }
+import ./firm {
+  Firm, hire_lawyer, in_firm, Matter, numbered_firm, plain_firm, put_matter, usual_firm,
+}
 import ./replies { guessed }
 import ./requests { answer, at, call_with, edit_of, meeting, submit, trace_of, tuesday }
 
@@ -162,5 +164,20 @@ test "all of a trace's keywords count, unless it has over 20" with scenarios {
     ])
     expect guessed(ann, "02") == "WORDY 66%"
     expect guessed(ann, "03") == ""
+  })
+}
+
+test "a keyword's votes reach the first 20 of its matters, and no others" with scenarios {
+  (title, wanted) =
+    each(("zoning", "M20 41%, M01 1%, M02 1%"), ("appeal", "M21 40%, M01 1%, M02 1%"))
+  var matters =
+    List.filled_by(25, i => Matter { code: "M{(i + 1).zero_pad(2)}", keywords: ["lease"] })
+  matters[19].keywords.push("zoning")
+  matters[20].keywords.push("appeal")
+  in_firm(Firm { matters, zone: "UTC" }, (ann, _) => {
+    _ = submit(ann, [meeting("lease", "Dec 01 09:00", "Dec 01 10:00")])
+    expect guessed(ann, "01") == "M01 2%, M02 2%, M03 2%"
+    _ = submit(ann, [trace_of("call", "Dec 01 09:00", "Dec 01 10:00", title)])
+    expect guessed(ann, "01") == wanted
   })
 }

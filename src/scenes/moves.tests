@@ -1,8 +1,8 @@
 // Moving to another time zone.
 import tasks
 import server/scenarios { kill, TestClient }
-import ./firm { hire, hire_lawyer, in_firm, plain_firm }
-import ./replies { column, guessed, outcome }
+import ./firm { Firm, hire, hire_lawyer, in_firm, plain_firm }
+import ./replies { column, guessed, outcome, time_json }
 import ./requests {
   answer, answer_body, call_with, edit_of, meeting, move, send_back, set_zone, submit, trial,
   tuesday,
@@ -198,6 +198,21 @@ test "an all-day entry's first hours are all-day too, when a move puts them on t
   })
 }
 
+test "an all-day entry's first hours stay all-day when the move is dropped" with scenarios {
+  moving_east(ann => {
+    entry = meeting("ACME-1 trial", "2026-12-08T00:00:00-05:00", "2026-12-09T00:00:00-05:00")
+    expect submit(ann, [entry]).int_at("added") == 2
+    id = ann.get("/days/2026-12-08/traces").text_at("traces.0.id")
+    expect ann.delete("/days/2026-12-08/traces/{id}").status() == 204
+    expect move(ann, "America/Los_Angeles", "2026-12-08").status() == 200
+
+    open = ann.get("/questions?first=2026-12-01&last=2026-12-31")
+    expect column(open, "questions", "start") == `"2026-12-07T21:00:00-08:00"`
+    expect open.int_at("questions.0.minutes") == 180 and open.json_at("questions.0.guesses") == "[]"
+    expect ann.get("/proposals?first=2026-12-01&last=2026-12-31").json_at("answers") == "[]"
+  })
+}
+
 test "an entry for just those hours is proposed, even beside an all-day one like it"
     with scenarios {
   moving_east(ann => {
@@ -264,6 +279,21 @@ test "the hours between two midnights are proposed and billed on the day that sh
     entry = `{"matter":"ACME-1","worked_minutes":30,"description":"Revised the lease"}`
     expect ann.post("/days/2026-12-03/entries", entry).int_at("time.billed_minutes") == 30
     expect ann.get("/days/2026-12-02").body == second
+  })
+}
+
+test "a sitting that a move east splits is rounded on each of its two days" with scenarios {
+  in_firm(Firm { ..plain_firm, zone: "America/Los_Angeles" }, (ann, _) => {
+    expect move(ann, "Asia/Tokyo", "2026-12-03").status() == 200
+    sitting = edit_of("ACME-1 lease.docx", "2026-12-03T16:47:00+09:00", "2026-12-03T17:13:00+09:00")
+    expect submit(ann, [sitting]).int_at("added") == 2
+    saved = send_back(ann, ann.get("/proposals?first=2026-12-01&last=2026-12-31"))
+    expect saved.int_at("answers.size") == 2
+    for day in ["02", "03"] {
+      sheet = ann.get("/days/2026-12-{day}/entries")
+      expect column(sheet, "entries", "time") == time_json(13, 5, 18, 6)
+      expect not sheet.contains("confirmed")
+    }
   })
 }
 

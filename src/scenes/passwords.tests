@@ -6,6 +6,18 @@ import ../main { with_server }
 import ./firm { change_password, hire_lawyer, join, log_in, try_password }
 import ./requests { answer, tuesday }
 
+test "logging out ends just that session, also after a restart" with scenarios {
+  with_server(() => {
+    (desk, phone) = (hire_lawyer("ann"), log_in("ann"))
+    expect desk.post("/logout", "").status() == 204
+    for _ in 0..2 {
+      expect desk.get(tuesday).status() == 401 and phone.get(tuesday).status() == 200
+      kill()
+      scenarios.start([])
+    }
+  })
+}
+
 test "a new password ends her sessions, and lasts through a restart, as the manager's does"
     with scenarios {
   with_server(() => {

@@ -1,7 +1,7 @@
 // Which stretches she's asked about, and in what order.
 import server/scenarios { wait }
-import ./firm { in_firm, plain_firm, usual_firm }
-import ./replies { asked }
+import ./firm { in_firm, plain_firm, usual_firm, utc_firm }
+import ./replies { asked, column }
 import ./requests { answer, at, call_with, edit_of, meeting, meeting_with, submit, this_week }
 
 test "the week's largest doubtful stretch comes first, and an answer reorders the rest"
@@ -119,5 +119,19 @@ test "questions are about at most a month, and only about time that has passed" 
     expect ann.get(today).int_at("open_stretches") == 0
     wait(1h)
     expect ann.get(today).int_at("open_stretches") == 1
+  })
+}
+
+test "a question shows ten of its traces, and she can ask for 1 to 100 questions" with scenarios {
+  in_firm(utc_firm, (ann, _) => {
+    times = List.filled_by(13, i => "Dec 01 {(9 + i / 12).zero_pad(2)}:{(i % 12 * 5).zero_pad(2)}")
+    _ = submit(ann, List.filled_by(12, i => edit_of("lease.docx", times[i], times[i + 1])))
+    path = "/questions?first=2026-12-01&last=2026-12-01"
+    reply = ann.get(path)
+    expect column(reply, "questions", "minutes") == "60"
+    expect reply.int_at("questions.0.traces.size") == 10
+    expect reply.text_at("questions.0.traces.9.start") == "2026-12-01T09:45:00+00:00"
+    expect ann.get("/days/2026-12-01").int_at("stretches.0.traces.size") == 12
+    expect [100, 0, 101].map(limit => ann.get("{path}&limit={limit}").status()) == [200, 400, 400]
   })
 }

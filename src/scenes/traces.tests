@@ -1,9 +1,10 @@
 // Submitting and deleting traces.
+import time { Date }
 import server/scenarios
 import ../main { with_server }
-import ./firm { hire, hire_lawyer, in_firm, numbered_firm }
+import ./firm { hire, hire_lawyer, in_firm, numbered_firm, utc_firm }
 import ./replies { outcome }
-import ./requests { at, call_with, edit_of, meeting, submit, tuesday }
+import ./requests { at, call_with, edit_of, meeting, submit, trace_of, tuesday }
 
 test "traces are kept once, split at midnight, and can be deleted" with scenarios {
   with_server(() => {
@@ -36,6 +37,18 @@ test "a submission with a bad trace, or too many at once, saves nothing" with sc
     expect submit(ann, crowd).text_at("error") == "day_full"
     expect ann.get("{tuesday}/traces").int_at("traces.size") == 0
     expect submit(ann, crowd[..50]).int_at("added") == 50
+  })
+}
+
+test "a submission covers at most 100 days" with scenarios {
+  in_firm(utc_firm, (ann, _) => {
+    dates = Date { year: 2026, month: 1, day: 1 }.through(Date { year: 2026, month: 4, day: 11 })
+    calls = dates.map(date => trace_of("call", "{date}T09:00:00Z", "{date}T09:10:00Z"))
+    expect outcome(submit(ann, calls)) == "400 too_many_days"
+    expect ann.get("/days/2026-01-01/traces").int_at("traces.size") == 0
+
+    accepted = submit(ann, calls[..calls.size - 1])
+    expect accepted.status() == 200 and accepted.int_at("added") == 100
   })
 }
 
