@@ -1,4 +1,4 @@
 // Takes large batches through the built server. slow/batches.stet does the same with the largest.
-import ./crowd
+import ./helpers/crowd
 
 fn main() { crowd.run(days: 4) }

@@ -3,7 +3,7 @@
 import exec
 import json { Json }
 import time { Date }
-import ./harness { enter, expect_text, hire, send, start }
+import ./helpers/harness { enter, expect_text, hire, send, start }
 
 fn at(day: Int, minute: Int) -> Text {
   time.format(Date { year: 2025, month: 3, day: 1 }.start_of_day() + 24h * day + 1m * minute)

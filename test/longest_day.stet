@@ -5,7 +5,7 @@ import json { Json }
 import time { Date }
 import tzdata
 import web
-import ./harness { enter, expect_text, hire, send, start }
+import ./helpers/harness { enter, expect_text, hire, send, start }
 
 const date = Date { year: 2025, month: 3, day: 4 }
 

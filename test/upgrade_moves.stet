@@ -6,7 +6,7 @@ import exec
 import io
 import json { Json, RawJson }
 import web
-import ./harness { enter, expect_text, send, start }
+import ./helpers/harness { enter, expect_text, send, start }
 
 const earlier_data = embed "before_moves/"
 

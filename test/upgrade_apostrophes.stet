@@ -1,5 +1,5 @@
-// Starts the built server on data that an earlier release wrote, which is in earlier_data/. That
-// release told a curly apostrophe from a straight one, and let a minute teach once for each trace.
+// Starts the built server on data from the last release that told a curly apostrophe from a
+// straight one, which is in before_apostrophes/. It also let a minute teach once for each trace.
 //
 // The dates are in December 2026, in UTC, and the client bills in increments of 6 minutes.
 // - On the 1st, Ann has memo.docx as six traces from 09:00 to 09:05, 09:10 and so on to 09:30, and
@@ -15,9 +15,9 @@ import exec
 import io
 import json { Json }
 import web
-import ./harness { enter, expect_text, send, start }
+import ./helpers/harness { enter, expect_text, send, start }
 
-const earlier_data = embed "earlier_data/"
+const earlier_data = embed "before_apostrophes/"
 
 data Time is Json { worked_minutes: Int, billed_minutes: Int }
 data Confirmed is Json { id: Text }

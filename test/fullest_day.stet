@@ -4,7 +4,7 @@ import exec
 import json { Json }
 import time
 import web
-import ./harness { enter, hire, send, start }
+import ./helpers/harness { enter, hire, send, start }
 
 fn at(minute: Int) -> Text {
   time.format(time.Date { year: 2025, month: 3, day: 4 }.start_of_day() + 1m * minute)
