@@ -25,6 +25,18 @@ pub fn start(manager: Str = "boss") -> exec.Child {
   server
 }
 
+// Kills the server, and starts it again on the same data.
+pub fn restart(take server: exec.Child) -> exec.Child {
+  _ = exec.stop(server, :kill, 0s)
+  start()
+}
+
+pub fn stop(take server: exec.Child, patience: Duration = 10s) {
+  if exec.stop(server, :term, patience) is not :exited(0) {
+    panic("the server didn't stop cleanly")
+  }
+}
+
 data Session is Json { id: Text, token: Text }
 
 // Returns the account's id, and a client that's signed in to it.
@@ -36,6 +48,8 @@ pub fn enter(path: Url, name: Str) -> (Text, web.Client) {
   api.auth = web.bearer_from_secret(copy token, url)
   (id, api)
 }
+
+pub fn log_in(name: Str) -> web.Client { enter("/login", name).1 }
 
 // This fails unless the reply's status is a 2xx.
 pub fn send(api: web.Client, method: Str, path: Url, body: Str) {
