@@ -10,23 +10,18 @@
 // - On the 1st, Bo has draft.docx from 09:00 to 12:00, and answered a call at 10:00 to 10:01 for
 //   BIRCH-1. His 3rd is like Ann's 1st, but has three traces for the first half, and goes on to
 //   11:00. He has since lost his role.
-import error
-import exec
-import io
-import json { Json }
+import json
 import web
-import ./helpers/harness { enter, expect_text, send, start }
+import ./helpers/harness {
+  enter, expect_refusal, expect_text, log_in, restart, send, start, stop, unpack,
+}
+import ./helpers/replies { day_path, stretches, Task }
 
 const earlier_data = embed "before_apostrophes/"
 
-data Time is Json { worked_minutes: Int, billed_minutes: Int }
-data Confirmed is Json { id: Text }
-data Entry is Json { matter: Text, task: Text, time: Time, confirmed: Confirmed? }
-data Timesheet is Json { entries: List<Entry> }
-
 // Returns the entries of that day that have a task's name.
-fn named_entries(lawyer: web.Client, day: Int) -> List<Entry> {
-  lawyer.get_json<Timesheet>("/days/2026-12-0{day}/entries").entries.filter(it => it.task != "")
+fn named_entries(lawyer: web.Client, day: Int) -> List<Task> {
+  replies.timesheet(lawyer, day).filter(it => it.task != "")
 }
 
 fn timesheet(lawyer: web.Client, day: Int) -> Text {
@@ -38,13 +33,16 @@ fn timesheet(lawyer: web.Client, day: Int) -> Text {
   lines.join(", ")
 }
 
-// Confirms the day's last task, by the name and the minutes that are shown for it.
-fn confirm(lawyer: web.Client, day: Int) {
+// Returns the body that confirms the day's last task, by the name and the minutes that are shown.
+fn confirmation(lawyer: web.Client, day: Int) -> Text {
   entries = named_entries(lawyer, day)
-  Entry { matter, task, time, .. } = entries.last() else panic("that day has a task")
+  Task { matter, task, time, .. } = entries.last() else panic("that day has a task")
   body = json.object().put("matter", matter).put("task", task).put("description", "Lease")
-  path: Url = "/days/2026-12-0{day}/entries"
-  send(lawyer, "POST", path, body.put("worked_minutes", time.worked_minutes).finish())
+  body.put("worked_minutes", time.worked_minutes).finish()
+}
+
+fn confirm(lawyer: web.Client, day: Int) {
+  send(lawyer, "POST", "{day_path(day)}/entries", confirmation(lawyer, day))
 }
 
 fn check_tasks(ann: web.Client) {
@@ -52,33 +50,25 @@ fn check_tasks(ann: web.Client) {
   expect_text(timesheet(ann, 1), "client's lease 2/6 billed")
   expect_text(timesheet(ann, 3), "client's lease 4/6 billed")
 
-  confirm(ann, 4) catch error.Error { source: :peer, code: "409", .. } {}
+  draft = confirmation(ann, 4)
+  expect_refusal("409 already_confirmed", ann, "POST", "{day_path(4)}/entries", draft)
   expect_text(timesheet(ann, 4), "client's lease 2/6 billed, client's lease 2/6 draft")
   id = named_entries(ann, 4)[0].confirmed?.id else panic("it was just shown as billed")
-  send(ann, "DELETE", "/days/2026-12-04/entries/{id}", "")
+  send(ann, "DELETE", "{day_path(4)}/entries/{id}", "")
   confirm(ann, 4)
   expect_text(timesheet(ann, 4), "client's lease 4/6 billed")
 
   expect_text(timesheet(ann, 5), "client's lease 2/6 billed, client’s lease 2/6 billed")
 }
 
-data Guess is Json { matter: Text, confidence: Int }
-data Answer is Json { id: Text }
-data Stretch is Json { guesses: List<Guess>, answer: Answer? }
-data Day is Json { stretches: List<Stretch> }
-
-fn stretches(lawyer: web.Client, day: Int) -> List<Stretch> {
-  lawyer.get_json<Day>("/days/2026-12-0{day}").stretches
-}
-
 fn guesses(lawyer: web.Client, day: Int) -> Text {
   found = stretches(lawyer, day).flat_map(stretch => stretch.guesses)
-  found.map(guess => "{guess.matter} {guess.confidence}").join(", ")
+  found.map(guess => "{guess.matter else "none"} {guess.confidence}").join(", ")
 }
 
 fn withdraw_first_answer(lawyer: web.Client, day: Int) {
   answers = stretches(lawyer, day).filter_map(stretch => stretch.answer)
-  send(lawyer, "DELETE", "/days/2026-12-0{day}/answers/{answers[0].id}", "")
+  send(lawyer, "DELETE", "{day_path(day)}/answers/{answers[0].id}", "")
 }
 
 fn check_learning(ann: web.Client) {
@@ -89,24 +79,22 @@ fn check_learning(ann: web.Client) {
   expect_text(guesses(ann, 2), "")
 
   // Bo had no role when the server started.
-  ((_, boss), (id, bo)) = (enter("/login", "boss"), enter("/login", "bo"))
-  send(boss, "PUT", "/people/{id}", `{"role":"lawyer"}`)
+  (id, bo) = enter("/login", "bo")
+  send(log_in("boss"), "PUT", "/people/{id}", `{"role":"lawyer"}`)
   expect_text(guesses(bo, 1), "BIRCH-1 50, BIRCH-1 50")
   expect_text(guesses(bo, 3), "ACME-1 40, BIRCH-1 40")
 }
 
 fn main() {
-  io.make_folders("data")
-  for (name, bytes) in earlier_data { io.save("data/{name}", bytes) }
+  unpack(earlier_data)
   var server = start()
-  (_, ann) = enter("/login", "ann")
+  ann = log_in("ann")
   check_tasks(ann)
   check_learning(ann)
 
   // What this release saved has to open too.
-  _ = exec.stop(server, :kill, 0s)
-  server = start()
+  server = restart(server)
   expect_text(timesheet(ann, 3), "client's lease 4/6 billed")
   expect_text(guesses(ann, 2), "")
-  if exec.stop(server, :term, 10s) is not :exited(0) { panic("the server didn't stop cleanly") }
+  stop(server)
 }

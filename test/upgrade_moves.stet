@@ -1,12 +1,10 @@
 // Starts the built server on data from the last release without moves, which is in before_moves/.
 // Ann is in Europe/London, and has lease.docx at 09:00 to 10:00 on 2026-12-01. She answered it for
 // ACME-1 and confirmed it, and billing accepted the entry. The client bills in increments of 6.
-import error
-import exec
-import io
 import json { Json, RawJson }
 import web
-import ./helpers/harness { enter, expect_text, send, start }
+import ./helpers/harness { expect_refusal, expect_text, log_in, restart, send, start, stop, unpack }
+import ./helpers/replies { day_of, Questions, timesheet }
 
 const earlier_data = embed "before_moves/"
 
@@ -19,27 +17,15 @@ const accepted = `[{"id":"066494f867e218c5b9a450e1832f1099","date":"2026-12-01",
   + `"client":"ACME","matter":"ACME-1","description":"Revised the lease","time":{"worked_minutes":60,`
   + `"rounding_minutes":0,"billed_minutes":60,"increment_minutes":6},"status":"accepted"}]`
 
-data Day is Json { time_zone: Text, stretches: RawJson }
 data Billed is Json { items: RawJson }
 
 fn check_days(ann: web.Client, clerk: web.Client, third_zone: Str) {
-  days = [1, 2, 3].map(day => ann.get_json<Day>("/days/2026-12-0{day}"))
+  days = [1, 2, 3].map(day => day_of(ann, day))
   expect_text(days.map(day => day.time_zone).join(" "), "Europe/London Europe/London {third_zone}")
   expect_text(days[0].stretches.json(), first_stretches)
   expect_text(clerk.get_json<Billed>("/entries?status=accepted").items.json(), accepted)
 }
 
-fn expect_conflict(ann: web.Client, body: Str) {
-  send(ann, "PUT", "/time-zone", body) catch error.Error { source: :peer, code: "409", .. } {
-    return
-  }
-
-  panic("her saved day changed its zone")
-}
-
-data Guess is Json { matter: Text, confidence: Int }
-data Question is Json { date: Text, start: Text, minutes: Int, guesses: List<Guess> }
-data Questions is Json { questions: List<Question> }
 data Proposals is Json { answers: RawJson }
 
 fn settle_an_edit(ann: web.Client) {
@@ -56,31 +42,30 @@ fn settle_an_edit(ann: web.Client) {
   send(ann, "POST", "/batches", json.encode(proposals))
 }
 
-data Time is Json { worked_minutes: Int, billed_minutes: Int }
-data Entry is Json { time: Time }
-data Timesheet is Json { entries: List<Entry> }
-
 fn check_moved(ann: web.Client, clerk: web.Client) {
   check_days(ann, clerk, "America/Los_Angeles")
-  times = ann.get_json<Timesheet>("/days/2026-12-04/entries").entries.map(entry => entry.time)
+  times = timesheet(ann, 4).map(entry => entry.time)
   expect_text(times.map(it => "{it.worked_minutes}/{it.billed_minutes}").join(", "), "26/30")
 }
 
 fn main() {
-  io.make_folders("data")
-  for (name, bytes) in earlier_data { io.save("data/{name}", bytes) }
+  unpack(earlier_data)
   var server = start()
-  ((_, ann), (_, clerk)) = (enter("/login", "ann"), enter("/login", "clerk"))
+  (ann, clerk) = (log_in("ann"), log_in("clerk"))
   check_days(ann, clerk, "Europe/London")
 
-  expect_conflict(ann, `{"name":"America/Los_Angeles"}`)
-  expect_conflict(ann, `{"name":"America/Los_Angeles","from":"2026-12-01"}`)
+  for body in [
+    `{"name":"America/Los_Angeles"}`,
+    `{"name":"America/Los_Angeles","from":"2026-12-01"}`,
+  ] {
+    expect_refusal("409 time_zone_in_use", ann, "PUT", "/time-zone", body)
+  }
+
   send(ann, "PUT", "/time-zone", `{"name":"America/Los_Angeles","from":"2026-12-03"}`)
   settle_an_edit(ann)
   check_moved(ann, clerk)
 
-  _ = exec.stop(server, :kill, 0s)
-  server = start()
+  server = restart(server)
   check_moved(ann, clerk)
-  if exec.stop(server, :term, 10s) is not :exited(0) { panic("the server didn't stop cleanly") }
+  stop(server)
 }

@@ -5,28 +5,11 @@
 // - Bo has "ACME-1 trial" with Fay for all of the 1st and the 2nd, memo.docx on the 1st, and a call
 //   with Fay on the 3rd. He answered 09:00 to 17:00 on the 2nd for ACME-1, which made the call
 //   likely, and confirmed it.
-import exec
-import io
 import json { Json }
-import web
-import ./helpers/harness { enter, expect_text, send, start }
+import ./helpers/harness { expect_text, log_in, send, start, stop, unpack }
+import ./helpers/replies { outline, waiting_entries }
 
 const earlier_data = embed "before_pauses/"
-
-data Guess is Json { confidence: Int }
-data Answer is Json { task: Text }
-data Stretch is Json { minutes: Int, guesses: List<Guess>, answer: Answer? }
-data Day is Json { stretches: List<Stretch> }
-
-// Returns each stretch's minutes, with its task or its guesses.
-fn outline(lawyer: web.Client, day: Int) -> Text {
-  lines = lawyer.get_json<Day>("/days/2026-12-0{day}").stretches.map(stretch => {
-    if stretch.answer is some(answer) { return "{stretch.minutes} '{answer.task}'" }
-    "{stretch.minutes} {stretch.guesses.map(guess => guess.confidence)}"
-  })
-
-  lines.join(", ")
-}
 
 data Proposal is Json {
   date: Text,
@@ -39,20 +22,14 @@ data Proposal is Json {
 
 data Proposals is Json { answers: List<Proposal> }
 
-data Time is Json { billed_minutes: Int }
-data Entry is Json { description: Text, time: Time }
-data Entries is Json { items: List<Entry> }
-
 fn main() {
-  io.make_folders("data")
-  for (name, bytes) in earlier_data { io.save("data/{name}", bytes) }
+  unpack(earlier_data)
   server = start()
-  ((_, ann), (_, bo), (_, clerk)) =
-    (enter("/login", "ann"), enter("/login", "bo"), enter("/login", "clerk"))
+  (ann, bo, clerk) = (log_in("ann"), log_in("bo"), log_in("clerk"))
 
   expect_text(
     outline(ann, 1),
-    "20 'draft lease', 5 [80], 15 'draft lease', 6 [], 14 [80], 3 [80], 30 []",
+    "20 ACME-1 'draft lease', 5 [80], 15 ACME-1 'draft lease', 6 [], 14 [80], 3 [80], 30 []",
   )
   proposals = ann.get_json<Proposals>("/proposals?first=2026-12-01&last=2026-12-03")
   lines = proposals.answers.map(
@@ -65,9 +42,9 @@ fn main() {
   send(ann, "POST", "/batches", json.encode(proposals))
 
   expect_text(outline(bo, 1), "60 []")
-  expect_text(outline(bo, 2), "540 [], 480 '', 420 []")
+  expect_text(outline(bo, 2), "540 [], 480 ACME-1 '', 420 []")
   expect_text(outline(bo, 3), "10 []")
-  billed = clerk.get_json<Entries>("/entries").items
+  billed = waiting_entries(clerk)
   expect_text(billed.map(it => "{it.description} {it.time.billed_minutes}").join(", "), "Trial 480")
-  if exec.stop(server, :term, 10s) is not :exited(0) { panic("the server didn't stop cleanly") }
+  stop(server)
 }

@@ -1,6 +1,7 @@
 // Helpers for the scripts that run the built server. A script starts in an empty folder, with the
 // program's path in PROGRAM and its address in URL.
 import exec
+import io
 import json { Json }
 import settings
 import web
@@ -23,6 +24,12 @@ pub fn start(manager: Str = "boss") -> exec.Child {
   :started(server) = exec.start(program, options) else panic("the server didn't start")
   if Exec.stream(server, :output)?.next() is none { panic("the server didn't start") }
   server
+}
+
+// Gives the server a copy of the data folder that an earlier release wrote. Call it before `start`.
+pub fn unpack(files: [(Str, [u8])]) {
+  io.make_folders("data")
+  for (name, bytes) in files { io.save("data/{name}", bytes) }
 }
 
 // Kills the server, and starts it again on the same data.
@@ -53,7 +60,20 @@ pub fn log_in(name: Str) -> web.Client { enter("/login", name).1 }
 
 // This fails unless the reply's status is a 2xx.
 pub fn send(api: web.Client, method: Str, path: Url, body: Str) {
-  _ = api.request(path, web.Request { method, body: :bytes("application/json", copy body.bytes) })
+  _ = api.request(path, request(method, body))
+}
+
+data Refusal is Json { error: Text }
+
+// `wanted` has the status and the error's code, as in "409 already_confirmed".
+pub fn expect_refusal(wanted: Str, api: web.Client, method: Str, path: Url, body: Str = "") {
+  :response(reply) = api.send(path, request(method, body)) else panic("there was no reply")
+  code = json.try_decode<Refusal>(reply.body.utf8_lossy())?.error else "and no refusal"
+  expect_text("{reply.status} {code}", wanted)
+}
+
+fn request(method: Str, body: Str) -> web.Request {
+  web.Request { method, body: :bytes("application/json", body.bytes) }
 }
 
 pub fn hire(boss: web.Client, name: Str, role: Str) -> web.Client {
