@@ -1,0 +1,2 @@
+
+2136359295 8847 19 2 5287
