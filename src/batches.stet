@@ -118,8 +118,7 @@ fn check_one(
 
   edit trial = trials.get_or_insert_by(sent.date, () => Trial {
     sheet: lawyer.sheet(state, sent.date),
-    stretches: stretches.cut(day.length, day.midnight, lawyer.traces(state, sent.date).values(), [])
-      .map(it => it.span),
+    stretches: stretches.cut(day, lawyer.traces(state, sent.date).values(), []).map(it => it.span),
   })
 
   trial.sheet.settle(answer) catch refusal { fail refusal.to_error() }

@@ -56,7 +56,7 @@ fn end_of(zones: Zones, date: Date) -> Moment {
   max(midnight_after(zones, date), midnight_after(zones, days_after(date, -1)))
 }
 
-fn midnight_after(zones: Zones, date: Date) -> Moment {
+pub fn midnight_after(zones: Zones, date: Date) -> Moment {
   next = days_after(date, 1)
   midnight = zones.on(date).start_of_day(next)
   offset = (midnight - next.start_of_day()).micros()
@@ -67,7 +67,7 @@ fn midnight_after(zones: Zones, date: Date) -> Moment {
   midnight
 }
 
-fn days_after(date: Date, days: Int) -> Date {
+pub fn days_after(date: Date, days: Int) -> Date {
   claim time.days_between(date, result) == days
 
   date.plus_days(days) else panic("a work date is far from the first and last dates")
@@ -148,20 +148,7 @@ pub fn split_by_day(zones: Zones, start: Instant, end: Instant) -> List<(WorkDat
   parts
 }
 
-// Returns the date at whose midnight this time starts, if it lasts until 23:59 or longer. That's by
-// the date's own zone, so after a move east the time may start on an earlier day of hers.
-pub fn whole_date_from(zones: Zones, start: Instant, end: Instant) -> Date? {
-  (first, last) = (nearest_minute(start), nearest_minute(end))
-  for date in [days_after(time.date(first), 1), time.date(first)] {
-    if first == zones.on(date).start_of_day(date) and last >= midnight_after(zones, date) - 1m {
-      return date
-    }
-  }
-
-  none
-}
-
-fn nearest_minute(moment: Moment) -> Moment {
+pub fn nearest_minute(moment: Moment) -> Moment {
   Moment.from_seconds((moment + 30s).seconds().floor_div(60) * 60)
 }
 

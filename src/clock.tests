@@ -3,6 +3,13 @@ import tzdata
 fn load(name: Str) -> Zone { tzdata.load(name) else panic("no such zone") }
 fn instant(text: Str) -> Instant { time.parse(text) else panic("not a time") }
 
+const utc = load("UTC")
+
+// A day of any length, so that other modules' tests can use one with few minutes.
+pub fn day_lasting(length: Minute, midnight: Minute = 0) -> Day {
+  Day { date: first_date, length, midnight, starts: first_date.start_of_day(), zone: utc }
+}
+
 fn parts(zone_name: Str, start: Str, end: Str) -> List<Text> {
   split_by_day(Zones(zone_name), instant(start), instant(end))
     .map(((date, span)) => "{date} {span.start}..{span.end}")

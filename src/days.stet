@@ -128,8 +128,8 @@ fn save_answer(
   given = answer_for(state, day, id, new, now)
   journal.settle(edit state, lawyer, date, [given])
   saved = lawyer.traces(state, date).values()
-  nearby = stretches.bearing_on(given.span, day.length, day.midnight, saved)
-  cut = stretches.cut(day.length, day.midnight, nearby, [])
+  nearby = stretches.bearing_on(given.span, day, saved)
+  cut = stretches.cut(day, nearby, [])
   check_one_stretch(cut.map(stretch => stretch.span), given.span)
   given
 }

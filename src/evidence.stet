@@ -1,6 +1,6 @@
 // Traces: the calendar entries, calls and document edits that a lawyer submits.
 import unicode
-import ./clock { Minute, Span }
+import ./clock { Span }
 import ./wording
 
 pub type Kind = calendar | call | document
@@ -19,18 +19,7 @@ pub data Trace {
   title: Title,
   document: Reference?,
   contacts: Contacts,
-
-  // Whether these are an all-day entry's first hours, which a move east has put on an earlier day.
-  // It's none if an earlier release saved the trace.
-  leads_all_day: Bool? = none,
-}
-
-// Such an entry says where she was, and not what she worked on, so it suggests and teaches nothing.
-// Her calendar knows nothing of the hours that a move puts before the day's `midnight`, and may
-// end the day at 23:59.
-pub fn Trace.is_all_day(self, day_length: Minute, midnight: Minute) -> Bool {
-  @leads_all_day == some(true)
-    or (@kind == :calendar and @span.start <= midnight and @span.end >= day_length - 1)
+  leads_all_day: Bool? = none,  // Only all_day.stet decides and reads this.
 }
 
 // These bound the work of rebuilding one day.

@@ -3,6 +3,7 @@
 import error
 import time { Date }
 import ./access { Lawyer }
+import ./all_day { is_all_day }
 import ./clock { Day }
 import ./evidence { Clue, Trace }
 import ./learning { History }
@@ -68,7 +69,7 @@ fn lessons_of(state: State, lawyer: Lawyer, date: Date, answers: [Answer]) -> Ma
 // Leaves out the all-day entries.
 fn teaching(lawyer: Lawyer, date: Date, take traces: List<Trace>) -> List<Trace> {
   day = Day(lawyer.zones, date)
-  traces.retain(trace => not trace.is_all_day(day.length, day.midnight))
+  traces.retain(trace => not is_all_day(day, trace))
   traces
 }
 

@@ -19,7 +19,7 @@ pub fn Rebuilt.new(state: State, lawyer: Lawyer, day: Day) -> Rebuilt {
   var by_id = lawyer.traces(state, day.date).entry_list()
   by_id.sort_by(entry => entry.value.span.start)
   traces = by_id.map(entry => entry.value)
-  all = stretches.cut(day.length, day.midnight, traces, lawyer.sheet(state, day.date).answers)
+  all = stretches.cut(day, traces, lawyer.sheet(state, day.date).answers)
 
   // A clue is often in many traces, and its history may be long.
   var known = Map<Clue, Opinion>(), opinions = List<Opinion>()

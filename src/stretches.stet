@@ -1,5 +1,6 @@
 // Cuts a day into stretches, each of which is settled or else has the same evidence throughout.
-import ./clock { Minute, Span }
+import ./all_day { is_all_day }
+import ./clock { Day, Minute, Span }
 import ./evidence { Trace }
 import ./sheet { Answer }
 
@@ -21,14 +22,14 @@ const max_pause_minutes = 5
 data Cell { traces: List<Size> = [], is_pause: Bool = false, answer: Size? = none }
 
 // Returns stretches that cover the whole day, in order.
-pub fn cut(length: Minute, midnight: Minute, traces: [Trace], answers: [Answer]) -> List<Stretch> {
-  claim covers(result, length)
+pub fn cut(day: Day, traces: [Trace], answers: [Answer]) -> List<Stretch> {
+  claim covers(result, day.length)
 
   // A stretch is open just if she has answered for none of it, and settled if for all of it.
   claim every stretch in result { is_marked_truly(stretch, answers) }
 
-  subjects = subject_numbers(traces)
-  var cells = unanswered_cells(length, midnight, traces, subjects)
+  (length, subjects) = (day.length, subject_numbers(traces))
+  var cells = unanswered_cells(day, traces, subjects)
   for at, answer in answers {
     invariant every m in 0..length {
       (cells[m].answer is not none) == is_answered(answers[..at], m)
@@ -44,7 +45,7 @@ pub fn cut(length: Minute, midnight: Minute, traces: [Trace], answers: [Answer])
 
     if end < length and continues(subjects, cells[end - 1], cells[end]) { continue }
     positions = Set.of(cells[start..end].flat_map(cell => cell.traces)).keys()
-    telling = positions.filter(at => not traces[at].is_all_day(length, midnight))
+    telling = positions.filter(at => not is_all_day(day, traces[at]))
     stretches.push(Stretch {
       span: Span { start, end },
       subjects: Set.of(telling.map(at => subjects[at])).keys(),
@@ -60,24 +61,17 @@ pub fn cut(length: Minute, midnight: Minute, traces: [Trace], answers: [Answer])
 }
 
 // Gives each minute its traces. A pause has those of the minute before it, if the minute after it
-// has the same evidence. All-day entries are left out, unless the day has nothing else.
-fn unanswered_cells(
-  length: Minute,
-  midnight: Minute,
-  traces: [Trace],
-  subjects: [Size],
-) -> List<Cell> {
-  claim result.size == length and every cell in result { cell.answer is none }
+// has the same evidence.
+fn unanswered_cells(day: Day, traces: [Trace], subjects: [Size]) -> List<Cell> {
+  claim result.size == day.length and every cell in result { cell.answer is none }
 
-  var cells = List.filled(length, Cell {})
-  has_others = traces.any(trace => not trace.is_all_day(length, midnight))
-  for at, trace in traces {
-    if has_others and trace.is_all_day(length, midnight) { continue }
-    for minute in trace.span.start..trace.span.end { cells[minute].traces.push(at) }
+  var cells = List.filled(day.length, Cell {})
+  for at in all_day.in_stretches(day, traces) {
+    for minute in traces[at].span.start..traces[at].span.end { cells[minute].traces.push(at) }
   }
 
   var last_traced: Size? = none
-  for minute in 0..length {
+  for minute in 0..day.length {
     if cells[minute].traces.is_empty() { continue }
     if last_traced is some(last) and 1 <= minute - last - 1 <= max_pause_minutes {
       is_sitting = continues(subjects, cells[last], cells[minute])
@@ -92,13 +86,11 @@ fn unanswered_cells(
 }
 
 // Returns the traces that can change where the span is cut, as one across a pause from it can.
-pub fn bearing_on(span: Span, length: Minute, midnight: Minute, traces: [Trace]) -> List<Trace> {
-  has_others = traces.any(trace => not trace.is_all_day(length, midnight))
-  traces.filter(trace => {
-    trace.span.start < span.end + max_pause_minutes
-      and span.start - max_pause_minutes < trace.span.end
-      and not (has_others and trace.is_all_day(length, midnight))
-  })
+pub fn bearing_on(span: Span, day: Day, traces: [Trace]) -> List<Trace> {
+  (start, end) = (span.start - max_pause_minutes, span.end + max_pause_minutes)
+  all_day.in_stretches(day, traces)
+    .filter(at => traces[at].span.start < end and start < traces[at].span.end)
+    .map(at => traces[at])
 }
 
 // Each stretch begins where the one before it ends, from the first minute up to `end`.

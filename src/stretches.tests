@@ -1,3 +1,4 @@
+import ./clock { day_lasting }
 import ./sheet { Sheet }
 
 fn editing(document: Str, start: Minute, end: Minute) -> Trace {
@@ -10,25 +11,25 @@ fn outline(stretches: [Stretch]) -> List<Text> {
 
 test "a day is cut where its evidence changes, and a gap is a stretch too" {
   traces = [editing("a", 60, 120), editing("b", 80, 90), editing("c", 200, 210)]
-  expect outline(working_hours(cut(1440, 0, traces, [])))
+  expect outline(working_hours(cut(day_lasting(1440), traces, [])))
     == ["60..80 [0]", "80..90 [0, 1]", "90..120 [0]", "120..200 []", "200..210 [2]"]
 }
 
 test "one sitting is one stretch, however many traces it left" {
   traces = [editing("a", 0, 10), editing("a", 10, 20), editing("a", 15, 30)]
-  expect outline(working_hours(cut(1440, 0, traces, []))) == ["0..30 [0, 1, 2]"]
+  expect outline(working_hours(cut(day_lasting(1440), traces, []))) == ["0..30 [0, 1, 2]"]
 }
 
 test "a gap of up to five minutes is a pause, which joins a sitting and nothing else" {
   traces = [editing("a", 2, 10), editing("a", 15, 20), editing("a", 26, 30), editing("b", 31, 38)]
-  found = cut(40, 0, traces, [])
+  found = cut(day_lasting(40), traces, [])
   expect outline(found) == [
     "0..2 []", "2..20 [0, 1]", "20..26 []", "26..30 [2]", "30..31 []", "31..38 [3]", "38..40 []",
   ]
   expect found.map(stretch => stretch.pause_minutes) == [0, 5, 0, 0, 1, 0, 0]
 }
 
-expect working_hours(cut(1440, 0, [], [])).is_empty()
+expect working_hours(cut(day_lasting(1440), [], [])).is_empty()
 
 // A short day with few documents, so that things often overlap and touch.
 type Early = Int where 0 <= it < 20
@@ -50,7 +51,7 @@ test "the stretches match a look at each minute" (
   }
 
   var reached = 0
-  for stretch in cut(30, 0, traces, sheet.answers) {
+  for stretch in cut(day_lasting(30), traces, sheet.answers) {
     Span { start, end } = stretch.span
     expect start == reached
     reached = end
@@ -80,18 +81,18 @@ test "the stretches match a look at each minute" (
   expect reached == 30
 }
 
-fn all_day(length: Minute) -> Trace { Trace { ..editing("a", 0, length), kind: :calendar } }
+fn all_day_entry(length: Minute) -> Trace { Trace { ..editing("a", 0, length), kind: :calendar } }
 
 test "an all-day entry changes nothing on a day that has another trace" (
   edits: List<(Bool, Early, Length)>,
 ) {
   traces =
     edits.map(((is_a, start, size)) => editing(if is_a { "a" } else { "b" }, start, start + size))
-  found = cut(30, 0, traces + [all_day(30), all_day(30)], [])
+  found = cut(day_lasting(30), traces + [all_day_entry(30), all_day_entry(30)], [])
   if traces.is_empty() {
     expect outline(found) == ["0..30 [0, 1]"] and found[0].subjects.is_empty()
   } else {
-    expect found == cut(30, 0, traces, [])
+    expect found == cut(day_lasting(30), traces, [])
   }
 }
 
@@ -106,15 +107,15 @@ test "a span is cut in the same places by just the traces that bear on it" (
   })
 
   span = Span { start: first + 5, end: first + 5 + size }
-  from_midnight = Trace { ..all_day(50), span: Span { start: midnight, end: 50 } }
-  for day in [traces, traces + [all_day(50)], traces + [from_midnight]] {
-    nearby = bearing_on(span, 50, midnight, day)
+  from_midnight = Trace { ..all_day_entry(50), span: Span { start: midnight, end: 50 } }
+  for day in [traces, traces + [all_day_entry(50)], traces + [from_midnight]] {
+    nearby = bearing_on(span, day_lasting(50, midnight), day)
     expect cuts_in(span, midnight, nearby) == cuts_in(span, midnight, day)
   }
 }
 
 fn cuts_in(span: Span, midnight: Minute, traces: [Trace]) -> List<Minute> {
-  cut(50, midnight, traces, [])
+  cut(day_lasting(50, midnight), traces, [])
     .map(it => it.span.start)
     .filter(minute => span.start < minute < span.end)
 }

@@ -7,6 +7,7 @@ import time { Date }
 import server/http { Request, Response, SignedIn }
 import server/verbs { Verbs }
 import ./access { Lawyer }
+import ./all_day
 import ./clock { Day, Instant, WorkDate }
 import ./evidence {
   Contacts, Kind, max_traces_at_once, max_traces_per_day, Reference, Title, Trace,
@@ -67,9 +68,9 @@ fn split_into_days(zones: Zones, batch: Batch) -> (Map<WorkDate, List<Trace>>, I
     NewTrace { kind, start, end, title, document, contacts } = new
     parts = clock.split_by_day(zones, start, end)
     if parts.is_empty() { too_short += 1 }
-    all_day = if kind == :calendar { clock.whole_date_from(zones, start, end) } else { none }
+    opening_date = all_day.opening_date(zones, kind, start, end)
     for (date, span) in parts {
-      leads_all_day = all_day is some(whole) and date < whole
+      leads_all_day = all_day.mark_for(date, opening_date)
       trace = Trace { kind, span, title, document, contacts, leads_all_day }
       by_day.get_or_insert(date, []).push(trace)
     }
@@ -90,7 +91,8 @@ fn new_traces(state: State, lawyer: Lawyer, date: WorkDate, traces: [Trace]) -> 
   var known = lawyer.traces(state, date), added = Map<Text, Trace>()
   for trace in traces {
     id = id_of(lawyer, date, trace)
-    if known.has(id) or is_saved_unmarked(known, lawyer, date, trace) { continue }
+    if known.has(id) { continue }
+    if all_day.is_saved_unmarked(trace, known, it => id_of(lawyer, date, it)) { continue }
     known[id] = trace
     contacts = trace.contacts.map(contact => evidence.with_plain_number(contact))
     added[id] = Trace { ..trace, contacts }
@@ -109,25 +111,12 @@ fn new_traces(state: State, lawyer: Lawyer, date: WorkDate, traces: [Trace]) -> 
   added
 }
 
-// Earlier releases saved an all-day entry's first hours as they did any other part.
-fn is_saved_unmarked(
-  known: Map<Text, Trace>,
-  lawyer: Lawyer,
-  date: WorkDate,
-  trace: Trace,
-) -> Bool {
-  if trace.leads_all_day != some(true) { return false }
-  id = id_of(lawyer, date, Trace { ..trace, leads_all_day: none })
-  known.get(id) is some(saved) and saved.leads_all_day is none
-}
-
 // The id comes from the contents as they were sent, so that sending the same export again adds
 // nothing.
 fn id_of(lawyer: Lawyer, date: WorkDate, trace: Trace) -> Text {
-  Trace { kind, span, title, document, contacts, leads_all_day } = trace
-  mark = if leads_all_day == some(true) { " leads" } else { "" }
+  Trace { kind, span, title, document, contacts, leads_all_day: _ } = trace
   parts: List<Text> = [
-    "{lawyer.id()} {date} {span.start} {span.end} {kind.name}{mark}",
+    "{lawyer.id()} {date} {span.start} {span.end} {kind.name}{all_day.mark_in_id(trace)}",
     title,
     document else "",
   ]
