@@ -6,8 +6,8 @@ import time { Date }
 import server/http { Request, Response, SignedIn }
 import server/verbs { Verbs }
 import ./access { Lawyer }
+import ./answering { answer_view, AnswerView, NewAnswer }
 import ./clock { Day, Span, WorkDate }
-import ./days { AnswerView, NewAnswer }
 import ./journal
 import ./pairing
 import ./sheet { Answer, Sheet, tidied }
@@ -39,7 +39,7 @@ data RefusalView is Json { error: Text, message: Text, index: Int }
 data BatchView is Json { id: Text, answers: List<AnswerView> }
 
 fn give(caller: SignedIn<Text>, request: Request, new: NewBatch) -> Response {
-  id = days.new_id()
+  id = answering.new_id()
   database.write(request, caller, (state, tx) => {
     lawyer = access.writer_for(state, tx)
     checked = check_all(state, lawyer, id, new.answers, tx.now) catch Refused { index, reason } {
@@ -48,7 +48,7 @@ fn give(caller: SignedIn<Text>, request: Request, new: NewBatch) -> Response {
     }
 
     save_all(edit state, lawyer, checked)
-    http.json_of(201, BatchView { id, answers: checked.map(it => days.answer_view(it.answer)) })
+    http.json_of(201, BatchView { id, answers: checked.map(it => answer_view(it.answer)) })
   })
 }
 
@@ -113,7 +113,7 @@ fn check_one(
   now: Moment,
 ) -> Checked {
   day = Day(lawyer.zones, sent.date)
-  single = days.answer_for(state, day, "{batch}-{index}", sent.fields.value, now)
+  single = answering.answer_for(state, day, "{batch}-{index}", sent.fields.value, now)
   answer = Answer { ..single, batch }
 
   edit trial = trials.get_or_insert_by(sent.date, () => Trial {
@@ -122,7 +122,7 @@ fn check_one(
   })
 
   trial.sheet.settle(answer) catch refusal { fail refusal.to_error() }
-  days.check_one_stretch(trial.stretches, answer.span)
+  answering.check_one_stretch(trial.stretches, answer.span)
   Checked { date: sent.date, answer }
 }
 

@@ -7,9 +7,8 @@ import server/verbs { Verbs }
 import ./access { Lawyer }
 import ./clients
 import ./clock { Day, WorkDate }
-import ./days { TaskName }
 import ./pairing
-import ./sheet { Line }
+import ./sheet { Line, task_named, TaskName }
 import ./state { Code, database, Entry, State, Status }
 import ./terms { ActivityCode, Charge, Narrative, Problem, Terms }
 import ./wording
@@ -151,7 +150,7 @@ fn hand_over(edit state: State, lawyer: Lawyer, date: Date, id: Str, new: NewEnt
 
   clients.check_matter(state, new.matter)
   (client_code, client) = state.client_of(new.matter)
-  task = days.task_named(new.matter, new.task)
+  task = task_named(new.matter, new.task)
 
   var sheet = lawyer.sheet(state, date)
   charge = sheet.confirm(task, id, client.terms.increment_minutes) catch refusal {

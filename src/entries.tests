@@ -34,7 +34,7 @@ type Pieces = List<Piece> where it.size <= 8
 
 fn Piece.task(self) -> Task {
   name = @work.spelled(@spelling)
-  if @is_from_earlier_release { Task { matter: "M", name } } else { days.task_named("M", name) }
+  if @is_from_earlier_release { Task { matter: "M", name } } else { task_named("M", name) }
 }
 
 test "a task is billed once, for all of its fragments, however each was spelled" (
@@ -66,7 +66,7 @@ test "a task is billed once, for all of its fragments, however each was spelled"
     // Nothing more can be billed for it, or taken from it.
     again = NewEntry { ..new, task: work.spelled(late) }
     expect hand_over(edit state, lawyer, date, "again", again) fails _
-    task = days.task_named("M", again.task)
+    task = task_named("M", again.task)
     extra = Answer { id: "late", span: Span { start: 100, end: 101 }, task }
     expect journal.settle(edit state, lawyer, date, [extra]) fails error.Error { status: 409, .. }
     for at, piece in pieces {

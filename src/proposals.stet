@@ -9,7 +9,7 @@ import ./clock { Day, Span, WorkDate }
 import ./evidence { Clue, Trace }
 import ./guessing
 import ./naming { Namer }
-import ./questions
+import ./period
 import ./rebuild { Rebuilt }
 import ./sheet { Sheet, Task }
 import ./state { database, State }
@@ -61,7 +61,7 @@ fn propose(caller: SignedIn<Text>, request: Request, wanted: Wanted) -> Proposal
   now = Clock.now()
   database.read(request, state => {
     lawyer = access.reader_for(state, caller)
-    questions.check_range(wanted.first, wanted.last)
+    period.check_range(wanted.first, wanted.last)
     var proposals = Proposals {}
     for date in wanted.first.through(wanted.last) { proposals.add_day(state, lawyer, date, now) }
     proposals

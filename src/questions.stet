@@ -1,5 +1,4 @@
 // The route that says which stretches to ask a lawyer about, and in what order.
-import error
 import json { Json }
 import time { Date }
 import server/http { Request, SignedIn }
@@ -7,6 +6,7 @@ import server/verbs { Verbs }
 import ./access { Lawyer }
 import ./clock { Day, Span, WorkDate }
 import ./guessing { Guess }
+import ./period
 import ./rebuild { Rebuilt }
 import ./state { database, State }
 import ./traces { TraceView }
@@ -74,14 +74,6 @@ fn open_questions(state: State, lawyer: Lawyer, date: WorkDate, now: Moment) -> 
   questions_about(day, Rebuilt(state, lawyer, day), now)
 }
 
-const max_days = 31
-
-pub fn check_range(first: WorkDate, last: WorkDate) {
-  if not (0 <= time.days_between(first, last) < max_days) {
-    fail error.bad_request("ask about 1 to {max_days} days", code: "bad_range")
-  }
-}
-
 type Limit = Int where 1 <= it <= 100
 data Wanted is http.Query { first: WorkDate, last: WorkDate, limit: Limit = 10 }
 
@@ -103,7 +95,7 @@ fn ask(caller: SignedIn<Text>, request: Request, wanted: Wanted) -> Questions {
   now = Clock.now()
   database.read(request, state => {
     lawyer = access.reader_for(state, caller)
-    check_range(wanted.first, wanted.last)
+    period.check_range(wanted.first, wanted.last)
     reply(state, lawyer, open_in_range(state, lawyer, wanted, now), wanted.limit)
   })
 }

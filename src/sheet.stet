@@ -16,6 +16,15 @@ pub fn tidied(name: Str) -> Text {
   unicode.words(wording.straightened(wording.folded(name))).join(" ")
 }
 
+// The limit is on the name as it's saved and shown, so that she can always send that back.
+pub type TaskName = Text where tidied(it).char_count() <= 200, "must have at most 200 characters"
+
+pub fn task_named(matter: Str, name: TaskName) -> Task {
+  claim result.matter == matter
+
+  Task { matter, name: tidied(name) }
+}
+
 fn Task.matches(self, other: Task?) -> Bool {
   task = other else return false
   task == self or (task.matter == @matter and tidied(task.name) == tidied(@name))
