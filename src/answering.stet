@@ -2,10 +2,12 @@
 import codec
 import error
 import json { Json }
+import ./access { Lawyer }
 import ./clients
 import ./clock { Day, Instant, Span }
-import ./sheet { Answer, task_named, TaskName, tidied }
+import ./sheet { Answer, Sheet, task_named, TaskName, tidied }
 import ./state { Code, State }
+import ./stretches
 
 // An answer without a matter says that the time isn't billable.
 pub data AnswerView is Json { id: Text, matter: Text?, task: Text?, batch: Text? }
@@ -51,8 +53,23 @@ pub fn answer_for(state: State, day: Day, id: Str, new: NewAnswer, now: Moment) 
   Answer { id, span, task: new.matter.map(code => task_named(code, new.task)) }
 }
 
-pub fn check_one_stretch(all: [Span], span: Span) {
-  if all.count(stretch => stretch.overlaps(span)) > 1 {
+// Makes the rest of the checks, on a copy of one day that's never saved. Answers elsewhere don't
+// move the cuts in free time, so `stretches` leaves them all out.
+pub type Trial { sheet: Sheet, stretches: List<Span> }
+
+// It's only good for answers that lie `within` that span, and is quicker the shorter that is.
+pub fn Trial.new(state: State, lawyer: Lawyer, day: Day, within: Span) -> Trial {
+  nearby = stretches.bearing_on(within, day, lawyer.traces(state, day.date).values())
+  Trial {
+    sheet: lawyer.sheet(state, day.date),
+    stretches: stretches.cut(day, nearby, []).map(stretch => stretch.span),
+  }
+}
+
+// Fails unless the answer could be saved after those that have been admitted already.
+pub fn Trial.admit(edit self, answer: Answer) {
+  @sheet.settle(answer) catch refusal { fail refusal.to_error() }
+  if @stretches.count(stretch => stretch.overlaps(answer.span)) > 1 {
     fail error.conflict(
       "an answer settles one stretch, or a part of one",
       code: "several_stretches",

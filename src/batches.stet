@@ -6,13 +6,12 @@ import time { Date }
 import server/http { Request, Response, SignedIn }
 import server/verbs { Verbs }
 import ./access { Lawyer }
-import ./answering { answer_view, AnswerView, NewAnswer }
+import ./answering { answer_view, AnswerView, NewAnswer, Trial }
 import ./clock { Day, Span, WorkDate }
 import ./journal
 import ./pairing
-import ./sheet { Answer, Sheet, tidied }
+import ./sheet { Answer, tidied }
 import ./state { database, State }
-import ./stretches
 
 pub fn add_routes(edit router: http.Router<Text>) {
   // Any proposals have to be accepted. So the body has room for the longest task names, even if
@@ -51,10 +50,6 @@ fn give(caller: SignedIn<Text>, request: Request, new: NewBatch) -> Response {
     http.json_of(201, BatchView { id, answers: checked.map(it => answer_view(it.answer)) })
   })
 }
-
-// One day, as the answers that have been checked so far would leave it. Answers elsewhere don't
-// move the cuts in free time, so `stretches` leaves them all out.
-data Trial { sheet: Sheet, stretches: List<Span> }
 
 fn check_all(
   state: State,
@@ -102,7 +97,7 @@ fn decoded(raw: RawJson) -> Sent {
   }
 }
 
-// Makes a single answer's checks, in the same order.
+// A day's trial is kept for the batch's later answers, which may be anywhere in it.
 fn check_one(
   state: State,
   lawyer: Lawyer,
@@ -116,13 +111,9 @@ fn check_one(
   single = answering.answer_for(state, day, "{batch}-{index}", sent.fields.value, now)
   answer = Answer { ..single, batch }
 
-  edit trial = trials.get_or_insert_by(sent.date, () => Trial {
-    sheet: lawyer.sheet(state, sent.date),
-    stretches: stretches.cut(day, lawyer.traces(state, sent.date).values(), []).map(it => it.span),
-  })
-
-  trial.sheet.settle(answer) catch refusal { fail refusal.to_error() }
-  answering.check_one_stretch(trial.stretches, answer.span)
+  whole_day = Span { start: 0, end: day.length }
+  edit trial = trials.get_or_insert_by(sent.date, () => Trial(state, lawyer, day, whole_day))
+  trial.admit(answer)
   Checked { date: sent.date, answer }
 }
 

@@ -3,14 +3,13 @@ import json { Json }
 import server/http { Request, Response, SignedIn }
 import server/verbs { Verbs }
 import ./access { Lawyer }
-import ./answering { answer_view, AnswerView, NewAnswer }
+import ./answering { answer_view, AnswerView, NewAnswer, Trial }
 import ./clock { Day, WorkDate }
 import ./guessing { Guess }
 import ./journal
 import ./rebuild { Rebuilt }
 import ./sheet { Answer }
 import ./state { database, State }
-import ./stretches
 import ./traces { TraceView }
 
 pub fn add_routes(edit router: http.Router<Text>) {
@@ -90,11 +89,9 @@ fn save_answer(
 
   day = Day(lawyer.zones, date)
   given = answering.answer_for(state, day, id, new, now)
+  var trial = Trial(state, lawyer, day, within: given.span)
+  trial.admit(given)
   journal.settle(edit state, lawyer, date, [given])
-  saved = lawyer.traces(state, date).values()
-  nearby = stretches.bearing_on(given.span, day, saved)
-  cut = stretches.cut(day, nearby, [])
-  answering.check_one_stretch(cut.map(stretch => stretch.span), given.span)
   given
 }
 
