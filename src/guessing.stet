@@ -21,9 +21,8 @@ const max_guesses = 3
 // colleague may be on hundreds, and each would be added up again for every stretch.
 const max_matters_per_opinion = 5
 
-// If a trace has more keywords than this, none counts. Its keywords' votes are kept for this many
-// matters, so that each can point to its own.
-pub const max_keywords = 20
+// A trace's keywords' votes are kept for this many matters, so that each can point to its own.
+const max_keywords = 20
 
 // What the firm and the lawyer know about one trace.
 pub data Findings {

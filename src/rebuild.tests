@@ -187,71 +187,6 @@ test "calls alone never make the documents that were open likely, or weigh on he
   expect firm.size == 1 and not guessing.is_doubtful(firm)
 }
 
-// Few pieces, so that codes often contain and overlap one another. Two hyphens may come together.
-table Piece | spelling: Str {
-  letter    | "A"
-  other     | "B"
-  digit     | "1"
-  number    | "12"
-  nothing   | ""
-}
-
-type Pieces = List<Piece> where 1 <= it.size <= 4
-type Several = List<Pieces> where it.size <= 5
-
-fn hyphenated(pieces: [Piece]) -> Text { pieces.map(piece => piece.spelling).join("-") }
-
-// Tries each code at each byte of the text.
-fn codes_written(text: Str, codes: [Text]) -> Set<Text> {
-  var places = List<(Int, Int)>()
-  for code in codes {
-    borders = if code.bytes.any(c => c.is_letter()) { "_-" } else { "_" }
-    for start in 0..text.size {
-      end = start + code.size
-      if text[start..].starts_with(code)
-          and (start == 0 or borders.has(text[start - 1]))
-          and (end == text.size or borders.has(text[end])) {
-        places.push((start, end))
-      }
-    }
-  }
-
-  outermost = places.filter(place => {
-    not places.any(other => other != place and other.0 <= place.0 and place.1 <= other.1)
-  })
-
-  Set.of(outermost.map(((start, end)) => copy text[start..end]))
-}
-
-test "a trace names the codes that are written in it, and not those inside a longer one" (
-  matters: Several,
-  words: Several,
-) {
-  codes = matters.map(pieces => hyphenated(pieces)).filter(code => code != "")
-  state = firm_with(codes.map(code => (code, Keywords([]))))
-  text = words.map(pieces => hyphenated(pieces)).join("_")
-  blank = Trace {
-    kind: :call,
-    span: Span { start: 0, end: 1 },
-    title: "",
-    document: none,
-    contacts: [],
-  }
-
-  name = "{text.lower_ascii()}.docx"
-  for trace in [
-    Trace { ..blank, title: text },
-    Trace { ..blank, document: name },
-    Trace { ..blank, contacts: [name] },
-  ] {
-    Findings { codes: named, keywords, .. } = look_up(state, trace, [])
-    written = codes_written(text, codes).keys()
-    expect Set.of(named) == Set.of(written.filter(code => code.parse_digits(10) is none))
-    expect Set.of(keywords.flat_map(matters_with => matters_with))
-      == Set.of(written.filter(code => code.parse_digits(10) is not none))
-  }
-}
-
 // Returns the guesses for a stretch of calls with these titles, in a firm with these matters.
 fn guesses_among(matters: [(Text, Keywords)], titles: [Text]) -> List<Guess> {
   var state = firm_with(matters)

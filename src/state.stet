@@ -6,6 +6,7 @@ import server/saved_state { Tx }
 import server/store
 import ./evidence { Trace }
 import ./learning { History }
+import ./mentions { is_word_char }
 import ./pairing
 import ./sheet { Answer, Confirmation, Sheet }
 import ./terms { Charge, Narrative, Terms }
@@ -28,10 +29,6 @@ pub type Keyword = Text
     "must be one word of letters, digits and hyphens"
 
 pub type Keywords = List<Keyword> where it.size <= 50
-
-pub fn is_word_char(c: Char) -> Bool {
-  c == '-' or not (c.is_space() or unicode.is_punctuation_or_symbol(c))
-}
 
 pub data Client { name: Name, terms: Terms }
 pub data Matter { client: Code, name: Name, keywords: Keywords }
