@@ -17,12 +17,10 @@ const likely_percent = 75
 
 const max_guesses = 3
 
-// Votes for any but a clue's or a trace's best few matters are dropped, and so count as doubt. A
-// colleague may be on hundreds, and each would be added up again for every stretch.
-const max_matters_per_opinion = 5
-
-// A trace's keywords' votes are kept for this many matters, so that each can point to its own.
-const max_keywords = 20
+// A colleague may be on hundreds of matters, and each would be added up again for every stretch. So
+// an opinion keeps only the votes that these limits allow, and the rest count as doubt.
+const max_matters_in_full = 5       // Its best matters keep all of their votes.
+const max_matters_by_keywords = 20  // Its keywords' best keep at least the keywords' votes.
 
 // What the firm and the lawyer know about one trace.
 pub data Findings {
@@ -53,27 +51,27 @@ pub fn opinion_of_clue(history: History) -> Opinion {
     opinion.hints.share(votes_of_hints, history.beside_calls)
   }
 
-  opinion.keep_best()
+  opinion.trim(by_keywords: Tally {})
   opinion
 }
 
 pub fn opinion_of_trace(findings: Findings) -> Opinion {
-  var opinion = Opinion { codes: Set.of(findings.codes) }, by_keywords = Tally {}
+  var opinion = Opinion { codes: Set.of(findings.codes) }
   for clue in findings.clues { opinion.add(clue) }
-  if not findings.codes.is_empty() {
-    opinion.tally.share(votes_of_a_code, evenly(findings.codes))
+
+  // Keywords count only in a trace that has no code.
+  by_keywords = if findings.codes.is_empty() {
+    tally_of_keywords(findings.keywords, opinion.tally.votes.keys())
   } else {
-    by_keywords = tally_of_keywords(findings.keywords, opinion.tally.votes.keys())
-    opinion.tally.add(by_keywords)
+    Tally {}
   }
+
+  opinion.tally.share(votes_of_a_code, evenly(findings.codes))
+  opinion.tally.add(by_keywords)
 
   // A call from a stranger casts doubt on the document that was open at the time.
   if opinion.tally.cast == 0 and opinion.has_new_clue { opinion.tally.cast = votes_of_doubt }
-  opinion.keep_best()
-  for (matter, count) in best(by_keywords.votes, max_keywords) {
-    _ = opinion.tally.votes.get_or_insert(matter, count)
-  }
-
+  opinion.trim(by_keywords)
   opinion
 }
 
@@ -81,7 +79,7 @@ pub fn opinion_of_trace(findings: Findings) -> Opinion {
 // trace's clues already point to.
 fn tally_of_keywords(keywords: [List<Text>], of_clues: [Text?]) -> Tally {
   shares = shares_of(keywords)
-  var kept = Map.of_pairs(best(shares.votes, max_keywords)), tally = Tally {}
+  var kept = Map.of_pairs(best(shares.votes, max_matters_by_keywords)), tally = Tally {}
   for matter in of_clues {
     if shares.votes.get(matter) is some(share) { kept[matter] = share }
   }
@@ -116,9 +114,12 @@ fn Tally.add(edit self, other: Tally) {
   for matter, count in other.votes { @votes.get_or_insert(matter, 0) += count }
 }
 
-fn Opinion.keep_best(edit self) {
-  @tally.votes = Map.of_pairs(best(@tally.votes, max_matters_per_opinion))
-  @hints.votes = Map.of_pairs(best(@hints.votes, max_matters_per_opinion))
+// `by_keywords` is the part of the tally that keywords cast.
+fn Opinion.trim(edit self, by_keywords: Tally) {
+  var kept = Map.of_pairs(best(by_keywords.votes, max_matters_by_keywords))
+  for (matter, count) in best(@tally.votes, max_matters_in_full) { kept[matter] = count }
+  @tally.votes = kept
+  @hints.votes = Map.of_pairs(best(@hints.votes, max_matters_in_full))
 }
 
 // Ties go by code, so that the order doesn't depend on which answer came first.
