@@ -220,7 +220,7 @@ proofs share these limits:
   gives out roles, and only billing staff edit clients and matters.
 
 **Checked as it runs,** and the request fails if a check does
-- Every change is checked against the rules in src/state.stet, which are also proved for every route.
+- Every change is checked against the rules in src/rules.stet, which are also proved for every route.
   The proof that each confirmed task has one entry starts from a new firm, so older data relies on this check.
 - The proofs about days need each zone to be a whole number of minutes from UTC, and less than 24 hours
   from it, and no day to last over 50 hours. That's checked whenever a day is used.
