@@ -10,10 +10,17 @@ import server/saved_state { Operator, Tx }
 import ./evidence { Clue, Trace }
 import ./learning { History }
 import ./sheet { Sheet }
-import ./state { Entry, manager_role, State }
+import ./state { Entry, manager_rank, Role, State }
 import ./zones { Zones }
 
-pub fn is_manager(member: Member) -> Bool { member.role >= manager_role }
+pub fn rank_of(member: Member) -> Int { member.role }
+
+pub fn is_manager(member: Member) -> Bool { rank_of(member) >= manager_rank }
+
+// Returns whether giving that role ends the member's time as a manager. Nobody removes himself.
+pub fn is_removal(tx: Tx, member: Member, role: Role) -> Bool {
+  role == :no_access and is_manager(member) and member.id != tx.user_id
+}
 
 pub fn permit_manager(accounts: Members, user_id: Str) {
   if not (accounts.get(user_id) is some(member) and is_manager(member)) { fail error.forbidden() }

@@ -8,9 +8,9 @@ import server/http { Anyone, NoLimit, Request, Response, SignedIn, Staff }
 import server/members
 import server/rules
 import server/verbs { Verbs }
-import ./access { is_manager }
+import ./access { is_manager, rank_of }
 import ./paging { Listing, Wanted }
-import ./state { database, manager_role, Person, Role }
+import ./state { database, manager_rank, no_rank, Person, Role }
 
 pub fn add_routes(edit router: http.Router<Text>) {
   router.write("POST /logout", log_out)
@@ -49,12 +49,12 @@ fn change_password(caller: SignedIn<Text>, request: Request) -> Response {
 // before him, so he can remove them, and the newest can't be removed. Call this before serving.
 pub fn set_up_managers() {
   accounts = database.members()
-  highest = accounts.list().items.map(member => member.role).max() else 0
+  highest = accounts.list().items.map(member => rank_of(member)).max() else no_rank
 
-  // A name that's taken adds nobody, but the library warns unless its owner has the role given.
+  // A name that's taken adds nobody, but the library warns unless its owner has the rank given.
   is_taken = settings.text("MANAGER_NAME") is some(name) and accounts.by_name(name) is not none
-  role = if is_taken { manager_role } else { max(highest + 1, manager_role) }
-  members.add_admin_from_env("MANAGER_NAME", "MANAGER_PASSWORD", database, role)
+  rank = if is_taken { manager_rank } else { max(highest + 1, manager_rank) }
+  members.add_admin_from_env("MANAGER_NAME", "MANAGER_PASSWORD", database, rank)
 
   // Each has to be listed, so that the next one can find him.
   for member in database.members().list().items {
@@ -88,9 +88,9 @@ fn list(caller: Staff<Text>, request: Request, wanted: Wanted) -> Listing<Person
 fn appoint(caller: Staff<Text>, request: Request, id: Str, new: Appointment) -> Response {
   database.write(request, caller, (state, tx) => {
     member = error.found(tx.members.get(id))
-    if new.role == :no_access and is_manager(member) and id != tx.user_id {
+    if access.is_removal(tx, member, new.role) {
       // This fails with 403 unless the caller outranks him.
-      members.set_role(edit tx, id, 0, members.as_staff(caller), database)
+      members.set_role(edit tx, id, no_rank, members.as_staff(caller), database)
     }
 
     person = Person { name: member.name, role: new.role }

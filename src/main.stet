@@ -26,7 +26,7 @@ import ./rebuild
 import ./relearning
 import ./sheet
 import ./traces
-import ./state { database, manager_role }
+import ./state { database, manager_rank }
 
 // A lawyer's private rows can be opened only for her. The first three functions here claim whom
 // they do it for, and the rules show nothing to anyone.
@@ -77,7 +77,7 @@ fn main() {
 
   http_config = http.Config {
     max_body: 65_536,
-    staff_role: manager_role,
+    staff_role: manager_rank,
     logged_params: ["id"],  // The log shows each write's :id, so it mustn't be a secret.
   }
 

@@ -53,8 +53,9 @@ pub State is saved_state.Stored {
 
 // The server lists each manager as it starts, which gives him no role.
 fn only_a_manager_gives_out_roles(before: State, after: State, edit tx: Tx) {
+  rank = tx.role
   holds = after.people.all_changes(before.people, (_, earlier, new) => {
-    tx.role >= manager_role
+    rank >= manager_rank
       or (tx.user_id == "" and earlier is none and new?.role == some(Role.no_access))
   })
 

@@ -34,8 +34,8 @@ fn is_allowed_from(before: State, user_id: Str, make_edit: fn(edit State)) -> Bo
 
 // Returns the name of the first rule that the edit breaks.
 fn broken_rule(before: State, user_id: Str, make_edit: fn(edit State)) -> Text? {
-  role = if user_id == "boss" { manager_role } else { 0 }
-  var after = copy before, tx = saved_state.fake_tx(user_id, Moment.epoch(), role)
+  rank = if user_id == "boss" { manager_rank } else { no_rank }
+  var after = copy before, tx = saved_state.fake_tx(user_id, Moment.epoch(), rank)
   make_edit(edit after)
   saved_state.run_rules(before, after, edit tx)
   tx.broken_rule.map(broken => "{broken.text()}")

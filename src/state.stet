@@ -95,8 +95,10 @@ pub State is store.Tables
 
 pub const database = saved_state.Database<State>.new()
 
-// A manager's role in server/members is this or higher. Every other account has 0.
-pub const manager_role = 1
+// An account's rank says whether it's a manager's, and is apart from its Role. A later manager has
+// a higher one. The server's libraries keep it, and call it a `role`.
+pub const no_rank = 0
+pub const manager_rank = 1  // or higher
 
 pub fn State.role_of(self, user_id: Str) -> Role {
   claim result == if @people.row(user_id) is some(person) { person.role } else { Role.no_access }
