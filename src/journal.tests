@@ -9,11 +9,11 @@ type Few = Int where 0 <= it <= 2
 type Early = Int where 0 <= it < 12
 data Place { start: Early, extra: Early, name: Few }
 data Logged { place: Place, kind: Kind, has_document: Bool, contact: Few?, fills_day: Bool }
-type Batch = List<Logged> where it.size <= 3
+type Log = List<Logged> where it.size <= 3
 type Places = List<Place> where 1 <= it.size <= 3
 
 type Step =
-  | submit(Few, Batch)
+  | submit(Few, Log)
   | answer(Few, Place)
   | answer_together(Few, Places, Few)
   | delete(Few, Few)
@@ -43,8 +43,8 @@ fn Place.to_answer(self, id: Str) -> Answer {
 
 fn take_step(edit state: State, lawyer: Lawyer, id: Str, step: Step) {
   match step {
-    :submit(day, batch) => {
-      traces = List.filled_by(batch.size, at => ("{id} {at}", batch[at].to_trace()))
+    :submit(day, log) => {
+      traces = List.filled_by(log.size, at => ("{id} {at}", log[at].to_trace()))
       add_traces(edit state, lawyer, date_of(day), Map.of_pairs(traces))
     }
     :answer(day, place) => settle(edit state, lawyer, date_of(day), [

@@ -63,8 +63,9 @@ pub type Sheet {
   }
   // What billing has for a task is all the fragments of the entry's spellings, and nothing else.
   // allow(slow-guard): there are no more entries than answers.
-  claim every entry in @confirmed {
-    entry.worked > 0 and entry.worked == @answers.sum(answer => answer.minutes_in(entry))
+  claim every confirmation in @confirmed {
+    confirmation.worked > 0
+      and confirmation.worked == @answers.sum(answer => answer.minutes_in(confirmation))
   }
   // No spelling has two entries, so no fragment is billed twice.
   // allow(slow-guard): there are no more entries than answers.
@@ -102,7 +103,7 @@ pub fn Sheet.settle(edit self, take answer: Answer) {
   // Free time can always be settled for an open task, and no other answer is touched.
   claim succeeds
     == ((every other in old @answers { not other.span.overlaps(answer.span) })
-      and every entry in old @confirmed { not entry.matches(answer.task) })
+      and every confirmation in old @confirmed { not confirmation.matches(answer.task) })
   claim @answers == if succeeds { old @answers + [answer] } else { old @answers }
 
   if @answers.any(other => other.span.overlaps(answer.span)) { fail Refusal.already_settled }
@@ -114,7 +115,8 @@ pub fn Sheet.withdraw(edit self, id: Str) -> Answer {
   // An answer can be withdrawn unless it's in an entry, and no other answer is touched.
   spec found = (old @answers).find_where(answer => answer.id == id)
   claim succeeds
-    == (found is some(i) and every entry in @confirmed { not entry.covers((old @answers)[i].task) })
+    == (found is some(i)
+      and every confirmation in @confirmed { not confirmation.covers((old @answers)[i].task) })
   claim if succeeds and found is some(i) {
     result == (old @answers)[i] and @answers == (old @answers).without(i)
   } else {
@@ -122,7 +124,10 @@ pub fn Sheet.withdraw(edit self, id: Str) -> Answer {
   }
 
   at = @answers.find_where(answer => answer.id == id) else fail Refusal.no_such_answer
-  if @confirmed.any(entry => entry.covers(@answers[at].task)) { fail Refusal.already_confirmed }
+  if @confirmed.any(confirmation => confirmation.covers(@answers[at].task)) {
+    fail Refusal.already_confirmed
+  }
+
   @answers.remove(at)
 }
 
@@ -131,7 +136,7 @@ pub fn Sheet.withdraw_batch(edit self, batch: Text) -> List<Answer> {
   // They can be withdrawn unless one is in an entry, and no other answer is touched.
   spec found = (old @answers).filter(answer => answer.batch == some(batch))
   claim succeeds == every answer in found {
-    every entry in @confirmed { not entry.covers(answer.task) }
+    every confirmation in @confirmed { not confirmation.covers(answer.task) }
   }
 
   claim if succeeds {
@@ -141,7 +146,7 @@ pub fn Sheet.withdraw_batch(edit self, batch: Text) -> List<Answer> {
   }
 
   withdrawn = @answers.filter(answer => answer.batch == some(batch))
-  if withdrawn.any(answer => @confirmed.any(entry => entry.covers(answer.task))) {
+  if withdrawn.any(answer => @confirmed.any(confirmation => confirmation.covers(answer.task))) {
     fail Refusal.already_confirmed
   }
 
@@ -150,7 +155,7 @@ pub fn Sheet.withdraw_batch(edit self, batch: Text) -> List<Answer> {
 }
 
 pub fn Sheet.is_confirmed(self, task: Task?) -> Bool {
-  @confirmed.any(entry => entry.matches(task))
+  @confirmed.any(confirmation => confirmation.matches(task))
 }
 
 // Closes a task to changes, and returns what to bill for it.
@@ -195,26 +200,29 @@ pub fn Sheet.confirm(edit self, task: Task, entry_id: Str, increment: Increment)
     if answer.task is some(spelling) and spelling != task { other_spellings.push_unique(spelling) }
   }
 
-  entry = Confirmation { task, entry_id, worked: charge.worked, other_spellings }
-  prove every answer in @answers { entry.covers(answer.task) == task.matches(answer.task) }
-  prove entry.worked == @answers.sum(answer => answer.minutes_in(entry))
-  @confirmed.push(entry)
+  confirmation = Confirmation { task, entry_id, worked: charge.worked, other_spellings }
+  prove every answer in @answers {
+    confirmation.covers(answer.task) == task.matches(answer.task)
+  }
+
+  prove confirmation.worked == @answers.sum(answer => answer.minutes_in(confirmation))
+  @confirmed.push(confirmation)
   charge
 }
 
 // Opens a task again. Returns false if no task of this day has that entry.
 pub fn Sheet.recall(edit self, entry_id: Str) -> Bool {
   // That entry's confirmation is removed, and no other.
-  spec found = (old @confirmed).find_where(entry => entry.entry_id == entry_id)
+  spec found = (old @confirmed).find_where(confirmation => confirmation.entry_id == entry_id)
   claim result == (found is not none)
   claim @confirmed == if found is some(i) { (old @confirmed).without(i) } else { old @confirmed }
 
-  at = @confirmed.find_where(entry => entry.entry_id == entry_id) else return false
+  at = @confirmed.find_where(confirmation => confirmation.entry_id == entry_id) else return false
   _ = @confirmed.remove(at)
   true
 }
 
-// One entry of her timesheet. It's a draft unless it has an `entry_id`.
+// One line of her timesheet. It's a draft unless it has an `entry_id`.
 pub data Line { task: Task, entry_id: Text?, fragments: List<Answer> = [] }
 
 // Returns the day's entries and drafts, in the order that they were begun.
@@ -222,8 +230,9 @@ pub fn Sheet.lines(self) -> List<Line> {
   var lines = Map<(Task, Text?), Line>()
   for answer in @answers.sorted_by(answer => answer.span.start) {
     Task { matter, name } = answer.task else continue
-    entry = @confirmed.first_where(each => each.covers(answer.task))
-    (task, entry_id) = (entry?.task else Task { matter, name: tidied(name) }, entry?.entry_id)
+    confirmation = @confirmed.first_where(each => each.covers(answer.task))
+    task = confirmation?.task else Task { matter, name: tidied(name) }
+    entry_id = confirmation?.entry_id
     lines.get_or_insert((task, entry_id), Line { task, entry_id }).fragments.push(answer)
   }
 
@@ -240,10 +249,10 @@ pub fn charge_for(fragments: [Answer], increment: Increment) -> Charge {
   Charge { worked, rounding: terms.rounding_for(worked, increment), increment }
 }
 
-fn Answer.minutes_in(self, entry: Confirmation) -> Minute {
-  claim result == if entry.covers(@task) { @span.end - @span.start } else { 0 }
+fn Answer.minutes_in(self, confirmation: Confirmation) -> Minute {
+  claim result == if confirmation.covers(@task) { @span.end - @span.start } else { 0 }
 
-  if entry.covers(@task) { @span.minutes() } else { 0 }
+  if confirmation.covers(@task) { @span.minutes() } else { 0 }
 }
 
 // The harm that the claim on Sheet is there to stop, said minute by minute.

@@ -31,8 +31,8 @@ data NewTrace is Json {
   contacts: Contacts = [],
 } where start <= end and end - start <= 31 * 24h, "must end within 31 days after it starts"
 
-type Batch = List<NewTrace> where it.size <= 1_000
-data Submission is Json { traces: Batch }
+type NewTraces = List<NewTrace> where it.size <= 1_000
+data Submission is Json { traces: NewTraces }
 
 const max_days_per_submission = 100
 
@@ -42,14 +42,14 @@ data Receipt is Json { added: Int = 0, already_known: Int = 0, too_short: Int = 
 fn submit(caller: SignedIn<Text>, request: Request, submission: Submission) -> Response {
   database.write(request, caller, (state, tx) => {
     lawyer = access.writer_for(state, tx)
-    http.json_of(200, add_batch(edit state, lawyer, submission.traces))
+    http.json_of(200, add_submitted(edit state, lawyer, submission.traces))
   })
 }
 
-fn add_batch(edit state: State, lawyer: Lawyer, batch: Batch) -> Receipt {
+fn add_submitted(edit state: State, lawyer: Lawyer, submitted: NewTraces) -> Receipt {
   claim journal.differs_only_in_her_evidence(state, old state, lawyer.id())
 
-  (by_day, too_short) = split_into_days(lawyer.zones, batch)
+  (by_day, too_short) = split_into_days(lawyer.zones, submitted)
   var receipt = Receipt { too_short }
   for date, traces in by_day {
     added = new_traces(state, lawyer, date, traces)
@@ -62,9 +62,9 @@ fn add_batch(edit state: State, lawyer: Lawyer, batch: Batch) -> Receipt {
 }
 
 // Returns each day's traces, and how many were too short to have a minute.
-fn split_into_days(zones: Zones, batch: Batch) -> (Map<WorkDate, List<Trace>>, Int) {
+fn split_into_days(zones: Zones, submitted: NewTraces) -> (Map<WorkDate, List<Trace>>, Int) {
   var by_day = Map<WorkDate, List<Trace>>(), too_short = 0
-  for new in batch {
+  for new in submitted {
     NewTrace { kind, start, end, title, document, contacts } = new
     parts = clock.split_by_day(zones, start, end)
     if parts.is_empty() { too_short += 1 }

@@ -35,7 +35,7 @@ fn Work.logged(self, date: WorkDate, first: Int, end: Int) -> NewTrace {
 
 // Submits these traces of a lawyer's Tuesday, and returns its stretches and their guesses. She has
 // answered for Monday, when she worked on the known document and spoke to the known contacts.
-fn day_from(batch: Batch) -> List<(Span, List<Guess>)> {
+fn day_from(submitted: NewTraces) -> List<(Span, List<Guess>)> {
   var state = firm_with([
     ("ACME-1", ["lease"]),
     ("BIRCH-1", []),
@@ -45,12 +45,12 @@ fn day_from(batch: Batch) -> List<(Span, List<Guess>)> {
   lawyer = ann_in(state)
 
   known = [Work.known_document.logged(monday, 0, 10), Work.known_contacts.logged(monday, 0, 10)]
-  _ = add_batch(edit state, lawyer, copy known[..])
+  _ = add_submitted(edit state, lawyer, copy known[..])
   task = Task { matter: "ACME-1", name: "" }
   answer = Answer { id: "1", span: Span { start: 0, end: 10 }, task }
   journal.settle(edit state, lawyer, monday, [answer])
 
-  _ = add_batch(edit state, lawyer, batch)
+  _ = add_submitted(edit state, lawyer, submitted)
   rebuilt = Rebuilt(state, lawyer, Day(lawyer.zones, tuesday))
   rebuilt.stretches.map(stretch => (stretch.span, rebuilt.guesses(stretch)))
 }
@@ -159,8 +159,8 @@ fn effects_of(home: Text, away: Text, from: WorkDate, start: Moment, end: Moment
   state.moves.put(("ann", from), away)
   lawyer = ann_in(state)
   entry = NewTrace { kind: :calendar, start, end, title: "M1", document: none, contacts: ["Fay"] }
-  _ = add_batch(edit state, lawyer, [entry])
-  expect add_batch(edit state, lawyer, [entry]).added == 0
+  _ = add_submitted(edit state, lawyer, [entry])
+  expect add_submitted(edit state, lawyer, [entry]).added == 0
 
   var suggests = false
   for (date, span) in clock.split_by_day(lawyer.zones, start, end) {
