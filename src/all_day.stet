@@ -12,12 +12,11 @@ import ./zones { Zones }
 
 pub fn is_all_day(day: Day, trace: Trace) -> Bool { leads(trace) or covers(day, trace) }
 
-// Returns the positions of the traces that the day's stretches have. An all-day entry gives way,
-// unless the day has nothing else.
-pub fn in_stretches(day: Day, traces: [Trace]) -> List<Size> {
-  all: List<Size> = List.filled_by(traces.size, at => at)
-  others = all.filter(at => not is_all_day(day, traces[at]))
-  if others.is_empty() { all } else { others }
+// Returns, for each of the day's traces, whether it gives way and so belongs to no stretch. An
+// all-day entry does, unless the day has nothing else.
+pub fn giving_way(day: Day, traces: [Trace]) -> List<Bool> {
+  has_others = traces.any(trace => not is_all_day(day, trace))
+  traces.map(trace => has_others and is_all_day(day, trace))
 }
 
 // ## Covering a day

@@ -81,9 +81,11 @@ fn keywords_in(state: State, words: Set<Text>, numbered: Set<Text>) -> List<List
 // Returns none if the word is no matter's keyword, or is ignored. The matters are counted before
 // they're listed, since there may be thousands.
 fn matters_sharing(state: State, word: Text, is_code: Bool) -> List<Text>? {
-  adds_its_own = is_code and not has_keyword(state, code: word, keyword: word)
-  count = state.matters.count_by(it => it.keyword, word) + if adds_its_own { 1 } else { 0 }
+  indexed = state.matters.count_by(it => it.keyword, word)
+  adds_its_own = is_code and (indexed == 0 or not has_keyword(state, code: word, keyword: word))
+  count = if adds_its_own { indexed + 1 } else { indexed }
   if not (1 <= count <= max_matters_per_keyword) { return none }
+  if indexed == 0 { return [word] }
 
   var matters = state.matters.all_with_key(it => it.keyword, word).keys()
   if adds_its_own { matters.push(word) }

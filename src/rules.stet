@@ -141,8 +141,9 @@ fn answers_come_and_go_alone_and_unedited(before: State, after: State, edit tx: 
 // Only the rules open a private row without a `Lawyer`, and only a Bool comes of it.
 fn reader_of(tx: Tx) -> Reader { private_rows.read_as(tx.user_id) }
 
-fn answers_in(stored: Private<Sheet>?, reader: Reader) -> List<Answer> {
-  (stored else return []).read(reader)?.answers else []
+fn answers_in(stored: Private<Sheet>?, reader: Reader) -> [Answer] {
+  sheet = (stored else return []).read(reader) else return []
+  sheet.answers
 }
 
 // Returns whether `longer` has all of `shorter`'s answers, and more.

@@ -66,8 +66,10 @@ fn unanswered_cells(day: Day, traces: [Trace], subjects: [Size]) -> List<Cell> {
   claim result.size == day.length and every cell in result { cell.answer is none }
 
   var cells = List.filled(day.length, Cell {})
-  for at in all_day.in_stretches(day, traces) {
-    for minute in traces[at].span.start..traces[at].span.end { cells[minute].traces.push(at) }
+  gives_way = all_day.giving_way(day, traces)
+  for at, trace in traces {
+    if gives_way[at] { continue }
+    for minute in trace.span.start..trace.span.end { cells[minute].traces.push(at) }
   }
 
   var last_traced: Size? = none
@@ -86,11 +88,17 @@ fn unanswered_cells(day: Day, traces: [Trace], subjects: [Size]) -> List<Cell> {
 }
 
 // Returns the traces that can change where the span is cut, as one across a pause from it can.
-pub fn bearing_on(span: Span, day: Day, traces: [Trace]) -> List<Trace> {
+pub fn bearing_on(span: Span, day: Day, take traces: List<Trace>) -> List<Trace> {
   (start, end) = (span.start - max_pause_minutes, span.end + max_pause_minutes)
-  all_day.in_stretches(day, traces)
-    .filter(at => traces[at].span.start < end and start < traces[at].span.end)
-    .map(at => traces[at])
+  gives_way = all_day.giving_way(day, traces)
+  var nearby = List<Trace>()
+  for at, trace in take traces {
+    if not gives_way[at] and trace.span.start < end and start < trace.span.end {
+      nearby.push(trace)
+    }
+  }
+
+  nearby
 }
 
 // Each stretch begins where the one before it ends, from the first minute up to `end`.
