@@ -10,7 +10,9 @@
 7. An entry that billing has accepted doesn't change or vanish under them.
 8. My guesses depend on the traces and answers that I have now, and not on the order in which I
    added or removed them.
-9. Once I've changed my password, neither the old one nor an earlier token opens my traces.
+9. Once I've changed my password, neither the old one nor an earlier token opens my traces. The one
+   exception is a read that began before the change. If its body is held back, it can still be answered
+   a few seconds later, with what I've submitted since. A write that's held so gets 401.
 10. A batch settles exactly the time, matters and tasks that I sent, or changes nothing.
 11. Undoing a batch leaves my days and guesses as if I'd never sent it.
 12. Any proposals that I send back unedited are accepted, if nothing has changed meanwhile.
@@ -42,19 +44,24 @@
 ### Days and moves
 - A move replaces any move from the same or a later date, and a zone without `from` replaces them all.
   Either is refused if she has a trace or an answer on any day that it covers, unless it would change
-  no day's zone. Zones are compared by name, so GB isn't Europe/London.
+  no day's zone. Zones are compared by name, so GB isn't Europe/London. So one future appointment stops a
+  move, and the reply doesn't name its date. And sending a move again drops her return, without a word.
 - Each day begins when the one before it ends, and ends at midnight in its own zone. So a move's first
   day can have up to 50 hours, or none if that midnight has already passed.
+- Times are saved as minutes from the day's start. A build whose zone rules differ for a saved day would
+  shift that day's times.
 
 ### Traces and stretches
 - A trace's ends round to the nearest minute. One that's left with no minute is counted in the reply
-  as `too_short`, and isn't kept. One that crosses midnight is split, and each part is deleted by itself.
+  as `too_short`, and isn't kept, however many there are. One that crosses midnight is split, and each
+  part is deleted by itself.
 - Sending a trace again adds nothing. One that has changed is a new trace, so she deletes the old one.
 - Traces are kept until she deletes them. Nobody can delete those of a lawyer who has left, unless
   she's given her role back to do it.
 - A day is cut wherever its evidence changes. Traces with the same kind, title, document and contacts,
-  in any order, are the same evidence, and count once toward a guess. A gap between traces is a stretch
-  too. The time before the first and after the last isn't asked about, but she may answer for it.
+  in any order, are the same evidence, and count once toward a guess. Titles have to match exactly, so
+  one meeting from two calendars can count twice. A gap between traces is a stretch too. The time before
+  the first and after the last isn't asked about, but she may answer for it.
 - A pause is a gap of 1 to 5 minutes between a day's traces, whatever she has answered. If the minutes
   just before and after it have the same evidence, it has that too, and shows the traces of the minute
   before. Any other pause is guessed not billable, at 80%. A pause's minutes teach nothing.
@@ -66,7 +73,8 @@
 - Invisible characters, such as a zero-width space, are ignored in matching task names and in checking
   a description. The description is saved as she wrote it.
 - A contact that has only digits and a phone number's punctuation matches by its digits, and is one
-  word. It's saved in ASCII, with a hyphen for a dash or a slash.
+  word. It's saved in ASCII, with a hyphen for a dash or a slash. Any other contact matches as a whole,
+  so `Dana <dana@x.com>` isn't `dana@x.com`, and a placeholder such as `Unknown` is learned as a person.
 
 ### Guesses and questions
 - Her answers teach only her own guesses, in any zone. An answered minute teaches each document or
@@ -74,13 +82,16 @@
 - By themselves, a stretch's weak guesses from minutes during calls come to 50% at most, though such a
   document does count as answered for. Contacts learn in full, in any trace, and so does a document
   that's in the trace of every call at the time.
-- A matter's code is found as a word of a trace. One that has a letter is also found where a hyphen
-  joins it to other text, as in BIRCH-1-draft.docx, unless it's inside a longer code there. One
-  without a letter has to be the whole word, so 2026-11-30 doesn't have the code 2026.
-- A matter's keywords are found as words of a trace, and one of digits and hyphens also matches without
-  its hyphens. A code of digits alone is one of them. A keyword that over 50 matters share is ignored.
-  The rest count equally, and together for as much as one, but none counts in a trace that has over 20
-  of them. If they point to over 20 matters, only the 20 with the most count, and ties go by code.
+- A matter's code is found as a word of a trace's title, document or contacts, so `admin@acme.com` names
+  a matter ADMIN. One that has a letter is also found where a hyphen joins it to other text, as in
+  BIRCH-1-draft.docx, unless it's inside a longer code there. One without a letter has to be the whole
+  word, so 2026-11-30 doesn't have the code 2026. A code is missed if it's written with a no-break hyphen
+  or an en dash, or touches an invisible mark of direction.
+- A matter's keywords are found as words or their hyphenated parts, so `smith-jones` is missed in
+  `smith-jones-draft`. One of digits and hyphens also matches without its hyphens, and a code of digits
+  alone is a keyword too. A keyword that over 50 matters share is ignored. The rest count equally, and
+  together for as much as one, but none counts in a trace that has over 20 of them. If they point to over
+  20 matters, only the 20 with the most count, and ties go by code.
 - A stretch has up to three guesses. One that isn't over yet isn't asked about, and of two that tie in
   the asking order, the earlier comes first.
 
@@ -103,15 +114,18 @@
   can be more than the time that passed.
 - A confirmed task can't gain or lose a fragment. She recalls the entry, and confirms the new total.
 - A recalled entry leaves no record, even if it had been accepted, invoiced and released.
-- New terms apply to entries that are confirmed afterward.
+- New terms apply to entries that are confirmed afterward, even if her draft showed the old rounding.
 - She writes each description herself. Its words are split at spaces and punctuation, apart from
   apostrophes, and each needs a letter or a number. A banned phrase needs a word, and matches whole
-  words, whatever their case. So text without spaces, such as Chinese, is one word, and a phrase inside
-  it isn't found.
+  words, whatever their case. So `t.b.d.` is three words, and Chinese without spaces is one. A ban isn't
+  found inside a word, as `analyse` is in `l'analyse`, or written backward after U+202E. Control
+  characters are accepted.
 - A client with activity codes needs one on each entry, and a client without any accepts none.
 - Codes are capital letters, digits and hyphens. Clients and matters can't be removed.
 
 ### Data from earlier releases
+- A phone number that the first release saved with a slash or no-break spaces doesn't match a new trace
+  with that number, so her answers for it give no guess. Sending the old trace again doesn't help.
 - The part of an all-day entry that a move east put on an earlier day is ordinary if it was saved
   before such parts were marked, until she deletes it and sends the entry again.
 - An answer or an entry that was saved with a curly apostrophe is shown with it. If one spelling of a
@@ -121,8 +135,8 @@
 ### Sizes
 - Dates are in the years 2000 to 2999. A task's name has up to 200 characters, as it's shown.
 - A submission is saved whole or not at all. It has up to 1,000 traces, 100 days and 1 MiB.
-- A trace lasts up to 31 days, and has up to 50 contacts. A day has up to 1,000 traces, and 50 at once.
-  There's no limit on how much one lawyer stores in all.
+- A trace lasts up to 31 days of 24 hours, so one for all of October in London is refused. It has up to
+  50 contacts. A day has up to 1,000 traces, and 50 at once. There's no limit on a lawyer's total.
 - Questions and proposals cover up to 31 days at a time. A question shows up to 10 of its traces, and
   proposals have the earliest 500 answers and the earliest 500 held stretches.
 - A batch may cover any days, and has up to 2 MiB, which is room for any proposals. Other people's

@@ -94,8 +94,9 @@ about days need each zone to be whole minutes and less than a day from UTC, and 
 hours, which is checked whenever a day is used.
 
 **These are only tested,** by examples, drawn inputs, plain models and simulated failures.
-- Rules 8, 9, 12 and 16 to 18 are only tested. So is that a good request is read, accepted and shown
-  correctly, and that each step is given the right zones, traces and results.
+- Rules 8, 9, 12 and 16 to 18 are only tested, and NOTES.md gives an exception to rule 9. It's also only
+  tested that a good request is read, accepted and shown correctly, and that each step is given the right
+  zones, traces and results.
 - The tests cover which days a trace falls in, where a day is cut, which answer a stretch shows, every
   guess, which stretches are doubtful, and what's proposed.
 - They cover which task names match, how fragments are grouped into drafts, and how a description is
@@ -124,7 +125,8 @@ read the proposals' totals before she sends them back.
 - Each day's part of a calendar entry is judged by itself, so one that runs overnight can get its late
   evening hours proposed. So can an all-day entry that was written for another zone's midnights.
 - Up to five minutes that left no trace are a pause. They're proposed with the sitting around them, or as
-  not billable between two different traces, whatever she really did.
+  not billable between two different traces, whatever she really did. They can be most of a proposal, and
+  the totals show them as `pause_minutes`.
 
 ## Routes
 
