@@ -21,11 +21,11 @@
 15. After a move, I can still submit and answer for every minute that I work.
 16. A removed manager can do nothing without a new role, and a firm that has had a manager always has one.
 17. An all-day entry suggests and teaches no matter. Each day's part of a calendar entry is judged by
-    itself, and is all-day if it runs from midnight in that day's zone to 23:59 or later, however long
-    the day is. So is a part that a move east puts before the date that the entry covers in that way,
-    if the entry starts at that date's midnight, even once the move is dropped. If its day has any
-    trace that isn't all-day, it belongs to no stretch and hides no pause, but it's still listed and
-    counts toward the day's limits.
+    itself, and is all-day if it covers its day to 23:59 or later, however long the day is, apart from
+    any hours that a move west puts before midnight. If an entry starts at a date's midnight in that
+    date's zone and lasts to its 23:59, any part that a move east puts on an earlier day is all-day too,
+    even once the move is dropped. On a day that has any other kind of trace, even a shorter calendar
+    entry, it belongs to no stretch and hides no pause, but is listed and counts toward the day's limits.
 18. Which apostrophe I type never decides whether two tasks are one, or whether a description is
     accepted. Only ', ‘ and ’ are apostrophes, so `clientʼs file` passes a ban on `client's file`. Each
     counts as one of a description's 4,000 bytes, and a task is shown with the straight one.

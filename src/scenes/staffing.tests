@@ -1,5 +1,5 @@
 // A plain model of who may do what, as managers come and go. It shares no code with the server, and
-// main.tests runs the two side by side.
+// people.tests runs the two side by side.
 import server/scenarios { TestClient }
 import ./firm { Account, give_role, join, restart_with_manager }
 
